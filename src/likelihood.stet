@@ -1,0 +1,69 @@
+// What radiocarbon alone says about a sample's date: a weighted sum of bell curves.
+import math { tau }
+import ./calendar { Interval, Year }
+
+// Radiocarbon reaches back some 55,000 years.
+pub type Center = Int where -59_999 <= it <= 5000
+pub type Deviation = Int where 1 <= it <= 10_000
+pub type Weight = F64 where 1.0e-100 <= it <= 1.0e100
+
+pub data Bell { center: Center, deviation: Deviation, weight: Weight = 1.0 }
+
+pub data Likelihood { bells: List<Bell> } where bells.size > 0
+
+// Each bell's share of the probability.
+pub fn Likelihood.shares(self) -> List<F64> {
+  total = @bells.sum(bell => F64(bell.weight))
+  @bells.map(bell => bell.weight / total)
+}
+
+fn Likelihood.weighted_mean(self, value: fn(Bell) -> F64) -> F64 {
+  @bells.sum(bell => bell.weight * value(bell)) / @bells.sum(bell => F64(bell.weight))
+}
+
+fn normal_density(distance: Int, variance: Int) -> F64 {
+  (-0.5 * F64(distance).powi(2) / F64(variance)).exp() / (tau * F64(variance)).sqrt()
+}
+
+pub fn Likelihood.density(self, year: Year) -> F64 {
+  @weighted_mean(bell => normal_density(year - bell.center, bell.deviation.pow(2)))
+}
+
+// The mean of `density` over dates that are drawn from these curves, with nothing to narrow them.
+pub fn Likelihood.typical_density(self) -> F64 {
+  @weighted_mean(a => @weighted_mean(b => {
+    normal_density(a.center - b.center, a.deviation.pow(2) + b.deviation.pow(2))
+  }))
+}
+
+// The chance that the date, rounded to a whole year, is `year` or earlier.
+fn Likelihood.chance_by(self, year: Int) -> F64 {
+  @weighted_mean(bell => {
+    0.5 * ((F64(bell.center - year) - 0.5) / (F64(bell.deviation) * F64(2).sqrt())).erfc()
+  })
+}
+
+// The first and last years that are within three standard deviations of any bell's center.
+pub fn Likelihood.extent(self) -> (Year, Year) {
+  var first: Year = calendar.last_year, last: Year = calendar.first_year
+  for bell in @bells {
+    first = min(first, i32(bell.center - 3 * bell.deviation))
+    last = max(last, i32(bell.center + 3 * bell.deviation))
+  }
+
+  (first, last)
+}
+
+fn Likelihood.quantile(self, share: F64) -> Int {
+  var low = calendar.first_year, high = calendar.last_year
+  while low < high {
+    middle = (low + high).floor_div(2)
+    if @chance_by(middle) < share { low = middle + 1 } else { high = middle }
+  }
+
+  low
+}
+
+pub fn Likelihood.range(self) -> Interval {
+  Interval { low: @quantile(calendar.tail_share), high: @quantile(1.0 - calendar.tail_share) }
+}
