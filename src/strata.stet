@@ -1,0 +1,69 @@
+// The layers of a site, which lies over which, and what it means for dates to obey that.
+import graph
+import ./calendar { Year }
+import ./likelihood { Likelihood }
+
+pub data Sample { name: Text, likelihood: Likelihood }
+
+// `below` has the positions of the layers that this one was laid directly over.
+pub data Layer { name: Text, below: List<Int> = [], samples: List<Sample> = [] }
+
+pub type Strata { pub readonly layers: List<Layer> }
+  // Each layer comes after all that it lies over, so there can't be a loop.
+  claim every at, layer in @layers {
+    every lower in layer.below { 0 <= lower < at }
+  }
+
+// Each of these layers is said to lie over the next, and the last over the first.
+pub data Loop { names: List<Text> }
+
+// A set of dates: for each layer, the year of each of its samples.
+pub type Dates = List<List<Year>>
+
+// Sorts the layers from the bottom up, or fails with a Loop.
+pub fn Strata.of(layers: [Layer]) -> Strata {
+  require layers.all(layer => layer.below.all(lower => 0 <= lower < layers.size))
+
+  orderings = graph.Graph.of(layers, (edges, layer) => edges.add_all(layer.below))
+  order = orderings.reverse_toposort() catch cycle {
+    fail Loop { names: cycle.nodes.map(at => layers[at].name) }
+  }
+
+  var new_positions = Map<Int, Size>(), sorted = List<Layer>()
+  for at in order {
+    invariant every _, position in new_positions { position < sorted.size }
+    invariant every position, layer in sorted {
+      every lower in layer.below { 0 <= lower < position }
+    }
+
+    below = layers[at].below.map(lower => Int(new_positions[lower]))
+    new_positions[at] = sorted.size
+    sorted.push(Layer { ..layers[at], below })
+  }
+
+  Strata { layers: sorted }
+}
+
+pub fn Strata.sample_count(self) -> Int { @layers.sum(layer => layer.samples.size) }
+
+// Whether `upper` lies over `lower`, directly or with any number of layers between them.
+pub spec fn Strata.lies_over(self, upper: Int, lower: Int) -> Bool {
+  claim if result { 0 <= lower < upper < @layers.size }
+  decreases upper
+
+  0 <= upper < @layers.size
+    and any next in @layers[upper].below { next == lower or @lies_over(next, lower) }
+}
+
+// Whether no sample is older than one in a layer beneath it.
+pub spec fn Strata.is_obeyed_by(self, dates: [List<Year>]) -> Bool {
+  every upper in 0..dates.size {
+    every lower in 0..dates.size {
+      if @lies_over(upper, lower) {
+        every later in dates[upper] {
+          every earlier in dates[lower] { earlier <= later }
+        }
+      }
+    }
+  }
+}
