@@ -1,0 +1,181 @@
+// A site's layers, samples and phases, and the file that the diggers describe them in.
+import ./calendar
+import ./likelihood { Bell, Center, Deviation, Likelihood, Weight }
+import ./strata { Layer, Sample, Strata }
+
+// `layers` has positions in the site's strata.
+pub data Phase { name: Text, layers: List<Int> }
+
+// There's at least one sample in the site, and in each of its phases.
+pub type Site { pub readonly strata: Strata, pub readonly phases: List<Phase> }
+
+pub type Refusal = bad_line(number: Int, problem: Text) | circular(names: List<Text>) | no_samples
+
+pub fn Refusal.message(self) -> Text {
+  match self {
+    :bad_line(number, problem) => "line {number}: {problem}"
+    :circular(names) => "the orderings are circular: {names.join(" over ")} over {names[0]}"
+    :no_samples => "there are no samples"
+  }
+}
+
+// One line of the file. It may name layers that are declared further down.
+type Statement =
+  | layer(name: Text, below: List<Text>)
+  | sample(sample: Sample, layer: Text)
+  | phase(name: Text, layers: List<Text>)
+
+fn Statement.subject(self) -> Text {
+  match self {
+    :layer(name, _) => "layer {name}"
+    :sample(sample, _) => "sample {sample.name}"
+    :phase(name, _) => "phase {name}"
+  }
+}
+
+fn Statement.layers_named(self) -> List<Text> {
+  match self {
+    :layer(_, names) | :phase(_, names) => names
+    :sample(_, name) => [name]
+  }
+}
+
+type Line { number: Int, statement: Statement }
+type Mistake { problem: Text }
+
+// Fails with a Refusal.
+pub fn parse(text: Str) -> Site {
+  lines = parse_lines(text)
+  check_names(lines)
+  sorted = Strata.of(gather_layers(lines)) catch found { fail Refusal.circular(found.names) }
+  if sorted.sample_count() == 0 { fail Refusal.no_samples }
+  Site { strata: sorted, phases: gather_phases(lines, sorted.layers) }
+}
+
+fn parse_lines(text: Str) -> List<Line> {
+  var lines = List<Line>()
+  for index, line in text.trim_prefix("\u{feff}").lines() {
+    (content, _comment) = line.cut('#')
+    if content.is_blank() { continue }
+    number = index + 1
+    statement = parse_statement(content) catch e { fail Refusal.bad_line(number, e.problem) }
+    lines.push(Line { number, statement })
+  }
+
+  lines
+}
+
+fn parse_statement(content: Str) -> Statement {
+  if content.words().any(word => word.char_list().any(c => c.is_unsafe_to_print())) {
+    fail Mistake { problem: "there's a control character" }
+  }
+
+  (head, tail) = content.cut(':')
+  words: List<Text> = head.words().map(word => "{word}")
+  match (words, tail) {
+    (["layer", name], none) => :layer(name, [])
+    (["layer", name, "over", _, ..], none) => :layer(name, words[3..])
+    (["sample", name, "in", layer], some(curves)) => {
+      bells = curves.split(',').map(curve => parse_bell(curve))
+      :sample(Sample { name, likelihood: Likelihood { bells } }, layer)
+    }
+    (["phase", _, ..], some(layers)) =>
+      :phase(words[1..].join(" "), layers.words().map(word => "{word}"))
+    else => fail Mistake { problem: "expected {expected_form(words.first() else "")}" }
+  }
+}
+
+table expected_form(keyword: Str) -> Str {
+  "layer"  => "`layer NAME` or `layer NAME over LAYER...`"
+  "sample" => "`sample NAME in LAYER: CURVE, CURVE...`"
+  "phase"  => "`phase NAME: LAYER...`"
+  else     => "`layer`, `sample` or `phase`"
+}
+
+fn parse_bell(curve: Str) -> Bell {
+  (year, era, spread, share) = match curve.words().list() {
+    [y, e, "+-" | "±", s] => (y, e, s, "1"[..])
+    [y, e, "+-" | "±", s, "weight", w] => (y, e, s, w)
+    else => fail Mistake {
+      problem: "expected a curve like `2450 BCE +- 40` or `2450 BCE +- 40 weight 0.3`",
+    }
+  }
+
+  center = parse_center(year, era)
+    else fail Mistake { problem: "{year} {era} isn't a year from 60000 BCE to 5000 CE" }
+  deviation = parse_deviation(spread)
+    else fail Mistake { problem: "+- {spread} isn't a whole number of years from 1 to 10000" }
+  weight = parse_weight(share)
+    else fail Mistake { problem: "weight {share} isn't a number from 1e-100 to 1e100" }
+  Bell { center, deviation, weight }
+}
+
+fn parse_center(digits: Str, era: Str) -> Center? {
+  Center.of(try calendar.parse_year(digits, era))
+}
+
+fn parse_deviation(digits: Str) -> Deviation? { Deviation.of(try digits.parse_digits(10)) }
+
+fn parse_weight(number: Str) -> Weight? { Weight.of(try number.to_float()) }
+
+// A mistyped name must be refused, since a new layer by that name would silently lose an ordering.
+fn check_names(lines: [Line]) {
+  var declared_on = Map<Text, Int>()
+  for line in lines {
+    subject = line.statement.subject()
+    if declared_on.get(subject) is some(earlier) {
+      fail Refusal.bad_line(line.number, "{subject} is already on line {earlier}")
+    }
+
+    declared_on[subject] = line.number
+  }
+
+  for line in lines {
+    for name in line.statement.layers_named() {
+      if not declared_on.has("layer {name}") {
+        fail Refusal.bad_line(line.number, "there's no layer {name}")
+      }
+    }
+  }
+}
+
+fn positions_by_name(layers: [Layer]) -> Map<Text, Int> {
+  var positions = Map<Text, Int>()
+  for at, layer in layers { positions[layer.name] = at }
+  positions
+}
+
+// The layers in the file's order, each with its samples.
+fn gather_layers(lines: [Line]) -> List<Layer> {
+  var layers = List<Layer>()
+  for line in lines {
+    if line.statement is :layer(name, _) { layers.push(Layer { name }) }
+  }
+
+  positions = positions_by_name(layers)
+  for line in lines {
+    match line.statement {
+      :layer(name, below) => layers[positions[name]].below = below.map(lower => positions[lower])
+      :sample(sample, layer) => layers[positions[layer]].samples.push(sample)
+      :phase(_, _) => {}
+    }
+  }
+
+  layers
+}
+
+fn gather_phases(lines: [Line], sorted: [Layer]) -> List<Phase> {
+  positions = positions_by_name(sorted)
+  var phases = List<Phase>()
+  for line in lines {
+    :phase(name, names) = line.statement else continue
+    layers = names.map(layer => positions[layer])
+    if layers.all(at => sorted[at].samples.is_empty()) {
+      fail Refusal.bad_line(line.number, "phase {name} has no samples to date it by")
+    }
+
+    phases.push(Phase { name, layers })
+  }
+
+  phases
+}

@@ -1,0 +1,90 @@
+const house = """
+  # From the top down, as it was dug.
+  phase Brick house: floor
+  layer floor over fill pit   # relaid once
+  sample F1 in floor: 2450 BCE +- 40 weight 0.7, 20 CE ± 5 weight 0.3
+
+  layer fill
+  layer pit
+  sample P1 in pit: 2600 BC +- 30
+  """
+
+fn refusal(text: Str) -> Text {
+  _ = parse(text) catch e { return e.message() }
+  "accepted"
+}
+
+fn curve_refusal(curve: Str) -> Text { refusal("layer a\nsample s in a: {curve}") }
+
+test "a file gives layers, samples and phases, in any order" {
+  site = parse(house)
+  expect site.strata.layers.map(layer => layer.name) == ["fill", "pit", "floor"]
+  expect site.strata.layers.map(layer => layer.samples.size) == [0, 1, 1]
+  expect site.strata.layers[2].below == [0, 1]
+  expect site.strata.layers[2].samples[0].likelihood.bells == [
+    Bell { center: -2449, deviation: 40, weight: 0.7 },
+    Bell { center: 20, deviation: 5, weight: 0.3 },
+  ]
+  expect site.phases == [Phase { name: "Brick house", layers: [2] }]
+}
+
+test "a byte-order mark, CR LF and tabs make no difference" {
+  expect parse("\u{feff}" + house.replace("\n", "\r\n").replace(" ", "\t")) == parse(house)
+}
+
+test "a loop is spelled out" {
+  expect refusal("layer a over b\nlayer b over c\nlayer c over a")
+    == "the orderings are circular: a over b over c over a"
+  expect refusal("layer a over a") == "the orderings are circular: a over a"
+}
+
+test "names have to be declared, and only once" {
+  expect refusal("layer a\n{each("layer c over a b", "sample s in b: 9 CE +- 1", "phase p: a b")}")
+    == "line 2: there's no layer b"
+  expect refusal("layer a\n\nlayer a") == "line 3: layer a is already on line 1"
+  expect refusal("{house}\nsample P1 in fill: 9 CE +- 1")
+    == "line 9: sample P1 is already on line 8"
+  expect refusal("{house}\nphase Brick  house: pit")
+    == "line 9: phase Brick house is already on line 2"
+}
+
+test "there has to be something to date" {
+  expect refusal(each("", "layer a")) == "there are no samples"
+  expect refusal("{house}\nphase p:{each("", " fill")}")
+    == "line 9: phase p has no samples to date it by"
+}
+
+test "a line that can't be read is told its form" {
+  expect refusal(each("floor a", ": a")) == "line 1: expected `layer`, `sample` or `phase`"
+  expect refusal(each("layer", "layer a over", "layer a under b", "layer a: b"))
+    == "line 1: expected `layer NAME` or `layer NAME over LAYER...`"
+  expect refusal("sample s in a") == "line 1: expected `sample NAME in LAYER: CURVE, CURVE...`"
+  expect refusal("phase: a") == "line 1: expected `phase NAME: LAYER...`"
+  expect refusal("layer a\u{1b}[2J") == "line 1: there's a control character"
+  expect curve_refusal(each("", "2450 +- 40", "2450 BCE +- 40,"))
+    .starts_with("line 2: expected a curve")
+}
+
+test "each number's range is checked" {
+  expect curve_refusal("60000 BCE +- 10000 weight 1e100, 5000 CE +- 1 weight 1e-100") == "accepted"
+  for year in ["60001 BCE", "5001 CE", "0 CE", "4000 BP"] {
+    expect curve_refusal("{year} +- 1") == "line 2: {year} isn't a year from 60000 BCE to 5000 CE"
+  }
+
+  for spread in ["0", "10001", "2.5"] {
+    expect curve_refusal("9 CE +- {spread}")
+      == "line 2: +- {spread} isn't a whole number of years from 1 to 10000"
+  }
+
+  for weight in ["0", "-1", "nan", "1e101"] {
+    expect curve_refusal("9 CE +- 1 weight {weight}")
+      == "line 2: weight {weight} isn't a number from 1e-100 to 1e100"
+  }
+}
+
+test "a damaged file is read or refused, with no panic" (position: u16, new_byte: u8?) {
+  var damaged = copy house.bytes
+  at = Int(position) % damaged.size
+  if new_byte is some(byte) { damaged[at] = byte } else { damaged.truncate(at) }
+  expect not refusal(damaged.utf8_lossy()).is_empty()
+}
