@@ -1,0 +1,70 @@
+// Made-up sites for the other tests, and what can be worked out about them without any chains.
+import sim
+import ./likelihood { Bell, Likelihood }
+import ./strata { Dates, Layer, Sample, Strata }
+
+fn any_bell() -> Bell {
+  Bell {
+    center: sim.one_of([Sim.below(6), Sim.below(300), Sim.below(300), -59_999, 5000]),
+    deviation: sim.one_of([1, 3, 40, 40, 10_000]),
+    weight: sim.one_of([1.0, 1.0, 0.2, 1.0e-100]),
+  }
+}
+
+// Has branches, layers with no samples, and curves that contradict the orderings.
+pub fn any_strata() -> Strata {
+  Strata.of(List.filled_by(1 + Sim.below(5), at => Layer {
+    name: "{at}",
+    below: List.filled_by(at, lower => lower).filter(_ => Sim.below(2) == 0),
+    samples: List.filled_by(Sim.below(3), i => Sample {
+      name: "{at}.{i}",
+      likelihood: Likelihood { bells: List.filled_by(1 + Sim.below(3), _ => any_bell()) },
+    }),
+  }))
+}
+
+fn years_beneath(strata: Strata, dates: Dates, at: Int) -> List<Int> {
+  strata.layers[at].below.flat_map(
+    lower => dates[lower].map(year => Int(year)) + years_beneath(strata, dates, lower)
+  )
+}
+
+pub fn expect_in_order(strata: Strata, dates: Dates) {
+  expect dates.map(years => years.size) == strata.layers.map(layer => layer.samples.size)
+  for at, years in dates {
+    expect years_beneath(strata, dates, at).all(earlier => years.all(year => earlier <= year))
+  }
+}
+
+// Small enough to weigh every set of dates. Its curves are so narrow that ties matter.
+pub const tiny = """
+  layer pit
+  layer fill over pit
+  layer floor over fill
+  sample a in pit: 10 CE +- 2 weight 2, 17 CE +- 1
+  sample b in pit: 12 CE +- 2
+  sample c in floor: 14 CE +- 3
+  phase Early: pit
+  phase Late: floor
+  """
+
+fn bell_height(year: Int, center: Int, deviation: Int) -> F64 {
+  (-0.5 * (F64(year - center) / F64(deviation)).powi(2)).exp() / F64(deviation)
+}
+
+// The exact chance of each value that `measure` can have, given the dates of a, b and c in `tiny`.
+pub fn exact_chances(measure: fn(Int, Int, Int) -> Int) -> Map<Int, F64> {
+  var chances = Map<Int, F64>(), total = 0.0
+  for c in 0..30 {
+    for a in 0..=c {
+      for b in 0..=c {
+        weight = (2.0 * bell_height(a, 10, 2) + bell_height(a, 17, 1)) * bell_height(b, 12, 2)
+          * bell_height(c, 14, 3)
+        chances.get_or_insert(measure(a, b, c), 0.0) += weight
+        total += weight
+      }
+    }
+  }
+
+  Map.of_pairs(chances.map((value, weight) => (value, weight / total)))
+}
