@@ -9,10 +9,15 @@ pub data Phase { name: Text, layers: List<Int> }
 // There's at least one sample in the site, and in each of its phases.
 pub type Site { pub readonly strata: Strata, pub readonly phases: List<Phase> }
 
-pub type Refusal = bad_line(number: Int, problem: Text) | circular(names: List<Text>) | no_samples
+pub type Refusal =
+  | not_utf8
+  | bad_line(number: Int, problem: Text)
+  | circular(names: List<Text>)
+  | no_samples
 
 pub fn Refusal.message(self) -> Text {
   match self {
+    :not_utf8 => "the file isn't UTF-8 text"
     :bad_line(number, problem) => "line {number}: {problem}"
     :circular(names) => "the orderings are circular: {names.join(" over ")} over {names[0]}"
     :no_samples => "there are no samples"
