@@ -35,13 +35,13 @@ inline fn Rngs.next(edit self) -> [u32; lanes] {
   bits
 }
 
-inline fn earlier_of(a: Row, b: Row) -> Row {
+pub inline fn earlier_of(a: Row, b: Row) -> Row {
   var row = a
   for k in 0..lanes { row[k] = min(a[k], b[k]) }
   row
 }
 
-inline fn later_of(a: Row, b: Row) -> Row {
+pub inline fn later_of(a: Row, b: Row) -> Row {
   var row = a
   for k in 0..lanes { row[k] = max(a[k], b[k]) }
   row
