@@ -21,6 +21,8 @@ fn Likelihood.weighted_mean(self, value: fn(Bell) -> F64) -> F64 {
   @bells.sum(bell => bell.weight * value(bell)) / @bells.sum(bell => F64(bell.weight))
 }
 
+pub fn Likelihood.mean(self) -> F64 { @weighted_mean(bell => F64(bell.center)) }
+
 fn normal_density(distance: Int, variance: Int) -> F64 {
   (-0.5 * F64(distance).powi(2) / F64(variance)).exp() / (tau * F64(variance)).sqrt()
 }
