@@ -37,6 +37,12 @@ pub data Findings {
   samples: List<SampleFinding>,
 }
 
+pub fn Findings.is_settled(self) -> Bool {
+  @phases.all(phase => phase.is_settled())
+    and @gaps.all(gap => gap.is_settled)
+    and @samples.all(sample => sample.is_settled)
+}
+
 pub fn Findings.of(site: Site, survey: Survey) -> Findings {
   phases = List.filled_by(site.phases.size, at => PhaseFinding {
     name: site.phases[at].name,

@@ -3,8 +3,11 @@ import cli
 import io
 import system
 import ./chain { Schedule }
+import ./findings { Findings }
 import ./replay
+import ./report
 import ./site { Site }
+import ./survey { Plan }
 
 // Narrows an excavation's radiocarbon dates by which layer lies over which.
 data Options {
@@ -15,8 +18,15 @@ data Options {
 }
 
 type Command =
+  | date(file: cli.FileOrDash, DateOptions)  // date the phases, their gaps and the samples
   | replay(file: cli.FileOrDash, seed: u64)  // print the sets of dates that one chain keeps
 
+data DateOptions {
+  chains: survey.ChainCount = 128,  // how many chains to run
+  seed: u32 = 1,                    // the chains' seeds count up from this many million
+}
+
+DateOptions is cli.Cli
 Options is cli.Cli { command as "COMMAND" }
 
 fn read_site(file: cli.FileOrDash) -> Site {
@@ -27,6 +37,12 @@ fn read_site(file: cli.FileOrDash) -> Site {
 fn run(options: Options) {
   schedule = Schedule { discard: options.discard, keep: options.keep, sweeps: options.sweeps }
   match options.command {
+    :date(file, date) => {
+      dug = read_site(file)
+      plan = Plan { seed: date.seed, chains: date.chains, schedule }
+      found = Findings.of(dug, survey.run(dug, plan))
+      io.with_stdout(add => add(report.text(found, plan)))
+    }
     :replay(file, seed) => {
       strata = read_site(file).strata
       io.with_stdout(add => replay.write(strata, schedule, seed, add))

@@ -28,9 +28,40 @@ test "a replay prints the same whole years every time, in order" with scenarios 
   })
 }
 
+test "the report's range can be worked out by replaying the seeds that it names" with scenarios {
+  with_tool(() => {
+    schedule = "--discard 2 --keep 40 --sweeps 5"
+    dated = run_command("date house --seed 9 --chains 2 {schedule}")
+    expect dated.exit_code == 0 and dated.stdout.contains("(seeds 9000000 to 9000001, {schedule})")
+
+    var pit_years = List<Int>()
+    for seed in [9_000_000, 9_000_001] {
+      replayed = run_command("replay house {seed} {schedule}")
+      pit_years += replayed.stdout.lines().filter_map(line => line.cut('\t').0.to_int())
+    }
+
+    pit_years.sort()
+    range = "{-pit_years[1]}-{-pit_years[77]} BCE"
+    expect dated.stdout.contains("\nCamp   {range}  {range}")
+  })
+}
+
+test "a phase is marked until its chains have run long enough to agree" with scenarios {
+  with_tool(() => {
+    hasty = run_command("date house --chains 32 --discard 0 --keep 4 --sweeps 1").stdout
+    expect hasty.lines().any(line => line.starts_with("Camp ") and line.ends_with("BCE  UNSETTLED"))
+    patient = run_command("date house --chains 32 --discard 20 --keep 100").stdout
+    expect not patient.contains("UNSETTLED")
+      and patient.ends_with("No sample disagrees with its layer.\n")
+  })
+}
+
 test "circular orderings are refused with the loop spelled out" with scenarios {
   with_tool(() => {
-    expect run_command("replay - 7", input: house.replace("layer pit", "layer pit over floor"))
+    expect run_command(
+      each("date -", "replay - 7"),
+      input: house.replace("layer pit", "layer pit over floor"),
+    )
       == CommandResult {
         exit_code: 1,
         stderr: "strata: the orderings are circular: pit over floor over pit\n",
@@ -54,6 +85,7 @@ test "an option outside its range is refused" with scenarios {
       expect run_command("replay house 7 {option}").exit_code == 2
     }
 
+    expect run_command("date house --chains 1").exit_code == 2
     expect run_command("--help").stdout.contains("usage")
   })
 }

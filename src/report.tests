@@ -1,0 +1,69 @@
+import ./chain { Schedule }
+import ./convergence { Disagreement }
+
+test "a gap that may be an overlap says so" {
+  expect gap_text(Interval { low: 0, high: 40 }) == "0-40 years"
+  expect gap_text(Interval { low: -40, high: -5 }) == "an overlap of 5-40 years"
+  expect gap_text(Interval { low: -40, high: 1 }) == "up to 1 year, or an overlap of up to 40"
+}
+
+fn decade(low: Int) -> Interval { Interval { low, high: low + 10 } }
+
+test "each finding has its place in the report" {
+  post = SampleFinding {
+    name: "post",
+    layer: "pit",
+    alone: decade(-9),
+    narrowed: decade(5),
+    agreement: 0.599,
+    misfit: :too_old,
+    is_settled: true,
+  }
+
+  slag = SampleFinding {
+    ..post,
+    name: "slag",
+    agreement: 0.1,
+    misfit: :too_young,
+    is_settled: false,
+  }
+
+  disagreement = Disagreement { r_hat: 1.5, lowest_seed: 2_000_003, highest_seed: 2_000_001 }
+  found = Findings {
+    phases: [
+      PhaseFinding { name: "Camp", start: decade(10), end: decade(30), dispute: none },
+      PhaseFinding {
+        name: "Kiln",
+        start: decade(50),
+        end: decade(70),
+        dispute: Dispute { about: "its end", disagreement },
+      },
+    ],
+    gaps: [GapFinding { between: ("Camp", "Kiln"), years: decade(15), is_settled: false }],
+    samples: [post, slag],
+  }
+
+  plan = Plan { seed: 2, chains: 5, schedule: Schedule { discard: 1, keep: 4, sweeps: 3 } }
+  expect text(found, plan) == """
+    95% ranges from 5 chains (seeds 2000000 to 2000004, --discard 1 --keep 4 --sweeps 3)
+
+    Phase  Start     End
+    Camp   10-20 CE  30-40 CE
+    Kiln   50-60 CE  70-80 CE  UNSETTLED
+
+    Between  And   Gap
+    Camp     Kiln  15-25 years  UNSETTLED
+
+    Sample  Layer  Alone        In order  Agreement
+    post    pit    10 BCE-1 CE  5-15 CE   59%
+    slag    pit    10 BCE-1 CE  5-15 CE   10%        UNSETTLED
+
+    Samples that disagree with their layer:
+      slag is too young for pit
+      post is too old for pit
+
+    Don't rely on what's UNSETTLED. Try more --sweeps, or leave out a sample that disagrees.
+      Kiln: the chains disagree about its end (R-hat 1.50), most of all 2000003 and 2000001
+
+    """
+}
