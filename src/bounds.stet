@@ -3,7 +3,34 @@
 import ./calendar { Year, first_year, last_year }
 import ./strata { Dates, Strata }
 
+// Nothing beneath the layer is later than `floor`.
+pub spec fn is_floor(strata: Strata, dates: [List<Year>], at: Int, floor: Int) -> Bool {
+  every lower in 0..dates.size {
+    if strata.lies_over(at, lower) {
+      every year in dates[lower] { year <= floor }
+    }
+  }
+}
+
+// Nothing above the layer is earlier than `ceiling`.
+pub spec fn is_ceiling(strata: Strata, dates: [List<Year>], at: Int, ceiling: Int) -> Bool {
+  every upper in 0..dates.size {
+    if strata.lies_over(upper, at) {
+      every year in dates[upper] { ceiling <= year }
+    }
+  }
+}
+
+// Nothing in or beneath each of the first layers is later than its top.
+pub spec fn are_tops(strata: Strata, dates: [List<Year>], tops: [Year]) -> Bool {
+  tops.size <= dates.size and every at, top in tops {
+    is_floor(strata, dates, at, top) and every year in dates[at] { year <= top }
+  }
+}
+
 fn earliest_of(years: [Year], ceiling: Year) -> Year {
+  claim result <= ceiling and every year in years { result <= year }
+
   var earliest = ceiling
   for year in years { earliest = min(earliest, year) }
   earliest
@@ -11,6 +38,8 @@ fn earliest_of(years: [Year], ceiling: Year) -> Year {
 
 // A layer's *top* is the latest date in it or beneath it.
 pub fn top_of(years: [Year], floor: Year) -> Year {
+  claim floor <= result and every year in years { year <= result }
+
   var top = floor
   for year in years { top = max(top, year) }
   top
@@ -18,16 +47,86 @@ pub fn top_of(years: [Year], floor: Year) -> Year {
 
 // The floor of the next layer up, given the tops of all the layers that come before it.
 pub fn next_floor(strata: Strata, tops: [Year]) -> Year {
+  require tops.size < strata.layers.size
+  claim every lower in strata.layers[tops.size].below { tops[lower] <= result }
+
   var floor: Year = first_year
   for lower in strata.layers[tops.size].below { floor = max(floor, tops[lower]) }
   floor
 }
 
+// The limits of the layers directly below this one are no later than its own, or than its dates.
+spec fn passes_down(strata: Strata, dates: [List<Year>], limits: [Year], at: Int) -> Bool {
+  require 0 <= at < strata.layers.size and dates.size == limits.size == strata.layers.size
+
+  every lower in strata.layers[at].below {
+    limits[lower] <= limits[at] and every year in dates[at] { limits[lower] <= year }
+  }
+}
+
+proof fn passes_all_the_way(
+  strata: Strata,
+  dates: [List<Year>],
+  limits: [Year],
+  upper: Int,
+  lower: Int,
+) {
+  require dates.size == limits.size == strata.layers.size
+  require every at in 0..limits.size { passes_down(strata, dates, limits, at) }
+  claim if strata.lies_over(upper, lower) {
+    limits[lower] <= limits[upper] and every year in dates[upper] { limits[lower] <= year }
+  }
+
+  decreases upper
+
+  if strata.lies_over(upper, lower) {
+    prove every next in strata.layers[upper].below {
+      if strata.lies_over(next, lower) { limits[lower] <= limits[next] }
+    } by {
+      passes_all_the_way(strata, dates, limits, next, lower)
+    }
+
+    prove passes_down(strata, dates, limits, upper)
+  }
+}
+
 pub fn ceilings(strata: Strata, dates: Dates) -> List<Year> {
+  require dates.size == strata.layers.size
+  claim result.size == dates.size
+  claim every at, ceiling in result { is_ceiling(strata, dates, at, ceiling) }
+  claim every lower in 0..dates.size {
+    every upper in 0..dates.size {
+      if strata.lies_over(upper, lower) { result[lower] <= result[upper] }
+    }
+  }
+
   var found = List<Year>.filled(strata.layers.size, last_year)
   for at in reverse 0..strata.layers.size {
+    invariant found.size == dates.size
+    invariant every done in at..dates.size { passes_down(strata, dates, found, done) }
+
     earliest = earliest_of(dates[at], found[at])
-    for lower in strata.layers[at].below { found[lower] = min(found[lower], earliest) }
+    spec before = found
+    for count, lower in strata.layers[at].below {
+      invariant found.size == before.size
+      invariant every other in 0..found.size {
+        found[other] <= before[other] and (other < at or found[other] == before[other])
+      }
+
+      invariant every done in strata.layers[at].below[..count] { found[done] <= earliest }
+
+      found[lower] = min(found[lower], earliest)
+    }
+  }
+
+  prove every lower in 0..dates.size {
+    every upper in 0..dates.size {
+      if strata.lies_over(upper, lower) {
+        found[lower] <= found[upper] and every year in dates[upper] { found[lower] <= year }
+      }
+    }
+  } by {
+    passes_all_the_way(strata, dates, found, upper, lower)
   }
 
   found
@@ -35,18 +134,39 @@ pub fn ceilings(strata: Strata, dates: Dates) -> List<Year> {
 
 // Makes any dates obey the orderings, by moving some of them later.
 pub fn push_later(strata: Strata, edit dates: Dates) {
+  require dates.size == strata.layers.size
+  claim strata.is_obeyed_by(dates)
+
   var tops = List<Year>()
-  for edit years in dates {
+  for at in 0..strata.layers.size {
+    invariant dates.size == strata.layers.size
+    invariant tops.size == at and are_tops(strata, dates, tops)
+    invariant every done in 0..at {
+      every year in dates[done] { is_floor(strata, dates, done, year) }
+    }
+
     floor = next_floor(strata, tops)
-    for edit year in years { year = max(year, floor) }
-    tops.push(top_of(years, floor))
+    prove is_floor(strata, dates, at, floor)
+    for edit year in dates[at] { year = max(year, floor) }
+    prove is_floor(strata, dates, at, floor)
+    tops.push(top_of(dates[at], floor))
   }
 }
 
 // Makes any dates obey the orderings, by moving some of them earlier.
 pub fn push_earlier(strata: Strata, edit dates: Dates) {
+  require dates.size == strata.layers.size
+  claim strata.is_obeyed_by(dates)
+
   limits = ceilings(strata, dates)
   for at, ceiling in limits {
+    invariant dates.size == limits.size
+    invariant every done in 0..at {
+      every year in dates[done] { year <= limits[done] }
+    }
+
+    invariant every layer, limit in limits { is_ceiling(strata, dates, layer, limit) }
+
     for edit year in dates[at] { year = min(year, ceiling) }
   }
 }

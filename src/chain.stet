@@ -26,6 +26,8 @@ pub fn targets_of(strata: Strata) -> Targets {
 // About half of the chains start too early and the rest too late, so that chains which can't forget
 // their start will disagree.
 pub fn starting_dates(strata: Strata, edit rng: Rng) -> Dates {
+  claim strata.is_obeyed_by(result)
+
   var dates: Dates = []
   for layer in strata.layers {
     var years = List<Year>()
@@ -54,6 +56,8 @@ fn nudge_layer(
   sweep: Size,
   edit rng: Rng,
 ) {
+  claim every at, year in years { year == (old years)[at] or floor <= year <= ceiling }
+
   for at, edit year in years {
     target = targets[at]
     proposed = metropolis.propose(year, floor, ceiling, target.reach(sweep), rng.next())
@@ -65,13 +69,30 @@ fn nudge_layer(
 // Goes from the bottom up, so the dates that set a layer's ceiling haven't moved when its turn
 // comes.
 fn nudge_all(strata: Strata, targets: Targets, edit dates: Dates, sweep: Size, edit rng: Rng) {
+  proved require strata.is_obeyed_by(dates)
+  claim strata.is_obeyed_by(dates)
+
   ceilings = bounds.ceilings(strata, dates)
   var tops = List<Year>()
   for at, ceiling in ceilings {
+    invariant strata.is_obeyed_by(dates)
+    invariant tops.size == at and bounds.are_tops(strata, dates, tops)
+    invariant every next in at..ceilings.size {
+      bounds.is_ceiling(strata, dates, next, ceilings[next])
+    }
+
     floor = bounds.next_floor(strata, tops)
+    prove bounds.is_floor(strata, dates, at, floor)
     nudge_layer(targets[at], edit dates[at], floor, ceiling, sweep, edit rng)
     tops.push(bounds.top_of(dates[at], floor))
   }
+}
+
+// Every kept set leaves through here, so none can break an ordering.
+fn hand_over<E>(strata: Strata, dates: Dates, keep: fn(Dates) fails E) {
+  proved require strata.is_obeyed_by(dates)
+
+  keep(dates)
 }
 
 // Runs the chain that has this seed, and passes each set of dates that it keeps to `keep`.
@@ -80,10 +101,14 @@ pub fn run<E>(strata: Strata, schedule: Schedule, seed: u64, keep: fn(Dates) fai
   var rng = Rng(seed)
   var dates = starting_dates(strata, edit rng)
   for set in 0..schedule.discard + schedule.keep {
+    invariant strata.is_obeyed_by(dates)
+
     for sweep in set * schedule.sweeps..(set + 1) * schedule.sweeps {
+      invariant strata.is_obeyed_by(dates)
+
       nudge_all(strata, targets, edit dates, sweep, edit rng)
     }
 
-    if set >= schedule.discard { keep(dates) }
+    if set >= schedule.discard { hand_over(strata, dates, keep) }
   }
 }

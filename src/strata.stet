@@ -57,7 +57,7 @@ pub spec fn Strata.lies_over(self, upper: Int, lower: Int) -> Bool {
 
 // Whether no sample is older than one in a layer beneath it.
 pub spec fn Strata.is_obeyed_by(self, dates: [List<Year>]) -> Bool {
-  every upper in 0..dates.size {
+  dates.size == @layers.size and every upper in 0..dates.size {
     every lower in 0..dates.size {
       if @lies_over(upper, lower) {
         every later in dates[upper] {
