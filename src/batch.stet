@@ -6,8 +6,10 @@ import arrays
 import ./calendar { Year, first_year, last_year }
 import ./chain { Schedule, Targets }
 import ./metropolis { Target }
-import ./strata { Strata }
+import ./strata { Dates, Strata }
 import ./xoshiro { Rng }
+
+part proofs/batch
 
 // A row is two AVX-512 vectors or four AVX2 ones. A move is one long run of dependent
 // instructions, so a single vector would leave the processor waiting.
@@ -19,6 +21,23 @@ type Costs = [F32; lanes]
 
 // For each layer, a row for each of its samples.
 pub type Rows = List<List<Row>>
+
+pub spec fn is_no_later(a: Row, b: Row) -> Bool {
+  every k in 0..lanes { a[k] <= b[k] }
+}
+
+// Whether, in every lane, no sample is older than one in a layer beneath it.
+pub spec fn all_obey(strata: Strata, rows: [List<Row>]) -> Bool {
+  rows.size == strata.layers.size and every upper in 0..rows.size {
+    every lower in 0..rows.size {
+      if strata.lies_over(upper, lower) {
+        every later in rows[upper] {
+          every earlier in rows[lower] { is_no_later(earlier, later) }
+        }
+      }
+    }
+  }
+}
 
 type Rngs { a: [u32; lanes], b: [u32; lanes], c: [u32; lanes], d: [u32; lanes] }
 
@@ -36,12 +55,16 @@ inline fn Rngs.next(edit self) -> [u32; lanes] {
 }
 
 pub inline fn earlier_of(a: Row, b: Row) -> Row {
+  claim every k in 0..lanes { result[k] == min(a[k], b[k]) }
+
   var row = a
   for k in 0..lanes { row[k] = min(a[k], b[k]) }
   row
 }
 
 pub inline fn later_of(a: Row, b: Row) -> Row {
+  claim every k in 0..lanes { result[k] == max(a[k], b[k]) }
+
   var row = a
   for k in 0..lanes { row[k] = max(a[k], b[k]) }
   row
@@ -69,6 +92,8 @@ inline fn nudge(
   sweep: Size,
   edit rngs: Rngs,
 ) {
+  claim stays_within(old row, row, floor, ceiling)
+
   reach = target.reach(sweep)
   step_bits = rngs.next()
   chance_bits = rngs.next()
@@ -87,12 +112,87 @@ inline fn nudge(
   }
 }
 
+// Returns the layer's top.
+inline fn nudge_layer(
+  targets: [Target],
+  edit rows: [Row],
+  edit costs: [Costs],
+  floor: Row,
+  ceiling: Row,
+  sweep: Size,
+  edit rngs: Rngs,
+) -> Row {
+  claim every i, row in rows { stays_within((old rows)[i], row, floor, ceiling) }
+  claim is_no_later(floor, result) and every row in rows { is_no_later(row, result) }
+
+  var top = floor
+  for i in 0..rows.size {
+    invariant every done in 0..i { stays_within((old rows)[done], rows[done], floor, ceiling) }
+    invariant every next in i..rows.size { rows[next] == (old rows)[next] }
+    invariant is_no_later(floor, top) and every done in 0..i { is_no_later(rows[done], top) }
+
+    nudge(targets[i], edit rows[i], edit costs[i], floor, ceiling, sweep, edit rngs)
+    top = later_of(top, rows[i])
+  }
+
+  top
+}
+
+inline fn earliest_of(rows: [Row], ceiling: Row) -> Row {
+  claim is_no_later(result, ceiling) and every row in rows { is_no_later(result, row) }
+
+  var earliest = ceiling
+  for i, row in rows {
+    invariant is_no_later(earliest, ceiling)
+      and every done in rows[..i] { is_no_later(earliest, done) }
+
+    earliest = earlier_of(earliest, row)
+  }
+
+  earliest
+}
+
+inline fn floor_over(below: [Int], tops: [Row]) -> Row {
+  proved require every lower in below { 0 <= lower < tops.size }
+  claim every lower in below { is_no_later(tops[lower], result) }
+
+  var floor: Row = [first_year; lanes]
+  for i, lower in below {
+    invariant every done in below[..i] { is_no_later(tops[done], floor) }
+
+    floor = later_of(floor, tops[lower])
+  }
+
+  floor
+}
+
 inline fn find_ceilings(strata: Strata, rows: Rows, edit ceilings: [Row]) {
+  require rows.size == ceilings.size == strata.layers.size
+  claim every at, ceiling in ceilings { is_ceiling(strata, rows, at, ceiling) }
+
   ceilings.fill([last_year; lanes])
   for at in reverse 0..strata.layers.size {
-    var earliest = ceilings[at]
-    for row in rows[at] { earliest = earlier_of(earliest, row) }
-    for lower in strata.layers[at].below { ceilings[lower] = earlier_of(ceilings[lower], earliest) }
+    invariant every done in at..rows.size { passes_down(strata, rows, ceilings, done) }
+
+    earliest = earliest_of(rows[at], ceilings[at])
+    spec before = ceilings
+    for i, lower in strata.layers[at].below {
+      invariant every other in 0..ceilings.size { is_no_later(ceilings[other], before[other]) }
+      invariant every other in at..ceilings.size { ceilings[other] == before[other] }
+      invariant every done in strata.layers[at].below[..i] { is_no_later(ceilings[done], earliest) }
+
+      ceilings[lower] = earlier_of(ceilings[lower], earliest)
+    }
+  }
+
+  prove every lower in 0..rows.size {
+    every upper in 0..rows.size {
+      if strata.lies_over(upper, lower) {
+        every row in rows[upper] { is_no_later(ceilings[lower], row) }
+      }
+    }
+  } by {
+    passes_all_the_way(strata, rows, ceilings, upper, lower)
   }
 }
 
@@ -106,41 +206,57 @@ simd fn nudge_all(
   sweep: Size,
   edit work: Workspace,
 ) {
+  require work.tops.size == work.ceilings.size == rows.size
+  proved require all_obey(strata, rows)
+  claim all_obey(strata, rows)
+
   find_ceilings(strata, rows, edit work.ceilings)
   for at, layer in strata.layers {
-    var floor: Row = [first_year; lanes]
-    for lower in layer.below { floor = later_of(floor, work.tops[lower]) }
+    invariant work.tops.size == work.ceilings.size == rows.size
+    invariant all_obey(strata, rows)
+    invariant every done in 0..at { is_top(strata, rows, done, work.tops[done]) }
+    invariant every next in at..rows.size { is_ceiling(strata, rows, next, work.ceilings[next]) }
 
-    var top = floor
-    for i, edit row in rows[at] {
-      nudge(
-        targets[at][i],
-        edit row,
-        edit work.costs[at][i],
-        floor,
-        work.ceilings[at],
-        sweep,
-        edit work.rngs,
-      )
-      top = later_of(top, row)
-    }
-
-    work.tops[at] = top
+    floor = floor_over(layer.below, work.tops)
+    prove is_floor(strata, rows, at, floor)
+    work.tops[at] = nudge_layer(
+      targets[at],
+      edit rows[at],
+      edit work.costs[at],
+      floor,
+      work.ceilings[at],
+      sweep,
+      edit work.rngs,
+    )
+    prove is_floor(strata, rows, at, floor)
   }
 }
 
 fn starting_rows(strata: Strata, first_seed: u64, edit rngs: Rngs) -> Rows {
-  var rows: Rows = strata.layers.map(layer => List<Row>.filled(layer.samples.size, [0; lanes]))
-  for lane in 0..lanes {
-    var rng = Rng(first_seed + u64(lane))
-    for at, years in chain.starting_dates(strata, edit rng) {
-      for i, year in years { rows[at][i][lane] = year }
-    }
+  claim all_obey(strata, result)
 
+  var starts = List<Dates>()
+  for lane in 0..lanes {
+    invariant every dates in starts { strata.is_obeyed_by(dates) }
+
+    var rng = Rng(first_seed + u64(lane))
+    starts.push(chain.starting_dates(strata, edit rng))
     rngs.set(lane, rng)
   }
 
-  rows
+  List.filled_by(strata.layers.size, at => {
+    List.filled_by(strata.layers[at].samples.size, i => row_across(starts, at, i))
+  })
+}
+
+fn row_across(sets: [Dates], at: Size, i: Size) -> Row {
+  claim every k in 0..lanes {
+    k < sets.size and at < sets[k].size and i < sets[k][at].size and result[k] == sets[k][at][i]
+  }
+
+  var row: Row = [0; lanes]
+  for k in 0..lanes { row[k] = sets[k][at][i] }
+  row
 }
 
 fn Workspace.new(targets: Targets, rows: Rows, rngs: Rngs) -> Workspace {
@@ -155,6 +271,13 @@ fn Workspace.new(targets: Targets, rows: Rows, rngs: Rngs) -> Workspace {
   Workspace { costs, rngs, ceilings: blank, tops: blank }
 }
 
+// Every kept set leaves through here, so none can break an ordering.
+fn hand_over(strata: Strata, rows: Rows, keep: fn(Rows)) {
+  proved require all_obey(strata, rows)
+
+  keep(rows)
+}
+
 // Runs the chains whose seeds count up from `first_seed`, and passes their kept dates to `keep`.
 pub fn run(strata: Strata, schedule: Schedule, first_seed: u64, keep: fn(Rows)) {
   targets = chain.targets_of(strata)
@@ -162,10 +285,14 @@ pub fn run(strata: Strata, schedule: Schedule, first_seed: u64, keep: fn(Rows)) 
   var rows = starting_rows(strata, first_seed, edit rngs)
   var work = Workspace(targets, rows, rngs)
   for set in 0..schedule.discard + schedule.keep {
+    invariant all_obey(strata, rows)
+
     for sweep in set * schedule.sweeps..(set + 1) * schedule.sweeps {
+      invariant all_obey(strata, rows)
+
       nudge_all(strata, targets, edit rows, sweep, edit work)
     }
 
-    if set >= schedule.discard { keep(rows) }
+    if set >= schedule.discard { hand_over(strata, rows, keep) }
   }
 }

@@ -1,0 +1,65 @@
+// The terms of the proof that lanes stay in order. They're those of bounds.stet, for whole rows.
+part of batch
+
+// Each lane's date either stayed put, or moved to somewhere between its floor and its ceiling.
+spec fn stays_within(before: Row, after: Row, floor: Row, ceiling: Row) -> Bool {
+  every k in 0..lanes { after[k] == before[k] or floor[k] <= after[k] <= ceiling[k] }
+}
+
+spec fn is_floor(strata: Strata, rows: [List<Row>], at: Int, floor: Row) -> Bool {
+  every lower in 0..rows.size {
+    if strata.lies_over(at, lower) {
+      every row in rows[lower] { is_no_later(row, floor) }
+    }
+  }
+}
+
+spec fn is_ceiling(strata: Strata, rows: [List<Row>], at: Int, ceiling: Row) -> Bool {
+  every upper in 0..rows.size {
+    if strata.lies_over(upper, at) {
+      every row in rows[upper] { is_no_later(ceiling, row) }
+    }
+  }
+}
+
+spec fn is_top(strata: Strata, rows: [List<Row>], at: Int, top: Row) -> Bool {
+  0 <= at < rows.size
+    and is_floor(strata, rows, at, top)
+    and every row in rows[at] { is_no_later(row, top) }
+}
+
+spec fn passes_down(strata: Strata, rows: [List<Row>], limits: [Row], at: Int) -> Bool {
+  require 0 <= at < strata.layers.size and rows.size == limits.size == strata.layers.size
+
+  every lower in strata.layers[at].below {
+    is_no_later(limits[lower], limits[at])
+      and every row in rows[at] { is_no_later(limits[lower], row) }
+  }
+}
+
+proof fn passes_all_the_way(
+  strata: Strata,
+  rows: [List<Row>],
+  limits: [Row],
+  upper: Int,
+  lower: Int,
+) {
+  require rows.size == limits.size == strata.layers.size
+  require every at in 0..limits.size { passes_down(strata, rows, limits, at) }
+  claim if strata.lies_over(upper, lower) {
+    is_no_later(limits[lower], limits[upper])
+      and every row in rows[upper] { is_no_later(limits[lower], row) }
+  }
+
+  decreases upper
+
+  if strata.lies_over(upper, lower) {
+    prove every next in strata.layers[upper].below {
+      if strata.lies_over(next, lower) { is_no_later(limits[lower], limits[next]) }
+    } by {
+      passes_all_the_way(strata, rows, limits, next, lower)
+    }
+
+    prove passes_down(strata, rows, limits, upper)
+  }
+}
