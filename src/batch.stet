@@ -127,10 +127,6 @@ inline fn nudge_layer(
 
   var top = floor
   for i in 0..rows.size {
-    invariant every done in 0..i { stays_within((old rows)[done], rows[done], floor, ceiling) }
-    invariant every next in i..rows.size { rows[next] == (old rows)[next] }
-    invariant is_no_later(floor, top) and every done in 0..i { is_no_later(rows[done], top) }
-
     nudge(targets[i], edit rows[i], edit costs[i], floor, ceiling, sweep, edit rngs)
     top = later_of(top, rows[i])
   }
@@ -142,12 +138,7 @@ inline fn earliest_of(rows: [Row], ceiling: Row) -> Row {
   claim is_no_later(result, ceiling) and every row in rows { is_no_later(result, row) }
 
   var earliest = ceiling
-  for i, row in rows {
-    invariant is_no_later(earliest, ceiling)
-      and every done in rows[..i] { is_no_later(earliest, done) }
-
-    earliest = earlier_of(earliest, row)
-  }
+  for row in rows { earliest = earlier_of(earliest, row) }
 
   earliest
 }
@@ -157,11 +148,7 @@ inline fn floor_over(below: [Int], tops: [Row]) -> Row {
   claim every lower in below { is_no_later(tops[lower], result) }
 
   var floor: Row = [first_year; lanes]
-  for i, lower in below {
-    invariant every done in below[..i] { is_no_later(tops[done], floor) }
-
-    floor = later_of(floor, tops[lower])
-  }
+  for lower in below { floor = later_of(floor, tops[lower]) }
 
   floor
 }
@@ -172,6 +159,7 @@ inline fn find_ceilings(strata: Strata, rows: Rows, edit ceilings: [Row]) {
 
   ceilings.fill([last_year; lanes])
   for at in reverse 0..strata.layers.size {
+    // A layer's ceiling is final by its turn, since only the layers above it can lower that.
     invariant every done in at..rows.size { passes_down(strata, rows, ceilings, done) }
 
     earliest = earliest_of(rows[at], ceilings[at])
@@ -212,10 +200,9 @@ simd fn nudge_all(
 
   find_ceilings(strata, rows, edit work.ceilings)
   for at, layer in strata.layers {
-    invariant work.tops.size == work.ceilings.size == rows.size
+    // The dates are in order after every layer, and not just at the end of a sweep.
     invariant all_obey(strata, rows)
     invariant every done in 0..at { is_top(strata, rows, done, work.tops[done]) }
-    invariant every next in at..rows.size { is_ceiling(strata, rows, next, work.ceilings[next]) }
 
     floor = floor_over(layer.below, work.tops)
     prove is_floor(strata, rows, at, floor)
@@ -228,7 +215,6 @@ simd fn nudge_all(
       sweep,
       edit work.rngs,
     )
-    prove is_floor(strata, rows, at, floor)
   }
 }
 
@@ -237,8 +223,6 @@ fn starting_rows(strata: Strata, first_seed: u64, edit rngs: Rngs) -> Rows {
 
   var starts = List<Dates>()
   for lane in 0..lanes {
-    invariant every dates in starts { strata.is_obeyed_by(dates) }
-
     var rng = Rng(first_seed + u64(lane))
     starts.push(chain.starting_dates(strata, edit rng))
     rngs.set(lane, rng)
@@ -285,11 +269,7 @@ pub fn run(strata: Strata, schedule: Schedule, first_seed: u64, keep: fn(Rows)) 
   var rows = starting_rows(strata, first_seed, edit rngs)
   var work = Workspace(targets, rows, rngs)
   for set in 0..schedule.discard + schedule.keep {
-    invariant all_obey(strata, rows)
-
     for sweep in set * schedule.sweeps..(set + 1) * schedule.sweeps {
-      invariant all_obey(strata, rows)
-
       nudge_all(strata, targets, edit rows, sweep, edit work)
     }
 

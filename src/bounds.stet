@@ -85,8 +85,6 @@ proof fn passes_all_the_way(
     } by {
       passes_all_the_way(strata, dates, limits, next, lower)
     }
-
-    prove passes_down(strata, dates, limits, upper)
   }
 }
 
@@ -102,13 +100,12 @@ pub fn ceilings(strata: Strata, dates: Dates) -> List<Year> {
 
   var found = List<Year>.filled(strata.layers.size, last_year)
   for at in reverse 0..strata.layers.size {
-    invariant found.size == dates.size
+    // A layer's ceiling is final by its turn, since only the layers above it can lower that.
     invariant every done in at..dates.size { passes_down(strata, dates, found, done) }
 
     earliest = earliest_of(dates[at], found[at])
     spec before = found
     for count, lower in strata.layers[at].below {
-      invariant found.size == before.size
       invariant every other in 0..found.size {
         found[other] <= before[other] and (other < at or found[other] == before[other])
       }
@@ -139,7 +136,6 @@ pub fn push_later(strata: Strata, edit dates: Dates) {
 
   var tops = List<Year>()
   for at in 0..strata.layers.size {
-    invariant dates.size == strata.layers.size
     invariant tops.size == at and are_tops(strata, dates, tops)
     invariant every done in 0..at {
       every year in dates[done] { is_floor(strata, dates, done, year) }
@@ -148,7 +144,6 @@ pub fn push_later(strata: Strata, edit dates: Dates) {
     floor = next_floor(strata, tops)
     prove is_floor(strata, dates, at, floor)
     for edit year in dates[at] { year = max(year, floor) }
-    prove is_floor(strata, dates, at, floor)
     tops.push(top_of(dates[at], floor))
   }
 }
@@ -160,7 +155,6 @@ pub fn push_earlier(strata: Strata, edit dates: Dates) {
 
   limits = ceilings(strata, dates)
   for at, ceiling in limits {
-    invariant dates.size == limits.size
     invariant every done in 0..at {
       every year in dates[done] { year <= limits[done] }
     }

@@ -75,14 +75,11 @@ fn nudge_all(strata: Strata, targets: Targets, edit dates: Dates, sweep: Size, e
   ceilings = bounds.ceilings(strata, dates)
   var tops = List<Year>()
   for at, ceiling in ceilings {
+    // The dates are in order after every layer, and not just at the end of a sweep.
     invariant strata.is_obeyed_by(dates)
     invariant tops.size == at and bounds.are_tops(strata, dates, tops)
-    invariant every next in at..ceilings.size {
-      bounds.is_ceiling(strata, dates, next, ceilings[next])
-    }
 
     floor = bounds.next_floor(strata, tops)
-    prove bounds.is_floor(strata, dates, at, floor)
     nudge_layer(targets[at], edit dates[at], floor, ceiling, sweep, edit rng)
     tops.push(bounds.top_of(dates[at], floor))
   }
@@ -101,11 +98,7 @@ pub fn run<E>(strata: Strata, schedule: Schedule, seed: u64, keep: fn(Dates) fai
   var rng = Rng(seed)
   var dates = starting_dates(strata, edit rng)
   for set in 0..schedule.discard + schedule.keep {
-    invariant strata.is_obeyed_by(dates)
-
     for sweep in set * schedule.sweeps..(set + 1) * schedule.sweeps {
-      invariant strata.is_obeyed_by(dates)
-
       nudge_all(strata, targets, edit dates, sweep, edit rng)
     }
 

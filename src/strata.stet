@@ -32,9 +32,6 @@ pub fn Strata.of(layers: [Layer]) -> Strata {
   var new_positions = Map<Int, Size>(), sorted = List<Layer>()
   for at in order {
     invariant every _, position in new_positions { position < sorted.size }
-    invariant every position, layer in sorted {
-      every lower in layer.below { 0 <= lower < position }
-    }
 
     below = layers[at].below.map(lower => Int(new_positions[lower]))
     new_positions[at] = sorted.size

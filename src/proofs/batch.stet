@@ -59,7 +59,5 @@ proof fn passes_all_the_way(
     } by {
       passes_all_the_way(strata, rows, limits, next, lower)
     }
-
-    prove passes_down(strata, rows, limits, upper)
   }
 }
