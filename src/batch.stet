@@ -2,7 +2,6 @@
 //
 // Every lane moves the same sample at the same time, with its own dates and random numbers, so
 // nothing is gathered or shuffled. Each lane gives exactly what chain.stet gives for its seed.
-import arrays
 import ./calendar { Year, first_year, last_year }
 import ./chain { Schedule, Targets }
 import ./metropolis { Target }
@@ -243,14 +242,17 @@ fn row_across(sets: [Dates], at: Size, i: Size) -> Row {
   row
 }
 
+fn starting_costs(targets: [Target], rows: [Row]) -> List<Costs> {
+  var costs = List<Costs>.filled(rows.size, [0.0; lanes])
+  for i, row in rows {
+    for k in 0..lanes { costs[i][k] = targets[i].cost(row[k]) }
+  }
+
+  costs
+}
+
 fn Workspace.new(targets: Targets, rows: Rows, rngs: Rngs) -> Workspace {
-  costs = List.filled_by(
-    rows.size,
-    at => List.filled_by(
-      rows[at].size,
-      i => arrays.map(rows[at][i], year => targets[at][i].cost(year)),
-    ),
-  )
+  costs = List.filled_by(rows.size, at => starting_costs(targets[at], rows[at]))
   blank = List<Row>.filled(rows.size, [0; lanes])
   Workspace { costs, rngs, ceilings: blank, tops: blank }
 }

@@ -52,6 +52,8 @@ type Mistake { problem: Text }
 pub fn parse(text: Str) -> Site {
   lines = parse_lines(text)
   check_names(lines)
+
+  // allow(slow-guard): It goes through the orderings once for each file.
   sorted = Strata.of(gather_layers(lines)) catch found { fail Refusal.circular(found.names) }
   if sorted.sample_count() == 0 { fail Refusal.no_samples }
   Site { strata: sorted, phases: gather_phases(lines, sorted.layers) }
