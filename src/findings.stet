@@ -64,6 +64,12 @@ fn dispute_over(about: Str, tally: Tally) -> Dispute? {
 }
 
 fn worst_dispute(site: Site, survey: Survey, phase: Size) -> Dispute? {
+  // A phase never passes as settled if its chains disagree about its start or its end.
+  claim if result is none {
+    survey.starts[phase].convergence.disagreement() is none
+      and survey.ends[phase].convergence.disagreement() is none
+  }
+
   var disputes: List<Dispute?> = [
     dispute_over("its start", survey.starts[phase]),
     dispute_over("its end", survey.ends[phase]),
