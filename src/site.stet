@@ -100,9 +100,10 @@ table expected_form(keyword: Str) -> Str {
 }
 
 fn parse_bell(curve: Str) -> Bell {
-  (year, era, spread, share) = match curve.words().list() {
-    [y, e, "+-" | "±", s] => (y, e, s, "1"[..])
-    [y, e, "+-" | "±", s, "weight", w] => (y, e, s, w)
+  spaced = curve.replace("±", "+-").replace("+-", " +- ")
+  (year, era, spread, share) = match spaced.words().list() {
+    [y, e, "+-", s] => (y, e, s, "1"[..])
+    [y, e, "+-", s, "weight", w] => (y, e, s, w)
     else => fail Mistake {
       problem: "expected a curve like `2450 BCE +- 40` or `2450 BCE +- 40 weight 0.3`",
     }

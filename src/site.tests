@@ -32,6 +32,10 @@ test "a byte-order mark, CR LF and tabs make no difference" {
   expect parse("\u{feff}" + house.replace("\n", "\r\n").replace(" ", "\t")) == parse(house)
 }
 
+test "a plus-or-minus sign needs no spaces around it" {
+  expect parse(house.replace(" +- ", "+-").replace("± ", "±")) == parse(house)
+}
+
 test "a loop is spelled out" {
   expect refusal("layer a over b\nlayer b over c\nlayer c over a")
     == "the orderings are circular: a over b over c over a"
