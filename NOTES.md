@@ -19,3 +19,20 @@
 5. A phase whose chains disagree is marked unsettled.
 6. The ranges are those that the curves and the orderings imply: the chains favor no years of their own.
 7. A sample that disagrees with its layer is named.
+
+## Other rules
+- A range leaves out 2.5% at each end, and is one stretch of years even if the dates have two humps.
+- There's no year 0. BC and AD may be written for BCE and CE. BP is refused, since it usually marks a
+  date that hasn't been calibrated.
+- A curve's center is a whole year from 60000 BCE to 5000 CE, its deviation is 1 to 10,000 whole
+  years, and its weight is from 1e-100 to 1e100.
+- Every layer has to be declared. A layer's or a sample's name is one word, no name has `#`, `:` or
+  a control character, and no two layers, samples or phases share one.
+- Samples in one layer have no order among themselves.
+- A site or a phase with no samples is refused. A layer may be in several phases, or in none.
+- A gap is the same whichever of its two phases is listed first. If they overlap, that's reported.
+- A phase is also unsettled if any of its samples is, and a gap is if either of its phases is.
+- Unsettled phases and disagreeing samples leave the exit code at 0.
+- If a layer's only two samples share no years, both are named.
+- A seed gives the same chain whatever `--chains` is, on any number of cores. Reordering the file's
+  layers, samples or curves may change it.
