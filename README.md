@@ -79,7 +79,7 @@ Proved:
   orderings from the file into the sorted layers is only tested.
 - The layers that chains run on never contain a loop.
 - If R-hat says that the chains disagree about a phase's start or end, the phase is found unsettled.
-  Working out R-hat, and printing the mark, are only tested.
+  Working out R-hat, and carrying the mark into the report, are only tested.
 
 Only tested:
 - A file is refused as circular just when it is, and the loop that's printed is a real one.

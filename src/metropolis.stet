@@ -66,13 +66,13 @@ pub inline fn cost_of_either(a: F32, b: F32) -> F32 {
 // These two polynomials are Chebyshev fits on 0 to 1, and are good to 1 part in 50,000. With the
 // library's exact exp2 and log2, a move takes over twice as long.
 inline fn log2_of_one_plus(x: F32) -> F32 {
-  x
-    * x
-      .mul_add(-0.03382205, 0.1444711)
-      .mul_add(x, -0.30163801)
-      .mul_add(x, 0.46865888)
-      .mul_add(x, -0.72035877)
-      .mul_add(x, 1.44268147)
+  slope = x
+    .mul_add(-0.03382205, 0.1444711)
+    .mul_add(x, -0.30163801)
+    .mul_add(x, 0.46865888)
+    .mul_add(x, -0.72035877)
+    .mul_add(x, 1.44268147)
+  slope * x
 }
 
 // For a power that isn't negative. Past 60 the answer is too small to affect a cost or a decision.

@@ -87,5 +87,6 @@ fn dispute_text(dispute: Dispute) -> Text {
 
 fn unsettled_advice(phases: [PhaseFinding]) -> Text {
   lines = phases.filter_map(phase => "  {phase.name}: {dispute_text(try phase.dispute)}\n")
-  "Don't rely on what's UNSETTLED. Try more --sweeps, or leave out a sample that disagrees.\n{lines.join("")}"
+  remedy = "Try more --sweeps, or leave out a sample that disagrees."
+  "Don't rely on what's UNSETTLED. {remedy}\n{lines.join("")}"
 }
