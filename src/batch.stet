@@ -16,7 +16,7 @@ pub const lanes = 32
 
 // One sample's date in each chain.
 pub type Row = [Year; lanes]
-type Costs = [F32; lanes]
+pub type Costs = [F32; lanes]
 
 // For each layer, a row for each of its samples.
 pub type Rows = List<List<Row>>
@@ -69,7 +69,7 @@ pub inline fn later_of(a: Row, b: Row) -> Row {
   row
 }
 
-inline fn costs_of(target: Target, years: [i32; lanes]) -> Costs {
+pub inline fn costs_of(target: Target, years: [i32; lanes]) -> Costs {
   var costs = [F32(0); lanes]
   first = target.parabolas[0]
   for k in 0..lanes { costs[k] = first.cost(years[k]) }

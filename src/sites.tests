@@ -23,6 +23,28 @@ pub fn any_strata() -> Strata {
   }))
 }
 
+// Its curves all lie within a few centuries, and it has more layers and more ways between them.
+pub fn any_town() -> Strata {
+  Strata.of(List.filled_by(1 + Sim.below(9), at => Layer {
+    name: "{at}",
+    below: List.filled_by(min(at, Sim.below(4)), _ => Sim.below(at)),
+    samples: List.filled_by(if at == 0 { 1 } else { sim.one_of([0, 0, 1, 1, 3]) }, i => Sample {
+      name: "{at}.{i}",
+      likelihood: any_nearby_curves(),
+    }),
+  }))
+}
+
+pub fn any_nearby_curves() -> Likelihood {
+  Likelihood {
+    bells: List.filled_by(1 + Sim.below(4), _ => Bell {
+      center: Sim.below(300) - 150,
+      deviation: sim.one_of([1, 4, 15, 40, 70, 300]),
+      weight: sim.one_of([1.0, 1.0, 0.2, 1.0e-100]),
+    }),
+  }
+}
+
 fn years_beneath(strata: Strata, dates: Dates, at: Int) -> List<Int> {
   strata.layers[at].below.flat_map(
     lower => dates[lower].map(year => Int(year)) + years_beneath(strata, dates, lower)

@@ -5,6 +5,7 @@ import ./calendar { first_year, last_year }
 import ./chain { Schedule }
 import ./convergence { Convergence, Half }
 import ./histogram { Histogram }
+import ./narrow { Course }
 import ./site { Phase, Site }
 
 const max_chains = 1_000_000
@@ -107,14 +108,20 @@ fn Survey.add(edit self, phases: [Phase], group: Group, rows: Rows) {
   }
 }
 
-fn Survey.add_batch(edit self, site: Site, plan: Plan, first_chain: Size) {
+fn Survey.add_batch(edit self, site: Site, course: Course?, plan: Plan, first_chain: Size) {
   group = Group {
     first_seed: plan.seed_of(first_chain),
     chains: min(plan.chains - first_chain, lanes),
     half_length: plan.schedule.keep / 2,
   }
 
-  batch.run(site.strata, plan.schedule, group.first_seed, rows => @add(site.phases, group, rows))
+  narrow.run(
+    site.strata,
+    course,
+    plan.schedule,
+    group.first_seed,
+    rows => @add(site.phases, group, rows),
+  )
 }
 
 fn Survey.merge(edit self, other: Survey) {
@@ -128,11 +135,12 @@ fn Survey.merge(edit self, other: Survey) {
 const max_jobs = 16
 
 pub fn run(site: Site, plan: Plan) -> Survey {
+  course = Course.of(site.strata)
   parallel.fold(
     plan.chains.ceil_div(lanes),
     max_jobs,
     Survey(site),
-    (edit survey, number) => survey.add_batch(site, plan, number * lanes),
+    (edit survey, number) => survey.add_batch(site, course, plan, number * lanes),
     (edit survey, take other) => survey.merge(other),
   )
 }

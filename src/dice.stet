@@ -1,0 +1,82 @@
+// A xoshiro128++ generator for each lane of a narrow batch, whose numbers come as 16-bit halves.
+import ./batch { lanes }
+import ./xoshiro { Rng }
+
+const pairs = lanes / 2
+type Words = [u32; pairs]
+
+// In place of the word c, these keep the value that b will have next. That follows from the last
+// two values of b, so a step takes one instruction less.
+type Generators { a: Words, b: Words, next_b: Words, d: Words }
+
+fn Generators.of(rngs: [Rng; lanes], first: Size) -> Generators {
+  var made = Generators { a: [0; pairs], b: [0; pairs], next_b: [0; pairs], d: [0; pairs] }
+  for k in 0..pairs {
+    Rng { a, b, c, d } = rngs[first + 2 * k]
+    (made.a[k], made.b[k], made.next_b[k], made.d[k]) = (a, b, a ^ b ^ c, d)
+  }
+
+  made
+}
+
+inline fn Generators.next(edit self) -> Words {
+  var words = [u32(0); pairs]
+  for k in 0..pairs {
+    words[k] = (@a[k] +% @d[k]).rotate_left(7) +% @a[k]
+    mixed = @b[k] ^ @d[k]
+    @a[k] ^= mixed
+    @d[k] = mixed.rotate_left(11)
+    (@b[k], @next_b[k]) = (@next_b[k], @b[k] ^ (@b[k] <<% 9) ^ @a[k])
+  }
+
+  words
+}
+
+// The even lanes are kept apart from the odd ones, so that a shift and a blend are enough to bring
+// their halves together in one row.
+pub type Dice { even: Generators, odd: Generators }
+
+pub fn Dice.of(rngs: [Rng; lanes]) -> Dice {
+  Dice { even: Generators.of(rngs, 0), odd: Generators.of(rngs, 1) }
+}
+
+// One random number for each lane.
+pub type Roll { even: Words, odd: Words }
+
+pub inline fn Dice.roll(edit self) -> Roll { Roll { even: @even.next(), odd: @odd.next() } }
+
+pub inline fn Roll.words(self) -> [u32; lanes] {
+  var words = [u32(0); lanes]
+  for k in 0..pairs { (words[2 * k], words[2 * k + 1]) = (@even[k], @odd[k]) }
+  words
+}
+
+pub inline fn Roll.high_halves(self) -> [u16; lanes] {
+  var halves = [u16(0); lanes]
+  for k in 0..pairs {
+    (halves[2 * k], halves[2 * k + 1]) = (u16(@even[k] >> 16), u16(@odd[k] >> 16))
+  }
+
+  halves
+}
+
+pub inline fn Roll.low_halves(self) -> [u16; lanes] {
+  var halves = [u16(0); lanes]
+  for k in 0..pairs {
+    (halves[2 * k], halves[2 * k + 1]) = (u16.wrap(@even[k]), u16.wrap(@odd[k]))
+  }
+
+  halves
+}
+
+test "each lane rolls what its own generator gives" (starts: [Rng; lanes]) {
+  var dice = Dice.of(starts), rngs = starts
+  for _ in 0..6 {
+    roll = dice.roll()
+    for k in 0..lanes {
+      word = rngs[k].next()
+      expect roll.words()[k] == word
+      expect roll.high_halves()[k] == word >> 16 and roll.low_halves()[k] == word & 0xffff
+    }
+  }
+}
