@@ -40,6 +40,18 @@ pub fn Dice.of(rngs: [Rng; lanes]) -> Dice {
   Dice { even: Generators.of(rngs, 0), odd: Generators.of(rngs, 1) }
 }
 
+inline fn Generators.set(edit self, other: Generators) {
+  for k in 0..pairs {
+    (@a[k], @b[k], @next_b[k], @d[k]) = (other.a[k], other.b[k], other.next_b[k], other.d[k])
+  }
+}
+
+// Unlike an assignment, this lets `other` stay in registers.
+pub inline fn Dice.set(edit self, other: Dice) {
+  @even.set(other.even)
+  @odd.set(other.odd)
+}
+
 // One random number for each lane.
 pub type Roll { even: Words, odd: Words }
 

@@ -1,0 +1,55 @@
+// A row of dates in 16 bits each, as the years since some origin.
+import masks
+import ./batch { lanes }
+import ./calendar { Year }
+
+pub type Marks = [u16; lanes]
+
+// Dates keep to the middle half of the marks, and no step is longer than a quarter of them. So a
+// proposal never wraps around, and a floor of 0 or a ceiling of 65,535 is as good as none.
+pub const max_reach = 16_384
+pub const first_mark = 16_384
+pub const last_mark = 49_151
+
+// The marks from `first` to `first + span`.
+pub data Window { first: u16, span: u16 }
+
+pub const allowed = Window { first: first_mark, span: last_mark - first_mark }
+
+pub inline fn Window.has(self, mark: u16) -> Bool { mark -% @first <= @span }
+
+pub inline fn Window.has_all(self, marks: Marks) -> Bool {
+  masks.bitmask_x32(k => not @has(marks[k])) == 0
+}
+
+// A number that's stored twice over, so that a plain load can fill a row with it.
+pub type Twice = u32
+
+pub fn twice(number: u16) -> Twice { u32(number) << 16 | u32(number) }
+
+pub inline fn row_of(number: Twice) -> [u16; lanes] {
+  var row = [u16(0); lanes]
+  for k in 0..lanes / 2 {
+    (row[2 * k], row[2 * k + 1]) = (u16.wrap(number), u16(number >> 16))
+  }
+
+  row
+}
+
+pub inline fn years_of(marks: Marks, origin: Year) -> [i32; lanes] {
+  var years = [i32(0); lanes]
+  for k in 0..lanes { years[k] = origin + i32(marks[k]) }
+  years
+}
+
+pub inline fn earlier_of(a: Marks, b: Marks) -> Marks {
+  var marks = a
+  for k in 0..lanes { marks[k] = min(a[k], b[k]) }
+  marks
+}
+
+pub inline fn later_of(a: Marks, b: Marks) -> Marks {
+  var marks = a
+  for k in 0..lanes { marks[k] = max(a[k], b[k]) }
+  marks
+}
