@@ -7,14 +7,9 @@
 // The largest R-hat at which the chains count as agreeing.
 const max_r_hat = 1.05
 
-// The values from half of the chain that has this seed.
-pub data Half { seed: u64, count: Int = 0, sum: Int = 0, sum_of_squares: Int = 0 }
-
-pub inline fn Half.add(edit self, value: Int) {
-  @count += 1
-  @sum += value
-  @sum_of_squares += value * value
-}
+// One half of each of some chains, whose seeds count up. `sum_of_squares` is for all of them
+// together.
+pub data Halves { first_seed: u64, length: Int, sums: [Int], sum_of_squares: i128 }
 
 // The seeds are those of the chains that ran lowest and highest.
 pub data Disagreement { r_hat: F64, lowest_seed: u64, highest_seed: u64 }
@@ -42,16 +37,20 @@ pub fn Convergence.new() -> Convergence {
   }
 }
 
-pub fn Convergence.add(edit self, half: Half) {
-  @merge(Convergence {
-    halves: 1,
-    count: half.count,
-    sum: half.sum,
-    sum_of_squares: half.sum_of_squares,
-    sum_of_squared_sums: i128(half.sum) * half.sum,
-    lowest: (half.sum, half.seed),
-    highest: (half.sum, half.seed),
-  })
+pub fn Convergence.add(edit self, halves: Halves) {
+  @sum_of_squares += halves.sum_of_squares
+  for at, sum in halves.sums {
+    half = (sum, halves.first_seed + u64(at))
+    @merge(Convergence {
+      halves: 1,
+      count: halves.length,
+      sum,
+      sum_of_squares: 0,
+      sum_of_squared_sums: i128(sum) * sum,
+      lowest: half,
+      highest: half,
+    })
+  }
 }
 
 pub fn Convergence.merge(edit self, other: Convergence) {

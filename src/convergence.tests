@@ -2,9 +2,13 @@
 fn convergence_of(halves: [List<Int>]) -> Convergence {
   var convergence = Convergence()
   for seed, values in halves {
-    var half = Half { seed: u64(seed) }
-    for value in values { half.add(value) }
-    convergence.add(half)
+    sum_of_squares = values.sum(value => value * value)
+    convergence.add(Halves {
+      first_seed: u64(seed),
+      length: values.size,
+      sums: [values.sum()],
+      sum_of_squares,
+    })
   }
 
   convergence
@@ -46,10 +50,10 @@ test "chains that never move agree only if they're on the same year" {
 
 test "the totals hold the longest gap, for a million chains of the greatest length" {
   var convergence = Convergence()
-  convergence.add(Half {
-    seed: 0,
-    count: 500_000,
-    sum: 500_000 * 2_000_000,
+  convergence.add(Halves {
+    first_seed: 0,
+    length: 500_000,
+    sums: [500_000 * 2_000_000],
     sum_of_squares: 500_000 * 2_000_000 * 2_000_000,
   })
 

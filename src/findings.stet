@@ -3,7 +3,8 @@ import ./calendar { Interval }
 import ./convergence { Disagreement }
 import ./site { Site }
 import ./strata { Layer }
-import ./survey { Survey, Tally }
+import ./survey { Survey }
+import ./tally { Tally }
 
 // The usual line for Bronk Ramsey's agreement index.
 const min_agreement = 0.6
@@ -52,7 +53,9 @@ pub fn Findings.of(site: Site, survey: Survey) -> Findings {
   })
 
   var samples = List<SampleFinding>()
-  for at, layer in site.strata.layers { samples.append(judge_samples(layer, survey.samples[at])) }
+  for at, layer in site.strata.layers {
+    samples.append(judge_samples(layer, survey.samples_in(at)))
+  }
 
   gaps =
     List.filled_by(survey.gaps.size, at => judge_gap(survey.gaps[at], phases[at], phases[at + 1]))
@@ -76,7 +79,7 @@ fn worst_dispute(site: Site, survey: Survey, phase: Size) -> Dispute? {
   ]
   for at in site.phases[phase].layers {
     for i, sample in site.strata.layers[at].samples {
-      disputes.push(dispute_over("sample {sample.name}", survey.samples[at][i]))
+      disputes.push(dispute_over("sample {sample.name}", survey.samples_in(at)[i]))
     }
   }
 

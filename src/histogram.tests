@@ -27,3 +27,26 @@ test "merged histograms give what the sorted values do" (
 
   expect histogram.mean_of(value => F64(value)) == F64(values.sum()) / F64(values.size)
 }
+
+test "counts go on past 16 bits, even as the range grows and another is merged" {
+  var histogram = Histogram()
+  for _ in 0..30_000 { histogram.add_row([i32(7), 7, 7, 9, -1], 4) }
+  histogram.add(-300, 80_000)
+  histogram.merge(histogram)
+  for (value, count) in [(-300, 160_000), (7, 180_000), (9, 60_000), (-1, 0)] {
+    expect histogram.mean_of(seen => F64(Int(seen == value))) == F64(count) / 400_000.0
+  }
+
+  expect histogram.range() == Interval { low: -300, high: 9 }
+}
+
+test "a row counts as its first values do one by one" (rows: List<[i16; 4]>, last: i16) {
+  count = each(1, 4)
+  var by_rows = histogram_of([last]), singly = histogram_of([last])
+  for row in rows.first_items(10) {
+    by_rows.add_row([i32(row[0]), row[1], row[2], row[3]], count)
+    for value in row[..count] { singly.add(value) }
+  }
+
+  expect by_rows == singly
+}

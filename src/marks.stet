@@ -1,9 +1,12 @@
 // A row of dates in 16 bits each, as the years since some origin.
 import masks
 import ./batch { lanes }
-import ./calendar { Year }
+import ./calendar { first_year, last_year }
 
 pub type Marks = [u16; lanes]
+
+// The year that mark 0 stands for.
+pub type Origin = i32 where first_year <= it <= last_year - 65_535
 
 // Dates keep to the middle half of the marks, and no step is longer than a quarter of them. So a
 // proposal never wraps around, and a floor of 0 or a ceiling of 65,535 is as good as none.
@@ -36,7 +39,7 @@ pub inline fn row_of(number: Twice) -> [u16; lanes] {
   row
 }
 
-pub inline fn years_of(marks: Marks, origin: Year) -> [i32; lanes] {
+pub inline fn years_of(marks: Marks, origin: Origin) -> [i32; lanes] {
   var years = [i32(0); lanes]
   for k in 0..lanes { years[k] = origin + i32(marks[k]) }
   years

@@ -1,11 +1,11 @@
 // A batch of chains whose dates are 16-bit marks, so that all 32 fit one AVX-512 vector. It gives
 // exactly what batch.stet gives, and leaves to that module the sites whose dates don't fit.
 import hint
-import ./batch { Rows, lanes }
+import ./batch { Row, lanes }
 import ./calendar { Year }
 import ./chain { Schedule }
 import ./dice { Dice }
-import ./marks { Marks, earlier_of, first_mark, last_mark, later_of, max_reach, years_of }
+import ./marks { Marks, Origin, earlier_of, first_mark, last_mark, later_of, max_reach }
 import ./metropolis { Target }
 import ./route { Neighbors, Route }
 import ./strata { Strata }
@@ -13,11 +13,12 @@ import ./walker { Strayed, Turn, Walker }
 import ./xoshiro { Rng }
 
 // What all of a site's narrow batches share.
-pub type Course { origin: Year, route: Route, targets: List<Target> }
+pub type Course { origin: Origin, route: Route, targets: List<Target> }
 
 // It's none if the curves are too wide or too far apart for marks.
 pub fn Course.of(strata: Strata) -> Course? {
-  var first: Year = calendar.last_year, last: Year = calendar.first_year, targets = List<Target>()
+  var first: Year = calendar.last_year, last: Year = calendar.first_year
+  var targets = List<Target>()
   for layer in strata.layers {
     for sample in layer.samples {
       extent = sample.likelihood.extent()
@@ -114,14 +115,17 @@ simd fn Chains.sweep(edit self, course: Course, sweep: Size) {
   @dice.set(dice)
 }
 
-simd fn Chains.copy_to(self, edit rows: Rows, origin: Year) {
-  var sample = 0
-  for edit layer in rows {
-    for edit row in layer {
-      years = years_of(@walkers[sample].marks, origin)
-      for k in 0..lanes { row[k] = years[k] }
-      sample += 1
+// A kept set of dates from each lane. Its samples are numbered from the bottom layer up.
+pub type Kept = narrow(origin: Origin, walkers: [Walker]) | wide(rows: [Row])
+
+pub inline fn Kept.row(self, sample: Size) -> Row {
+  match self {
+    :narrow(origin, walkers) => {
+      var row: Row = [0; lanes]
+      for k in 0..lanes { row[k] = origin + i32(walkers[sample].marks[k]) }
+      row
     }
+    :wide(rows) => rows[sample]
   }
 }
 
@@ -131,26 +135,22 @@ fn run_narrow(
   course: Course,
   schedule: Schedule,
   first_seed: u64,
-  keep: fn(Rows),
+  keep: fn(Kept),
 ) -> Int {
   var chains = Chains(strata, course, first_seed)
-  var rows: Rows = strata.layers.map(layer => List.filled(layer.samples.size, [0; lanes]))
   for set in 0..schedule.discard + schedule.keep {
     for sweep in set * schedule.sweeps..(set + 1) * schedule.sweeps {
       chains.sweep(course, sweep) catch Strayed(_) { return max(set - schedule.discard, 0) }
     }
 
-    if set >= schedule.discard {
-      chains.copy_to(edit rows, course.origin)
-      keep(rows)
-    }
+    if set >= schedule.discard { keep(:narrow(course.origin, chains.walkers)) }
   }
 
   schedule.keep
 }
 
 // Does what batch.run does. If a date strays, that starts over, and supplies the rest of the sets.
-pub fn run(strata: Strata, course: Course?, schedule: Schedule, first_seed: u64, keep: fn(Rows)) {
+pub fn run(strata: Strata, course: Course?, schedule: Schedule, first_seed: u64, keep: fn(Kept)) {
   done = if course is some(known) {
     run_narrow(strata, known, schedule, first_seed, keep)
   } else {
@@ -161,7 +161,7 @@ pub fn run(strata: Strata, course: Course?, schedule: Schedule, first_seed: u64,
 
   var set = 0
   batch.run(strata, schedule, first_seed, rows => {
-    if set >= done { keep(rows) }
+    if set >= done { keep(:wide(rows.flatten())) }
     set += 1
   })
 }

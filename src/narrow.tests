@@ -5,10 +5,13 @@ const town: [u8] = embed "../examples/town.txt"
 
 // Returns how many of the sets came from narrow lanes.
 fn expect_same_as_batch(strata: Strata, schedule: Schedule, first_seed: u64) -> Int {
-  var expected = List<Rows>(), kept = List<Rows>()
-  batch.run(strata, schedule, first_seed, rows => expected.push(rows))
+  var expected = List<List<Row>>(), kept = List<List<Row>>()
+  batch.run(strata, schedule, first_seed, rows => expected.push(rows.flatten()))
   course = Course.of(strata)
-  run(strata, course, schedule, first_seed, rows => kept.push(rows))
+  run(strata, course, schedule, first_seed, set => {
+    kept.push(List.filled_by(strata.sample_count(), sample => set.row(sample)))
+  })
+
   expect kept == expected
   if course is some(known) {
     run_narrow(strata, known, schedule, first_seed, _ => {})

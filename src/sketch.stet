@@ -4,8 +4,7 @@
 // is measured at every mark in the window, so it can tell when a move is too close to call.
 import masks
 import ./batch { lanes }
-import ./calendar { Year }
-import ./marks { Marks, Twice, Window, row_of, twice }
+import ./marks { Marks, Origin, Twice, Window, row_of, twice }
 import ./metropolis { Target }
 
 pub type Heights = [u16; lanes]
@@ -125,7 +124,7 @@ inline fn least_of(floats: Floats) -> F32 {
 }
 
 // A row for each step into the pieces.
-inline fn true_heights(target: Target, origin: Year, window: Window, width: Int) -> List<Floats> {
+inline fn true_heights(target: Target, origin: Origin, window: Window, width: Int) -> List<Floats> {
   var rows = List<Floats>(), lowest = [F32.infinity(); lanes]
   for step in 0..width {
     at = marks_at(window, width, step)
@@ -204,7 +203,7 @@ inline fn Sketch.error(self, rows: [Floats]) -> F32 {
 }
 
 // It's none if the window is too wide, or the curves are too sharp, for the pieces to follow them.
-pub simd fn Sketch.of(target: Target, origin: Year, window: Window) -> Sketch? {
+pub simd fn Sketch.of(target: Target, origin: Origin, window: Window) -> Sketch? {
   // Half of the first piece is outside the window, and a parabola needs three marks.
   width = max((2 * Int(window.span) + 2).ceil_div(2 * lanes - 1), 3)
   if width > max_piece_width { return none }

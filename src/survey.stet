@@ -1,12 +1,11 @@
 // Runs all of a site's chains, on every core, and tallies the dates that they keep.
 import parallel
-import ./batch { Rows, lanes }
+import ./batch { lanes }
 import ./calendar { first_year, last_year }
 import ./chain { Schedule }
-import ./convergence { Convergence, Half }
-import ./histogram { Histogram }
-import ./narrow { Course }
+import ./narrow { Course, Kept }
 import ./site { Phase, Site }
+import ./tally { Group, Sums, Tally, Value }
 
 const max_chains = 1_000_000
 pub type ChainCount = Int where 2 <= it <= max_chains
@@ -16,70 +15,44 @@ pub data Plan { seed: u32, chains: ChainCount, schedule: Schedule }
 // Runs with different seeds share no chains.
 pub fn Plan.seed_of(self, chain_number: Size) -> u64 { u64(Int(@seed) * max_chains + chain_number) }
 
-// The chains in one batch. In the last batch they may not fill the lanes.
-data Group { first_seed: u64, chains: Size, half_length: Int } where 1 <= chains <= lanes
-
-// All that's remembered about one number, such as the start of a phase.
-pub type Tally {
-  pub readonly histogram: Histogram,
-  pub readonly convergence: Convergence,
-  unfinished: List<Half>,
-}
-
-fn Tally.new() -> Tally {
-  Tally { histogram: Histogram(), convergence: Convergence(), unfinished: [] }
-}
-
-// Adds the next value from each of the group's chains.
-fn Tally.add(edit self, group: Group, value_in_lane: fn(Size) -> Int) {
-  if @unfinished.is_empty() {
-    @unfinished = List.filled_by(group.chains, lane => Half { seed: group.first_seed + u64(lane) })
-  }
-
-  for lane, edit half in @unfinished {
-    value = value_in_lane(lane)
-    @histogram.add(value)
-    half.add(value)
-  }
-
-  if @unfinished[0].count == group.half_length {
-    for half in @unfinished { @convergence.add(half) }
-    @unfinished.clear()
-  }
-}
-
 fn merge_each(edit tallies: [Tally], others: [Tally]) {
-  for at, edit tally in tallies {
-    tally.histogram.merge(others[at].histogram)
-    tally.convergence.merge(others[at].convergence)
-  }
+  for at, edit tally in tallies { tally.merge(others[at]) }
 }
 
-// `samples` goes by layer, `starts` and `ends` by phase, and `gaps[i]` is between phases i and
-// i + 1.
+// `starts` and `ends` go by phase, and `gaps[i]` is between phases i and i + 1.
 pub data Survey {
-  samples: List<List<Tally>>,
+  samples: List<Tally>,
+  // The position in `samples` of each layer's first sample, and then their count.
+  firsts: List<Size>,
   starts: List<Tally>,
   ends: List<Tally>,
   gaps: List<Tally>,
 }
 
 fn Survey.new(site: Site) -> Survey {
+  var firsts: List<Size> = [0]
+  for at, layer in site.strata.layers { firsts.push(firsts[at] + layer.samples.size) }
   Survey {
-    samples: site.strata.layers.map(layer => layer.samples.map(_ => Tally())),
+    samples: List.filled(site.strata.sample_count(), Tally()),
+    firsts,
     starts: site.phases.map(_ => Tally()),
     ends: site.phases.map(_ => Tally()),
     gaps: List.filled(max(site.phases.size - 1, 0), Tally()),
   }
 }
 
+pub fn Survey.samples_in(self, layer: Int) -> [Tally] {
+  @samples[@firsts[layer]..@firsts[layer + 1]]
+}
+
 // A phase's earliest and latest date in each chain.
 data Span { start: batch.Row, end: batch.Row }
 
-simd fn span_of(phase: Phase, rows: Rows) -> Span {
+inline fn Survey.span_of(self, phase: Phase, kept: Kept) -> Span {
   var start: batch.Row = [last_year; lanes], end: batch.Row = [first_year; lanes]
   for at in phase.layers {
-    for row in rows[at] {
+    for sample in @firsts[at]..@firsts[at + 1] {
+      row = kept.row(sample)
       (start, end) = (batch.earlier_of(start, row), batch.later_of(end, row))
     }
   }
@@ -88,23 +61,36 @@ simd fn span_of(phase: Phase, rows: Rows) -> Span {
 }
 
 // It doesn't matter which phase came first. If they overlap, this is minus the overlap's length.
-fn gap_between(a: Span, b: Span, lane: Size) -> Int {
+inline fn gap_between(a: Span, b: Span, lane: Size) -> Value {
   max(a.start[lane], b.start[lane]) - min(a.end[lane], b.end[lane])
 }
 
-fn Survey.add(edit self, phases: [Phase], group: Group, rows: Rows) {
-  for at, edit tallies in @samples {
-    for i, row in rows[at] { tallies[i].add(group, lane => row[lane]) }
+fn Survey.tally_count(self) -> Size { @samples.size + @starts.size + @ends.size + @gaps.size }
+
+// The sweeps since the last set have pushed the histograms out of the cache, so each is fetched
+// this many samples ahead.
+const lookahead = 4
+
+// `sums` has an item for each tally, in the order that they're added to.
+simd fn Survey.add(edit self, edit sums: [Sums], phases: [Phase], group: Group, kept: Kept) {
+  for sample in 0..@samples.size {
+    if @samples.get(sample + lookahead) is some(ahead) { ahead.histogram.prefetch() }
+    row = kept.row(sample)
+    @samples[sample].add(edit sums[sample], group, lane => row[lane])
   }
 
-  spans = phases.map(phase => span_of(phase, rows))
-  for at, span in spans {
-    @starts[at].add(group, lane => span.start[lane])
-    @ends[at].add(group, lane => span.end[lane])
-  }
+  var previous: Span? = none, next = @samples.size
+  for at, phase in phases {
+    span = @span_of(phase, kept)
+    @starts[at].add(edit sums[next], group, lane => span.start[lane])
+    @ends[at].add(edit sums[next + 1], group, lane => span.end[lane])
+    next += 2
+    if previous is some(before) {
+      @gaps[at - 1].add(edit sums[next], group, lane => gap_between(before, span, lane))
+      next += 1
+    }
 
-  for at, edit gap in @gaps {
-    gap.add(group, lane => gap_between(spans[at], spans[at + 1], lane))
+    previous = span
   }
 }
 
@@ -115,17 +101,14 @@ fn Survey.add_batch(edit self, site: Site, course: Course?, plan: Plan, first_ch
     half_length: plan.schedule.keep / 2,
   }
 
-  narrow.run(
-    site.strata,
-    course,
-    plan.schedule,
-    group.first_seed,
-    rows => @add(site.phases, group, rows),
-  )
+  var sums = List.filled(@tally_count(), Sums())
+  narrow.run(site.strata, course, plan.schedule, group.first_seed, kept => {
+    @add(edit sums, site.phases, group, kept)
+  })
 }
 
 fn Survey.merge(edit self, other: Survey) {
-  for at, edit tallies in @samples { merge_each(edit tallies, other.samples[at]) }
+  merge_each(edit @samples, other.samples)
   merge_each(edit @starts, other.starts)
   merge_each(edit @ends, other.ends)
   merge_each(edit @gaps, other.gaps)

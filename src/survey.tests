@@ -1,8 +1,10 @@
+import ./convergence { Convergence, Halves }
+import ./histogram { Histogram }
 import ./sites
 
 // Calls `check` with each tally for the tiny site, and its position in `measures`.
 fn each_tally(survey: Survey, check: fn(Tally, Int)) {
-  tallies = survey.samples[0] + survey.samples[2] + survey.starts + survey.ends + survey.gaps
+  tallies = survey.samples + survey.starts + survey.ends + survey.gaps
   expect tallies.size == 8
   for at, tally in tallies { check(tally, at) }
 }
@@ -39,9 +41,9 @@ test "the tallies are exactly those of the chains replayed one by one" {
 
     var expected = Convergence()
     for first in 0..values.size by 2 {
-      var half = Half { seed: u64(3_000_000 + first / 4) }
-      for value in values[first..first + 2] { half.add(value) }
-      expected.add(half)
+      (a, b) = (values[first], values[first + 1])
+      first_seed = u64(3_000_000 + first / 4)
+      expected.add(Halves { first_seed, length: 2, sums: [a + b], sum_of_squares: a * a + b * b })
     }
 
     expect tally.convergence == expected

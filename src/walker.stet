@@ -5,9 +5,8 @@
 import hint
 import masks
 import ./batch { lanes }
-import ./calendar { Year }
 import ./dice { Roll }
-import ./marks { Marks, Twice, Window, first_mark, last_mark, row_of, twice, years_of }
+import ./marks { Marks, Origin, Twice, Window, first_mark, last_mark, row_of, twice, years_of }
 import ./metropolis { Target }
 import ./sketch { Heights, Sketch }
 
@@ -90,7 +89,7 @@ pub inline fn Walker.try_nudge(edit self, turn: Turn) -> Bool {
 }
 
 // Fails with Strayed.
-pub simd fn Walker.nudge_exactly(edit self, target: Target, origin: Year, turn: Turn) {
+pub simd fn Walker.nudge_exactly(edit self, target: Target, origin: Origin, turn: Turn) {
   hint.no_inline()
   proposed = @propose(turn)
   old_costs = batch.costs_of(target, years_of(@marks, origin))
@@ -114,7 +113,7 @@ pub simd fn Walker.nudge_exactly(edit self, target: Target, origin: Year, turn: 
 }
 
 // Each failure puts off the next try for longer, so a sample that no sketch suits wastes little.
-simd fn Walker.review(edit self, target: Target, origin: Year, turn: Turn) {
+simd fn Walker.review(edit self, target: Target, origin: Origin, turn: Turn) {
   hint.no_inline()
   has_failed = @is_sketched and turn.sweep - @review_sweep < 8 + sweeps_per_miss * Int(@misses)
   made: Sketch? = if has_failed {
