@@ -69,12 +69,12 @@ pub inline fn later_of(a: Row, b: Row) -> Row {
   row
 }
 
-pub inline fn costs_of(target: Target, years: [i32; lanes]) -> Costs {
-  var costs = [F32(0); lanes]
+pub inline fn costs_of<n>(target: Target, years: [i32; n]) -> [F32; n] {
+  var costs = [F32(0); n]
   first = target.parabolas[0]
-  for k in 0..lanes { costs[k] = first.cost(years[k]) }
+  for k in 0..n { costs[k] = first.cost(years[k]) }
   for parabola in target.parabolas[1..] {
-    for k in 0..lanes {
+    for k in 0..n {
       costs[k] = metropolis.cost_of_either(costs[k], parabola.cost(years[k]))
     }
   }

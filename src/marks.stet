@@ -56,3 +56,5 @@ pub inline fn later_of(a: Marks, b: Marks) -> Marks {
   for k in 0..lanes { marks[k] = max(a[k], b[k]) }
   marks
 }
+
+pub inline fn has_lane(mask: u32, k: masks.Lane32) -> Bool { ((mask >> k) & 1) != 0 }

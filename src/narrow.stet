@@ -97,15 +97,18 @@ simd fn Chains.sweep(edit self, course: Course, sweep: Size) {
     for sample in stop.samples_from..stop.samples_to {
       edit walker = @walkers[sample]
       (steps, chances) = (dice.roll(), dice.roll())
-      if walker.try_nudge(Turn { sweep, floor, ceiling, steps, chances }) {
+      if walker.try_sketch(Turn { sweep, floor, ceiling, steps, chances }) {
         (top, bottom) = (later_of(top, walker.marks), earlier_of(bottom, walker.marks))
         continue
       }
 
-      // Sharing one Turn with the call above would keep it in memory for that too.
+      // Each call has its own Turn, since the last one's has to be in memory.
       hint.cold_path()
-      turn = Turn { sweep, floor, ceiling, steps, chances }
-      walker.nudge_exactly(course.targets[sample], course.origin, turn)
+      (target, origin) = (course.targets[sample], course.origin)
+      if not walker.try_mixture(target, origin, Turn { sweep, floor, ceiling, steps, chances }) {
+        walker.nudge_exactly(target, origin, Turn { sweep, floor, ceiling, steps, chances })
+      }
+
       (top, bottom) = (later_of(top, walker.marks), earlier_of(bottom, walker.marks))
     }
 

@@ -1,13 +1,17 @@
 // One sample's date in each chain of a narrow batch, and the quickest way to move them.
 //
-// A sketch decides a move if it's sure in every lane. Otherwise the costs are worked out in full.
-// The dates come out the same either way, so the choice of windows only affects the speed.
+// A sample has a sketch if one suits it, and otherwise a mixture. Either decides a move if it's
+// sure in every lane, and if it isn't, the costs are worked out in full. The dates come out the
+// same in each case, so the choices that are made here only affect the speed.
 import hint
 import masks
 import ./batch { lanes }
 import ./dice { Roll }
-import ./marks { Marks, Origin, Twice, Window, first_mark, last_mark, row_of, twice, years_of }
+import ./marks {
+  Marks, Origin, Twice, Window, first_mark, has_lane, last_mark, row_of, twice, years_of,
+}
 import ./metropolis { Target }
+import ./mixture { Mixture }
 import ./sketch { Heights, Sketch }
 
 // What a move depends on, apart from the sample.
@@ -24,10 +28,13 @@ pub data Strayed {}
 const max_misses = 64
 
 // A sketch that misses more often than once in this many sweeps is set aside for a while.
-const sweeps_per_miss = 2
+const sweeps_per_miss = 4
 
 // The chains start far apart, so a sketch made any sooner wouldn't last.
 const first_sketch = 16
+
+// A sample that has neither tries again for a mixture after this many sweeps.
+const mixture_interval = 16
 
 // It's six cache lines long, so that each row in a list of walkers has a line to itself.
 pub type Walker {
@@ -40,7 +47,7 @@ pub type Walker {
   misses: u8,
   // The sweep in which the sketch was made, or if there's none, the one in which to try again.
   review_sweep: Int,
-  padding: Int = 0,
+  mixture: Box<Mixture>?,  // for the current marks, and only if it isn't sketched
 }
 
 pub fn Walker.new(target: Target, start: Marks) -> Walker {
@@ -54,6 +61,7 @@ pub fn Walker.new(target: Target, start: Marks) -> Walker {
     is_sketched: false,
     misses: 0,
     review_sweep: first_sketch,
+    mixture: none,
   }
 }
 
@@ -72,7 +80,7 @@ inline fn Walker.propose(self, turn: Turn) -> Marks {
 }
 
 // Returns false, and changes nothing, unless the sketch can decide every lane's move.
-pub inline fn Walker.try_nudge(edit self, turn: Turn) -> Bool {
+pub inline fn Walker.try_sketch(edit self, turn: Turn) -> Bool {
   if not @is_sketched { return false }
   proposed = @propose(turn)
   verdict = @sketch.judge(@heights, proposed, turn.chances.high_halves())
@@ -88,16 +96,43 @@ pub inline fn Walker.try_nudge(edit self, turn: Turn) -> Bool {
   true
 }
 
+// Returns false, and changes nothing, unless the mixture can decide every lane's move.
+pub inline fn Walker.try_mixture(edit self, target: Target, origin: Origin, turn: Turn) -> Bool {
+  if turn.sweep >= @review_sweep { return false }
+  proposed = @propose(turn)
+  edit mixture = @mixture else return false
+  verdict = mixture.judge(target, years_of(proposed, origin), turn.chances.words())
+  allowed = masks.bitmask_x32(k => turn.allows(proposed, k))
+  doubts = masks.bitmask_x32(k => verdict.doubts(k))
+  strays = masks.bitmask_x32(k => not marks.allowed.has(proposed[k]))
+  if (allowed & (doubts | strays)) != 0 { return false }
+
+  moved = allowed & masks.bitmask_x32(k => verdict.accepts(k))
+  mixture.follow(verdict, moved)
+  for k in 0..lanes {
+    @marks[k] = if has_lane(moved, k) { proposed[k] } else { @marks[k] }
+  }
+
+  true
+}
+
 // Fails with Strayed.
 pub simd fn Walker.nudge_exactly(edit self, target: Target, origin: Origin, turn: Turn) {
   hint.no_inline()
   proposed = @propose(turn)
-  old_costs = batch.costs_of(target, years_of(@marks, origin))
-  new_costs = batch.costs_of(target, years_of(proposed, origin))
+
+  // Working out both rows together keeps the processor busier.
+  var years = [i32(0); 2 * lanes], costs = [F32(0); lanes]
+  for k in 0..lanes {
+    (years[k], years[lanes + k]) = (origin + i32(@marks[k]), origin + i32(proposed[k]))
+  }
+
+  both = batch.costs_of(target, years)
   chances = turn.chances.words()
   for k in 0..lanes {
-    moves = turn.allows(proposed, k) & metropolis.accepts(old_costs[k], new_costs[k], chances[k])
+    moves = turn.allows(proposed, k) & metropolis.accepts(both[k], both[lanes + k], chances[k])
     @marks[k] = if moves { proposed[k] } else { @marks[k] }
+    costs[k] = if moves { both[lanes + k] } else { both[k] }
   }
 
   if not marks.allowed.has_all(@marks) { fail Strayed {} }
@@ -109,6 +144,12 @@ pub simd fn Walker.nudge_exactly(edit self, target: Target, origin: Origin, turn
     }
   } else if turn.sweep >= @review_sweep {
     @review(target, origin, turn)
+  }
+
+  if @is_sketched {
+    @mixture = none
+  } else if @mixture is not none or turn.sweep % mixture_interval == 0 {
+    @mixture = Mixture.of(target, costs).map(mixture => Box.of(mixture))
   }
 }
 

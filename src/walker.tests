@@ -4,18 +4,21 @@ import ./xoshiro { Rng }
 
 const origin = -30_000
 
-// Walks between the years -60 and 60, and returns how many of the last 1,000 moves were quick.
-fn quick_moves(bell: Bell) -> Int {
+// Walks between the years -60 and 60, and returns how many of the last 1,000 moves were decided by
+// a sketch, and how many by a mixture.
+fn quick_moves(bell: Bell) -> (Int, Int) {
   target = Target.of(Likelihood { bells: [bell] })
   var rngs = [Rng(0); lanes]
   for k in 0..lanes { rngs[k] = Rng(u64(k)) }
-  var dice = Dice.of(rngs), quick = 0
+  var dice = Dice.of(rngs), sketched = 0, mixed = 0
   var walker = Walker(target, [30_000; lanes]), plain = Walker(target, [30_000; lanes])
   for sweep in 0..2000 {
     (steps, chances) = (dice.roll(), dice.roll())
     turn = Turn { sweep, floor: [29_940; lanes], ceiling: [30_060; lanes], steps, chances }
-    if walker.try_nudge(turn) {
-      quick += Int(sweep >= 1000)
+    if walker.try_sketch(turn) {
+      sketched += Int(sweep >= 1000)
+    } else if walker.try_mixture(target, origin, turn) {
+      mixed += Int(sweep >= 1000)
     } else {
       walker.nudge_exactly(target, origin, turn)
     }
@@ -24,13 +27,18 @@ fn quick_moves(bell: Bell) -> Int {
     expect walker.marks == plain.marks
   }
 
-  quick
+  (sketched, mixed)
 }
 
-test "nearly all of an ordinary sample's moves are quick" {
-  expect quick_moves(Bell { center: 20, deviation: 40 }) > 950
+test "a sketch decides nearly all of an ordinary sample's moves" {
+  expect quick_moves(Bell { center: 20, deviation: 40 }).0 > 950
 }
 
-test "a sample that's held far from its curves has no sketch" {
-  expect quick_moves(Bell { center: -500, deviation: 20 }) == 0
+test "a mixture does so for a sample that's held far from its curves" {
+  (sketched, mixed) = quick_moves(Bell { center: -500, deviation: 20 })
+  expect sketched == 0 and mixed > 950
+}
+
+test "neither suits a sample that's thousands of deviations away" {
+  expect quick_moves(Bell { center: -5000, deviation: 1 }) == (0, 0)
 }

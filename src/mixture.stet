@@ -1,0 +1,100 @@
+// An estimate of a sample's likelihood that adds up its bells directly. It's slower than a sketch,
+// but it suits curves that are too steep or too sharp for one.
+//
+// The exact cost takes a logarithm after each bell, and each has to wait for the last.
+import masks
+import ./batch { Costs, lanes }
+import ./marks { has_lane }
+import ./metropolis { Target }
+
+type Floats = [F32; lanes]
+
+// An F32's exponent starts at this bit, and has this bias.
+const exponent_unit = 1 << 23
+const bias = 127
+
+// A bell's term is never less than 2^-100, which keeps clear of the slow subnormal numbers.
+const least_power = -100
+const least_term = 7.9e-31
+
+// metropolis.accepts draws its chance from 24 bits.
+const chance_unit: F32 = 1.0 / 16_777_216.0
+
+// The height at each lane's date is 2^(level - cost).
+pub type Mixture {
+  heights: Floats,
+  level_bits: F32,
+  // How close a move can be to its bar and still be in doubt, as a share and as an amount.
+  doubt_share: F32,
+  doubt_floor: F32,
+}
+
+// 2^(level - cost), to 1 part in 12,000. It's infinite if that's too large for an F32.
+inline fn height_of(cost: F32, level_bits: F32) -> F32 {
+  scaled = cost.mul_add(F32(-exponent_unit), level_bits)
+  bits = u32(scaled.to_int_clamped((bias + least_power) * exponent_unit, 255 * exponent_unit))
+
+  // A fit to 2^(x - 1), from 1 to 2.
+  x = F32.from_bits((bits & 0x007f_ffff) | 0x3f80_0000)
+  fraction = x.mul_add(0.07802481, -0.00800699).mul_add(x, 0.47777259).mul_add(x, 0.4521349)
+  fraction * F32.from_bits(bits & 0x7f80_0000)
+}
+
+// It's none if the costs are so large, or so far apart, that most moves would be in doubt.
+pub inline fn Mixture.of(target: Target, costs: Costs) -> Mixture? {
+  var lowest = costs[0], highest = costs[0]
+  for cost in costs {
+    lowest = if cost < lowest { cost } else { lowest }
+    highest = if cost > highest { cost } else { highest }
+  }
+
+  // Two heights and metropolis.accepts can be off by 2e-4 in all. Each further bell adds the error
+  // of metropolis.cost_of_either to both costs, which includes rounding.
+  level = lowest.floor()
+  bells = F32(target.parabolas.size)
+  doubt_share = 2.0e-4 + (bells - 1.0) * (6.0e-5 + 2.0e-7 * (level + 130.0))
+  if doubt_share > 0.01 or level > 100_000.0 or highest - level > 80.0 { return none }
+
+  level_bits = (level + F32(bias)) * F32(exponent_unit)
+  var heights = [F32(0); lanes]
+  for k in 0..lanes { heights[k] = height_of(costs[k], level_bits) }
+  Mixture { heights, level_bits, doubt_share, doubt_floor: 4.0 * bells * least_term }
+}
+
+pub type Verdict { heights: Floats, bars: Floats, doubt_share: F32, doubt_floor: F32 }
+
+pub inline fn Verdict.doubts(self, k: masks.Lane32) -> Bool {
+  (@heights[k] - @bars[k]).abs() <= @heights[k].mul_add(@doubt_share, @doubt_floor)
+}
+
+// Unless the lane is in doubt, this is what metropolis.accepts would say.
+pub inline fn Verdict.accepts(self, k: masks.Lane32) -> Bool { @bars[k] < @heights[k] }
+
+// A move's *bar* is its chance's share of its old height. An infinite height is always in doubt.
+pub inline fn Mixture.judge(
+  self,
+  target: Target,
+  years: [i32; lanes],
+  chances: [u32; lanes],
+) -> Verdict {
+  var heights = [F32(0); lanes], bars = [F32(0); lanes]
+  for parabola in target.parabolas {
+    for k in 0..lanes {
+      heights[k] += height_of(parabola.cost(years[k]), @level_bits)
+    }
+  }
+
+  for k in 0..lanes {
+    chance = F32(i32(chances[k] >> 8)).mul_add(chance_unit, chance_unit)
+    bars[k] = @heights[k] * chance
+  }
+
+  Verdict { heights, bars, doubt_share: @doubt_share, doubt_floor: @doubt_floor }
+}
+
+// Takes the new heights in the lanes that moved.
+pub inline fn Mixture.follow(edit self, verdict: Verdict, moved: u32) {
+  for k in 0..lanes {
+    @heights[k] = if has_lane(moved, k) { verdict.heights[k] } else { @heights[k] }
+  }
+}
