@@ -138,7 +138,11 @@ inline fn true_heights(target: Target, origin: Origin, window: Window, width: In
 
   least_cost = least_of(lowest)
   for edit row in rows {
-    for k in 0..lanes { row[k] = peak * (least_cost - row[k]).exp2() }
+    for k in 0..lanes {
+      // Lower heights are all as good as 0, and subnormal ones would be slow.
+      power = least_cost - row[k]
+      row[k] = peak * (if power > -30.0 { power } else { F32(-30) }).exp2()
+    }
   }
 
   rows
