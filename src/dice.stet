@@ -55,6 +55,11 @@ pub inline fn Dice.set(edit self, other: Dice) {
 // One random number for each lane.
 pub type Roll { even: Words, odd: Words }
 
+// Like Dice.set.
+pub inline fn Roll.set(edit self, other: Roll) {
+  for k in 0..pairs { (@even[k], @odd[k]) = (other.even[k], other.odd[k]) }
+}
+
 pub inline fn Dice.roll(edit self) -> Roll { Roll { even: @even.next(), odd: @odd.next() } }
 
 pub inline fn Roll.words(self) -> [u32; lanes] {

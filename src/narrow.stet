@@ -4,7 +4,7 @@ import hint
 import ./batch { Row, lanes }
 import ./calendar { Year }
 import ./chain { Schedule }
-import ./dice { Dice }
+import ./dice { Dice, Roll }
 import ./marks { Marks, Origin, earlier_of, first_mark, last_mark, later_of, max_reach }
 import ./metropolis { Target }
 import ./route { Neighbors, Route }
@@ -33,29 +33,38 @@ pub fn Course.of(strata: Strata) -> Course? {
   Course { origin: first - spare / 2 - first_mark, route: Route.of(strata), targets }
 }
 
+// Copying the first row lane by lane, and not as a whole, keeps it in a register.
 inline fn floor_over(route: Route, below: Neighbors, tops: [Marks]) -> Marks {
-  var floor = tops[below.first], at = below.rest_from
-  while at != below.rest_to {
-    floor = later_of(floor, tops[route.links[at]])
-    at += 1
+  var floor = [u16(0); lanes]
+  for k in 0..lanes { floor[k] = tops[below.first][k] }
+  if below.rest_from != below.rest_to {
+    hint.cold_path()
+    for slot in route.rest_of(below) { floor = later_of(floor, tops[slot]) }
   }
 
   floor
 }
 
 inline fn ceiling_under(route: Route, above: Neighbors, bottoms: [Marks]) -> Marks {
-  var ceiling = bottoms[above.first], at = above.rest_from
-  while at != above.rest_to {
-    ceiling = earlier_of(ceiling, bottoms[route.links[at]])
-    at += 1
+  var ceiling = [u16(0); lanes]
+  for k in 0..lanes { ceiling[k] = bottoms[above.first][k] }
+  if above.rest_from != above.rest_to {
+    hint.cold_path()
+    for slot in route.rest_of(above) { ceiling = earlier_of(ceiling, bottoms[slot]) }
   }
 
   ceiling
 }
 
 // A stop's *top* is the latest date in it or beneath it, and its *bottom* is the earliest in it or
-// above it. Both go by slot.
-type Chains { dice: Dice, walkers: List<Walker>, tops: List<Marks>, bottoms: List<Marks> }
+// above it. Both go by slot. `steps` has been rolled for the next sample.
+type Chains {
+  dice: Dice,
+  steps: Roll,
+  walkers: List<Walker>,
+  tops: List<Marks>,
+  bottoms: List<Marks>,
+}
 
 fn Chains.new(strata: Strata, course: Course, first_seed: u64) -> Chains {
   var starts = List<Marks>.filled(course.targets.size, [0; lanes]), rngs = [Rng(0); lanes]
@@ -73,8 +82,11 @@ fn Chains.new(strata: Strata, course: Course, first_seed: u64) -> Chains {
     }
   }
 
+  var dice = Dice.of(rngs)
+  steps = dice.roll()
   Chains {
-    dice: Dice.of(rngs),
+    dice,
+    steps,
     walkers: List.filled_by(starts.size, sample => Walker(course.targets[sample], starts[sample])),
     tops: List.filled(bottoms.size, [0; lanes]),
     bottoms,
@@ -84,20 +96,27 @@ fn Chains.new(strata: Strata, course: Course, first_seed: u64) -> Chains {
 // Goes from the bottom up, so the bottoms that set a stop's ceiling are still those of the last
 // sweep. Only the junctions need theirs brought down to them.
 simd fn Chains.sweep(edit self, course: Course, sweep: Size) {
+  require @tops.size == @bottoms.size == course.route.stops.size + 1,
+    @walkers.size == course.targets.size
+
   route = course.route
   for slot in route.junctions {
     @bottoms[slot] = ceiling_under(route, route.stops[slot - 1].above, @bottoms)
   }
 
-  var dice = copy @dice
+  var dice = copy @dice, steps = copy @steps
   for at, stop in route.stops {
     floor = floor_over(route, stop.below, @tops)
     ceiling = ceiling_under(route, stop.above, @bottoms)
     var top = floor, bottom = ceiling
     for sample in stop.samples_from..stop.samples_to {
+      // Each stage of a move waits for the one before, so the dice are rolled in between.
       edit walker = @walkers[sample]
-      (steps, chances) = (dice.roll(), dice.roll())
-      if walker.try_sketch(Turn { sweep, floor, ceiling, steps, chances }) {
+      proposed = walker.propose(sweep, floor, ceiling, steps)
+      chances = dice.roll()
+      heights = walker.heights_at(proposed)
+      steps = dice.roll()
+      if walker.try_sketch(Turn { sweep, floor, ceiling, proposed, chances }, heights) {
         (top, bottom) = (later_of(top, walker.marks), earlier_of(bottom, walker.marks))
         continue
       }
@@ -105,8 +124,8 @@ simd fn Chains.sweep(edit self, course: Course, sweep: Size) {
       // Each call has its own Turn, since the last one's has to be in memory.
       hint.cold_path()
       (target, origin) = (course.targets[sample], course.origin)
-      if not walker.try_mixture(target, origin, Turn { sweep, floor, ceiling, steps, chances }) {
-        walker.nudge_exactly(target, origin, Turn { sweep, floor, ceiling, steps, chances })
+      if not walker.try_mixture(target, origin, Turn { sweep, floor, ceiling, proposed, chances }) {
+        walker.nudge_exactly(target, origin, Turn { sweep, floor, ceiling, proposed, chances })
       }
 
       (top, bottom) = (later_of(top, walker.marks), earlier_of(bottom, walker.marks))
@@ -116,6 +135,7 @@ simd fn Chains.sweep(edit self, course: Course, sweep: Size) {
   }
 
   @dice.set(dice)
+  @steps.set(steps)
 }
 
 // A kept set of dates from each lane. Its samples are numbered from the bottom layer up.

@@ -29,7 +29,7 @@ test "any site gives the sets that wide lanes give" (first_seed: u32) {
 }
 
 test "a tangled site stays in narrow lanes, and gives the same sets" (first_seed: u32) {
-  schedule = Schedule { discard: 1, keep: 4, sweeps: 15 }
+  schedule = Schedule { discard: 1, keep: 4, sweeps: 35 }
   expect expect_same_as_batch(sites.any_town(), schedule, first_seed) == 4
 }
 

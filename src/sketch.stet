@@ -84,7 +84,8 @@ pub inline fn Verdict.doubts(self, k: masks.Lane32) -> Bool { @leads[k] <= @doub
 // Unless the lane is in doubt, this is what metropolis.accepts would say.
 pub inline fn Verdict.accepts(self, k: masks.Lane32) -> Bool { @bars[k] < @heights[k] }
 
-// Judges moves from marks in the window, given the high half of each one's random number.
+// Judges moves from marks in the window, given `heights_at(proposed)` and the high half of each
+// one's random number.
 //
 // A move's *bar* is that share of its old height. The new height and the bar can each be off by the
 // sketch's error, and the bar is also up to 2 too low, for the bits that it drops.
@@ -92,10 +93,10 @@ pub inline fn Sketch.judge(
   self,
   old_heights: Heights,
   proposed: Marks,
+  heights: Heights,
   chances: [u16; lanes],
 ) -> Verdict {
   (first, span, margin) = (row_of(@first), row_of(@span), row_of(@margin))
-  heights = @heights_at(proposed)
   var bars = [u16(0); lanes], leads = [u16(0); lanes]
   for k in 0..lanes {
     bars[k] = u16((u32(old_heights[k]) * u32(chances[k])) >> 16)

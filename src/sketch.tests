@@ -18,7 +18,7 @@ fn expect_sound(sketch: Sketch, target: Target, from: u16, to: u16) {
       chances[k] = u16((turning + (center + k - 16) * stride).clamp(0, 65_535))
     }
 
-    verdict = sketch.judge(old_heights, [to; lanes], chances)
+    verdict = sketch.judge(old_heights, [to; lanes], sketch.heights_at([to; lanes]), chances)
     for k in 0..lanes {
       if verdict.doubts(k) { continue }
       expect sketch.window().has(to)

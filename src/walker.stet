@@ -14,11 +14,11 @@ import ./metropolis { Target }
 import ./mixture { Mixture }
 import ./sketch { Heights, Sketch }
 
-// What a move depends on, apart from the sample.
-pub data Turn { sweep: Size, floor: Marks, ceiling: Marks, steps: Roll, chances: Roll }
+// A move that each lane has proposed, and what its answer depends on, apart from the sample.
+pub data Turn { sweep: Size, floor: Marks, ceiling: Marks, proposed: Marks, chances: Roll }
 
-inline fn Turn.allows(self, proposed: Marks, k: masks.Lane32) -> Bool {
-  (@floor[k] <= proposed[k]) & (proposed[k] <= @ceiling[k])
+inline fn Turn.allows(self, k: masks.Lane32) -> Bool {
+  (@floor[k] <= @proposed[k]) & (@proposed[k] <= @ceiling[k])
 }
 
 // A date has gone where marks can't follow it.
@@ -28,10 +28,11 @@ pub data Strayed {}
 const max_misses = 64
 
 // A sketch that misses more often than once in this many sweeps is set aside for a while.
-const sweeps_per_miss = 4
+const sweeps_per_miss = 3
 
-// The chains start far apart, so a sketch made any sooner wouldn't last.
-const first_sketch = 16
+// The chains start far apart, so a sketch made any sooner wouldn't last. It's also the least
+// that a sample waits after a sketch has failed.
+const first_sketch = 100
 
 // A sample that has neither tries again for a mixture after this many sweeps.
 const mixture_interval = 16
@@ -66,12 +67,18 @@ pub fn Walker.new(target: Target, start: Marks) -> Walker {
 }
 
 // This is metropolis.propose. None of its sums really wraps.
-inline fn Walker.propose(self, turn: Turn) -> Marks {
-  reach = row_of(@reaches[turn.sweep % 4])
-  (high, low) = (turn.steps.high_halves(), turn.steps.low_halves())
+pub inline fn Walker.propose(
+  self,
+  sweep: Size,
+  floor: Marks,
+  ceiling: Marks,
+  steps: Roll,
+) -> Marks {
+  reach = row_of(@reaches[sweep % 4])
+  (high, low) = (steps.high_halves(), steps.low_halves())
   var proposed = [u16(0); lanes]
   for k in 0..lanes {
-    longest = min(reach[k], turn.ceiling[k] -% turn.floor[k])
+    longest = min(reach[k], ceiling[k] -% floor[k])
     step = u16((u32(high[k]) * u32(longest)) >> 16) +% 1
     proposed[k] = if (low[k] & 1) == 0 { @marks[k] +% step } else { @marks[k] -% step }
   }
@@ -79,15 +86,17 @@ inline fn Walker.propose(self, turn: Turn) -> Marks {
   proposed
 }
 
+pub inline fn Walker.heights_at(self, marks: Marks) -> Heights { @sketch.heights_at(marks) }
+
 // Returns false, and changes nothing, unless the sketch can decide every lane's move.
-pub inline fn Walker.try_sketch(edit self, turn: Turn) -> Bool {
+pub inline fn Walker.try_sketch(edit self, turn: Turn, proposed_heights: Heights) -> Bool {
   if not @is_sketched { return false }
-  proposed = @propose(turn)
-  verdict = @sketch.judge(@heights, proposed, turn.chances.high_halves())
-  if masks.bitmask_x32(k => turn.allows(proposed, k) & verdict.doubts(k)) != 0 { return false }
+  proposed = turn.proposed
+  verdict = @sketch.judge(@heights, proposed, proposed_heights, turn.chances.high_halves())
+  if masks.bitmask_x32(k => turn.allows(k) & verdict.doubts(k)) != 0 { return false }
   var marks = @marks, heights = @heights
   for k in 0..lanes {
-    moves = turn.allows(proposed, k) & verdict.accepts(k)
+    moves = turn.allows(k) & verdict.accepts(k)
     marks[k] = if moves { proposed[k] } else { marks[k] }
     heights[k] = if moves { verdict.heights[k] } else { heights[k] }
   }
@@ -99,10 +108,10 @@ pub inline fn Walker.try_sketch(edit self, turn: Turn) -> Bool {
 // Returns false, and changes nothing, unless the mixture can decide every lane's move.
 pub inline fn Walker.try_mixture(edit self, target: Target, origin: Origin, turn: Turn) -> Bool {
   if turn.sweep >= @review_sweep { return false }
-  proposed = @propose(turn)
+  proposed = turn.proposed
   edit mixture = @mixture else return false
   verdict = mixture.judge(target, years_of(proposed, origin), turn.chances.words())
-  allowed = masks.bitmask_x32(k => turn.allows(proposed, k))
+  allowed = masks.bitmask_x32(k => turn.allows(k))
   doubts = masks.bitmask_x32(k => verdict.doubts(k))
   strays = masks.bitmask_x32(k => not marks.allowed.has(proposed[k]))
   if (allowed & (doubts | strays)) != 0 { return false }
@@ -119,7 +128,7 @@ pub inline fn Walker.try_mixture(edit self, target: Target, origin: Origin, turn
 // Fails with Strayed.
 pub simd fn Walker.nudge_exactly(edit self, target: Target, origin: Origin, turn: Turn) {
   hint.no_inline()
-  proposed = @propose(turn)
+  proposed = turn.proposed
 
   // Working out both rows together keeps the processor busier.
   var years = [i32(0); 2 * lanes], costs = [F32(0); lanes]
@@ -130,7 +139,7 @@ pub simd fn Walker.nudge_exactly(edit self, target: Target, origin: Origin, turn
   both = batch.costs_of(target, years)
   chances = turn.chances.words()
   for k in 0..lanes {
-    moves = turn.allows(proposed, k) & metropolis.accepts(both[k], both[lanes + k], chances[k])
+    moves = turn.allows(k) & metropolis.accepts(both[k], both[lanes + k], chances[k])
     @marks[k] = if moves { proposed[k] } else { @marks[k] }
     costs[k] = if moves { both[lanes + k] } else { both[k] }
   }
@@ -172,7 +181,7 @@ simd fn Walker.review(edit self, target: Target, origin: Origin, turn: Turn) {
 }
 
 // How many standard deviations a window allows for.
-const window_deviations = 4.2
+const window_deviations = 3.7
 
 // Has every lane's date, and nearly all of the proposals that will be allowed while the chains stay
 // about where they are.

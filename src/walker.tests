@@ -13,9 +13,10 @@ fn quick_moves(bell: Bell) -> (Int, Int) {
   var dice = Dice.of(rngs), sketched = 0, mixed = 0
   var walker = Walker(target, [30_000; lanes]), plain = Walker(target, [30_000; lanes])
   for sweep in 0..2000 {
-    (steps, chances) = (dice.roll(), dice.roll())
-    turn = Turn { sweep, floor: [29_940; lanes], ceiling: [30_060; lanes], steps, chances }
-    if walker.try_sketch(turn) {
+    (floor, ceiling) = ([u16(29_940); lanes], [u16(30_060); lanes])
+    proposed = walker.propose(sweep, floor, ceiling, dice.roll())
+    turn = Turn { sweep, floor, ceiling, proposed, chances: dice.roll() }
+    if walker.try_sketch(turn, walker.heights_at(proposed)) {
       sketched += Int(sweep >= 1000)
     } else if walker.try_mixture(target, origin, turn) {
       mixed += Int(sweep >= 1000)
