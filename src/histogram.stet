@@ -3,6 +3,9 @@
 import hint
 import ./calendar { Interval, tail_share }
 
+// The most room that a first row leaves on each side, since it may have a stray value.
+const max_spare = 100
+
 // `counts[i]` is for the value `first + i`. Few counts ever outgrow 16 bits, so `carries` has the
 // 65,536s, and only as far as the last value that has any.
 pub type Histogram { first: Int, counts: List<u16>, carries: List<Int> }
@@ -44,12 +47,22 @@ inline fn count_simply<n>(edit counts: [u16], first: i32, values: [i32; n], coun
 
 // Adds the first `count` of the values.
 pub inline fn Histogram.add_row<n>(edit self, values: [i32; n], count: Size) {
+  if @counts.is_empty() { @expect_like(values[..count]) }
   for k in count_simply(edit @counts, i32(@first), values, count)..count { @add(values[k]) }
 }
 
 // Only the middle of a long one, which is where most values fall.
 pub inline fn Histogram.prefetch(self) {
   for line in 0..5 { @counts.prefetch(@counts.size / 2 + 32 * (line - 2)) }
+}
+
+// A row's values span about half of the range that thousands more will, and growing the list a
+// little at a time would leave a trail of freed ones.
+fn Histogram.expect_like(edit self, values: [i32]) {
+  hint.no_inline()
+  (some(lowest), some(highest)) = (values.min(), values.max()) else return
+  spare = min((highest - lowest) / 2, max_spare)
+  (@first, @counts) = (lowest - spare, List.filled(highest - lowest + 2 * spare + 1, 0))
 }
 
 fn Histogram.make_room(edit self, value: Int) {

@@ -67,30 +67,24 @@ type Chains {
 }
 
 fn Chains.new(strata: Strata, course: Course, first_seed: u64) -> Chains {
-  var starts = List<Marks>.filled(course.targets.size, [0; lanes]), rngs = [Rng(0); lanes]
+  var walkers = course.targets.map(target => Walker(target)), rngs = [Rng(0); lanes]
   for lane in 0..lanes {
     rngs[lane] = Rng(first_seed + u64(lane))
     for sample, year in chain.starting_dates(strata, edit rngs[lane]).flatten() {
-      starts[sample][lane] = u16(year - course.origin)
+      walkers[sample].start_at(lane, u16(year - course.origin))
     }
   }
 
   var bottoms = List<Marks>.filled(course.route.stops.size + 1, [u16.max_value(); lanes])
   for at, stop in course.route.stops {
-    for row in starts[stop.samples_from..stop.samples_to] {
-      bottoms[at + 1] = earlier_of(bottoms[at + 1], row)
+    for walker in walkers[stop.samples_from..stop.samples_to] {
+      bottoms[at + 1] = earlier_of(bottoms[at + 1], walker.marks)
     }
   }
 
   var dice = Dice.of(rngs)
   steps = dice.roll()
-  Chains {
-    dice,
-    steps,
-    walkers: List.filled_by(starts.size, sample => Walker(course.targets[sample], starts[sample])),
-    tops: List.filled(bottoms.size, [0; lanes]),
-    bottoms,
-  }
+  Chains { dice, steps, walkers, tops: List.filled(bottoms.size, [0; lanes]), bottoms }
 }
 
 // Goes from the bottom up, so the bottoms that set a stop's ceiling are still those of the last

@@ -20,11 +20,7 @@ const max_error = 500.0
 // metropolis.accepts is off by under 1 part in 50,000 of a height, and the rest is for rounding.
 const slack = 1.4
 
-// Each lane has the parabola for one piece of the window.
 pub type Sketch {
-  middles: Heights,
-  slopes: [i16; lanes],
-  bends: [i16; lanes],
   first: Twice,
   span: Twice,
   pieces_per_mark: Twice,  // in 32,768ths
@@ -32,19 +28,10 @@ pub type Sketch {
   // A move is in doubt if it falls short by up to `margin`, or clears its bar by up to 2 more.
   margin: Twice,
   doubt_span: Twice,
-}
-
-// Stands in until there's a real one.
-pub const blank = Sketch {
-  middles: [0; lanes],
-  slopes: [0; lanes],
-  bends: [0; lanes],
-  first: 0,
-  span: 0,
-  pieces_per_mark: 0,
-  halves_per_mark: 0,
-  margin: 0,
-  doubt_span: 0,
+  // Each lane has the parabola for one piece of the window.
+  middles: Heights,
+  slopes: [i16; lanes],
+  bends: [i16; lanes],
 }
 
 pub inline fn Sketch.window(self) -> Window {
@@ -171,11 +158,15 @@ inline fn fit(window: Window, rows: [Floats]) -> Sketch {
 
   pieces_per_mark = (32_768 + rows.size / 2) / rows.size
   var sketch = Sketch {
-    ..blank,
+    middles: [0; lanes],
+    slopes: [0; lanes],
+    bends: [0; lanes],
     first: twice(window.first),
     span: twice(window.span),
     pieces_per_mark: twice(u16(pieces_per_mark)),
     halves_per_mark: twice(u16(2 * pieces_per_mark)),
+    margin: 0,
+    doubt_span: 0,
   }
 
   half = 16_384.0 / F32(pieces_per_mark)

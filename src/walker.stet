@@ -37,33 +37,34 @@ const first_sketch = 100
 // A sample that has neither tries again for a mixture after this many sweeps.
 const mixture_interval = 16
 
-// It's six cache lines long, so that each row in a list of walkers has a line to itself.
+// Each is for the current marks, which a sketch has in its window, with these heights.
+type Guide = sketched(sketch: Sketch, heights: Heights) | mixed(Mixture) | unguided
+
+// It's six cache lines long, and padded so that its marks and each of a sketch's rows fill one.
 pub type Walker {
   pub readonly marks: Marks,
-  // If it's sketched, the marks are all in the sketch's window, and these are their heights.
-  heights: Heights,
-  sketch: Sketch,
   reaches: [Twice; 4],
-  is_sketched: Bool,
-  misses: u8,
+  misses: Int,
   // The sweep in which the sketch was made, or if there's none, the one in which to try again.
   review_sweep: Int,
-  mixture: Box<Mixture>?,  // for the current marks, and only if it isn't sketched
+  padding: u32 = 0,
+  guide: Guide,
 }
 
-pub fn Walker.new(target: Target, start: Marks) -> Walker {
+pub fn Walker.new(target: Target) -> Walker {
   var reaches: [Twice; 4] = [0; 4]
   for at, reach in target.reaches { reaches[at] = twice(u16(reach)) }
   Walker {
-    marks: start,
-    heights: [0; lanes],
-    sketch: sketch.blank,
+    marks: [first_mark; lanes],
+    guide: :unguided,
     reaches,
-    is_sketched: false,
     misses: 0,
     review_sweep: first_sketch,
-    mixture: none,
   }
+}
+
+pub fn Walker.start_at(edit self, lane: Size, mark: u16) {
+  (@marks[lane], @guide) = (mark, :unguided)
 }
 
 // This is metropolis.propose. None of its sums really wraps.
@@ -86,30 +87,35 @@ pub inline fn Walker.propose(
   proposed
 }
 
-pub inline fn Walker.heights_at(self, marks: Marks) -> Heights { @sketch.heights_at(marks) }
+// The first half of `try_sketch`.
+pub inline fn Walker.heights_at(self, marks: Marks) -> Heights {
+  if @guide is :sketched(sketch, _) { sketch.heights_at(marks) } else { marks }
+}
 
-// Returns false, and changes nothing, unless the sketch can decide every lane's move.
+// Returns false, and changes nothing, unless a sketch can decide every lane's move.
 pub inline fn Walker.try_sketch(edit self, turn: Turn, proposed_heights: Heights) -> Bool {
-  if not @is_sketched { return false }
-  proposed = turn.proposed
-  verdict = @sketch.judge(@heights, proposed, proposed_heights, turn.chances.high_halves())
-  if masks.bitmask_x32(k => turn.allows(k) & verdict.doubts(k)) != 0 { return false }
-  var marks = @marks, heights = @heights
-  for k in 0..lanes {
-    moves = turn.allows(k) & verdict.accepts(k)
-    marks[k] = if moves { proposed[k] } else { marks[k] }
-    heights[k] = if moves { verdict.heights[k] } else { heights[k] }
+  if edit @guide is :sketched(sketch, heights) {
+    verdict = sketch.judge(heights, turn.proposed, proposed_heights, turn.chances.high_halves())
+    if masks.bitmask_x32(k => turn.allows(k) & verdict.doubts(k)) != 0 { return false }
+    var marks = @marks, new_heights = heights
+    for k in 0..lanes {
+      moves = turn.allows(k) & verdict.accepts(k)
+      marks[k] = if moves { turn.proposed[k] } else { marks[k] }
+      new_heights[k] = if moves { verdict.heights[k] } else { new_heights[k] }
+    }
+
+    (@marks, heights) = (marks, new_heights)
+    return true
   }
 
-  (@marks, @heights) = (marks, heights)
-  true
+  false
 }
 
 // Returns false, and changes nothing, unless the mixture can decide every lane's move.
 pub inline fn Walker.try_mixture(edit self, target: Target, origin: Origin, turn: Turn) -> Bool {
   if turn.sweep >= @review_sweep { return false }
   proposed = turn.proposed
-  edit mixture = @mixture else return false
+  :mixed(mixture) = edit @guide else return false
   verdict = mixture.judge(target, years_of(proposed, origin), turn.chances.words())
   allowed = masks.bitmask_x32(k => turn.allows(k))
   doubts = masks.bitmask_x32(k => verdict.doubts(k))
@@ -145,38 +151,32 @@ pub simd fn Walker.nudge_exactly(edit self, target: Target, origin: Origin, turn
   }
 
   if not marks.allowed.has_all(@marks) { fail Strayed {} }
-  if @is_sketched {
+  if edit @guide is :sketched(sketch, heights) {
+    heights = sketch.heights_at(@marks)
     @misses += 1
-    @heights = @sketch.heights_at(@marks)
-    if @misses == max_misses or not @sketch.window().has_all(@marks) {
-      @review(target, origin, turn)
-    }
+    if @misses < max_misses and sketch.window().has_all(@marks) { return }
+    @review(target, origin, turn)
   } else if turn.sweep >= @review_sweep {
     @review(target, origin, turn)
+  } else if @guide is :unguided and turn.sweep % mixture_interval != 0 {
+    return
   }
 
-  if @is_sketched {
-    @mixture = none
-  } else if @mixture is not none or turn.sweep % mixture_interval == 0 {
-    @mixture = Mixture.of(target, costs).map(mixture => Box.of(mixture))
+  if @guide is not :sketched(_, _) {
+    @guide = if Mixture.of(target, costs) is some(mixture) { :mixed(mixture) } else { :unguided }
   }
 }
 
 // Each failure puts off the next try for longer, so a sample that no sketch suits wastes little.
 simd fn Walker.review(edit self, target: Target, origin: Origin, turn: Turn) {
   hint.no_inline()
-  has_failed = @is_sketched and turn.sweep - @review_sweep < 8 + sweeps_per_miss * Int(@misses)
-  made: Sketch? = if has_failed {
-    none
+  has_failed =
+    @guide is :sketched(_, _) and turn.sweep - @review_sweep < 8 + sweeps_per_miss * @misses
+  @misses = 0
+  if not has_failed and Sketch.of(target, origin, @likely_window(target, turn)) is some(sketch) {
+    (@guide, @review_sweep) = (:sketched(sketch, sketch.heights_at(@marks)), turn.sweep)
   } else {
-    Sketch.of(target, origin, @likely_window(target, turn))
-  }
-
-  (@is_sketched, @misses) = (made is not none, 0)
-  if made is some(sketch) {
-    (@sketch, @heights, @review_sweep) = (sketch, sketch.heights_at(@marks), turn.sweep)
-  } else {
-    @review_sweep = turn.sweep + turn.sweep / 4 + first_sketch
+    (@guide, @review_sweep) = (:unguided, turn.sweep + turn.sweep / 4 + first_sketch)
   }
 }
 

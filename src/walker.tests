@@ -11,7 +11,8 @@ fn quick_moves(bell: Bell) -> (Int, Int) {
   var rngs = [Rng(0); lanes]
   for k in 0..lanes { rngs[k] = Rng(u64(k)) }
   var dice = Dice.of(rngs), sketched = 0, mixed = 0
-  var walker = Walker(target, [30_000; lanes]), plain = Walker(target, [30_000; lanes])
+  var walker = Walker { ..Walker(target), marks: [30_000; lanes] }
+  var plain = copy walker
   for sweep in 0..2000 {
     (floor, ceiling) = ([u16(29_940); lanes], [u16(30_060); lanes])
     proposed = walker.propose(sweep, floor, ceiling, dice.roll())
