@@ -1,6 +1,5 @@
 // How often each year came up. Unlike a list of the kept dates, it doesn't grow with the run's
 // length.
-import hint
 import ./calendar { Interval, tail_share }
 
 // The most room that a first row leaves on each side, since it may have a stray value.
@@ -17,7 +16,6 @@ fn Histogram.count_at(self, at: Size) -> Int {
 }
 
 pub fn Histogram.add(edit self, value: Int, times: Int = 1) {
-  hint.no_inline()
   if not 0 <= value - @first < @counts.size { @make_room(value) }
   at = value - @first
   count = @counts[at] + times
@@ -59,7 +57,6 @@ pub inline fn Histogram.prefetch(self) {
 // A row's values span about half of the range that thousands more will, and growing the list a
 // little at a time would leave a trail of freed ones.
 fn Histogram.expect_like(edit self, values: [i32]) {
-  hint.no_inline()
   (some(lowest), some(highest)) = (values.min(), values.max()) else return
   spare = min((highest - lowest) / 2, max_spare)
   (@first, @counts) = (lowest - spare, List.filled(highest - lowest + 2 * spare + 1, 0))

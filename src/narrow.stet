@@ -1,6 +1,5 @@
 // A batch of chains whose dates are 16-bit marks, so that all 32 fit one AVX-512 vector. It gives
 // exactly what batch.stet gives, and leaves to that module the sites whose dates don't fit.
-import hint
 import ./batch { Row, lanes }
 import ./calendar { Year }
 import ./chain { Schedule }
@@ -9,7 +8,7 @@ import ./marks { Marks, Origin, earlier_of, first_mark, last_mark, later_of, max
 import ./metropolis { Target }
 import ./route { Neighbors, Route }
 import ./strata { Strata }
-import ./walker { Strayed, Turn, Walker }
+import ./walker { Strayed, Turn, Undecided, Walker }
 import ./xoshiro { Rng }
 
 // What all of a site's narrow batches share.
@@ -38,7 +37,6 @@ inline fn floor_over(route: Route, below: Neighbors, tops: [Marks]) -> Marks {
   var floor = [u16(0); lanes]
   for k in 0..lanes { floor[k] = tops[below.first][k] }
   if below.rest_from != below.rest_to {
-    hint.cold_path()
     for slot in route.rest_of(below) { floor = later_of(floor, tops[slot]) }
   }
 
@@ -49,7 +47,6 @@ inline fn ceiling_under(route: Route, above: Neighbors, bottoms: [Marks]) -> Mar
   var ceiling = [u16(0); lanes]
   for k in 0..lanes { ceiling[k] = bottoms[above.first][k] }
   if above.rest_from != above.rest_to {
-    hint.cold_path()
     for slot in route.rest_of(above) { ceiling = earlier_of(ceiling, bottoms[slot]) }
   }
 
@@ -110,16 +107,19 @@ simd fn Chains.sweep(edit self, course: Course, sweep: Size) {
       chances = dice.roll()
       heights = walker.heights_at(proposed)
       steps = dice.roll()
-      if walker.try_sketch(Turn { sweep, floor, ceiling, proposed, chances }, heights) {
+      turn = Turn { sweep, floor, ceiling, proposed, chances }
+
+      // The compiler takes a failure to be rare, and so keeps its registers for the common case.
+      // The calls that follow one have their own Turns, which lets the first stay out of memory.
+      walker.nudge_by_sketch(turn, heights) catch Undecided(_) {
+        (target, origin) = (course.targets[sample], course.origin)
+        second = Turn { sweep, floor, ceiling, proposed, chances }
+        if not walker.try_mixture(target, origin, second) {
+          walker.nudge_exactly(target, origin, Turn { sweep, floor, ceiling, proposed, chances })
+        }
+
         (top, bottom) = (later_of(top, walker.marks), earlier_of(bottom, walker.marks))
         continue
-      }
-
-      // Each call has its own Turn, since the last one's has to be in memory.
-      hint.cold_path()
-      (target, origin) = (course.targets[sample], course.origin)
-      if not walker.try_mixture(target, origin, Turn { sweep, floor, ceiling, proposed, chances }) {
-        walker.nudge_exactly(target, origin, Turn { sweep, floor, ceiling, proposed, chances })
       }
 
       (top, bottom) = (later_of(top, walker.marks), earlier_of(bottom, walker.marks))

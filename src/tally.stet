@@ -1,5 +1,4 @@
 // All that's remembered about one number, such as the start of a phase.
-import hint
 import ./batch { lanes }
 import ./convergence { Convergence, Halves }
 import ./histogram { Histogram }
@@ -55,7 +54,6 @@ pub inline fn Tally.add(
 }
 
 fn Tally.carry(edit self, edit sums: Sums, group: Group) {
-  hint.no_inline()
   sums.earlier.grow_to(group.chains, 0)
   for k, edit sum in sums.earlier { sum += sums.recent[k] }
   sums.recent = [0; lanes]

@@ -3,7 +3,6 @@
 // A sample has a sketch if one suits it, and otherwise a mixture. Either decides a move if it's
 // sure in every lane, and if it isn't, the costs are worked out in full. The dates come out the
 // same in each case, so the choices that are made here only affect the speed.
-import hint
 import masks
 import ./batch { lanes }
 import ./dice { Roll }
@@ -20,6 +19,9 @@ pub data Turn { sweep: Size, floor: Marks, ceiling: Marks, proposed: Marks, chan
 inline fn Turn.allows(self, k: masks.Lane32) -> Bool {
   (@floor[k] <= @proposed[k]) & (@proposed[k] <= @ceiling[k])
 }
+
+// There's no sketch, or it's in doubt about some lane. Nothing has moved.
+pub data Undecided {}
 
 // A date has gone where marks can't follow it.
 pub data Strayed {}
@@ -87,28 +89,25 @@ pub inline fn Walker.propose(
   proposed
 }
 
-// The first half of `try_sketch`.
+// The first half of `nudge_by_sketch`.
 pub inline fn Walker.heights_at(self, marks: Marks) -> Heights {
   if @guide is :sketched(sketch, _) { sketch.heights_at(marks) } else { marks }
 }
 
-// Returns false, and changes nothing, unless a sketch can decide every lane's move.
-pub inline fn Walker.try_sketch(edit self, turn: Turn, proposed_heights: Heights) -> Bool {
-  if edit @guide is :sketched(sketch, heights) {
-    verdict = sketch.judge(heights, turn.proposed, proposed_heights, turn.chances.high_halves())
-    if masks.bitmask_x32(k => turn.allows(k) & verdict.doubts(k)) != 0 { return false }
-    var marks = @marks, new_heights = heights
-    for k in 0..lanes {
-      moves = turn.allows(k) & verdict.accepts(k)
-      marks[k] = if moves { turn.proposed[k] } else { marks[k] }
-      new_heights[k] = if moves { verdict.heights[k] } else { new_heights[k] }
-    }
+// Fails with Undecided.
+pub inline fn Walker.nudge_by_sketch(edit self, turn: Turn, proposed_heights: Heights) {
+  :sketched(sketch, heights) = edit @guide else fail Undecided {}
+  verdict = sketch.judge(heights, turn.proposed, proposed_heights, turn.chances.high_halves())
+  if masks.bitmask_x32(k => turn.allows(k) & verdict.doubts(k)) != 0 { fail Undecided {} }
 
-    (@marks, heights) = (marks, new_heights)
-    return true
+  var marks = @marks, new_heights = heights
+  for k in 0..lanes {
+    moves = turn.allows(k) & verdict.accepts(k)
+    marks[k] = if moves { turn.proposed[k] } else { marks[k] }
+    new_heights[k] = if moves { verdict.heights[k] } else { new_heights[k] }
   }
 
-  false
+  (@marks, heights) = (marks, new_heights)
 }
 
 // Returns false, and changes nothing, unless the mixture can decide every lane's move.
@@ -133,7 +132,6 @@ pub inline fn Walker.try_mixture(edit self, target: Target, origin: Origin, turn
 
 // Fails with Strayed.
 pub simd fn Walker.nudge_exactly(edit self, target: Target, origin: Origin, turn: Turn) {
-  hint.no_inline()
   proposed = turn.proposed
 
   // Working out both rows together keeps the processor busier.
@@ -169,7 +167,6 @@ pub simd fn Walker.nudge_exactly(edit self, target: Target, origin: Origin, turn
 
 // Each failure puts off the next try for longer, so a sample that no sketch suits wastes little.
 simd fn Walker.review(edit self, target: Target, origin: Origin, turn: Turn) {
-  hint.no_inline()
   has_failed =
     @guide is :sketched(_, _) and turn.sweep - @review_sweep < 8 + sweeps_per_miss * @misses
   @misses = 0

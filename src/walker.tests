@@ -17,12 +17,14 @@ fn quick_moves(bell: Bell) -> (Int, Int) {
     (floor, ceiling) = ([u16(29_940); lanes], [u16(30_060); lanes])
     proposed = walker.propose(sweep, floor, ceiling, dice.roll())
     turn = Turn { sweep, floor, ceiling, proposed, chances: dice.roll() }
-    if walker.try_sketch(turn, walker.heights_at(proposed)) {
-      sketched += Int(sweep >= 1000)
-    } else if walker.try_mixture(target, origin, turn) {
-      mixed += Int(sweep >= 1000)
-    } else {
-      walker.nudge_exactly(target, origin, turn)
+    sketched += Int(sweep >= 1000)
+    walker.nudge_by_sketch(turn, walker.heights_at(proposed)) catch Undecided(_) {
+      sketched -= Int(sweep >= 1000)
+      if walker.try_mixture(target, origin, turn) {
+        mixed += Int(sweep >= 1000)
+      } else {
+        walker.nudge_exactly(target, origin, turn)
+      }
     }
 
     plain.nudge_exactly(target, origin, turn)
