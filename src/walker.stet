@@ -20,6 +20,11 @@ inline fn Turn.allows(self, k: masks.Lane32) -> Bool {
   (@floor[k] <= @proposed[k]) & (@proposed[k] <= @ceiling[k])
 }
 
+// Each lane's date either stayed put, or moved to somewhere between its floor and its ceiling.
+spec fn Turn.confines(self, before: Marks, after: Marks) -> Bool {
+  every k in 0..lanes { after[k] == before[k] or @floor[k] <= after[k] <= @ceiling[k] }
+}
+
 // There's no sketch, or it's in doubt about some lane. Nothing has moved.
 pub data Undecided {}
 
@@ -96,6 +101,8 @@ pub inline fn Walker.heights_at(self, marks: Marks) -> Heights {
 
 // Fails with Undecided.
 pub inline fn Walker.nudge_by_sketch(edit self, turn: Turn, proposed_heights: Heights) {
+  claim turn.confines(old @marks, @marks)
+
   :sketched(sketch, heights) = edit @guide else fail Undecided {}
   verdict = sketch.judge(heights, turn.proposed, proposed_heights, turn.chances.high_halves())
   if masks.bitmask_x32(k => turn.allows(k) & verdict.doubts(k)) != 0 { fail Undecided {} }
@@ -112,6 +119,8 @@ pub inline fn Walker.nudge_by_sketch(edit self, turn: Turn, proposed_heights: He
 
 // Returns false, and changes nothing, unless the mixture can decide every lane's move.
 pub inline fn Walker.try_mixture(edit self, target: Target, origin: Origin, turn: Turn) -> Bool {
+  claim turn.confines(old @marks, @marks)
+
   if turn.sweep >= @review_sweep { return false }
   proposed = turn.proposed
   :mixed(mixture) = edit @guide else return false
@@ -132,6 +141,8 @@ pub inline fn Walker.try_mixture(edit self, target: Target, origin: Origin, turn
 
 // Fails with Strayed.
 pub simd fn Walker.nudge_exactly(edit self, target: Target, origin: Origin, turn: Turn) {
+  claim turn.confines(old @marks, @marks)
+
   proposed = turn.proposed
 
   // Working out both rows together keeps the processor busier.
