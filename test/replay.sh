@@ -15,20 +15,28 @@ sample s4 in floor: 2600 BCE +- 70
 sample s5 in floor: 2300 BCE +- 300
 END
 
-"$PROGRAM" date site --seed 4 --chains 70 --keep 20 > report
-for seed in $(seq 4000000 4000069); do
-  "$PROGRAM" replay site "$seed" --keep 20 | tail -n +2
-done > kept
-test "$(wc -l < kept)" -eq 1400
+check_site() {
+  "$PROGRAM" date site --seed 4 --chains 70 --keep 20 > report
+  for seed in $(seq 4000000 4000069); do
+    "$PROGRAM" replay site "$seed" --keep 20 | tail -n +2
+  done > kept
+  test "$(wc -l < kept)" -eq 1400
 
-awk '$1 > $3 || $2 > $3 || $3 > $4 || $3 > $5 { print "out of order: " $0; exit 1 }' kept
+  awk '$1 > $3 || $2 > $3 || $3 > $4 || $3 > $5 { print "out of order: " $0; exit 1 }' kept
 
-for column in 1 2 3 4 5; do
-  range=$(cut -f "$column" kept | sort -n |
-    awk 'NR == 35 { first = -$1 } NR == 1365 { print first "-" (-$1) }')
-  reported=$(awk -v name="s$column" '$1 == name && $4 == "BCE" { print $5 }' report)
-  if [ "$range" != "$reported" ]; then
-    echo "s$column: the report says $reported, but the replays give $range"
-    exit 1
-  fi
-done
+  for column in 1 2 3 4 5; do
+    range=$(cut -f "$column" kept | sort -n |
+      awk 'NR == 35 { first = -$1 } NR == 1365 { print first "-" (-$1) }')
+    reported=$(awk -v name="s$column" '$1 == name && $4 == "BCE" { print $5 }' report)
+    if [ "$range" != "$reported" ]; then
+      echo "s$column: the report says $reported, but the replays give $range"
+      exit 1
+    fi
+  done
+}
+
+check_site
+
+# This sample is too far from the rest for narrow lanes, so the wide ones get their turn.
+printf 'layer cave\nsample s6 in cave: 45000 BCE +- 900\n' >> site
+check_site
