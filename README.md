@@ -68,22 +68,36 @@ between each phase and the next one listed. Circular orderings are refused, as i
   samples in a hundred fall under 60% by chance. A bad one drags its neighbors with it, so the worst is
   listed first: put a `#` before its line, and run again.
 
-On four cores, the example takes 0.1 s, and 1,000 samples take 5 s and under 20 MB. A move takes
-about 2 ns in a lane, and 50 ns in the plain chain that `replay` uses.
+## Speed
+
+On four cores with AVX-512, the example takes 0.07 s. A large town of 965 layers and 1,757 samples
+(`awk -f test/town.awk`) takes 3.6 s and 12 MB, which is about 1 ns a move. With only AVX2 it takes
+about 11 s.
+
+The chains run in *narrow* lanes, where a date has 16 bits. Nearly every move is decided from an
+estimate of the likelihood whose error is bounded, and one that's too close to call is worked out in
+full, so each chain is exactly the one that `replay` prints. A site whose curves span more than about
+32,000 years, or that has a sample whose own curves span 16,000, runs in *wide* lanes, which are up
+to four times slower.
 
 ## What's proved, and what's tested
 
 Proved:
-- In every set of dates that a chain keeps, in a lane or alone, no sample is older than one in a layer
-  beneath it, however many layers lie between. The dates are whole years by their type. Getting the
-  orderings from the file into the sorted layers is only tested.
+- In every set of dates that a chain keeps, alone or in the wide lanes, no sample is older than one in
+  a layer beneath it, however many layers lie between. The dates are whole years by their type. Getting
+  the orderings from the file into the sorted layers is only tested.
+- In the narrow lanes, a move never takes a date outside the two limits that it's given. Finding those
+  limits from the orderings is only tested.
 - The layers that chains run on never contain a loop.
 - If R-hat says that the chains disagree about a phase's start or end, the phase is found unsettled.
   Working out R-hat, and carrying the mark into the report, are only tested.
 
 Only tested:
 - A file is refused as circular just when it is, and the loop that's printed is a real one.
-- Each lane gives exactly what its seed gives alone, and the reported ranges are those of the replays.
+- The narrow lanes, which `date` uses for most sites, keep the very same sets as the wide ones, and so
+  obey every ordering. An estimate that's sure of a move agrees with working it out in full.
+- Each wide lane gives exactly what its seed gives alone, and the reported ranges are those of the
+  replays.
 - The chains visit each year as often as they should. On a small site, the dates, phases and gaps are
   compared with weighing every possible set of dates.
 - Which samples disagree, and the text of the report.

@@ -1,4 +1,5 @@
-// A batch of chains that run side by side, one in each SIMD lane.
+// A batch of chains that run side by side, one in each SIMD lane. These *wide* lanes suit any site,
+// and those of narrow.stet are quicker for most.
 //
 // Every lane moves the same sample at the same time, with its own dates and random numbers, so
 // nothing is gathered or shuffled. Each lane gives exactly what chain.stet gives for its seed.
