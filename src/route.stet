@@ -1,8 +1,6 @@
 // The way that a sweep takes through a site's layers, laid out flat for the lanes.
+import ./outline { Outline, Slot }
 import ./strata { Strata }
-
-// A stop's position, counting from 1. Slot 0 stands for the open ground or sky.
-pub type Slot = u32
 
 // Some other stops. Most stops have just one on each side, so the first is at hand, and the rest
 // are a stretch of the route's `links`.
@@ -11,51 +9,108 @@ pub data Neighbors { first: Slot, rest_from: u32, rest_to: u32 }
 // A layer that the sweep stops at. Samples are numbered through the whole site, from the bottom up.
 pub data Stop { samples_from: u32, samples_to: u32, below: Neighbors, above: Neighbors }
 
-pub data Route {
-  stops: List<Stop>,
-  links: List<Slot>,
-  // The slots of the stops that have no samples, from the top down.
-  junctions: List<Slot>,
-}
-
-// A layer with no samples is only a stop if it lies over several. Otherwise the layers above it are
-// joined straight to what's below it, which never makes more links than there were.
-pub fn Route.of(strata: Strata) -> Route {
-  var slots = List<Slot>(), counts = List<Size>(), belows = List<List<Slot>>()
-  for layer in strata.layers {
-    var below = layer.below.map(lower => slots[lower]).filter(slot => slot != 0).sorted()
-    below.dedup()
-    if layer.samples.is_empty() and below.size <= 1 {
-      slots.push(below.first() else 0)
+// Whether these neighbors are the stops in `slots`, or the ground or sky if there are none.
+pub spec fn Neighbors.are(self, slots: [Slot], links: [Slot]) -> Bool {
+  @rest_from <= @rest_to <= links.size
+    and if slots.size == 0 {
+      @first == 0 and @rest_from == @rest_to
     } else {
-      counts.push(layer.samples.size)
-      belows.push(below)
-      slots.push(u32(belows.size))
+      @first == slots[0] and links[@rest_from..@rest_to] == slots[1..]
     }
-  }
-
-  var aboves = List<List<Slot>>.filled(belows.size, [])
-  for at, below in belows {
-    for slot in below { aboves[slot - 1].push(u32(at + 1)) }
-  }
-
-  var route = Route { stops: [], links: [], junctions: [] }, samples_from: u32 = 0
-  for at, count in counts {
-    samples_to = samples_from + u32(count)
-    (below, above) = (route.link_to(belows[at]), route.link_to(aboves[at]))
-    route.stops.push(Stop { samples_from, samples_to, below, above })
-    if count == 0 { route.junctions.push(u32(at + 1)) }
-    samples_from = samples_to
-  }
-
-  route.junctions.reverse()
-  route
 }
 
-fn Route.link_to(edit self, slots: [Slot]) -> Neighbors {
-  rest_from = u32(@links.size)
-  if slots.size > 1 { @links.extend(slots[1..]) }
-  Neighbors { first: slots.first() else 0, rest_from, rest_to: u32(@links.size) }
+fn link_to(slots: [Slot], edit links: List<Slot>) -> Neighbors {
+  claim result.are(slots, links) and (old links).is_prefix_of(links)
+
+  rest_from = u32(links.size)
+  if slots.size > 1 { links.extend(slots[1..]) }
+  Neighbors { first: slots.first() else 0, rest_from, rest_to: u32(links.size) }
+}
+
+pub type Route {
+  pub readonly stops: List<Stop>,
+  pub readonly links: List<Slot>,
+  // The slots of the stops that have no samples, from the top down.
+  pub readonly junctions: List<Slot>,
+  pub readonly outline: ProofOnly<Outline>,
+  pub readonly aboves: ProofOnly<List<List<Slot>>>,
+}
+  claim @stops.size == @outline.visits.size == @aboves.size
+  claim every at, stop in @stops {
+    stop.below.are(@outline.visits[at].below, @links) and stop.above.are(@aboves[at], @links)
+  }
+  claim every at, above in @aboves {
+    every slot: Slot { above.has(slot) == @outline.joins(slot, at + 1) }
+  }
+  claim every slot: Slot {
+    @junctions.has(slot)
+      == (0 < slot <= @stops.size and @stops[slot - 1].samples_from == @stops[slot - 1].samples_to)
+  }
+  claim every later in 0..@junctions.size {
+    every earlier in 0..later { @junctions[earlier] > @junctions[later] }
+  }
+
+// Whether it has the site's orderings and no others, and each stop has its own layer's samples.
+pub spec fn Route.follows(self, strata: Strata) -> Bool {
+  @outline.outlines(strata, strata.layers.size) and every at, stop in @stops {
+    layer = @outline.visits[at].layer
+    stop.samples_from == strata.first_sample(layer)
+      and stop.samples_to == strata.first_sample(layer + 1)
+  }
+}
+
+fn junctions_among(stops: [Stop]) -> List<Slot> {
+  claim every slot: Slot {
+    result.has(slot)
+      == (0 < slot <= stops.size and stops[slot - 1].samples_from == stops[slot - 1].samples_to)
+  }
+
+  claim every later in 0..result.size {
+    every earlier in 0..later { result[earlier] > result[later] }
+  }
+
+  var junctions = List<Slot>()
+  for at, stop in reverse stops {
+    invariant every slot: Slot {
+      junctions.has(slot)
+        == (at < slot <= stops.size and stops[slot - 1].samples_from == stops[slot - 1].samples_to)
+    }
+
+    invariant every slot in junctions { at < slot }
+
+    if stop.samples_from == stop.samples_to { junctions.push(u32(at + 1)) }
+  }
+
+  junctions
+}
+
+pub fn Route.of(strata: Strata) -> Route {
+  claim result.follows(strata)
+
+  outlined = Outline.of(strata)
+  (aboves, firsts) = (outlined.aboves(), strata.first_samples())
+  var stops = List<Stop>(), links = List<Slot>()
+  for at, visit in outlined.visits {
+    invariant stops.size == at and every done, stop in stops {
+      stop.below.are(outlined.visits[done].below, links) and stop.above.are(aboves[done], links)
+    }
+
+    invariant every done, stop in stops {
+      layer = outlined.visits[done].layer
+      stop.samples_from == strata.first_sample(layer)
+        and stop.samples_to == strata.first_sample(layer + 1)
+    }
+
+    stops.push(Stop {
+      samples_from: u32(firsts[visit.layer]),
+      samples_to: u32(firsts[visit.layer + 1]),
+      below: link_to(visit.below, edit links),
+      above: link_to(aboves[at], edit links),
+    })
+  }
+
+  junctions = junctions_among(stops)
+  Route { stops, links, junctions, outline: proof_only(outlined), aboves: proof_only(aboves) }
 }
 
 pub inline fn Route.rest_of(self, neighbors: Neighbors) -> [Slot] {

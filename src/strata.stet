@@ -43,6 +43,24 @@ pub fn Strata.of(layers: [Layer]) -> Strata {
 
 pub fn Strata.sample_count(self) -> Int { @layers.sum(layer => layer.samples.size) }
 
+// Samples are numbered through the whole site, from the bottom layer up. This is the number of a
+// layer's first, or of the next one's if it has none.
+pub spec fn Strata.first_sample(self, at: Int) -> Int {
+  claim result >= 0
+
+  if 0 < at <= @layers.size { @first_sample(at - 1) + @layers[at - 1].samples.size } else { 0 }
+}
+
+// The number of each layer's first sample, and then their count.
+pub fn Strata.first_samples(self) -> List<Size> {
+  claim result.size == @layers.size + 1
+  claim every at, first in result { first == @first_sample(at) }
+
+  var firsts: List<Size> = [0]
+  for at, layer in @layers { firsts.push(firsts[at] + layer.samples.size) }
+  firsts
+}
+
 // Whether `upper` lies over `lower`, directly or with any number of layers between them.
 pub spec fn Strata.lies_over(self, upper: Int, lower: Int) -> Bool {
   claim if result { 0 <= lower < upper < @layers.size }

@@ -30,11 +30,9 @@ pub data Survey {
 }
 
 fn Survey.new(site: Site) -> Survey {
-  var firsts: List<Size> = [0]
-  for at, layer in site.strata.layers { firsts.push(firsts[at] + layer.samples.size) }
   Survey {
     samples: List.filled(site.strata.sample_count(), Tally()),
-    firsts,
+    firsts: site.strata.first_samples(),
     starts: site.phases.map(_ => Tally()),
     ends: site.phases.map(_ => Tally()),
     gaps: List.filled(max(site.phases.size - 1, 0), Tally()),
