@@ -83,19 +83,18 @@ to four times slower.
 ## What's proved, and what's tested
 
 Proved:
-- In every set of dates that a chain keeps, alone or in the wide lanes, no sample is older than one in
-  a layer beneath it, however many layers lie between. The dates are whole years by their type. Getting
-  the orderings from the file into the sorted layers is only tested.
-- In the narrow lanes, a move never takes a date outside the two limits that it's given. Finding those
-  limits from the orderings is only tested.
+- In every set of dates that `replay` prints or `date` tallies, no sample is older than one in a layer
+  beneath it, however many layers lie between. That covers the narrow lanes, the wide ones, and the
+  change from one to the other, and doesn't depend on any estimate. The dates are whole years by their
+  type. Getting the orderings from the file into the sorted layers is only tested.
 - The layers that chains run on never contain a loop.
 - If R-hat says that the chains disagree about a phase's start or end, the phase is found unsettled.
   Working out R-hat, and carrying the mark into the report, are only tested.
 
 Only tested:
 - A file is refused as circular just when it is, and the loop that's printed is a real one.
-- The narrow lanes, which `date` uses for most sites, keep the very same sets as the wide ones, and so
-  obey every ordering. An estimate that's sure of a move agrees with working it out in full.
+- The narrow lanes, which `date` uses for most sites, keep the very same sets as the wide ones. An
+  estimate that's sure of a move agrees with working it out in full.
 - Each wide lane gives exactly what its seed gives alone, and the reported ranges are those of the
   replays.
 - The chains visit each year as often as they should. On a small site, the dates, phases and gaps are

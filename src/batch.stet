@@ -197,6 +197,7 @@ simd fn nudge_all(
   require work.tops.size == work.ceilings.size == rows.size
   proved require all_obey(strata, rows)
   claim all_obey(strata, rows)
+  claim every at, layer in rows { layer.size == (old rows)[at].size }
 
   find_ceilings(strata, rows, edit work.ceilings)
   for at, layer in strata.layers {
@@ -219,7 +220,7 @@ simd fn nudge_all(
 }
 
 fn starting_rows(strata: Strata, first_seed: u64, edit rngs: Rngs) -> Rows {
-  claim all_obey(strata, result)
+  claim strata.is_shape_of(result) and all_obey(strata, result)
 
   var starts = List<Dates>()
   for lane in 0..lanes {
@@ -260,7 +261,7 @@ fn Workspace.new(targets: Targets, rows: Rows, rngs: Rngs) -> Workspace {
 
 // Every kept set leaves through here, so none can break an ordering.
 fn hand_over(strata: Strata, rows: Rows, keep: fn(Rows)) {
-  proved require all_obey(strata, rows)
+  proved require strata.is_shape_of(rows) and all_obey(strata, rows)
 
   keep(rows)
 }
@@ -272,7 +273,11 @@ pub fn run(strata: Strata, schedule: Schedule, first_seed: u64, keep: fn(Rows)) 
   var rows = starting_rows(strata, first_seed, edit rngs)
   var work = Workspace(targets, rows, rngs)
   for set in 0..schedule.discard + schedule.keep {
+    invariant strata.is_shape_of(rows) and all_obey(strata, rows)
+
     for sweep in set * schedule.sweeps..(set + 1) * schedule.sweeps {
+      invariant strata.is_shape_of(rows) and all_obey(strata, rows)
+
       nudge_all(strata, targets, edit rows, sweep, edit work)
     }
 

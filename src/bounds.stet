@@ -133,6 +133,7 @@ pub fn ceilings(strata: Strata, dates: Dates) -> List<Year> {
 pub fn push_later(strata: Strata, edit dates: Dates) {
   require dates.size == strata.layers.size
   claim strata.is_obeyed_by(dates)
+  claim every at, years in dates { years.size == (old dates)[at].size }
 
   var tops = List<Year>()
   for at in 0..strata.layers.size {
@@ -152,6 +153,7 @@ pub fn push_later(strata: Strata, edit dates: Dates) {
 pub fn push_earlier(strata: Strata, edit dates: Dates) {
   require dates.size == strata.layers.size
   claim strata.is_obeyed_by(dates)
+  claim every at, years in dates { years.size == (old dates)[at].size }
 
   limits = ceilings(strata, dates)
   for at, ceiling in limits {

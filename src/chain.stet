@@ -26,7 +26,7 @@ pub fn targets_of(strata: Strata) -> Targets {
 // About half of the chains start too early and the rest too late, so that chains which can't forget
 // their start will disagree.
 pub fn starting_dates(strata: Strata, edit rng: Rng) -> Dates {
-  claim strata.is_obeyed_by(result)
+  claim strata.is_shape_of(result) and strata.is_obeyed_by(result)
 
   var dates: Dates = []
   for layer in strata.layers {

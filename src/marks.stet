@@ -45,13 +45,21 @@ pub inline fn years_of(marks: Marks, origin: Origin) -> [i32; lanes] {
   years
 }
 
+pub spec fn is_no_later(a: Marks, b: Marks) -> Bool {
+  every k in 0..lanes { a[k] <= b[k] }
+}
+
 pub inline fn earlier_of(a: Marks, b: Marks) -> Marks {
+  claim every k in 0..lanes { result[k] == min(a[k], b[k]) }
+
   var marks = a
   for k in 0..lanes { marks[k] = min(a[k], b[k]) }
   marks
 }
 
 pub inline fn later_of(a: Marks, b: Marks) -> Marks {
+  claim every k in 0..lanes { result[k] == max(a[k], b[k]) }
+
   var marks = a
   for k in 0..lanes { marks[k] = max(a[k], b[k]) }
   marks

@@ -51,6 +51,23 @@ test "no set is lost or repeated when a date strays, at either end" {
   expect expect_same_as_batch(strata, Schedule { discard: 200, keep: 4, sweeps: 1 }, 1) == 0
 }
 
+test "the orderings hold on both sides of the change to wide lanes" {
+  strata = site.parse("""
+    layer pit
+    layer drain
+    layer silt over pit drain
+    layer floor over silt
+    sample first in pit: 32765 BCE +- 1
+    sample second in drain: 6001 BCE +- 2000
+    sample third in floor: 6001 BCE +- 2000
+    """).strata
+  schedule = Schedule { discard: 1, keep: 200, sweeps: 1 }
+  expect 0 < expect_same_as_batch(strata, schedule, 1) < 200
+  run(strata, Course.of(strata), schedule, 1, set => {
+    for k in 0..lanes { expect max(set.row(0)[k], set.row(1)[k]) <= set.row(2)[k] }
+  })
+}
+
 test "curves that are too wide or too far apart have no course" {
   expect Course.of(site.parse("layer a\nsample s in a: 1 CE +- 2730").strata) is not none
   expect Course.of(site.parse("layer a\nsample s in a: 1 CE +- 2731").strata) is none

@@ -1,6 +1,6 @@
 // The way that a sweep takes through a site's layers, laid out flat for the lanes.
 import ./outline { Outline, Slot }
-import ./strata { Strata }
+import ./strata { Strata, samples_count_up }
 
 // Some other stops. Most stops have just one on each side, so the first is at hand, and the rest
 // are a stretch of the route's `links`.
@@ -39,8 +39,16 @@ pub type Route {
   claim every at, stop in @stops {
     stop.below.are(@outline.visits[at].below, @links) and stop.above.are(@aboves[at], @links)
   }
+  claim @stops.size <= u32.max_value()
   claim every at, above in @aboves {
     every slot: Slot { above.has(slot) == @outline.joins(slot, at + 1) }
+  }
+  claim every upper in 1..=@stops.size {
+    every lower in @outline.visits[upper - 1].below { 0 < lower < upper }
+  }
+  claim every later, stop in @stops {
+    stop.samples_from <= stop.samples_to
+      and every earlier in 0..later { @stops[earlier].samples_to <= stop.samples_from }
   }
   claim every slot: Slot {
     @junctions.has(slot)
@@ -107,6 +115,12 @@ pub fn Route.of(strata: Strata) -> Route {
       below: link_to(visit.below, edit links),
       above: link_to(aboves[at], edit links),
     })
+  }
+
+  prove every later, stop in stops {
+    every earlier in 0..later { stops[earlier].samples_to <= stop.samples_from }
+  } by {
+    samples_count_up(strata, outlined.visits[earlier].layer + 1, outlined.visits[later].layer)
   }
 
   junctions = junctions_among(stops)

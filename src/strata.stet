@@ -51,6 +51,36 @@ pub spec fn Strata.first_sample(self, at: Int) -> Int {
   if 0 < at <= @layers.size { @first_sample(at - 1) + @layers[at - 1].samples.size } else { 0 }
 }
 
+pub proof fn samples_count_up(strata: Strata, lower: Int, upper: Int) {
+  require 0 <= lower <= upper <= strata.layers.size
+  claim strata.first_sample(lower) <= strata.first_sample(upper)
+  decreases upper
+
+  if lower < upper { samples_count_up(strata, lower, upper - 1) }
+}
+
+// Whether there's a list for each layer, with an item for each of its samples.
+pub spec fn Strata.is_shape_of<T: Exact>(self, lists: [List<T>]) -> Bool {
+  lists.size == @layers.size and every at, list in lists { list.size == @layers[at].samples.size }
+}
+
+// Joining the first `count` layers' lists puts each sample's item at that sample's number.
+pub proof fn flatten_goes_by_number<T: Exact>(strata: Strata, lists: [List<T>], count: Int) {
+  require strata.is_shape_of(lists), 0 <= count <= lists.size
+
+  spec flat = lists[..count].flat_map(list => list)
+  claim flat.size == strata.first_sample(count)
+  claim every at in 0..count {
+    every i, item in lists[at] {
+      strata.first_sample(at) + i < flat.size and identical(flat[strata.first_sample(at) + i], item)
+    }
+  }
+
+  decreases count
+
+  if count > 0 { flatten_goes_by_number(strata, lists, count - 1) }
+}
+
 // The number of each layer's first sample, and then their count.
 pub fn Strata.first_samples(self) -> List<Size> {
   claim result.size == @layers.size + 1
@@ -68,6 +98,22 @@ pub spec fn Strata.lies_over(self, upper: Int, lower: Int) -> Bool {
 
   0 <= upper < @layers.size
     and any next in @layers[upper].below { next == lower or @lies_over(next, lower) }
+}
+
+pub proof fn lies_over_carries_on(strata: Strata, upper: Int, middle: Int, lower: Int) {
+  claim if strata.lies_over(upper, middle) and strata.lies_over(middle, lower) {
+    strata.lies_over(upper, lower)
+  }
+
+  decreases upper
+
+  if strata.lies_over(upper, middle) and strata.lies_over(middle, lower) {
+    prove every next in strata.layers[upper].below {
+      if strata.lies_over(next, middle) { strata.lies_over(next, lower) }
+    } by {
+      lies_over_carries_on(strata, next, middle, lower)
+    }
+  }
 }
 
 // Whether no sample is older than one in a layer beneath it.

@@ -70,7 +70,10 @@ fn Survey.tally_count(self) -> Size { @samples.size + @starts.size + @ends.size 
 const lookahead = 4
 
 // `sums` has an item for each tally, in the order that they're added to.
-simd fn Survey.add(edit self, edit sums: [Sums], phases: [Phase], group: Group, kept: Kept) {
+simd fn Survey.add(edit self, edit sums: [Sums], site: Site, group: Group, kept: Kept) {
+  // Whichever lanes it comes from, no set is tallied that breaks an ordering.
+  proved require kept.obeys(site.strata)
+
   for sample in 0..@samples.size {
     if @samples.get(sample + lookahead) is some(ahead) { ahead.histogram.prefetch() }
     row = kept.row(sample)
@@ -78,7 +81,7 @@ simd fn Survey.add(edit self, edit sums: [Sums], phases: [Phase], group: Group, 
   }
 
   var previous: Span? = none, next = @samples.size
-  for at, phase in phases {
+  for at, phase in site.phases {
     span = @span_of(phase, kept)
     @starts[at].add(edit sums[next], group, lane => span.start[lane])
     @ends[at].add(edit sums[next + 1], group, lane => span.end[lane])
@@ -93,6 +96,8 @@ simd fn Survey.add(edit self, edit sums: [Sums], phases: [Phase], group: Group, 
 }
 
 fn Survey.add_batch(edit self, site: Site, course: Course?, plan: Plan, first_chain: Size) {
+  proved require if course is some(known) { known.follows(site.strata) }
+
   group = Group {
     first_seed: plan.seed_of(first_chain),
     chains: min(plan.chains - first_chain, lanes),
@@ -101,7 +106,7 @@ fn Survey.add_batch(edit self, site: Site, course: Course?, plan: Plan, first_ch
 
   var sums = List.filled(@tally_count(), Sums())
   narrow.run(site.strata, course, plan.schedule, group.first_seed, kept => {
-    @add(edit sums, site.phases, group, kept)
+    @add(edit sums, site, group, kept)
   })
 }
 

@@ -21,7 +21,7 @@ inline fn Turn.allows(self, k: masks.Lane32) -> Bool {
 }
 
 // Each lane's date either stayed put, or moved to somewhere between its floor and its ceiling.
-spec fn Turn.confines(self, before: Marks, after: Marks) -> Bool {
+pub spec fn Turn.confines(self, before: Marks, after: Marks) -> Bool {
   every k in 0..lanes {
     after[k] == before[k] or @floor[k] <= after[k] <= @ceiling[k]
   }
