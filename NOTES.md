@@ -28,6 +28,8 @@
   years, and its weight is from 1e-100 to 1e100.
 - Every layer has to be declared. A layer's or a sample's name is one word, no name has `#`, `:` or
   a control character, and no two layers, samples or phases share one.
+- If there are several loops, one is spelled out, which may not be the shortest. A line that can't be
+  read, or a wrong name, is reported before any loop.
 - Samples in one layer have no order among themselves.
 - A site or a phase with no samples is refused. A layer may be in several phases, or in none.
 - A gap is the same whichever of its two phases is listed first. If they overlap, that's reported.

@@ -86,13 +86,17 @@ Proved:
 - In every set of dates that `replay` prints or `date` tallies, no sample is older than one in a layer
   beneath it, however many layers lie between. That covers the narrow lanes, the wide ones, and the
   change from one to the other, and doesn't depend on any estimate. The dates are whole years by their
-  type. Getting the orderings from the file into the sorted layers is only tested.
-- The layers that chains run on never contain a loop.
+  type.
+- The layers that the chains run on have all of the file's orderings and no others, each layer has
+  just its own samples, and each phase has just its own layers. That starts from the file's lines once
+  they've been read. Reading a line's words and numbers is only tested.
+- A file whose lines and names are sound is refused as circular if it has a loop, and no file is
+  otherwise. Each layer in the refusal is said to lie over the next, and the last over the first, and
+  none comes twice. Joining them into the message is only tested.
 - If R-hat says that the chains disagree about a phase's start or end, the phase is found unsettled.
   Working out R-hat, and carrying the mark into the report, are only tested.
 
 Only tested:
-- A file is refused as circular just when it is, and the loop that's printed is a real one.
 - The narrow lanes, which `date` uses for most sites, keep the very same sets as the wide ones. An
   estimate that's sure of a move agrees with working it out in full.
 - Each wide lane gives exactly what its seed gives alone, and the reported ranges are those of the

@@ -1,7 +1,9 @@
 // A site's layers, samples and phases, and the file that the diggers describe them in.
 import ./calendar
 import ./likelihood { Bell, Center, Deviation, Likelihood, Weight }
-import ./strata { Layer, Sample, Strata }
+import ./strata { Layer, Sample, Strata, is_laid_over, names_differ, next_in }
+
+part proofs/site
 
 // `layers` has positions in the site's strata.
 pub data Phase { name: Text, layers: List<Int> }
@@ -49,12 +51,28 @@ type Line { number: Int, statement: Statement }
 type Mistake { problem: Text }
 
 // Fails with a Refusal.
-pub fn parse(text: Str) -> Site {
-  lines = parse_lines(text)
+pub fn parse(text: Str) -> Site { site_of(parse_lines(text)) }
+
+fn site_of(lines: [Line]) -> Site {
+  // The site has just the layers, orderings, samples and phases that the lines give it.
+  claim if succeeds { are_described(result.strata.layers, lines) }
+  claim if succeeds { are_listed(result.phases, result.strata.layers, lines) }
+
+  // Only a real loop is refused as one, and unless a name is wrong, every loop is.
+  claim if fails :circular(names) { is_loop(lines, names) and are_distinct(names) }
+  claim if any names: List<Text> { is_loop(lines, names) } {
+    fails :circular(_) or check_names failed _
+  }
+
   check_names(lines)
 
   // allow(slow-guard): It goes through the orderings once for each file.
   sorted = Strata.of(gather_layers(lines)) catch found { fail Refusal.circular(found.names) }
+  prove are_described(sorted.layers, lines)
+  prove every names: List<Text> { not is_loop(lines, names) } by {
+    no_loop_is_sorted(sorted, lines, names)
+  }
+
   if sorted.sample_count() == 0 { fail Refusal.no_samples }
   Site { strata: sorted, phases: gather_phases(lines, sorted.layers) }
 }
@@ -128,8 +146,16 @@ fn parse_weight(number: Str) -> Weight? { Weight.of(try number.to_float()) }
 
 // A mistyped name must be refused, since a new layer by that name would silently lose an ordering.
 fn check_names(lines: [Line]) {
+  claim if succeeds { declare_once(lines) }
+  claim if fails refusal { refusal is :bad_line(_, _) }
+
   var declared_on = Map<Text, Int>()
-  for line in lines {
+  for count, line in lines {
+    invariant declare_once(lines[..count])
+    invariant every earlier in lines[..count] {
+      if earlier.statement is :layer(name, _) { declared_on.has("layer {name}") }
+    }
+
     subject = line.statement.subject()
     if declared_on.get(subject) is some(earlier) {
       fail Refusal.bad_line(line.number, "{subject} is already on line {earlier}")
@@ -148,20 +174,66 @@ fn check_names(lines: [Line]) {
 }
 
 fn positions_by_name(layers: [Layer]) -> Map<Text, Int> {
+  claim every name, at in result { 0 <= at < layers.size and layers[at].name == name }
+
   var positions = Map<Text, Int>()
   for at, layer in layers { positions[layer.name] = at }
   positions
 }
 
-// The layers in the file's order, each with its samples.
-fn gather_layers(lines: [Line]) -> List<Layer> {
+// The layers in the file's order, with nothing in them yet.
+fn declared_layers(lines: [Line]) -> List<Layer> {
+  proved require declare_once(lines)
+  claim names_differ(result)
+  claim every layer in result {
+    layer.below.size == 0
+      and layer.samples.size == 0
+      and any line in lines { line.declares(layer.name) }
+  }
+
   var layers = List<Layer>()
-  for line in lines {
+  for count, line in lines {
+    invariant names_differ(layers)
+    invariant every layer in layers {
+      layer.below.size == 0
+        and layer.samples.size == 0
+        and any earlier in 0..count { lines[earlier].declares(layer.name) }
+    }
+
     if line.statement is :layer(name, _) { layers.push(Layer { name }) }
   }
 
+  layers
+}
+
+// The layers in the file's order, each with its orderings and its samples.
+fn gather_layers(lines: [Line]) -> List<Layer> {
+  proved require declare_once(lines)
+  claim names_differ(result) and are_described(result, lines)
+
+  var layers = declared_layers(lines)
+  spec empty = layers
   positions = positions_by_name(layers)
-  for line in lines {
+  for count, line in lines {
+    invariant layers.size == empty.size
+      and every at, layer in layers { layer.name == empty[at].name }
+    invariant every layer in layers {
+      identical(layer.samples, samples_in(lines[..count], layer.name))
+    }
+
+    invariant every earlier in 0..count { is_placed(lines[earlier], empty) }
+    invariant every layer in layers {
+      layer.below.size == 0 or any earlier in 0..count { lines[earlier].declares(layer.name) }
+    }
+
+    invariant every earlier in 0..count {
+      if lines[earlier].statement is :layer(name, below) {
+        every layer in layers {
+          if layer.name == name { are_named(layer.below, empty, below) }
+        }
+      }
+    }
+
     match line.statement {
       :layer(name, below) => layers[positions[name]].below = below.map(lower => positions[lower])
       :sample(sample, layer) => layers[positions[layer]].samples.push(sample)
@@ -173,9 +245,14 @@ fn gather_layers(lines: [Line]) -> List<Layer> {
 }
 
 fn gather_phases(lines: [Line], sorted: [Layer]) -> List<Phase> {
+  claim if succeeds { are_listed(result, sorted, lines) }
+  claim if fails refusal { refusal is :bad_line(_, _) }
+
   positions = positions_by_name(sorted)
   var phases = List<Phase>()
-  for line in lines {
+  for count, line in lines {
+    invariant are_listed(phases, sorted, lines[..count])
+
     :phase(name, names) = line.statement else continue
     layers = names.map(layer => positions[layer])
     if layers.all(at => sorted[at].samples.is_empty()) {

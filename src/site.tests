@@ -36,6 +36,31 @@ test "a plus-or-minus sign needs no spaces around it" {
   expect parse(house.replace(" +- ", "+-").replace("± ", "±")) == parse(house)
 }
 
+type Name = a | b | over | layer  // A keyword can be a name too.
+data Written { name: Name, below: List<Name>, years: List<u8> }
+
+test "whatever is written in a file is read from it" (written: List<Written>, is_top_down: Bool) {
+  var expected = List<Statement>(), lines = List<Text>()
+  for each_layer in written {
+    (name, below) = (each_layer.name.name, each_layer.below.map(lower => "{lower.name}"))
+    expected.push(:layer(name, below))
+    lines.push(
+      if below.is_empty() { "layer {name} # over a" } else { "layer {name} over {below.join(" ")}" }
+    )
+    for year in each_layer.years {
+      likelihood = Likelihood { bells: [Bell { center: Int(year) + 1, deviation: 7 }] }
+      expected.push(:sample(Sample { name: "s{year}", likelihood }, name))
+      lines.push("sample s{year} in {name}: {Int(year) + 1} CE +- 7")
+    }
+
+    expected.push(:phase("The {name}", below))
+    lines.push("phase The {name}: {below.join("  ")}\n")
+  }
+
+  if is_top_down { (expected, lines) = (expected.reversed(), lines.reversed()) }
+  expect parse_lines(lines.join("\n")).map(line => line.statement) == expected
+}
+
 test "a loop is spelled out" {
   expect refusal("layer a over b\nlayer b over c\nlayer c over a")
     == "the orderings are circular: a over b over c over a"

@@ -1,7 +1,7 @@
 // The layers of a site, which lies over which, and what it means for dates to obey that.
-import graph
 import ./calendar { Year }
 import ./likelihood { Likelihood }
+import ./sorting
 
 pub data Sample { name: Text, likelihood: Likelihood }
 
@@ -13,6 +13,7 @@ pub type Strata { pub readonly layers: List<Layer> }
   claim every at, layer in @layers {
     every lower in layer.below { 0 <= lower < at }
   }
+  claim names_differ(@layers)
 
 // Each of these layers is said to lie over the next, and the last over the first.
 pub data Loop { names: List<Text> }
@@ -20,22 +21,80 @@ pub data Loop { names: List<Text> }
 // A set of dates: for each layer, the year of each of its samples.
 pub type Dates = List<List<Year>>
 
+// Whether a layer that's named `upper` was laid directly over one that's named `lower`.
+pub spec fn is_laid_over(layers: [Layer], upper: Str, lower: Str) -> Bool {
+  any layer in layers {
+    layer.name == upper
+      and any at in layer.below { 0 <= at < layers.size and layers[at].name == lower }
+  }
+}
+
+// Whether each of `few` is among `all`, with the same name and the same samples.
+pub spec fn are_among(few: [Layer], all: [Layer]) -> Bool {
+  every layer in few {
+    any other in all {
+      other.name == layer.name and identical(other.samples, layer.samples)
+    }
+  }
+}
+
+pub spec fn names_differ(layers: [Layer]) -> Bool {
+  every later in 0..layers.size {
+    every earlier in 0..later { layers[earlier].name != layers[later].name }
+  }
+}
+
+// The layer that a loop's `i`th is said to lie over.
+pub spec fn next_in(names: [Text], i: Int) -> Text {
+  require 0 <= i < names.size
+
+  if i + 1 < names.size { names[i + 1] } else { names[0] }
+}
+
 // Sorts the layers from the bottom up, or fails with a Loop.
 pub fn Strata.of(layers: [Layer]) -> Strata {
   require layers.all(layer => layer.below.all(lower => 0 <= lower < layers.size))
+  proved require names_differ(layers)
 
-  orderings = graph.Graph.of(layers, (edges, layer) => edges.add_all(layer.below))
-  order = orderings.reverse_toposort() catch cycle {
-    fail Loop { names: cycle.nodes.map(at => layers[at].name) }
+  // No ordering is lost or made up, and each layer keeps its own samples.
+  claim if succeeds {
+    every upper: Text {
+      every lower: Text {
+        is_laid_over(result.layers, upper, lower) == is_laid_over(layers, upper, lower)
+      }
+    }
   }
 
-  var new_positions = Map<Int, Size>(), sorted = List<Layer>()
-  for at in order {
-    invariant every _, position in new_positions { position < sorted.size }
+  claim if succeeds {
+    are_among(layers, result.layers) and are_among(result.layers, layers)
+  }
 
-    below = layers[at].below.map(lower => Int(new_positions[lower]))
-    new_positions[at] = sorted.size
-    sorted.push(Layer { ..layers[at], below })
+  // The loop is a real one, and goes round just once.
+  claim if fails found {
+    found.names.size > 0 and every i, name in found.names {
+      is_laid_over(layers, name, next_in(found.names, i))
+        and every earlier in 0..i { found.names[earlier] != name }
+    }
+  }
+
+  claim terminates
+  claim never panics
+
+  order = sorting.bottom_up(layers.map(layer => layer.below)) catch cycle {
+    fail Loop { names: cycle.layers.map(at => layers[at].name) }
+  }
+
+  sorted = order.layers.map(at => Layer {
+    ..layers[at],
+    below: layers[at].below.map(lower => Int(order.positions[lower])),
+  })
+
+  prove every at, layer in layers {
+    moved = sorted[order.positions[at]]
+    moved.name == layer.name
+      and identical(moved.samples, layer.samples)
+      and moved.below.size == layer.below.size
+      and every i, lower in layer.below { sorted[moved.below[i]].name == layers[lower].name }
   }
 
   Strata { layers: sorted }

@@ -1,3 +1,5 @@
+import graph
+
 type Position = Int where 0 <= it < 6
 
 // Six layers that are named by their positions. Each pair is an upper layer and a lower one.
@@ -44,6 +46,21 @@ test "orderings are all kept, or else refused with a real loop" (
   check_sorting(orderings)
   check_sorting(orderings.filter(pair => pair.0 != pair.1))
   check_sorting(orderings.filter(pair => pair.0 < pair.1))
+}
+
+// The order decides which random numbers each sample gets, so a change would alter seeds' chains.
+test "layers come in the order that the graph library gives" (
+  orderings: List<(Position, Position)>,
+  positions: [Position; 6],
+) {
+  layers =
+    layers_with(orderings.filter(pair => (positions[pair.0], pair.0) > (positions[pair.1], pair.1)))
+  expected = graph.Graph.of_lists(layers.map(layer => layer.below)).reverse_toposort()
+  expect Strata.of(layers).layers.map(layer => layer.name) == expected.map(at => "{at}")
+}
+
+test "of several loops, the first that the search meets is given" {
+  expect Strata.of(layers_with([(0, 0), (1, 0), (0, 1)])) fails Loop { names: ["0"] }
 }
 
 test "a loop leaves out the layers that only lead to it" {
