@@ -75,6 +75,8 @@ fn Convergence.r_hat(self) -> F64 {
 }
 
 pub fn Convergence.disagreement(self) -> Disagreement? {
+  claim (result is none) == (@r_hat() <= 1.05)
+
   r_hat = @r_hat()
   if r_hat <= max_r_hat { return none }
   Disagreement { r_hat, lowest_seed: @lowest.1, highest_seed: @highest.1 }

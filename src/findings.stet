@@ -44,17 +44,64 @@ pub fn Findings.is_settled(self) -> Bool {
     and @samples.all(sample => sample.is_settled)
 }
 
+pub spec fn is_agreed(tally: Tally) -> Bool { tally.convergence.disagreement() is none }
+
+// Whether the chains agree about a phase's start, its end, and each of its samples.
+pub spec fn is_phase_agreed(site: Site, survey: Survey, phase: Int) -> Bool {
+  0 <= phase < min(site.phases.size, min(survey.starts.size, survey.ends.size))
+    and is_agreed(survey.starts[phase])
+    and is_agreed(survey.ends[phase])
+    and every at in site.phases[phase].layers { is_layer_agreed(site, survey, at) }
+}
+
+spec fn is_layer_agreed(site: Site, survey: Survey, at: Int) -> Bool {
+  every sample in site.strata.first_sample(at)..site.strata.first_sample(at + 1) {
+    sample < survey.samples.size and is_agreed(survey.samples[sample])
+  }
+}
+
 pub fn Findings.of(site: Site, survey: Survey) -> Findings {
-  phases = List.filled_by(site.phases.size, at => PhaseFinding {
-    name: site.phases[at].name,
-    start: survey.starts[at].histogram.range(),
-    end: survey.ends[at].histogram.range(),
-    dispute: worst_dispute(site, survey, at),
-  })
+  // A phase is settled just when its chains agree about its start, its end and all of its samples.
+  claim result.phases.size == site.phases.size and every at, phase in result.phases {
+    phase.name == site.phases[at].name and phase.is_settled() == is_phase_agreed(site, survey, at)
+  }
+
+  // A sample is settled just when they agree about it, and a gap needs both of its phases too.
+  claim result.samples.size == site.strata.first_sample(site.strata.layers.size)
+    and every at, sample in result.samples {
+      at < survey.samples.size and sample.is_settled == is_agreed(survey.samples[at])
+    }
+
+  claim result.gaps.size == survey.gaps.size and every at, gap in result.gaps {
+    gap.is_settled
+      == (is_agreed(survey.gaps[at])
+        and is_phase_agreed(site, survey, at)
+        and is_phase_agreed(site, survey, at + 1))
+  }
+
+  firsts = site.strata.first_samples()
+  var phases = List<PhaseFinding>()
+  for at, phase in site.phases {
+    invariant phases.size == at and every done, found in phases {
+      found.name == site.phases[done].name
+        and found.is_settled() == is_phase_agreed(site, survey, done)
+    }
+
+    phases.push(PhaseFinding {
+      name: phase.name,
+      start: survey.starts[at].histogram.range(),
+      end: survey.ends[at].histogram.range(),
+      dispute: worst_dispute(site, survey, firsts, at),
+    })
+  }
 
   var samples = List<SampleFinding>()
   for at, layer in site.strata.layers {
-    samples.append(judge_samples(layer, survey.samples_in(at)))
+    invariant samples.size == firsts[at] and every done, sample in samples {
+      done < survey.samples.size and sample.is_settled == is_agreed(survey.samples[done])
+    }
+
+    samples.append(judge_samples(layer, survey.samples[firsts[at]..firsts[at + 1]]))
   }
 
   gaps =
@@ -63,27 +110,47 @@ pub fn Findings.of(site: Site, survey: Survey) -> Findings {
 }
 
 fn dispute_over(about: Str, tally: Tally) -> Dispute? {
+  claim (result is none) == is_agreed(tally)
+
   Dispute { about, disagreement: try tally.convergence.disagreement() }
 }
 
-fn worst_dispute(site: Site, survey: Survey, phase: Size) -> Dispute? {
-  // A phase never passes as settled if its chains disagree about its start or its end.
-  claim if result is none {
-    survey.starts[phase].convergence.disagreement() is none
-      and survey.ends[phase].convergence.disagreement() is none
-  }
+// Of two that are as bad, it's the first.
+fn worse_of(take a: Dispute?, take b: Dispute?) -> Dispute? {
+  claim (result is none) == (a is none and b is none)
 
-  var disputes: List<Dispute?> = [
+  (some(first), some(second)) = (a, b) else return a else b
+  if second.disagreement.r_hat > first.disagreement.r_hat { b } else { a }
+}
+
+// `firsts` has the number of each layer's first sample.
+fn worst_dispute(site: Site, survey: Survey, firsts: [Size], phase: Size) -> Dispute? {
+  proved require firsts.size == site.strata.layers.size + 1
+  proved require every at, first in firsts { first == site.strata.first_sample(at) }
+  claim (result is none) == is_phase_agreed(site, survey, phase)
+
+  var worst = worse_of(
     dispute_over("its start", survey.starts[phase]),
     dispute_over("its end", survey.ends[phase]),
-  ]
-  for at in site.phases[phase].layers {
+  )
+  spec are_ends_agreed = worst is none
+  layers = site.phases[phase].layers
+  for count, at in layers {
+    invariant (worst is none)
+      == (are_ends_agreed and every done in layers[..count] { is_layer_agreed(site, survey, done) })
+
+    spec was_agreed = worst is none
     for i, sample in site.strata.layers[at].samples {
-      disputes.push(dispute_over("sample {sample.name}", survey.samples_in(at)[i]))
+      invariant (worst is none)
+        == (was_agreed and every done in firsts[at]..firsts[at] + i {
+          done < survey.samples.size and is_agreed(survey.samples[done])
+        })
+
+      worst = worse_of(worst, dispute_over("sample {sample.name}", survey.samples[firsts[at] + i]))
     }
   }
 
-  disputes.filter_map(dispute => dispute).max_by(dispute => dispute.disagreement.r_hat)
+  worst
 }
 
 fn judge_gap(tally: Tally, a: PhaseFinding, b: PhaseFinding) -> GapFinding {
@@ -105,6 +172,9 @@ fn stands_apart(ranges: [Interval], at: Size) -> Bool {
 }
 
 fn judge_samples(layer: Layer, tallies: [Tally]) -> List<SampleFinding> {
+  claim result.size == tallies.size
+  claim every at, sample in result { sample.is_settled == is_agreed(tallies[at]) }
+
   ranges = tallies.map(tally => tally.histogram.range())
   List.filled_by(tallies.size, at => {
     likelihood = layer.samples[at].likelihood

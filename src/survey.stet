@@ -39,10 +39,6 @@ fn Survey.new(site: Site) -> Survey {
   }
 }
 
-pub fn Survey.samples_in(self, layer: Int) -> [Tally] {
-  @samples[@firsts[layer]..@firsts[layer + 1]]
-}
-
 // A phase's earliest and latest date in each chain.
 data Span { start: batch.Row, end: batch.Row }
 
