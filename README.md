@@ -93,8 +93,10 @@ Proved:
 - A file whose lines and names are sound is refused as circular if it has a loop, and no file is
   otherwise. Each layer in the refusal is said to lie over the next, and the last over the first, and
   none comes twice. Joining them into the message is only tested.
-- If R-hat says that the chains disagree about a phase's start or end, the phase is found unsettled.
-  Working out R-hat, and carrying the mark into the report, are only tested.
+- A phase is unsettled just when R-hat isn't within 1.05 for its start, its end or one of its samples.
+  The printed report then warns of it by name. The row of a phase, a gap or a sample ends in UNSETTLED
+  just when it's unsettled, and the report has the library's layout of those rows. Tallying the
+  dates, working out R-hat, and that the layout keeps the mark on its line, are only tested.
 
 Only tested:
 - The narrow lanes, which `date` uses for most sites, keep the very same sets as the wide ones. An

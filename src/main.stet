@@ -7,7 +7,7 @@ import ./findings { Findings }
 import ./replay
 import ./report
 import ./site { Site }
-import ./survey { Plan }
+import ./survey { Plan, Survey }
 
 // Narrows an excavation's radiocarbon dates by which layer lies over which.
 data Options {
@@ -34,14 +34,27 @@ fn read_site(file: cli.FileOrDash) -> Site {
   site.parse(bytes.utf8() else fail site.Refusal.not_utf8)
 }
 
+fn print_report(dug: Site, tallies: Survey, plan: Plan) {
+  claim if succeeds { io.printed() == report.text(Findings.of(dug, tallies), plan) }
+
+  // A phase whose chains disagree never gets past the diggers.
+  claim if succeeds {
+    io.printed() is some(out) and every at, phase in dug.phases {
+      findings.is_phase_agreed(dug, tallies, at) or report.warns_of(out, phase.name)
+    }
+  }
+
+  text = report.text(Findings.of(dug, tallies), plan)
+  io.with_stdout(add => add(text))
+}
+
 fn run(options: Options) {
   schedule = Schedule { discard: options.discard, keep: options.keep, sweeps: options.sweeps }
   match options.command {
     :date(file, date) => {
       dug = read_site(file)
       plan = Plan { seed: date.seed, chains: date.chains, schedule }
-      found = Findings.of(dug, survey.run(dug, plan))
-      io.with_stdout(add => add(report.text(found, plan)))
+      print_report(dug, survey.run(dug, plan), plan)
     }
     :replay(file, seed) => {
       strata = read_site(file).strata

@@ -4,14 +4,45 @@ import ./calendar { Interval }
 import ./findings { Dispute, Findings, GapFinding, Misfit, PhaseFinding, SampleFinding }
 import ./survey { Plan }
 
+// Whether the row is about `name`, and ends with the mark just if that's unsettled.
+spec fn is_marked(row: [Text], name: Str, is_settled: Bool) -> Bool {
+  row.size > 1 and row[0] == name and row[row.size - 1] == if is_settled { "" } else { "UNSETTLED" }
+}
+
 pub fn text(found: Findings, plan: Plan) -> Text {
-  var sections: List<Text> = [heading(plan)]
-  if not found.phases.is_empty() { sections.push(phase_table(found.phases)) }
-  if not found.gaps.is_empty() { sections.push(gap_table(found.gaps)) }
-  sections.push(sample_table(found.samples))
-  sections.push(misfit_list(found.samples))
-  if not found.is_settled() { sections.push(unsettled_advice(found.phases)) }
-  sections.join("\n")
+  // It has each table, with the marks that the functions below put in them.
+  claim found.phases.size == 0
+    or result.contains(unicode.format_table(phase_rows(found.phases), []))
+  claim found.gaps.size == 0 or result.contains(unicode.format_table(gap_rows(found.gaps), []))
+  claim result.contains(unicode.format_table(sample_rows(found.samples), []))
+
+  // It also warns of each unsettled phase by name.
+  claim every phase in found.phases { phase.is_settled() or warns_of(result, phase.name) }
+
+  var report = heading(plan)
+  if not found.phases.is_empty() {
+    add_section(edit report, unicode.format_table(phase_rows(found.phases), []))
+  }
+
+  if not found.gaps.is_empty() {
+    add_section(edit report, unicode.format_table(gap_rows(found.gaps), []))
+  }
+
+  add_section(edit report, unicode.format_table(sample_rows(found.samples), []))
+  add_section(edit report, misfit_list(found.samples))
+  if not found.is_settled() { add_advice(edit report, found.phases) }
+  report
+}
+
+pub spec fn warns_of(report: [u8], phase: [u8]) -> Bool {
+  report.contains("\nDon't rely on what's UNSETTLED. ")
+    and report.contains("  " + phase + ": the chains disagree")
+}
+
+fn add_section(edit report: Text, section: Str) {
+  claim report.contains(section) and (old report).bytes.is_prefix_of(report)
+
+  report.add("\n{section}")
 }
 
 // Has all that's needed to replay a chain.
@@ -26,15 +57,18 @@ fn mark(is_settled: Bool) -> Text {
   if is_settled { "" } else { "UNSETTLED" }
 }
 
-fn table_of(titles: List<Text>, take rows: List<List<Text>>) -> Text {
-  rows.insert(0, titles)
-  unicode.format_table(rows, [])
-}
+fn phase_rows(phases: [PhaseFinding]) -> List<List<Text>> {
+  claim result.size == phases.size + 1
+  claim every at, phase in phases { is_marked(result[at + 1], phase.name, phase.is_settled()) }
 
-fn phase_table(phases: [PhaseFinding]) -> Text {
-  table_of(["Phase", "Start", "End"], phases.map(phase => {
+  under_titles(["Phase", "Start", "End"], phases.map(phase => {
     [phase.name, phase.start.years_text(), phase.end.years_text(), mark(phase.is_settled())]
   }))
+}
+
+fn under_titles(titles: List<Text>, take rows: List<List<Text>>) -> List<List<Text>> {
+  rows.insert(0, titles)
+  rows
 }
 
 fn gap_text(years: Interval) -> Text {
@@ -43,8 +77,11 @@ fn gap_text(years: Interval) -> Text {
   "up to {years.high.with_noun("year", "years")}, or an overlap of up to {-years.low}"
 }
 
-fn gap_table(gaps: [GapFinding]) -> Text {
-  table_of(["Between", "And", "Gap"], gaps.map(gap => {
+fn gap_rows(gaps: [GapFinding]) -> List<List<Text>> {
+  claim result.size == gaps.size + 1
+  claim every at, gap in gaps { is_marked(result[at + 1], gap.between.0, gap.is_settled) }
+
+  under_titles(["Between", "And", "Gap"], gaps.map(gap => {
     [gap.between.0, gap.between.1, gap_text(gap.years), mark(gap.is_settled)]
   }))
 }
@@ -52,8 +89,11 @@ fn gap_table(gaps: [GapFinding]) -> Text {
 // Rounds down, so that a sample just under the line isn't shown as on it.
 fn percent(share: F64) -> Text { "{(100.0 * share).floor()}%" }
 
-fn sample_table(samples: [SampleFinding]) -> Text {
-  table_of(["Sample", "Layer", "Alone", "In order", "Agreement"], samples.map(sample => [
+fn sample_rows(samples: [SampleFinding]) -> List<List<Text>> {
+  claim result.size == samples.size + 1
+  claim every at, sample in samples { is_marked(result[at + 1], sample.name, sample.is_settled) }
+
+  under_titles(["Sample", "Layer", "Alone", "In order", "Agreement"], samples.map(sample => [
     sample.name,
     sample.layer,
     sample.alone.years_text(),
@@ -82,11 +122,23 @@ fn misfit_list(samples: [SampleFinding]) -> Text {
 fn dispute_text(dispute: Dispute) -> Text {
   found = dispute.disagreement
   seeds = "{found.lowest_seed} and {found.highest_seed}"
-  "the chains disagree about {dispute.about} (R-hat {found.r_hat.to_fixed(2)}), most of all {seeds}"
+  "about {dispute.about} (R-hat {found.r_hat.to_fixed(2)}), most of all {seeds}"
 }
 
-fn unsettled_advice(phases: [PhaseFinding]) -> Text {
-  lines = phases.filter_map(phase => "  {phase.name}: {dispute_text(try phase.dispute)}\n")
-  remedy = "Try more --sweeps, or leave out a sample that disagrees."
-  "Don't rely on what's UNSETTLED. {remedy}\n{lines.join("")}"
+fn add_advice(edit report: Text, phases: [PhaseFinding]) {
+  claim (old report).bytes.is_prefix_of(report)
+  claim every phase in phases { phase.is_settled() or warns_of(report, phase.name) }
+
+  report.add("\nDon't rely on what's UNSETTLED. ")
+  report.add("Try more --sweeps, or leave out a sample that disagrees.\n")
+  for count, phase in phases {
+    invariant (old report).bytes.is_prefix_of(report)
+      and report.contains("\nDon't rely on what's UNSETTLED. ")
+    invariant every done in phases[..count] { done.is_settled() or warns_of(report, done.name) }
+
+    dispute = phase.dispute else continue
+    spec start = report.size
+    report.add("  {phase.name}: the chains disagree {dispute_text(dispute)}\n")
+    prove appears_at(report, "  " + phase.name + ": the chains disagree", start)
+  }
 }

@@ -67,3 +67,28 @@ test "each finding has its place in the report" {
 
     """
 }
+
+// The proof stops where the rows go to the library, so this follows the mark on to the phase's
+// line.
+test "the mark ends the line of each unsettled phase, whatever its name" (
+  named: List<(Text, Bool)>,
+) {
+  dispute = Dispute {
+    about: "its end",
+    disagreement: Disagreement { r_hat: 1.5, lowest_seed: 0, highest_seed: 1 },
+  }
+
+  phases = named.map(((name, is_settled)) => PhaseFinding {
+    name,
+    start: decade(10),
+    end: decade(30),
+    dispute: if is_settled { none } else { dispute },
+  })
+
+  plan = Plan { seed: 2, chains: 5, schedule: Schedule { discard: 1, keep: 4, sweeps: 3 } }
+  report = text(Findings { phases, gaps: [], samples: [] }, plan)
+  for at, (_, is_settled) in named {
+    expect report.lines()[at + 3]
+      .ends_with(if is_settled { "30-40 CE" } else { "30-40 CE  UNSETTLED" })
+  }
+}
