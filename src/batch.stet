@@ -224,9 +224,9 @@ fn starting_rows(strata: Strata, first_seed: u64, edit rngs: Rngs) -> Rows {
 
   var starts = List<Dates>()
   for lane in 0..lanes {
-    var rng = Rng(first_seed + u64(lane))
-    starts.push(chain.starting_dates(strata, edit rng))
-    rngs.set(lane, rng)
+    start = chain.start(strata, first_seed + u64(lane))
+    rngs.set(lane, start.rng)
+    starts.push(start.dates)
   }
 
   List.filled_by(strata.layers.size, at => {

@@ -1,6 +1,7 @@
 // How far the other layers let a layer's dates move. Its *floor* is the latest date beneath it, and
 // its *ceiling* is the earliest date above it. Both pass through layers that have no samples.
 import ./calendar { Year, first_year, last_year }
+import ./model as formula { Model }
 import ./strata { Dates, Strata }
 
 // Nothing beneath the layer is later than `floor`.
@@ -29,6 +30,7 @@ pub spec fn are_tops(strata: Strata, dates: [List<Year>], tops: [Year]) -> Bool 
 }
 
 fn earliest_of(years: [Year], ceiling: Year) -> Year {
+  claim result == ceiling or years.has(result)
   claim result <= ceiling and every year in years { result <= year }
 
   var earliest = ceiling
@@ -38,6 +40,7 @@ fn earliest_of(years: [Year], ceiling: Year) -> Year {
 
 // A layer's *top* is the latest date in it or beneath it.
 pub fn top_of(years: [Year], floor: Year) -> Year {
+  claim result == floor or years.has(result)
   claim floor <= result and every year in years { year <= result }
 
   var top = floor
@@ -49,6 +52,8 @@ pub fn top_of(years: [Year], floor: Year) -> Year {
 pub fn next_floor(strata: Strata, tops: [Year]) -> Year {
   require tops.size < strata.layers.size
   claim every lower in strata.layers[tops.size].below { tops[lower] <= result }
+  claim result == first_year
+    or any lower in strata.layers[tops.size].below { tops[lower] == result }
 
   var floor: Year = first_year
   for lower in strata.layers[tops.size].below { floor = max(floor, tops[lower]) }
@@ -61,6 +66,45 @@ spec fn passes_down(strata: Strata, dates: [List<Year>], limits: [Year], at: Int
 
   every lower in strata.layers[at].below {
     limits[lower] <= limits[at] and every year in dates[at] { limits[lower] <= year }
+  }
+}
+
+// A layer's limit is the last year, or came down to it from a layer at position `first` or later.
+spec fn is_reached(
+  strata: Strata,
+  dates: [List<Year>],
+  limits: [Year],
+  at: Int,
+  first: Int,
+) -> Bool {
+  require 0 <= at < strata.layers.size and dates.size == limits.size == strata.layers.size
+
+  limits[at] == last_year or any upper in max(first, 0)..limits.size {
+    strata.layers[upper].below.has(at)
+      and (limits[at] == limits[upper] or dates[upper].has(limits[at]))
+  }
+}
+
+// Only the model's ceilings both pass down and are reached.
+pub proof fn ceilings_are_exact(
+  model: Model,
+  sweeps: Int,
+  dates: [List<Year>],
+  limits: [Year],
+  first: Int,
+) {
+  require model.gives(sweeps, dates), limits.size == dates.size, 0 <= first <= dates.size
+  require every at in 0..dates.size {
+    passes_down(model.strata, dates, limits, at) and is_reached(model.strata, dates, limits, at, 0)
+  }
+
+  claim every at in first..dates.size { limits[at] == model.ceiling(sweeps, at) }
+  decreases dates.size - first
+
+  if first < dates.size {
+    ceilings_are_exact(model, sweeps, dates, limits, first + 1)
+    prove passes_down(model.strata, dates, limits, first)
+      and is_reached(model.strata, dates, limits, first, 0)
   }
 }
 
@@ -98,16 +142,25 @@ pub fn ceilings(strata: Strata, dates: Dates) -> List<Year> {
     }
   }
 
+  claim every at in 0..dates.size { is_reached(strata, dates, result, at, 0) }
+  claim every at in 0..dates.size { passes_down(strata, dates, result, at) }
+
   var found = List<Year>.filled(strata.layers.size, last_year)
   for at in reverse 0..strata.layers.size {
     // A layer's ceiling is final by its turn, since only the layers above it can lower that.
     invariant every done in at..dates.size { passes_down(strata, dates, found, done) }
+    invariant every other in 0..found.size { is_reached(strata, dates, found, other, at) }
 
     earliest = earliest_of(dates[at], found[at])
     spec before = found
     for count, lower in strata.layers[at].below {
       invariant every other in 0..found.size {
         found[other] <= before[other] and (other < at or found[other] == before[other])
+      }
+
+      invariant every other in 0..found.size {
+        found[other] == before[other]
+          or found[other] == earliest and strata.layers[at].below.has(other)
       }
 
       invariant every done in strata.layers[at].below[..count] { found[done] <= earliest }

@@ -2,6 +2,7 @@
 import ./bounds
 import ./calendar { Year }
 import ./metropolis { Target }
+import ./model as formula { Model, are_targets_of, moved, sweeps_before, target_of }
 import ./strata { Dates, Strata }
 import ./xoshiro { Rng }
 
@@ -20,15 +21,20 @@ pub data Schedule { discard: Discard, keep: Keep, sweeps: Sweeps }
 pub type Targets = List<List<Target>>
 
 pub fn targets_of(strata: Strata) -> Targets {
+  claim are_targets_of(strata, result)
+
   strata.layers.map(layer => layer.samples.map(sample => Target.of(sample.likelihood)))
 }
 
+// A chain's first dates, and its generator once it has chosen them.
+pub data Start { dates: Dates, rng: Rng }
+
 // About half of the chains start too early and the rest too late, so that chains which can't forget
 // their start will disagree.
-pub fn starting_dates(strata: Strata, edit rng: Rng) -> Dates {
-  claim strata.is_shape_of(result) and strata.is_obeyed_by(result)
+pub fn start(strata: Strata, seed: u64) -> Start {
+  claim strata.is_shape_of(result.dates) and strata.is_obeyed_by(result.dates)
 
-  var dates: Dates = []
+  var rng = Rng(seed), dates: Dates = []
   for layer in strata.layers {
     var years = List<Year>()
     for sample in layer.samples {
@@ -45,7 +51,17 @@ pub fn starting_dates(strata: Strata, edit rng: Rng) -> Dates {
     bounds.push_later(strata, edit dates)
   }
 
-  dates
+  Start { dates, rng }
+}
+
+fn nudge(target: Target, edit year: Year, floor: Year, ceiling: Year, sweep: Size, edit rng: Rng) {
+  claim year == old year or floor <= year <= ceiling
+  claim year == moved(target, old year, floor, ceiling, sweep, old rng)
+  claim rng == (old rng).stepped().stepped()
+
+  proposed = metropolis.propose(year, floor, ceiling, target.reach(sweep), rng.next())
+  is_accepted = metropolis.accepts(target.cost(year), target.cost(proposed), rng.next())
+  if is_accepted and floor <= proposed <= ceiling { year = proposed }
 }
 
 fn nudge_layer(
@@ -55,53 +71,109 @@ fn nudge_layer(
   ceiling: Year,
   sweep: Size,
   edit rng: Rng,
+  model: ProofOnly<Model>,
+  at: Size,
 ) {
-  claim every at, year in years { year == (old years)[at] or floor <= year <= ceiling }
+  spec first = model.strata.first_sample(at)
+  proved require model.gives_layer(sweep, at, years) and rng == model.rng(sweep, first)
+  proved require floor == model.floor(sweep + 1, at) and ceiling == model.ceiling(sweep, at)
+  proved require targets.size == years.size
+    and every i, target in targets { identical(target, target_of(model.strata, at, i)) }
+  claim every i, year in years { year == (old years)[i] or floor <= year <= ceiling }
+  claim model.gives_layer(sweep + 1, at, years) and rng == model.rng(sweep, first + years.size)
 
-  for at, edit year in years {
-    target = targets[at]
-    proposed = metropolis.propose(year, floor, ceiling, target.reach(sweep), rng.next())
-    is_accepted = metropolis.accepts(target.cost(year), target.cost(proposed), rng.next())
-    if is_accepted and floor <= proposed <= ceiling { year = proposed }
+  for i in 0..years.size {
+    invariant rng == model.rng(sweep, first + i)
+    invariant every j, year in years {
+      year == model.year(if j < i { sweep + 1 } else { sweep }, at, j)
+    }
+
+    invariant every j, year in years {
+      year == (old years)[j] or j < i and floor <= year <= ceiling
+    }
+
+    nudge(targets[i], edit years[i], floor, ceiling, sweep, edit rng)
   }
 }
 
 // Goes from the bottom up, so the dates that set a layer's ceiling haven't moved when its turn
 // comes.
-fn nudge_all(strata: Strata, targets: Targets, edit dates: Dates, sweep: Size, edit rng: Rng) {
+fn nudge_all(
+  strata: Strata,
+  targets: Targets,
+  edit dates: Dates,
+  sweep: Size,
+  edit rng: Rng,
+  seed: ProofOnly<u64>,
+) {
+  spec model = Model { strata, seed }
   proved require strata.is_obeyed_by(dates)
+  proved require are_targets_of(strata, targets)
+    and model.gives(sweep, dates)
+    and rng == model.rng(sweep, 0)
   claim strata.is_obeyed_by(dates)
+  claim model.gives(sweep + 1, dates) and rng == model.rng(sweep + 1, 0)
 
   ceilings = bounds.ceilings(strata, dates)
+  proof bounds.ceilings_are_exact(model, sweep, dates, ceilings, 0)
   var tops = List<Year>()
   for at, ceiling in ceilings {
     // The dates are in order after every layer, and not just at the end of a sweep.
     invariant strata.is_obeyed_by(dates)
     invariant tops.size == at and bounds.are_tops(strata, dates, tops)
+    invariant every layer, years in dates {
+      model.gives_layer(if layer < at { sweep + 1 } else { sweep }, layer, years)
+    }
+
+    invariant every layer, top in tops { top == model.top(sweep + 1, layer) }
+    invariant rng == model.rng(sweep, strata.first_sample(at))
 
     floor = bounds.next_floor(strata, tops)
-    nudge_layer(targets[at], edit dates[at], floor, ceiling, sweep, edit rng)
+    nudge_layer(targets[at], edit dates[at], floor, ceiling, sweep, edit rng, proof_only(model), at)
     tops.push(bounds.top_of(dates[at], floor))
   }
 }
 
-// Every kept set leaves through here, so none can break an ordering.
-fn hand_over<E>(strata: Strata, dates: Dates, keep: fn(Dates) fails E) {
-  proved require strata.is_obeyed_by(dates)
+// Every kept set leaves through here, so none can break an ordering, or differ from the model's.
+fn hand_over<E>(
+  model: ProofOnly<Model>,
+  sweeps: ProofOnly<Int>,
+  dates: Dates,
+  keep: fn(Dates) fails E,
+) {
+  proved require model.strata.is_obeyed_by(dates)
+  proved require model.gives(sweeps, dates)
 
   keep(dates)
 }
 
 // Runs the chain that has this seed, and passes each set of dates that it keeps to `keep`.
 pub fn run<E>(strata: Strata, schedule: Schedule, seed: u64, keep: fn(Dates) fails E) {
+  spec model = Model { strata, seed }
+  claim before hand_over(_, sweeps, _, _) {
+    sweeps == sweeps_before(schedule, hand_over.calls.size)
+  } except [keep]
+
+  claim if succeeds { hand_over.calls.size == schedule.keep } except [keep]
+
   targets = targets_of(strata)
-  var rng = Rng(seed)
-  var dates = starting_dates(strata, edit rng)
+  first = start(strata, seed)
+  var dates = copy first.dates, rng = copy first.rng
   for set in 0..schedule.discard + schedule.keep {
+    invariant strata.is_obeyed_by(dates)
+    invariant model.gives(set * schedule.sweeps, dates)
+      and rng == model.rng(set * schedule.sweeps, 0)
+    invariant hand_over.calls.size == max(set - schedule.discard, 0)
+
     for sweep in set * schedule.sweeps..(set + 1) * schedule.sweeps {
-      nudge_all(strata, targets, edit dates, sweep, edit rng)
+      invariant strata.is_obeyed_by(dates)
+      invariant model.gives(sweep, dates) and rng == model.rng(sweep, 0)
+
+      nudge_all(strata, targets, edit dates, sweep, edit rng, proof_only(seed))
     }
 
-    if set >= schedule.discard { hand_over(strata, dates, keep) }
+    if set >= schedule.discard {
+      hand_over(proof_only(model), proof_only((set + 1) * schedule.sweeps), dates, keep)
+    }
   }
 }

@@ -109,8 +109,9 @@ fn starting_walkers(
         and lane_has(strata, course.origin, walkers, k, dates)
     }
 
-    rngs[lane] = Rng(first_seed + u64(lane))
-    dates = chain.starting_dates(strata, edit rngs[lane])
+    start = chain.start(strata, first_seed + u64(lane))
+    rngs[lane] = start.rng
+    dates = start.dates
     proof flatten_goes_by_number(strata, dates, dates.size)
     start_lane(edit walkers, course.origin, lane, dates.flatten())
     spec starts.push(dates)

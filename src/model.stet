@@ -1,0 +1,196 @@
+// What a seed's chain is, as a formula for each date after any number of sweeps. It's only for
+// proofs: the lone chain and both kinds of lanes are each proved to give these dates.
+import ./calendar { Year, first_year, last_year }
+import ./chain { Schedule }
+import ./metropolis { Target }
+import ./strata { Strata }
+import ./xoshiro { Rng }
+
+// A date's next year, from the generator's next two numbers.
+pub spec fn moved(
+  target: Target,
+  year: Year,
+  floor: Year,
+  ceiling: Year,
+  sweep: Int,
+  rng: Rng,
+) -> Year {
+  opaque
+
+  proposed =
+    metropolis.propose(year, floor, ceiling, target.reaches[sweep.floor_mod(4)], rng.output())
+  is_accepted = metropolis.accepts(target.cost(year), target.cost(proposed), rng.stepped().output())
+  if is_accepted and floor <= proposed <= ceiling { proposed } else { year }
+}
+
+// How many sweeps a chain has made when it keeps a set. Those are numbered from 0.
+pub spec fn sweeps_before(schedule: Schedule, number: Int) -> Int {
+  (schedule.discard + number + 1) * schedule.sweeps
+}
+
+pub spec fn target_of(strata: Strata, at: Int, i: Int) -> Target {
+  require 0 <= at < strata.layers.size and 0 <= i < strata.layers[at].samples.size
+
+  Target.of(strata.layers[at].samples[i].likelihood)
+}
+
+pub data Model { strata: Strata, seed: u64 }
+
+// The generator when a sample's turn comes, after some whole sweeps.
+pub spec fn Model.rng(self, sweeps: Int, sample: Int) -> Rng {
+  decreases (max(sweeps, 0), max(sample, 0))
+
+  if sample > 0 { return @rng(sweeps, sample - 1).stepped().stepped() }
+  if sweeps > 0 {
+    return @rng(sweeps - 1, @strata.first_sample(@strata.layers.size))
+  }
+
+  chain.start(@strata, @seed).rng
+}
+
+// The date of a layer's `i`th sample. Its floor has already moved in a sweep, and its ceiling
+// hasn't.
+pub spec fn Model.year(self, sweeps: Int, at: Int, i: Int) -> Year {
+  require sweeps >= 0, 0 <= at < @strata.layers.size and 0 <= i < @strata.layers[at].samples.size
+  decreases (sweeps, 0, at, 1, 0)
+
+  if sweeps == 0 { return chain.start(@strata, @seed).dates[at][i] }
+  moved(
+    target_of(@strata, at, i),
+    @year(sweeps - 1, at, i),
+    @floor_of_first(sweeps, at, @strata.layers[at].below.size),
+    @ceiling_from(sweeps - 1, at, at + 1),
+    sweeps - 1,
+    @rng(sweeps - 1, @strata.first_sample(at) + i),
+  )
+}
+
+// The latest date in or beneath the first `count` of the layers that this one was laid over.
+pub spec fn Model.floor_of_first(self, sweeps: Int, at: Int, count: Int) -> Year {
+  require sweeps >= 0, 0 <= at < @strata.layers.size and 0 <= count <= @strata.layers[at].below.size
+
+  spec below = @strata.layers[at].below
+  claim every i in 0..count {
+    @top_of_first(sweeps, below[i], @strata.layers[below[i]].samples.size) <= result
+  }
+
+  claim result == first_year or any i in 0..count {
+    @top_of_first(sweeps, below[i], @strata.layers[below[i]].samples.size) == result
+  }
+
+  decreases (sweeps, 0, at, 0, count)
+
+  if count == 0 { return first_year }
+  lower = @strata.layers[at].below[count - 1]
+  max(
+    @floor_of_first(sweeps, at, count - 1),
+    @top_of_first(sweeps, lower, @strata.layers[lower].samples.size),
+  )
+}
+
+// The latest of a layer's floor and its first `count` dates.
+pub spec fn Model.top_of_first(self, sweeps: Int, at: Int, count: Int) -> Year {
+  require sweeps >= 0,
+    0 <= at < @strata.layers.size and 0 <= count <= @strata.layers[at].samples.size
+
+  spec floor = @floor_of_first(sweeps, at, @strata.layers[at].below.size)
+  claim floor <= result and every i in 0..count { @year(sweeps, at, i) <= result }
+  claim result == floor or any i in 0..count { @year(sweeps, at, i) == result }
+
+  decreases (sweeps, 0, at, 2, count)
+
+  if count == 0 {
+    return @floor_of_first(sweeps, at, @strata.layers[at].below.size)
+  }
+
+  max(@top_of_first(sweeps, at, count - 1), @year(sweeps, at, count - 1))
+}
+
+// The earliest date in or above the layers that were laid over this one, from position `first` on.
+pub spec fn Model.ceiling_from(self, sweeps: Int, at: Int, first: Int) -> Year {
+  require sweeps >= 0, 0 <= first <= @strata.layers.size
+  claim every upper in first..@strata.layers.size {
+    if any lower in @strata.layers[upper].below { lower == at } {
+      result <= @bottom_of_first(sweeps, upper, @strata.layers[upper].samples.size)
+    }
+  }
+
+  claim result == last_year or any upper in first..@strata.layers.size {
+    (any lower in @strata.layers[upper].below { lower == at })
+      and result == @bottom_of_first(sweeps, upper, @strata.layers[upper].samples.size)
+  }
+
+  decreases (sweeps, 1, @strata.layers.size - first, 1, 0)
+
+  if first == @strata.layers.size { return last_year }
+  rest = @ceiling_from(sweeps, at, first + 1)
+  layer = @strata.layers[first]
+  if any lower in layer.below { lower == at } {
+    min(rest, @bottom_of_first(sweeps, first, layer.samples.size))
+  } else {
+    rest
+  }
+}
+
+// The earliest of a layer's ceiling and its first `count` dates.
+pub spec fn Model.bottom_of_first(self, sweeps: Int, at: Int, count: Int) -> Year {
+  require sweeps >= 0,
+    0 <= at < @strata.layers.size and 0 <= count <= @strata.layers[at].samples.size
+
+  spec ceiling = @ceiling_from(sweeps, at, at + 1)
+  claim result <= ceiling and every i in 0..count { result <= @year(sweeps, at, i) }
+  claim result == ceiling or any i in 0..count { @year(sweeps, at, i) == result }
+
+  decreases (sweeps, 1, @strata.layers.size - at, 0, count)
+
+  if count == 0 { return @ceiling_from(sweeps, at, at + 1) }
+  min(@bottom_of_first(sweeps, at, count - 1), @year(sweeps, at, count - 1))
+}
+
+spec fn Model.has_layer(self, sweeps: Int, at: Int) -> Bool {
+  sweeps >= 0 and 0 <= at < @strata.layers.size
+}
+
+pub spec fn Model.floor(self, sweeps: Int, at: Int) -> Year {
+  require @has_layer(sweeps, at)
+
+  @floor_of_first(sweeps, at, @strata.layers[at].below.size)
+}
+
+pub spec fn Model.top(self, sweeps: Int, at: Int) -> Year {
+  require @has_layer(sweeps, at)
+
+  @top_of_first(sweeps, at, @strata.layers[at].samples.size)
+}
+
+pub spec fn Model.ceiling(self, sweeps: Int, at: Int) -> Year {
+  require @has_layer(sweeps, at)
+
+  @ceiling_from(sweeps, at, at + 1)
+}
+
+pub spec fn Model.bottom(self, sweeps: Int, at: Int) -> Year {
+  require @has_layer(sweeps, at)
+
+  @bottom_of_first(sweeps, at, @strata.layers[at].samples.size)
+}
+
+// Whether these are a layer's dates after so many sweeps.
+pub spec fn Model.gives_layer(self, sweeps: Int, at: Int, years: [Year]) -> Bool {
+  @has_layer(sweeps, at)
+    and years.size == @strata.layers[at].samples.size
+    and every i, year in years { year == @year(sweeps, at, i) }
+}
+
+// Whether these are all of the dates after so many sweeps.
+pub spec fn Model.gives(self, sweeps: Int, dates: [List<Year>]) -> Bool {
+  sweeps >= 0
+    and dates.size == @strata.layers.size
+    and every at, years in dates { @gives_layer(sweeps, at, years) }
+}
+
+pub spec fn are_targets_of(strata: Strata, targets: [List<Target>]) -> Bool {
+  strata.is_shape_of(targets) and every at, layer in targets {
+    every i, target in layer { identical(target, target_of(strata, at, i)) }
+  }
+}
