@@ -6,6 +6,7 @@
 import ./calendar { Year, first_year, last_year }
 import ./chain { Schedule, Targets }
 import ./metropolis { Target }
+import ./model { Models, are_targets_of, moved, sweeps_before, target_of }
 import ./strata { Dates, Strata }
 import ./xoshiro { Rng }
 
@@ -39,13 +40,42 @@ pub spec fn all_obey(strata: Strata, rows: [List<Row>]) -> Bool {
   }
 }
 
+// Whether each lane has the date that its seed gives a layer's `i`th sample after so many sweeps.
+pub spec fn is_given(models: Models, sweeps: Int, at: Int, i: Int, row: Row) -> Bool {
+  sweeps >= 0
+    and 0 <= at < models.strata.layers.size
+    and 0 <= i < models.strata.layers[at].samples.size
+    and every k in 0..lanes { row[k] == models.lane(k).year(sweeps, at, i) }
+}
+
+pub spec fn is_layer_given(models: Models, sweeps: Int, at: Int, rows: [Row]) -> Bool {
+  sweeps >= 0
+    and 0 <= at < models.strata.layers.size
+    and rows.size == models.strata.layers[at].samples.size
+    and every i, row in rows { is_given(models, sweeps, at, i, row) }
+}
+
+pub spec fn are_given(models: Models, sweeps: Int, rows: [List<Row>]) -> Bool {
+  sweeps >= 0
+    and rows.size == models.strata.layers.size
+    and every at, layer in rows { is_layer_given(models, sweeps, at, layer) }
+}
+
 type Rngs { a: [u32; lanes], b: [u32; lanes], c: [u32; lanes], d: [u32; lanes] }
 
 fn Rngs.set(edit self, lane: Size, rng: Rng) {
+  claim every k in 0..lanes {
+    @lane(k) == if k == lane { rng } else { (old self).lane(k) }
+  }
+
   (@a[lane], @b[lane], @c[lane], @d[lane]) = (rng.a, rng.b, rng.c, rng.d)
 }
 
 inline fn Rngs.next(edit self) -> [u32; lanes] {
+  claim every k in 0..lanes {
+    result[k] == (old self).lane(k).output() and @lane(k) == (old self).lane(k).stepped()
+  }
+
   var bits = [u32(0); lanes]
   for k in 0..lanes {
     bits[k] = xoshiro.advance(edit @a[k], edit @b[k], edit @c[k], edit @d[k])
@@ -71,10 +101,14 @@ pub inline fn later_of(a: Row, b: Row) -> Row {
 }
 
 pub inline fn costs_of<n>(target: Target, years: [i32; n]) -> [F32; n] {
+  claim every k in 0..n { identical(result[k], target.cost(years[k])) }
+
   var costs = [F32(0); n]
   first = target.parabolas[0]
   for k in 0..n { costs[k] = first.cost(years[k]) }
-  for parabola in target.parabolas[1..] {
+  for more, parabola in target.parabolas[1..] {
+    invariant every k in 0..n { identical(costs[k], target.cost_with(more, years[k])) }
+
     for k in 0..n {
       costs[k] = metropolis.cost_of_either(costs[k], parabola.cost(years[k]))
     }
@@ -92,7 +126,14 @@ inline fn nudge(
   sweep: Size,
   edit rngs: Rngs,
 ) {
+  proved require are_costs(target, row, costs)
   claim stays_within(old row, row, floor, ceiling)
+  claim are_costs(target, row, costs)
+  claim every k in 0..lanes {
+    rng = (old rngs).lane(k)
+    row[k] == moved(target, (old row)[k], floor[k], ceiling[k], sweep, rng)
+      and rngs.lane(k) == rng.stepped().stepped()
+  }
 
   reach = target.reach(sweep)
   step_bits = rngs.next()
@@ -121,12 +162,39 @@ inline fn nudge_layer(
   ceiling: Row,
   sweep: Size,
   edit rngs: Rngs,
+  models: ProofOnly<Models>,
+  at: Size,
 ) -> Row {
+  spec first = models.strata.first_sample(at)
+  proved require is_layer_given(models, sweep, at, rows) and rngs.are_at(models, sweep, first)
+  proved require every k in 0..lanes {
+    floor[k] == models.lane(k).floor(sweep + 1, at)
+      and ceiling[k] == models.lane(k).ceiling(sweep, at)
+  }
+
+  proved require are_layer_costs(targets, rows, costs)
+  proved require every i, target in targets { identical(target, target_of(models.strata, at, i)) }
+  claim is_layer_given(models, sweep + 1, at, rows)
+    and rngs.are_at(models, sweep, first + rows.size)
+  claim are_layer_costs(targets, rows, costs)
+  claim every k in 0..lanes { result[k] == models.lane(k).top(sweep + 1, at) }
   claim every i, row in rows { stays_within((old rows)[i], row, floor, ceiling) }
   claim is_no_later(floor, result) and every row in rows { is_no_later(row, result) }
 
   var top = floor
   for i in 0..rows.size {
+    invariant rngs.are_at(models, sweep, first + i) and are_layer_costs(targets, rows, costs)
+    invariant every j, row in rows {
+      is_given(models, if j < i { sweep + 1 } else { sweep }, at, j, row)
+    }
+
+    invariant every k in 0..lanes { top[k] == models.lane(k).top_of_first(sweep + 1, at, i) }
+    invariant every j, row in rows {
+      if j < i { stays_within((old rows)[j], row, floor, ceiling) } else { row == (old rows)[j] }
+    }
+
+    invariant is_no_later(floor, top) and every j in 0..i { is_no_later(rows[j], top) }
+
     nudge(targets[i], edit rows[i], edit costs[i], floor, ceiling, sweep, edit rngs)
     top = later_of(top, rows[i])
   }
@@ -136,6 +204,9 @@ inline fn nudge_layer(
 
 inline fn earliest_of(rows: [Row], ceiling: Row) -> Row {
   claim is_no_later(result, ceiling) and every row in rows { is_no_later(result, row) }
+  claim every k in 0..lanes {
+    result[k] == ceiling[k] or any row in rows { result[k] == row[k] }
+  }
 
   var earliest = ceiling
   for row in rows { earliest = earlier_of(earliest, row) }
@@ -146,6 +217,9 @@ inline fn earliest_of(rows: [Row], ceiling: Row) -> Row {
 inline fn floor_over(below: [Int], tops: [Row]) -> Row {
   proved require every lower in below { 0 <= lower < tops.size }
   claim every lower in below { is_no_later(tops[lower], result) }
+  claim every k in 0..lanes {
+    result[k] == first_year or any lower in below { result[k] == tops[lower][k] }
+  }
 
   var floor: Row = [first_year; lanes]
   for lower in below { floor = later_of(floor, tops[lower]) }
@@ -153,19 +227,45 @@ inline fn floor_over(below: [Int], tops: [Row]) -> Row {
   floor
 }
 
-inline fn find_ceilings(strata: Strata, rows: Rows, edit ceilings: [Row]) {
+inline fn find_ceilings(
+  strata: Strata,
+  rows: Rows,
+  edit ceilings: [Row],
+  first_seed: ProofOnly<u64>,
+  sweep: Size,
+) {
+  spec models = Models { strata, first_seed }
   require rows.size == ceilings.size == strata.layers.size
+  proved require are_given(models, sweep, rows)
+  claim every at, ceiling in ceilings {
+    every k in 0..lanes { ceiling[k] == models.lane(k).ceiling(sweep, at) }
+  }
+
   claim every at, ceiling in ceilings { is_ceiling(strata, rows, at, ceiling) }
 
   ceilings.fill([last_year; lanes])
   for at in reverse 0..strata.layers.size {
     // A layer's ceiling is final by its turn, since only the layers above it can lower that.
     invariant every done in at..rows.size { passes_down(strata, rows, ceilings, done) }
+    invariant every other, ceiling in ceilings {
+      every k in 0..lanes {
+        ceiling[k] == models.lane(k).ceiling_from(sweep, other, max(at, other + 1))
+      }
+    }
 
     earliest = earliest_of(rows[at], ceilings[at])
+    prove every k in 0..lanes { earliest[k] == models.lane(k).bottom(sweep, at) }
     spec before = ceilings
     for i, lower in strata.layers[at].below {
       invariant every other in 0..ceilings.size { is_no_later(ceilings[other], before[other]) }
+      invariant every other, ceiling in ceilings {
+        is_lowered = any j in 0..i { strata.layers[at].below[j] == other }
+        every k in 0..lanes {
+          ceiling[k]
+            == if is_lowered { min(before[other][k], earliest[k]) } else { before[other][k] }
+        }
+      }
+
       invariant every other in at..ceilings.size { ceilings[other] == before[other] }
       invariant every done in strata.layers[at].below[..i] { is_no_later(ceilings[done], earliest) }
 
@@ -193,17 +293,31 @@ simd fn nudge_all(
   edit rows: Rows,
   sweep: Size,
   edit work: Workspace,
+  first_seed: ProofOnly<u64>,
 ) {
+  spec models = Models { strata, first_seed }
   require work.tops.size == work.ceilings.size == rows.size
   proved require all_obey(strata, rows)
   claim all_obey(strata, rows)
-  claim every at, layer in rows { layer.size == (old rows)[at].size }
+  proved require are_targets_of(strata, targets)
+  proved require are_given(models, sweep, rows) and work.is_at(models, sweep, targets, rows)
+  claim are_given(models, sweep + 1, rows) and work.is_at(models, sweep + 1, targets, rows)
 
-  find_ceilings(strata, rows, edit work.ceilings)
+  find_ceilings(strata, rows, edit work.ceilings, first_seed, sweep)
   for at, layer in strata.layers {
     // The dates are in order after every layer, and not just at the end of a sweep.
     invariant all_obey(strata, rows)
     invariant every done in 0..at { is_top(strata, rows, done, work.tops[done]) }
+    invariant every other, layer_rows in rows {
+      is_layer_given(models, if other < at { sweep + 1 } else { sweep }, other, layer_rows)
+    }
+
+    invariant every done in 0..at {
+      every k in 0..lanes { work.tops[done][k] == models.lane(k).top(sweep + 1, done) }
+    }
+
+    invariant work.rngs.are_at(models, sweep, strata.first_sample(at))
+      and work.has_costs(targets, rows)
 
     floor = floor_over(layer.below, work.tops)
     prove is_floor(strata, rows, at, floor)
@@ -215,15 +329,27 @@ simd fn nudge_all(
       work.ceilings[at],
       sweep,
       edit work.rngs,
+      proof_only(models),
+      at,
     )
   }
 }
 
 fn starting_rows(strata: Strata, first_seed: u64, edit rngs: Rngs) -> Rows {
   claim strata.is_shape_of(result) and all_obey(strata, result)
+  claim are_given(Models { strata, first_seed }, 0, result)
+    and rngs.are_at(Models { strata, first_seed }, 0, 0)
 
+  spec models = Models { strata, first_seed }
   var starts = List<Dates>()
   for lane in 0..lanes {
+    invariant starts.size == lane and every k, dates in starts {
+      strata.is_shape_of(dates)
+        and strata.is_obeyed_by(dates)
+        and models.lane(k).gives(0, dates)
+        and rngs.lane(k) == models.lane(k).rng(0, 0)
+    }
+
     start = chain.start(strata, first_seed + u64(lane))
     rngs.set(lane, start.rng)
     starts.push(start.dates)
@@ -245,6 +371,9 @@ fn row_across(sets: [Dates], at: Size, i: Size) -> Row {
 }
 
 fn starting_costs(targets: [Target], rows: [Row]) -> List<Costs> {
+  claim result.size == rows.size
+    and every i, row in rows { i < targets.size and are_costs(targets[i], row, result[i]) }
+
   var costs = List<Costs>.filled(rows.size, [0.0; lanes])
   for i, row in rows {
     for k in 0..lanes { costs[i][k] = targets[i].cost(row[k]) }
@@ -254,33 +383,62 @@ fn starting_costs(targets: [Target], rows: [Row]) -> List<Costs> {
 }
 
 fn Workspace.new(targets: Targets, rows: Rows, rngs: Rngs) -> Workspace {
+  proved require targets.size == rows.size
+    and every at, layer in rows { targets[at].size == layer.size }
+  claim result.has_costs(targets, rows) and result.rngs == rngs
+
   costs = List.filled_by(rows.size, at => starting_costs(targets[at], rows[at]))
   blank = List<Row>.filled(rows.size, [0; lanes])
   Workspace { costs, rngs, ceilings: blank, tops: blank }
 }
 
-// Every kept set leaves through here, so none can break an ordering.
-fn hand_over(strata: Strata, rows: Rows, keep: fn(Rows)) {
-  proved require strata.is_shape_of(rows) and all_obey(strata, rows)
-
-  keep(rows)
+// A set of dates that the chains have kept. They're numbered from 0.
+pub type Kept {
+  pub readonly number: Size,
+  pub readonly rows: [List<Row>],
+  pub readonly models: ProofOnly<Models>,
+  pub readonly schedule: ProofOnly<Schedule>,
 }
+  // It can't break an ordering, and each lane has what its seed gives alone.
+  claim all_obey(@models.strata, @rows)
+  claim are_given(@models, sweeps_before(@schedule, @number), @rows)
 
 // Runs the chains whose seeds count up from `first_seed`, and passes their kept dates to `keep`.
-pub fn run(strata: Strata, schedule: Schedule, first_seed: u64, keep: fn(Rows)) {
+pub fn run(strata: Strata, schedule: Schedule, first_seed: u64, keep: fn(Kept)) {
+  // It hands over each of these chains' sets once, in order.
+  claim before hand_over(kept, _) {
+    kept.number == hand_over.calls.size
+      and kept.schedule == schedule
+      and identical(kept.models, Models { strata, first_seed })
+  } except [keep]
+
+  claim hand_over.calls.size == schedule.keep except [keep]
+
+  spec models = Models { strata, first_seed }
   targets = chain.targets_of(strata)
   var rngs = Rngs { a: [0; lanes], b: [0; lanes], c: [0; lanes], d: [0; lanes] }
   var rows = starting_rows(strata, first_seed, edit rngs)
   var work = Workspace(targets, rows, rngs)
   for set in 0..schedule.discard + schedule.keep {
-    invariant strata.is_shape_of(rows) and all_obey(strata, rows)
+    invariant hand_over.calls.size == max(set - schedule.discard, 0)
+    invariant all_obey(strata, rows)
+    invariant are_given(models, set * schedule.sweeps, rows)
+      and work.is_at(models, set * schedule.sweeps, targets, rows)
 
     for sweep in set * schedule.sweeps..(set + 1) * schedule.sweeps {
-      invariant strata.is_shape_of(rows) and all_obey(strata, rows)
+      invariant all_obey(strata, rows)
+      invariant are_given(models, sweep, rows) and work.is_at(models, sweep, targets, rows)
 
-      nudge_all(strata, targets, edit rows, sweep, edit work)
+      nudge_all(strata, targets, edit rows, sweep, edit work, proof_only(first_seed))
     }
 
-    if set >= schedule.discard { hand_over(strata, rows, keep) }
+    if set < schedule.discard { continue }
+    number = set - schedule.discard
+    hand_over(
+      Kept { number, rows, models: proof_only(models), schedule: proof_only(schedule) },
+      keep,
+    )
   }
 }
+
+fn hand_over(kept: Kept, keep: fn(Kept)) { keep(kept) }

@@ -5,7 +5,11 @@ const town: [u8] = embed "../examples/town.txt"
 
 fn expect_lanes_match_lone_chains(strata: Strata, schedule: Schedule, first_seed: u64) {
   var kept = List<Rows>()
-  run(strata, schedule, first_seed, rows => kept.push(rows))
+  run(strata, schedule, first_seed, set => {
+    expect set.number == kept.size
+    kept.push(set.rows)
+  })
+
   expect kept.size == schedule.keep
   for lane in 0..lanes {
     var set = 0

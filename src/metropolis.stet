@@ -52,9 +52,24 @@ pub inline fn Parabola.cost(self, year: i32) -> F32 {
   distance.mul_add(distance, @lowest)
 }
 
+// The cost of the first curve and `more` others.
+pub spec fn Target.cost_with(self, more: Int, year: i32) -> F32 {
+  require 0 <= more < @parabolas.size
+
+  cost = @parabolas[more].cost(year)
+  if more == 0 { cost } else { cost_of_either(@cost_with(more - 1, year), cost) }
+}
+
 pub fn Target.cost(self, year: i32) -> F32 {
+  claim identical(result, @cost_with(@parabolas.size - 1, year))
+
   var cost = @parabolas[0].cost(year)
-  for parabola in @parabolas[1..] { cost = cost_of_either(cost, parabola.cost(year)) }
+  for more, parabola in @parabolas[1..] {
+    invariant identical(cost, @cost_with(more, year))
+
+    cost = cost_of_either(cost, parabola.cost(year))
+  }
+
   cost
 }
 

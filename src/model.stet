@@ -194,3 +194,10 @@ pub spec fn are_targets_of(strata: Strata, targets: [List<Target>]) -> Bool {
     every i, target in layer { identical(target, target_of(strata, at, i)) }
   }
 }
+
+// The chains whose seeds count up from `first_seed`, one for each lane.
+pub data Models { strata: Strata, first_seed: u64 }
+
+pub spec fn Models.lane(self, k: Int) -> Model {
+  Model { strata: @strata, seed: @first_seed +% u64.wrap(k) }
+}

@@ -294,10 +294,17 @@ simd fn Chains.sweep(edit self, course: Course, sweep: Size) {
   @steps.set(steps)
 }
 
-// A kept set of dates from each lane. Its samples are numbered from the bottom layer up.
-pub type Kept = narrow(origin: Origin, walkers: [Walker]) | wide(rows: [Row])
+// A set of dates from each lane. Its samples are numbered from the bottom layer up.
+type LaneDates = narrow(origin: Origin, walkers: [Walker]) | wide(rows: [Row])
 
-pub inline fn Kept.row(self, sample: Size) -> Row {
+// A set that the chains have kept.
+pub type Kept { dates: LaneDates, strata: ProofOnly<Strata> }
+  // Whichever lanes it comes from, it can't break an ordering.
+  claim @dates.obeys(@strata)
+
+pub inline fn Kept.row(self, sample: Size) -> Row { @dates.row(sample) }
+
+inline fn LaneDates.row(self, sample: Size) -> Row {
   match self {
     :narrow(origin, walkers) => {
       var row: Row = [0; lanes]
@@ -308,7 +315,7 @@ pub inline fn Kept.row(self, sample: Size) -> Row {
   }
 }
 
-pub spec fn Kept.size(self) -> Int {
+spec fn LaneDates.size(self) -> Int {
   match self {
     :narrow(_, walkers) => walkers.size
     :wide(rows) => rows.size
@@ -316,7 +323,7 @@ pub spec fn Kept.size(self) -> Int {
 }
 
 // Whether, in every lane, no sample is older than one in a layer beneath it.
-pub spec fn Kept.obeys(self, strata: Strata) -> Bool {
+spec fn LaneDates.obeys(self, strata: Strata) -> Bool {
   every upper in 0..strata.layers.size {
     every lower in 0..upper {
       if strata.lies_over(upper, lower) {
@@ -328,13 +335,6 @@ pub spec fn Kept.obeys(self, strata: Strata) -> Bool {
       }
     }
   }
-}
-
-// Every kept set leaves through here, so none can break an ordering.
-fn hand_over(strata: Strata, kept: Kept, keep: fn(Kept)) {
-  proved require kept.obeys(strata)
-
-  keep(kept)
 }
 
 // Returns how many sets it kept, which is too few if a date strayed.
@@ -360,11 +360,17 @@ fn run_narrow(
     proof fences_keep_order(strata, course.route, chains.walkers, chains.tops, chains.bottoms)
     proof narrow_set_obeys(strata, course.origin, chains.walkers)
     if set >= schedule.discard {
-      hand_over(strata, :narrow(course.origin, chains.walkers), keep)
+      keep(Kept { dates: :narrow(course.origin, chains.walkers), strata: proof_only(strata) })
     }
   }
 
   schedule.keep
+}
+
+fn keep_wide(wide: batch.Kept, keep: fn(Kept)) {
+  flat = wide.rows.flatten()
+  proof wide_set_obeys(wide.models.strata, wide.rows, flat)
+  keep(Kept { dates: :wide(flat), strata: proof_only(wide.models.strata) })
 }
 
 // Does what batch.run does. If a date strays, that starts over, and supplies the rest of the sets.
@@ -379,14 +385,7 @@ pub fn run(strata: Strata, course: Course?, schedule: Schedule, first_seed: u64,
 
   if done == schedule.keep { return }
 
-  var set = 0
-  batch.run(strata, schedule, first_seed, rows => {
-    if set >= done {
-      flat = rows.flatten()
-      proof wide_set_obeys(strata, rows, flat)
-      hand_over(strata, :wide(flat), keep)
-    }
-
-    set += 1
+  batch.run(strata, schedule, first_seed, wide => {
+    if wide.number >= done { keep_wide(wide, keep) }
   })
 }

@@ -66,10 +66,7 @@ fn Survey.tally_count(self) -> Size { @samples.size + @starts.size + @ends.size 
 const lookahead = 4
 
 // `sums` has an item for each tally, in the order that they're added to.
-simd fn Survey.add(edit self, edit sums: [Sums], site: Site, group: Group, kept: Kept) {
-  // Whichever lanes it comes from, no set is tallied that breaks an ordering.
-  proved require kept.obeys(site.strata)
-
+simd fn Survey.add(edit self, edit sums: [Sums], phases: [Phase], group: Group, kept: Kept) {
   for sample in 0..@samples.size {
     if @samples.get(sample + lookahead) is some(ahead) { ahead.histogram.prefetch() }
     row = kept.row(sample)
@@ -77,7 +74,7 @@ simd fn Survey.add(edit self, edit sums: [Sums], site: Site, group: Group, kept:
   }
 
   var previous: Span? = none, next = @samples.size
-  for at, phase in site.phases {
+  for at, phase in phases {
     span = @span_of(phase, kept)
     @starts[at].add(edit sums[next], group, lane => span.start[lane])
     @ends[at].add(edit sums[next + 1], group, lane => span.end[lane])
@@ -102,7 +99,7 @@ fn Survey.add_batch(edit self, site: Site, course: Course?, plan: Plan, first_ch
 
   var sums = List.filled(@tally_count(), Sums())
   narrow.run(site.strata, course, plan.schedule, group.first_seed, kept => {
-    @add(edit sums, site, group, kept)
+    @add(edit sums, site.phases, group, kept)
   })
 }
 

@@ -61,3 +61,41 @@ proof fn passes_all_the_way(
     }
   }
 }
+
+// The rest is for the proof that each lane is its seed's chain.
+
+spec fn Rngs.lane(self, k: Int) -> Rng {
+  require 0 <= k < lanes
+
+  Rng { a: @a[k], b: @b[k], c: @c[k], d: @d[k] }
+}
+
+// Whether each lane's generator is ready for this sample's turn.
+spec fn Rngs.are_at(self, models: Models, sweeps: Int, sample: Int) -> Bool {
+  every k in 0..lanes { @lane(k) == models.lane(k).rng(sweeps, sample) }
+}
+
+spec fn are_costs(target: Target, row: Row, costs: Costs) -> Bool {
+  every k in 0..lanes { identical(costs[k], target.cost(row[k])) }
+}
+
+spec fn are_layer_costs(targets: [Target], rows: [Row], costs: [Costs]) -> Bool {
+  targets.size == rows.size == costs.size
+    and every i, row in rows { are_costs(targets[i], row, costs[i]) }
+}
+
+// Whether the workspace is ready for the next sweep.
+spec fn Workspace.is_at(
+  self,
+  models: Models,
+  sweeps: Int,
+  targets: [List<Target>],
+  rows: [List<Row>],
+) -> Bool {
+  @rngs.are_at(models, sweeps, 0) and @has_costs(targets, rows)
+}
+
+spec fn Workspace.has_costs(self, targets: [List<Target>], rows: [List<Row>]) -> Bool {
+  targets.size == rows.size == @costs.size
+    and every at, layer in rows { are_layer_costs(targets[at], layer, @costs[at]) }
+}

@@ -279,14 +279,14 @@ proof fn fences_keep_order(
 
 proof fn narrow_set_obeys(strata: Strata, origin: Origin, walkers: [Walker]) {
   require are_in_order(strata, walkers)
-  claim Kept.narrow(origin, walkers).obeys(strata)
+  claim LaneDates.narrow(origin, walkers).obeys(strata)
 }
 
 proof fn wide_set_obeys(strata: Strata, rows: [List<Row>], flat: [Row]) {
   require strata.is_shape_of(rows),
     batch.all_obey(strata, rows),
     flat == rows.flat_map(list => list)
-  claim Kept.wide(flat).obeys(strata)
+  claim LaneDates.wide(flat).obeys(strata)
 
   flatten_goes_by_number(strata, rows, rows.size)
   prove every at in 0..rows.size {
