@@ -19,18 +19,34 @@ pub data Window { first: u16, span: u16 }
 
 pub const allowed = Window { first: first_mark, span: last_mark - first_mark }
 
+pub spec fn Window.is_allowed(self) -> Bool {
+  first_mark <= @first and Int(@first) + @span <= last_mark
+}
+
 pub inline fn Window.has(self, mark: u16) -> Bool { mark -% @first <= @span }
 
 pub inline fn Window.has_all(self, marks: Marks) -> Bool {
+  claim result == every k in 0..lanes { @has(marks[k]) }
+
   masks.bitmask_x32(k => not @has(marks[k])) == 0
 }
 
 // A number that's stored twice over, so that a plain load can fill a row with it.
 pub type Twice = u32
 
-pub fn twice(number: u16) -> Twice { u32(number) << 16 | u32(number) }
+pub spec fn is_twice(number: Twice) -> Bool { number >> 16 == u16.wrap(number) }
+
+pub fn twice(number: u16) -> Twice {
+  claim is_twice(result) and u16.wrap(result) == number
+
+  u32(number) << 16 | u32(number)
+}
 
 pub inline fn row_of(number: Twice) -> [u16; lanes] {
+  claim if is_twice(number) {
+    every k in 0..lanes { result[k] == u16.wrap(number) }
+  }
+
   var row = [u16(0); lanes]
   for k in 0..lanes / 2 {
     (row[2 * k], row[2 * k + 1]) = (u16.wrap(number), u16(number >> 16))
@@ -40,6 +56,8 @@ pub inline fn row_of(number: Twice) -> [u16; lanes] {
 }
 
 pub inline fn years_of(marks: Marks, origin: Origin) -> [i32; lanes] {
+  claim every k in 0..lanes { result[k] == origin + marks[k] }
+
   var years = [i32(0); lanes]
   for k in 0..lanes { years[k] = origin + i32(marks[k]) }
   years

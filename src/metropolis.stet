@@ -73,6 +73,12 @@ pub fn Target.cost(self, year: i32) -> F32 {
   cost
 }
 
+pub spec fn Target.has_finite_costs(self) -> Bool {
+  every year: i32 {
+    if calendar.first_year <= year <= calendar.last_year { @cost(year).is_finite() }
+  }
+}
+
 // The cost of the sum of two likelihoods.
 pub inline fn cost_of_either(a: F32, b: F32) -> F32 {
   (if a < b { a } else { b }) - log2_of_one_plus(half_to_the((a - b).abs()))

@@ -4,8 +4,10 @@
 // is measured at every mark in the window, so it can tell when a move is too close to call.
 import masks
 import ./batch { lanes }
-import ./marks { Marks, Origin, Twice, Window, row_of, twice }
+import ./marks { Marks, Origin, Twice, Window, is_twice, row_of, twice }
 import ./metropolis { Target }
+
+part proofs/sketch
 
 pub type Heights = [u16; lanes]
 type Floats = [F32; lanes]
@@ -33,6 +35,13 @@ pub type Sketch {
   slopes: [i16; lanes],
   bends: [i16; lanes],
 }
+  claim is_twice(@first)
+    and is_twice(@span)
+    and is_twice(@pieces_per_mark)
+    and is_twice(@halves_per_mark)
+  claim is_twice(@margin)
+    and is_twice(@doubt_span)
+    and u16.wrap(@doubt_span) == 2 * Int(u16.wrap(@margin)) + 2
 
 pub inline fn Sketch.window(self) -> Window {
   Window { first: u16.wrap(@first), span: u16.wrap(@span) }
@@ -45,15 +54,24 @@ inline fn scaled(number: i16, fraction: i16) -> i16 {
 
 // A mark outside the window gets nonsense. So does one whose sums wrap, but that's measured as
 // error.
+inline fn Sketch.estimate(self, offset: u16, pieces: u16, halves: u16) -> u16 {
+  piece = Int(u16.wrap(scaled(i16.wrap(offset), i16.wrap(pieces))) & 31)
+  across = i16.wrap(offset *% halves)  // from -1 to 1 over a piece
+  rise = scaled(across, @slopes[piece] +% scaled(across, @bends[piece]))
+  @middles[piece] +% u16.wrap(rise)
+}
+
+pub spec fn Sketch.height_at(self, mark: u16) -> u16 {
+  @estimate(mark -% u16.wrap(@first), u16.wrap(@pieces_per_mark), u16.wrap(@halves_per_mark))
+}
+
 pub inline fn Sketch.heights_at(self, marks: Marks) -> Heights {
+  claim every k in 0..lanes { result[k] == @height_at(marks[k]) }
+
   (first, pieces, halves) = (row_of(@first), row_of(@pieces_per_mark), row_of(@halves_per_mark))
   var heights = [u16(0); lanes]
   for k in 0..lanes {
-    offset = marks[k] -% first[k]
-    piece = Int(u16.wrap(scaled(i16.wrap(offset), i16.wrap(pieces[k]))) & 31)
-    across = i16.wrap(offset *% halves[k])  // from -1 to 1 over a piece
-    rise = scaled(across, @slopes[piece] +% scaled(across, @bends[piece]))
-    heights[k] = @middles[piece] +% u16.wrap(rise)
+    heights[k] = @estimate(marks[k] -% first[k], pieces[k], halves[k])
   }
 
   heights
@@ -83,6 +101,17 @@ pub inline fn Sketch.judge(
   heights: Heights,
   chances: [u16; lanes],
 ) -> Verdict {
+  claim result.heights == heights
+  claim every k in 0..lanes {
+    result.doubts(k)
+      or @window().has(proposed[k])
+        and if result.accepts(k) {
+          @surely_accepts(old_heights[k], heights[k], chances[k])
+        } else {
+          @surely_rejects(old_heights[k], heights[k], chances[k])
+        }
+  }
+
   (first, span, margin) = (row_of(@first), row_of(@span), row_of(@margin))
   var bars = [u16(0); lanes], leads = [u16(0); lanes]
   for k in 0..lanes {
@@ -96,6 +125,11 @@ pub inline fn Sketch.judge(
 
 // The mark that's this many steps into each piece. The first piece is centered on the first mark.
 inline fn marks_at(window: Window, width: Int, step: Int) -> Marks {
+  require 0 <= step < width <= max_piece_width
+  claim if window.is_allowed() {
+    every k in 0..lanes { result[k] == window.first + step - width / 2 + k * width }
+  }
+
   start = u16.wrap(window.first + step - width / 2)
   var marks = [u16(0); lanes]
   for k in 0..lanes { marks[k] = start +% u16(k) *% u16.wrap(width) }
@@ -103,6 +137,10 @@ inline fn marks_at(window: Window, width: Int, step: Int) -> Marks {
 }
 
 inline fn least_of(floats: Floats) -> F32 {
+  claim if every number in floats { not number.is_nan() } {
+    every number in floats { result <= number }
+  }
+
   var least = floats[0]
   for number in floats {
     least = if number < least { number } else { least }
@@ -111,10 +149,46 @@ inline fn least_of(floats: Floats) -> F32 {
   least
 }
 
-// A row for each step into the pieces.
-inline fn true_heights(target: Target, origin: Origin, window: Window, width: Int) -> List<Floats> {
+// A cost's height, if the least cost in the window has the peak.
+inline fn true_height(least_cost: F32, cost: F32) -> F32 {
+  // Lower heights are all as good as 0, and subnormal ones would be slow.
+  power = least_cost - cost
+  peak * (if power > -30.0 { power } else { F32(-30) }).exp2()
+}
+
+// Returns a row for each step into the pieces, and the least cost in the window.
+inline fn true_heights(
+  target: Target,
+  origin: Origin,
+  window: Window,
+  width: Int,
+) -> (List<Floats>, F32) {
+  require 0 < width <= max_piece_width
+  claim result.0.size == width
+  claim if target.has_finite_costs() {
+    every step, row in result.0 {
+      every k in 0..lanes {
+        mark = marks_at(window, width, step)[k]
+        cost = target.cost(origin + i32(mark))
+        identical(row[k], true_height(result.1, cost))
+          and (result.1 <= cost or not window.has(mark))
+      }
+    }
+  }
+
   var rows = List<Floats>(), lowest = [F32.infinity(); lanes]
   for step in 0..width {
+    invariant rows.size == step and every k in 0..lanes { not lowest[k].is_nan() }
+    invariant if target.has_finite_costs() {
+      every done, row in rows {
+        every k in 0..lanes {
+          mark = marks_at(window, width, done)[k]
+          identical(row[k], target.cost(origin + i32(mark)))
+            and (lowest[k] <= row[k] or not window.has(mark))
+        }
+      }
+    }
+
     at = marks_at(window, width, step)
     costs = batch.costs_of(target, marks.years_of(at, origin))
     for k in 0..lanes {
@@ -125,21 +199,27 @@ inline fn true_heights(target: Target, origin: Origin, window: Window, width: In
   }
 
   least_cost = least_of(lowest)
-  for edit row in rows {
-    for k in 0..lanes {
-      // Lower heights are all as good as 0, and subnormal ones would be slow.
-      power = least_cost - row[k]
-      row[k] = peak * (if power > -30.0 { power } else { F32(-30) }).exp2()
+  spec all_costs = rows
+  for step, edit row in rows {
+    invariant rows.size == width and every other, each_row in rows {
+      every k in 0..lanes {
+        cost = all_costs[other][k]
+        identical(each_row[k], if other < step { true_height(least_cost, cost) } else { cost })
+      }
     }
+
+    for k in 0..lanes { row[k] = true_height(least_cost, row[k]) }
   }
 
-  rows
+  (rows, least_cost)
 }
 
 inline fn rounded(number: F32) -> Int { number.round_half_even().to_int_clamped(-100_000, 100_000) }
 
 // Least squares, by the polynomials 1, x and x * x - variance, which are orthogonal over a piece.
 inline fn fit(window: Window, rows: [Floats]) -> Sketch {
+  claim result.window() == window
+
   width = F32(rows.size)
   variance = (width * width - 1.0) / 12.0
   var means = [F32(0); lanes], slopes = [F32(0); lanes], bends = [F32(0); lanes]
@@ -166,7 +246,7 @@ inline fn fit(window: Window, rows: [Floats]) -> Sketch {
     pieces_per_mark: twice(u16(pieces_per_mark)),
     halves_per_mark: twice(u16(2 * pieces_per_mark)),
     margin: 0,
-    doubt_span: 0,
+    doubt_span: twice(2),
   }
 
   half = 16_384.0 / F32(pieces_per_mark)
@@ -182,10 +262,25 @@ inline fn fit(window: Window, rows: [Floats]) -> Sketch {
   sketch
 }
 
-// The most that it's too low by anywhere in its window, plus the most that it's too high by.
-inline fn Sketch.error(self, rows: [Floats]) -> F32 {
+// The most that it's too low by anywhere in its window, and the most that it's too high by.
+inline fn Sketch.errors(self, rows: [Floats]) -> (F32, F32) {
+  require rows.size <= max_piece_width
+  claim result.0 >= 0.0 and result.1 >= 0.0
+  claim every step, row in rows {
+    every k in 0..lanes {
+      @is_within(marks_at(@window(), rows.size, step)[k], row[k], result.0, result.1)
+    }
+  }
+
   var under = [F32(0); lanes], over = [F32(0); lanes]
   for step, row in rows {
+    invariant every k in 0..lanes { under[k] <= 0.0 and over[k] <= 0.0 }
+    invariant every done in 0..step {
+      every k in 0..lanes {
+        @is_within(marks_at(@window(), rows.size, done)[k], rows[done][k], -under[k], -over[k])
+      }
+    }
+
     at = marks_at(@window(), rows.size, step)
     heights = @heights_at(at)
     for k in 0..lanes {
@@ -195,20 +290,56 @@ inline fn Sketch.error(self, rows: [Floats]) -> F32 {
     }
   }
 
-  -least_of(under) - least_of(over)
+  (-least_of(under), -least_of(over))
 }
 
 // It's none if the window is too wide, or the curves are too sharp, for the pieces to follow them.
 pub simd fn Sketch.of(target: Target, origin: Origin, window: Window) -> Sketch? {
+  claim if result is some(made) { made.window() == window }
+
+  // Its margin is wide enough for every move within its window.
+  claim if result is some(made)
+      and window.is_allowed()
+      and target.has_finite_costs()
+      and heights_decide_moves() {
+    made.is_sound(target, origin)
+  }
+
   // Half of the first piece is outside the window, and a parabola needs three marks.
   width = max((2 * Int(window.span) + 2).ceil_div(2 * lanes - 1), 3)
   if width > max_piece_width { return none }
 
-  rows = true_heights(target, origin, window, width)
+  (rows, _least_cost) = true_heights(target, origin, window, width)
   sketch = fit(window, rows)
-  error = sketch.error(rows)
-  if error > max_error { return none }
+  (under, over) = sketch.errors(rows)
+  if under + over > max_error { return none }
 
-  margin = u16((error + slack).to_int() else panic("the error is small"))
-  Sketch { ..sketch, margin: twice(margin), doubt_span: twice(2 * margin + 2) }
+  margin = u16((under + over + slack).to_int() else panic("the error is small"))
+  made = Sketch { ..sketch, margin: twice(margin), doubt_span: twice(2 * margin + 2) }
+  prove if window.is_allowed() and target.has_finite_costs() {
+    every mark: u16 {
+      if window.has(mark) {
+        made.is_close_at(target, origin, mark, _least_cost, under, over)
+      }
+    }
+  } by {
+    prove every mark: u16 {
+      if window.has(mark) {
+        made.is_close_at(target, origin, mark, _least_cost, under, over)
+      }
+    } by {
+      offset = mark - window.first + width / 2
+      every_mark_is_tried(window, width, mark)
+      prove identical(
+        rows[offset % width][offset / width],
+        true_height(_least_cost, target.cost(origin + i32(mark))),
+      )
+    }
+  }
+
+  proof if window.is_allowed() and target.has_finite_costs() and heights_decide_moves() {
+    close_is_sound(made, target, origin, _least_cost, under, over)
+  }
+
+  made
 }

@@ -56,3 +56,31 @@ test "there's no sketch of curves that are too sharp, or of a window that's too 
   expect sketch_of(2, 600) is none
   expect sketch_of(2000, 3000) is none
 }
+
+// This tries the very spec function that the proofs assume.
+fn try_heights(least: F32, old_cost: F32, new_cost: F32, bits: u32) -> Bool {
+  tested claim if old_cost.is_finite()
+      and new_cost.is_finite()
+      and least <= old_cost
+      and least <= new_cost {
+    goes_by_heights(least, old_cost, new_cost, bits)
+  }
+
+  least <= old_cost and metropolis.accepts(old_cost, new_cost, bits)
+}
+
+test "a move goes by its heights, right up to where its answer changes" (seed: u32) {
+  var rng = random.new(seed)
+  (level, spread) = each((1.0, 0.01), (10.0, 1.0), (10.0, 40.0), (1.0e6, 3.0))
+  for _ in 0..50 {
+    least = F32(rng.float() * level)
+    old_cost = least + F32(rng.float() * spread * F64(rng.below(2)))
+    new_cost = least + F32(rng.float() * spread)
+    turning = (16_777_216.0 * F64(old_cost - new_cost).exp2()).to_int_clamped(0, 1 << 24)
+    for step in -400..=400 by 50 {
+      _ = try_heights(least, old_cost, new_cost, u32((turning + step).clamp(0, (1 << 24) - 1)) << 8)
+    }
+  }
+
+  expect try_heights(0.0, 1.0, 0.5, 0)
+}
