@@ -84,9 +84,13 @@ pub inline fn cost_of_either(a: F32, b: F32) -> F32 {
   (if a < b { a } else { b }) - log2_of_one_plus(half_to_the((a - b).abs()))
 }
 
-// These two polynomials are Chebyshev fits on 0 to 1, and are good to 1 part in 50,000. With the
-// library's exact exp2 and log2, a move takes over twice as long.
-inline fn log2_of_one_plus(x: F32) -> F32 {
+// The most that either polynomial below is off by: the first as an amount, and the second as a
+// share. The estimates' margins go by this, and test/polynomials.stet checks it for every input.
+pub const polynomial_error = 2.0e-5
+
+// These two polynomials are Chebyshev fits on 0 to 1. With the library's exact exp2 and log2, a
+// move takes over twice as long.
+pub inline fn log2_of_one_plus(x: F32) -> F32 {
   slope = x
     .mul_add(-0.03382205, 0.1444711)
     .mul_add(x, -0.30163801)
@@ -97,7 +101,7 @@ inline fn log2_of_one_plus(x: F32) -> F32 {
 }
 
 // For a power that isn't negative. Past 60 the answer is too small to affect a cost or a decision.
-inline fn half_to_the(power: F32) -> F32 {
+pub inline fn half_to_the(power: F32) -> F32 {
   capped = if power < 60.0 { power } else { F32(60) }
   whole = i32(capped.to_int_clamped(0, 60))
   x = capped - F32(whole)

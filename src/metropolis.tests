@@ -4,8 +4,8 @@ import ./likelihood { Bell }
 test "the polynomials are as close as they're said to be" {
   for thousandths in 0..=1000 {
     x = F32(thousandths) / 1000.0
-    expect (F64(log2_of_one_plus(x)) - (1.0 + F64(x)).log2()).abs() < 2.0e-5
-    expect (F64(half_to_the(x * 59.0)) * F64(x * 59.0).exp2() - 1.0).abs() < 2.0e-5
+    expect (F64(log2_of_one_plus(x)) - (1.0 + F64(x)).log2()).abs() < polynomial_error
+    expect (F64(half_to_the(x * 59.0)) * F64(x * 59.0).exp2() - 1.0).abs() < polynomial_error
   }
 }
 

@@ -29,8 +29,18 @@ pub type Mixture {
   doubt_floor: F32,
 }
 
-// 2^(level - cost), to 1 part in 12,000. It's infinite if that's too large for an F32.
-inline fn height_of(cost: F32, level_bits: F32) -> F32 {
+// The share that `height_of` is off by at most, which test/polynomials.stet checks for every input.
+pub const height_error = 8.3e-5
+
+// A move depends on two heights and on metropolis.accepts, and the rest is for rounding.
+const doubt_per_move = F32(2.0 * height_error + metropolis.polynomial_error + 1.4e-5)
+
+// metropolis.cost_of_either uses both polynomials, which puts a likelihood off by up to 1.2 times
+// their error. A move depends on two likelihoods.
+const doubt_per_bell = F32(3.0 * metropolis.polynomial_error)
+
+// 2^(level - cost). It's infinite if that's too large for an F32.
+pub inline fn height_of(cost: F32, level_bits: F32) -> F32 {
   scaled = cost.mul_add(F32(-exponent_unit), level_bits)
   bits = u32(scaled.to_int_clamped((bias + least_power) * exponent_unit, 255 * exponent_unit))
 
@@ -48,11 +58,10 @@ pub inline fn Mixture.of(target: Target, costs: Costs) -> Mixture? {
     highest = if cost > highest { cost } else { highest }
   }
 
-  // Two heights and metropolis.accepts can be off by 2e-4 in all. Each further bell adds the error
-  // of metropolis.cost_of_either to both costs, which includes rounding.
+  // Each further bell also rounds both costs, by more if they're large.
   level = lowest.floor()
   bells = F32(target.parabolas.size)
-  doubt_share = 2.0e-4 + (bells - 1.0) * (6.0e-5 + 2.0e-7 * (level + 130.0))
+  doubt_share = doubt_per_move + (bells - 1.0) * (doubt_per_bell + 2.0e-7 * (level + 130.0))
   if doubt_share > 0.01 or level > 100_000.0 or highest - level > 80.0 { return none }
 
   level_bits = (level + F32(bias)) * F32(exponent_unit)

@@ -6,7 +6,8 @@ test "a height is as close as it's said to be" {
   level_bits = F32((500 + bias) * exponent_unit)
   for step in 0..20_000 {
     cost = 400.0 + F32(step) * 0.00999
-    expect (F64(height_of(cost, level_bits)) / (500.0 - F64(cost)).exp2() - 1.0).abs() < 8.3e-5
+    expect (F64(height_of(cost, level_bits)) / (500.0 - F64(cost)).exp2() - 1.0).abs()
+      < height_error
   }
 
   expect height_of(1.0e12, level_bits) <= least_term

@@ -19,7 +19,7 @@ const peak = 65_000.0
 const max_piece_width = 64
 const max_error = 500.0
 
-// metropolis.accepts is off by under 1 part in 50,000 of a height, and the rest is for rounding.
+// It covers the error of metropolis.accepts, and rounding. Sketch.of proves that it's enough.
 const slack = 1.4
 
 pub type Sketch {

@@ -43,6 +43,8 @@ pub spec fn Sketch.is_right_about(
 // metropolis.accepts not to matter.
 const tolerance = 345
 
+claim F64(tolerance) >= 256.0 * (peak * metropolis.polynomial_error + 0.04)
+
 // A height in 256ths.
 spec fn fine(height: F32) -> Int {
   claim if 0.0 <= height <= 65_001.0 {
