@@ -67,6 +67,10 @@ pub spec fn is_no_later(a: Marks, b: Marks) -> Bool {
   every k in 0..lanes { a[k] <= b[k] }
 }
 
+pub spec fn is_between(row: Marks, low: Marks, high: Marks) -> Bool {
+  is_no_later(low, row) and is_no_later(row, high)
+}
+
 pub inline fn earlier_of(a: Marks, b: Marks) -> Marks {
   claim every k in 0..lanes { result[k] == min(a[k], b[k]) }
 

@@ -4,8 +4,11 @@
 // The exact cost takes a logarithm after each bell, and each has to wait for the last.
 import masks
 import ./batch { Costs, lanes }
+import ./calendar { Year }
 import ./marks { has_lane }
 import ./metropolis { Target }
+
+part proofs/mixture
 
 type Floats = [F32; lanes]
 
@@ -20,14 +23,16 @@ const least_term = 7.9e-31
 // metropolis.accepts draws its chance from 24 bits.
 const chance_unit: F32 = 1.0 / 16_777_216.0
 
-// The height at each lane's date is 2^(level - cost).
-pub type Mixture {
-  heights: Floats,
+// The height of a year is 2^(level - cost).
+data Scale {
   level_bits: F32,
   // How close a move can be to its bar and still be in doubt, as a share and as an amount.
   doubt_share: F32,
   doubt_floor: F32,
 }
+
+// It has the height at each lane's date.
+pub type Mixture { heights: Floats, scale: Scale }
 
 // The share that `height_of` is off by at most, which test/polynomials.stet checks for every input.
 pub const height_error = 8.3e-5
@@ -50,59 +55,87 @@ pub inline fn height_of(cost: F32, level_bits: F32) -> F32 {
   fraction * F32.from_bits(bits & 0x7f80_0000)
 }
 
-// It's none if the costs are so large, or so far apart, that most moves would be in doubt.
+// It's none if the costs are so large that most moves would be in doubt.
+inline fn Scale.of(target: Target, lowest_cost: F32) -> Scale? {
+  // Each further bell also rounds both costs, by more if they're large.
+  level = lowest_cost.floor()
+  bells = F32(target.parabolas.size)
+  doubt_share = doubt_per_move + (bells - 1.0) * (doubt_per_bell + 2.0e-7 * (level + 130.0))
+  if doubt_share > 0.01 or level > 100_000.0 { return none }
+
+  level_bits = (level + F32(bias)) * F32(exponent_unit)
+  Scale { level_bits, doubt_share, doubt_floor: 4.0 * bells * least_term }
+}
+
+// An infinite height is always in doubt.
+inline fn Scale.doubts(self, height: F32, bar: F32) -> Bool {
+  (height - bar).abs() <= height.mul_add(@doubt_share, @doubt_floor)
+}
+
+// A move's *bar* is its chance's share of its old height.
+inline fn bar_of(old_height: F32, bits: u32) -> F32 {
+  old_height * F32(i32(bits >> 8)).mul_add(chance_unit, chance_unit)
+}
+
+// It's also none if the costs are far apart.
 pub inline fn Mixture.of(target: Target, costs: Costs) -> Mixture? {
+  claim if result is some(made) and target.has_finite_costs() and are_sound(target) {
+    every years: [i32; lanes] {
+      if are_costs_of(target, years, costs) { made.is_at(target, years) }
+    }
+  }
+
   var lowest = costs[0], highest = costs[0]
-  for cost in costs {
+  for count, cost in costs {
+    invariant any k in 0..lanes { identical(lowest, costs[k]) }
+    invariant if every each_cost in costs { each_cost.is_finite() } {
+      every k in 0..count { lowest <= costs[k] }
+    }
+
     lowest = if cost < lowest { cost } else { lowest }
     highest = if cost > highest { cost } else { highest }
   }
 
-  // Each further bell also rounds both costs, by more if they're large.
-  level = lowest.floor()
-  bells = F32(target.parabolas.size)
-  doubt_share = doubt_per_move + (bells - 1.0) * (doubt_per_bell + 2.0e-7 * (level + 130.0))
-  if doubt_share > 0.01 or level > 100_000.0 or highest - level > 80.0 { return none }
-
-  level_bits = (level + F32(bias)) * F32(exponent_unit)
+  if highest - lowest.floor() > 80.0 { return none }
+  scale = try Scale.of(target, lowest)
   var heights = [F32(0); lanes]
-  for k in 0..lanes { heights[k] = height_of(costs[k], level_bits) }
-  Mixture { heights, level_bits, doubt_share, doubt_floor: 4.0 * bells * least_term }
+  for k in 0..lanes { heights[k] = height_of(costs[k], scale.level_bits) }
+  Mixture { heights, scale }
 }
 
-pub type Verdict { heights: Floats, bars: Floats, doubt_share: F32, doubt_floor: F32 }
+pub type Verdict { heights: Floats, bars: Floats, scale: Scale }
 
-pub inline fn Verdict.doubts(self, k: masks.Lane32) -> Bool {
-  (@heights[k] - @bars[k]).abs() <= @heights[k].mul_add(@doubt_share, @doubt_floor)
-}
+pub inline fn Verdict.doubts(self, k: masks.Lane32) -> Bool { @scale.doubts(@heights[k], @bars[k]) }
 
 // Unless the lane is in doubt, this is what metropolis.accepts would say.
 pub inline fn Verdict.accepts(self, k: masks.Lane32) -> Bool { @bars[k] < @heights[k] }
 
-// A move's *bar* is its chance's share of its old height. An infinite height is always in doubt.
+// Judges moves to `years`.
 pub inline fn Mixture.judge(
   self,
   target: Target,
   years: [i32; lanes],
   chances: [u32; lanes],
 ) -> Verdict {
+  claim @has_judged(result, target, years, chances)
+
   var heights = [F32(0); lanes], bars = [F32(0); lanes]
-  for parabola in target.parabolas {
+  for count, parabola in target.parabolas {
+    invariant every k in 0..lanes { identical(heights[k], @scale.sum(target, count, years[k])) }
+
     for k in 0..lanes {
-      heights[k] += height_of(parabola.cost(years[k]), @level_bits)
+      heights[k] += height_of(parabola.cost(years[k]), @scale.level_bits)
     }
   }
 
-  for k in 0..lanes {
-    chance = F32(i32(chances[k] >> 8)).mul_add(chance_unit, chance_unit)
-    bars[k] = @heights[k] * chance
-  }
-
-  Verdict { heights, bars, doubt_share: @doubt_share, doubt_floor: @doubt_floor }
+  for k in 0..lanes { bars[k] = bar_of(@heights[k], chances[k]) }
+  Verdict { heights, bars, scale: @scale }
 }
 
 // Takes the new heights in the lanes that moved.
 pub inline fn Mixture.follow(edit self, verdict: Verdict, moved: u32) {
+  claim @has_followed(old self, verdict, moved)
+
   for k in 0..lanes {
     @heights[k] = if has_lane(moved, k) { verdict.heights[k] } else { @heights[k] }
   }

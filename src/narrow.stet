@@ -5,7 +5,7 @@ import ./calendar { Year }
 import ./chain { Schedule }
 import ./dice { Dice, Roll }
 import ./marks {
-  Marks, Origin, earlier_of, first_mark, is_no_later, last_mark, later_of, max_reach,
+  Marks, Origin, earlier_of, first_mark, is_between, is_no_later, last_mark, later_of, max_reach,
 }
 import ./metropolis { Target }
 import ./outline { Slot, joins_are_orderings }
@@ -272,7 +272,12 @@ simd fn Chains.sweep(edit self, course: Course, sweep: Size) {
 
       // The compiler takes a failure to be rare, and so keeps its registers for the common case.
       // The calls that follow one have their own Turns, which lets the first stay out of memory.
-      walker.nudge_by_sketch(turn, heights) catch Undecided(_) {
+      walker.nudge_by_sketch(
+        turn,
+        heights,
+        proof_only(course.targets[sample]),
+        proof_only(course.origin),
+      ) catch Undecided(_) {
         (target, origin) = (course.targets[sample], course.origin)
         second = Turn { sweep, floor, ceiling, proposed, chances }
         if not walker.try_mixture(target, origin, second) {

@@ -7,11 +7,14 @@ import masks
 import ./batch { lanes }
 import ./dice { Roll }
 import ./marks {
-  Marks, Origin, Twice, Window, first_mark, has_lane, last_mark, row_of, twice, years_of,
+  Marks, Origin, Twice, Window, first_mark, has_lane, is_between, is_twice, last_mark, max_reach,
+  row_of, twice, years_of,
 }
 import ./metropolis { Target }
-import ./mixture { Mixture }
+import ./mixture { Mixture, judged_moves_are_right }
 import ./sketch { Heights, Sketch }
+
+part proofs/walker
 
 // A move that each lane has proposed, and what its answer depends on, apart from the sample.
 pub data Turn { sweep: Size, floor: Marks, ceiling: Marks, proposed: Marks, chances: Roll }
@@ -61,6 +64,8 @@ pub type Walker {
 }
 
 pub fn Walker.new(target: Target) -> Walker {
+  claim if target.reaches.all(reach => reach <= max_reach) { result.is_fresh(target) }
+
   var reaches: [Twice; 4] = [0; 4]
   for at, reach in target.reaches { reaches[at] = twice(u16(reach)) }
   Walker {
@@ -73,6 +78,14 @@ pub fn Walker.new(target: Target) -> Walker {
 }
 
 pub fn Walker.start_at(edit self, lane: Size, mark: u16) {
+  claim every k in 0..lanes {
+    @marks[k] == if k == lane { mark } else { (old @marks)[k] }
+  }
+
+  claim every target: Target {
+    if (old self).is_fresh(target) { @is_fresh(target) }
+  }
+
   (@marks[lane], @guide) = (mark, :unguided)
 }
 
@@ -84,6 +97,22 @@ pub inline fn Walker.propose(
   ceiling: Marks,
   steps: Roll,
 ) -> Marks {
+  claim every target: Target {
+    if @has_reaches(target)
+        and marks.allowed.has_all(@marks)
+        and is_between(@marks, floor, ceiling) {
+      every k in 0..lanes {
+        result[k] == metropolis.propose(
+          i32(@marks[k]),
+          i32(floor[k]),
+          i32(ceiling[k]),
+          target.reaches[sweep % 4],
+          steps.word(k),
+        )
+      }
+    }
+  }
+
   reach = row_of(@reaches[sweep % 4])
   (high, low) = (steps.high_halves(), steps.low_halves())
   var proposed = [u16(0); lanes]
@@ -98,12 +127,25 @@ pub inline fn Walker.propose(
 
 // The first half of `nudge_by_sketch`.
 pub inline fn Walker.heights_at(self, marks: Marks) -> Heights {
+  claim @are_heights(marks, result)
+
   if @guide is :sketched(sketch, _) { sketch.heights_at(marks) } else { marks }
 }
 
 // Fails with Undecided.
-pub inline fn Walker.nudge_by_sketch(edit self, turn: Turn, proposed_heights: Heights) {
+pub inline fn Walker.nudge_by_sketch(
+  edit self,
+  turn: Turn,
+  proposed_heights: Heights,
+  target: ProofOnly<Target>,
+  origin: ProofOnly<Origin>,
+) {
+  proved require @are_heights(turn.proposed, proposed_heights)
   claim turn.confines(old @marks, @marks)
+  claim if fails { identical(self, old self) }
+  claim if succeeds and (old self).is_ready(target, origin) {
+    @has_answered(old @marks, turn, target, origin)
+  }
 
   :sketched(sketch, heights) = edit @guide else fail Undecided {}
   verdict = sketch.judge(heights, turn.proposed, proposed_heights, turn.chances.high_halves())
@@ -122,6 +164,10 @@ pub inline fn Walker.nudge_by_sketch(edit self, turn: Turn, proposed_heights: He
 // Returns false, and changes nothing, unless the mixture can decide every lane's move.
 pub inline fn Walker.try_mixture(edit self, target: Target, origin: Origin, turn: Turn) -> Bool {
   claim turn.confines(old @marks, @marks)
+  claim result or identical(self, old self)
+  claim if result and (old self).is_ready(target, origin) {
+    @has_answered(old @marks, turn, target, origin)
+  }
 
   if turn.sweep >= @review_sweep { return false }
   proposed = turn.proposed
@@ -133,9 +179,34 @@ pub inline fn Walker.try_mixture(edit self, target: Target, origin: Origin, turn
   if (allowed & (doubts | strays)) != 0 { return false }
 
   moved = allowed & masks.bitmask_x32(k => verdict.accepts(k))
+  prove every k in 0..lanes {
+    has_lane(moved, k) == (turn.allows(k) and verdict.accepts(k))
+  }
+
+  prove every k in 0..lanes {
+    if turn.allows(k) { not verdict.doubts(k) and marks.allowed.has(proposed[k]) }
+  }
+
+  spec before = mixture
+  spec from = years_of(@marks, origin)
   mixture.follow(verdict, moved)
+  spec after = mixture
   for k in 0..lanes {
     @marks[k] = if has_lane(moved, k) { proposed[k] } else { @marks[k] }
+  }
+
+  proof if before.is_at(target, from) {
+    judged_moves_are_right(
+      before,
+      after,
+      verdict,
+      target,
+      from,
+      years_of(proposed, origin),
+      turn.chances.words(),
+      moved,
+      years_of(@marks, origin),
+    )
   }
 
   true
@@ -144,6 +215,12 @@ pub inline fn Walker.try_mixture(edit self, target: Target, origin: Origin, turn
 // Fails with Strayed.
 pub simd fn Walker.nudge_exactly(edit self, target: Target, origin: Origin, turn: Turn) {
   claim turn.confines(old @marks, @marks)
+  claim if succeeds
+      and estimates_hold(target)
+      and (old self).is_ready(target, origin)
+      and is_between(old @marks, turn.floor, turn.ceiling) {
+    @has_answered(old @marks, turn, target, origin)
+  }
 
   proposed = turn.proposed
 
@@ -154,6 +231,12 @@ pub simd fn Walker.nudge_exactly(edit self, target: Target, origin: Origin, turn
   }
 
   both = batch.costs_of(target, years)
+  spec before = @marks
+  prove every k in 0..lanes {
+    identical(both[k], target.cost(origin + i32(before[k])))
+      and identical(both[lanes + k], target.cost(origin + i32(proposed[k])))
+  }
+
   chances = turn.chances.words()
   for k in 0..lanes {
     moves = turn.allows(k) & metropolis.accepts(both[k], both[lanes + k], chances[k])
@@ -161,6 +244,8 @@ pub simd fn Walker.nudge_exactly(edit self, target: Target, origin: Origin, turn
     costs[k] = if moves { both[lanes + k] } else { both[k] }
   }
 
+  prove every k in 0..lanes { @marks[k] == turn.answer(target, origin, before[k], k) }
+  prove mixture.are_costs_of(target, years_of(@marks, origin), costs)
   if not marks.allowed.has_all(@marks) { fail Strayed {} }
   if edit @guide is :sketched(sketch, heights) {
     heights = sketch.heights_at(@marks)
@@ -180,6 +265,14 @@ pub simd fn Walker.nudge_exactly(edit self, target: Target, origin: Origin, turn
 
 // Each failure puts off the next try for longer, so a sample that no sketch suits wastes little.
 simd fn Walker.review(edit self, target: Target, origin: Origin, turn: Turn) {
+  claim @marks == old @marks and @reaches == old @reaches and @guide is not :mixed(_)
+  claim if estimates_hold(target)
+      and @has_reaches(target)
+      and marks.allowed.has_all(@marks)
+      and is_between(@marks, turn.floor, turn.ceiling) {
+    @is_ready(target, origin)
+  }
+
   has_failed =
     @guide is :sketched(_, _) and turn.sweep - @review_sweep < 8 + sweeps_per_miss * @misses
   @misses = 0
@@ -196,6 +289,12 @@ const window_deviations = 3.7
 // Has every lane's date, and nearly all of the proposals that will be allowed while the chains stay
 // about where they are.
 inline fn Walker.likely_window(self, target: Target, turn: Turn) -> Window {
+  claim if @has_reaches(target)
+      and marks.allowed.has_all(@marks)
+      and is_between(@marks, turn.floor, turn.ceiling) {
+    result.is_allowed() and result.has_all(@marks)
+  }
+
   reach = u16(target.reaches.max() else panic("there are four reaches"))
   var lows = [u16(0); lanes], highs = [u16(0); lanes]
   for k in 0..lanes {
@@ -209,6 +308,8 @@ inline fn Walker.likely_window(self, target: Target, turn: Turn) -> Window {
 
 // The lowest and highest marks that are to be expected among more like these.
 inline fn spread_of(row: Marks) -> (Int, Int) {
+  claim every mark in row { result.0 <= mark <= result.1 }
+
   var sum = 0, squares = 0, lowest = u16.max_value(), highest: u16 = 0
   for mark in row {
     (sum, squares) = (sum + mark, squares + Int(mark) * mark)

@@ -18,7 +18,12 @@ fn quick_moves(bell: Bell) -> (Int, Int) {
     proposed = walker.propose(sweep, floor, ceiling, dice.roll())
     turn = Turn { sweep, floor, ceiling, proposed, chances: dice.roll() }
     sketched += Int(sweep >= 1000)
-    walker.nudge_by_sketch(turn, walker.heights_at(proposed)) catch Undecided(_) {
+    walker.nudge_by_sketch(
+      turn,
+      walker.heights_at(proposed),
+      proof_only(target),
+      proof_only(origin),
+    ) catch Undecided(_) {
       sketched -= Int(sweep >= 1000)
       if walker.try_mixture(target, origin, turn) {
         mixed += Int(sweep >= 1000)

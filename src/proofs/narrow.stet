@@ -4,10 +4,6 @@
 // stop that's joined to it from above. A sweep only has to keep that true of each join.
 part of narrow
 
-spec fn is_between(row: Marks, low: Marks, high: Marks) -> Bool {
-  is_no_later(low, row) and is_no_later(row, high)
-}
-
 // With no slots, it's the ground's row.
 spec fn is_latest_of(row: Marks, slots: [Slot], rows: [Marks]) -> Bool {
   if slots.size == 0 { return rows.size > 0 and row == rows[0] }
