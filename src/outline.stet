@@ -1,5 +1,9 @@
 // Which layers a sweep has to stop at, and how those stops are joined.
+import ./calendar { first_year, last_year }
+import ./model as formula { Model }
 import ./strata { Strata }
+
+part proofs/outline
 
 // A stop's position, counting from 1. Slot 0 stands for the open ground or sky.
 pub type Slot = u32
@@ -126,38 +130,4 @@ pub fn Outline.aboves(self) -> List<List<Slot>> {
   }
 
   aboves
-}
-
-// A layer's slot is that of its own stop, or of one beneath it.
-pub proof fn slot_is_beneath(outline: Outline, strata: Strata, at: Int) {
-  require outline.outlines(strata, strata.layers.size), 0 <= at < strata.layers.size
-  claim outline.slots[at] == 0
-    or outline.stops_at(at)
-    or strata.lies_over(at, outline.visits[outline.slots[at] - 1].layer)
-  decreases at
-
-  prove outline.covers(strata, at)
-  prove every lower in strata.layers[at].below {
-    outline.slots[lower] == 0
-      or strata.lies_over(at, outline.visits[outline.slots[lower] - 1].layer)
-  } by {
-    slot_is_beneath(outline, strata, lower)
-  }
-}
-
-pub proof fn joins_are_orderings(outline: Outline, strata: Strata, at: Int) {
-  require outline.outlines(strata, strata.layers.size), 0 <= at < outline.visits.size
-
-  spec layer = outline.visits[at].layer
-  claim every slot in outline.visits[at].below {
-    0 < slot <= at and strata.lies_over(layer, outline.visits[slot - 1].layer)
-  }
-
-  prove outline.covers(strata, layer)
-  prove every lower in strata.layers[layer].below {
-    outline.slots[lower] == 0
-      or strata.lies_over(layer, outline.visits[outline.slots[lower] - 1].layer)
-  } by {
-    slot_is_beneath(outline, strata, lower)
-  }
 }

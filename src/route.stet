@@ -58,6 +58,11 @@ pub type Route {
     every earlier in 0..later { @junctions[earlier] > @junctions[later] }
   }
 
+// The number of the first sample that's left once the sweep has made `count` stops.
+pub spec fn Route.samples_before(self, count: Int) -> Int {
+  if 0 < count <= @stops.size { @stops[count - 1].samples_to } else { 0 }
+}
+
 // Whether it has the site's orderings and no others, and each stop has its own layer's samples.
 pub spec fn Route.follows(self, strata: Strata) -> Bool {
   @outline.outlines(strata, strata.layers.size) and every at, stop in @stops {
@@ -125,6 +130,26 @@ pub fn Route.of(strata: Strata) -> Route {
 
   junctions = junctions_among(stops)
   Route { stops, links, junctions, outline: proof_only(outlined), aboves: proof_only(aboves) }
+}
+
+// The layers that it passes over have no samples, so the stops have them all.
+pub proof fn no_sample_is_passed(route: Route, strata: Strata, count: Int) {
+  require route.follows(strata), 0 <= count <= route.stops.size
+  claim route.samples_before(count)
+    == if count < route.stops.size {
+      route.stops[count].samples_from
+    } else {
+      strata.first_sample(strata.layers.size)
+    }
+
+  visits = route.outline.visits
+  first = if count > 0 { visits[count - 1].layer + 1 } else { 0 }
+  end = if count < visits.size { visits[count].layer } else { strata.layers.size }
+  prove every at in first..end { strata.layers[at].samples.size == 0 } by {
+    prove route.outline.covers(strata, at)
+  }
+
+  prove every at in first..=end { strata.first_sample(at) == strata.first_sample(first) }
 }
 
 pub inline fn Route.rest_of(self, neighbors: Neighbors) -> [Slot] {
