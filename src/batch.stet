@@ -403,16 +403,17 @@ pub type Kept {
   claim all_obey(@models.strata, @rows)
   claim are_given(@models, sweeps_before(@schedule, @number), @rows)
 
-// Runs the chains whose seeds count up from `first_seed`, and passes their kept dates to `keep`.
-pub fn run(strata: Strata, schedule: Schedule, first_seed: u64, keep: fn(Kept)) {
+// Runs the chains whose seeds count up from `first_seed`, and passes their kept dates to `keep`,
+// apart from the first `skip` sets.
+pub fn run(strata: Strata, schedule: Schedule, first_seed: u64, skip: Size, keep: fn(Kept)) {
   // It hands over each of these chains' sets once, in order.
   claim before hand_over(kept, _) {
-    kept.number == hand_over.calls.size
+    kept.number == skip + hand_over.calls.size
       and kept.schedule == schedule
       and identical(kept.models, Models { strata, first_seed })
   } except [keep]
 
-  claim hand_over.calls.size == schedule.keep except [keep]
+  claim hand_over.calls.size == max(schedule.keep - skip, 0) except [keep]
 
   spec models = Models { strata, first_seed }
   targets = chain.targets_of(strata)
@@ -420,7 +421,7 @@ pub fn run(strata: Strata, schedule: Schedule, first_seed: u64, keep: fn(Kept)) 
   var rows = starting_rows(strata, first_seed, edit rngs)
   var work = Workspace(targets, rows, rngs)
   for set in 0..schedule.discard + schedule.keep {
-    invariant hand_over.calls.size == max(set - schedule.discard, 0)
+    invariant hand_over.calls.size == max(set - schedule.discard - skip, 0)
     invariant all_obey(strata, rows)
     invariant are_given(models, set * schedule.sweeps, rows)
       and work.is_at(models, set * schedule.sweeps, targets, rows)
@@ -432,7 +433,7 @@ pub fn run(strata: Strata, schedule: Schedule, first_seed: u64, keep: fn(Kept)) 
       nudge_all(strata, targets, edit rows, sweep, edit work, proof_only(first_seed))
     }
 
-    if set < schedule.discard { continue }
+    if set - schedule.discard < skip { continue }
     number = set - schedule.discard
     hand_over(
       Kept { number, rows, models: proof_only(models), schedule: proof_only(schedule) },

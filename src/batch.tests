@@ -5,7 +5,7 @@ const town: [u8] = embed "../examples/town.txt"
 
 fn expect_lanes_match_lone_chains(strata: Strata, schedule: Schedule, first_seed: u64) {
   var kept = List<Rows>()
-  run(strata, schedule, first_seed, set => {
+  run(strata, schedule, first_seed, 0, set => {
     expect set.number == kept.size
     kept.push(set.rows)
   })

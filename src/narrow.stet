@@ -8,33 +8,37 @@ import ./marks {
   Marks, Origin, earlier_of, first_mark, is_between, is_no_later, last_mark, later_of, max_reach,
 }
 import ./metropolis { Target }
-import ./outline { Slot, joins_are_orderings }
-import ./route { Route, Stop }
+import ./model as formula { Models, moved, sweeps_before, target_of }
+import ./outline { Slot, ceiling_goes_by_stops, floor_goes_by_stops, joins_are_orderings }
+import ./route { Route, Stop, no_sample_is_passed }
 import ./strata { Dates, Strata, samples_count_up, flatten_goes_by_number, lies_over_carries_on }
-import ./walker { Strayed, Turn, Undecided, Walker }
+import ./walker { Strayed, Turn, Undecided, Walker, estimates_hold }
 import ./xoshiro { Rng }
 
-part proofs/narrow
+part proofs/narrow, proofs/narrow_seeds
 
 // What all of a site's narrow batches share.
 pub type Course { origin: Origin, route: Route, targets: List<Target> }
 
-pub spec fn Course.follows(self, strata: Strata) -> Bool { @route.follows(strata) }
+pub spec fn Course.follows(self, strata: Strata) -> Bool {
+  @route.follows(strata) and @has_targets_of(strata)
+}
 
 // It's none if the curves are too wide or too far apart for marks.
 pub fn Course.of(strata: Strata) -> Course? {
   claim if result is some(course) { course.follows(strata) }
 
   var first: Year = calendar.last_year, last: Year = calendar.first_year
-  var targets = List<Target>()
   for layer in strata.layers {
     for sample in layer.samples {
       extent = sample.likelihood.extent()
       (first, last) = (min(first, extent.0), max(last, extent.1))
-      targets.push(Target.of(sample.likelihood))
     }
   }
 
+  by_layer = chain.targets_of(strata)
+  proof flatten_goes_by_number(strata, by_layer, by_layer.size)
+  targets = by_layer.flatten()
   spare = (last_mark - first_mark) - (last - first)
   if targets.is_empty() or spare < 0 { return none }
   if targets.any(target => target.reaches.any(reach => reach > max_reach)) { return none }
@@ -96,13 +100,27 @@ fn starting_walkers(
   first_seed: u64,
   edit rngs: [Rng; lanes],
 ) -> List<Walker> {
+  spec models = Models { strata, first_seed }
+  proved require course.follows(strata)
   claim are_in_order(strata, result)
+  claim result.size == course.targets.size
+    and every at in 0..course.route.stops.size { course.has_stop_at(models, 0, at, result) }
+  claim every k in 0..lanes { rngs[k] == models.lane(k).rng(0, 0) }
 
   var walkers = course.targets.map(target => Walker(target))
   spec var starts = List<Dates>()
   for lane in 0..lanes {
     invariant starts.size == lane
       and (lane == 0 or strata.first_sample(strata.layers.size) <= walkers.size)
+    invariant walkers.size == course.targets.size and every sample, walker in walkers {
+      walker.is_fresh(course.targets[sample])
+        and every k in 0..lane { first_mark <= walker.marks[k] <= last_mark }
+    }
+
+    invariant every k, dates in starts {
+      models.lane(k).gives(0, dates) and rngs[k] == models.lane(k).rng(0, 0)
+    }
+
     invariant every k, dates in starts {
       strata.is_shape_of(dates)
         and strata.is_obeyed_by(dates)
@@ -118,6 +136,10 @@ fn starting_walkers(
   }
 
   proof lanes_are_in_order(strata, course.origin, walkers, starts)
+  prove every at in 0..course.route.stops.size { course.has_stop_at(models, 0, at, walkers) } by {
+    stop_has_started(course, models, walkers, starts, at)
+  }
+
   walkers
 }
 
@@ -127,6 +149,12 @@ fn start_lane(edit walkers: [Walker], origin: Origin, lane: Size, years: [Year])
     every k in 0..lanes {
       walker.marks[k]
         == if k == lane { years[sample] - origin } else { (old walkers)[sample].marks[k] }
+    }
+  }
+
+  claim every sample, walker in walkers {
+    first_mark <= walker.marks[lane] <= last_mark and every target: Target {
+      if (old walkers)[sample].is_fresh(target) { walker.is_fresh(target) }
     }
   }
 
@@ -141,6 +169,7 @@ fn fences_around(
 ) -> (List<Marks>, List<Marks>) {
   proved require route.follows(strata) and are_in_order(strata, walkers)
   claim is_fenced(route, walkers, result.0, result.1)
+  claim every at, stop in route.stops { touches(stop, walkers, result.1[at + 1]) }
 
   var tops = List<Marks>.filled(route.stops.size + 1, [0; lanes])
   var bottoms = List<Marks>.filled(tops.size, [u16.max_value(); lanes])
@@ -148,6 +177,7 @@ fn fences_around(
     invariant tops.size == bottoms.size == route.stops.size + 1
     invariant every k in 0..lanes { tops[0][k] == 0 and bottoms[0][k] == u16.max_value() }
     invariant rise_to(route, tops, at)
+    invariant every done in 0..at { touches(route.stops[done], walkers, bottoms[done + 1]) }
     invariant every done in 0..at {
       is_under(strata, walkers, route.outline.visits[done].layer, tops[done + 1])
     }
@@ -167,6 +197,14 @@ fn fences_around(
     proof floor_is_under(strata, route, walkers, tops, at, floor)
     var top = floor, bottom = [u16.max_value(); lanes]
     for sample in stop.samples_from..stop.samples_to {
+      invariant every k in 0..lanes {
+        if sample == stop.samples_from {
+          bottom[k] == u16.max_value()
+        } else {
+          any done in stop.samples_from..sample { bottom[k] == walkers[done].marks[k] }
+        }
+      }
+
       invariant is_under(strata, walkers, layer, top)
         and is_no_later(floor, top)
         and is_no_later(floor, bottom)
@@ -187,6 +225,7 @@ fn fences_around(
 fn Chains.new(strata: Strata, course: Course, first_seed: u64) -> Chains {
   proved require course.follows(strata)
   claim is_fenced(course.route, result.walkers, result.tops, result.bottoms)
+  claim result.is_at(course, Models { strata, first_seed }, 0)
 
   var rngs = [Rng(0); lanes]
   walkers = starting_walkers(strata, course, first_seed, edit rngs)
@@ -205,14 +244,34 @@ inline fn bring_down(
 ) {
   proved require is_fenced(route, walkers, tops, bottoms)
   claim is_fenced(route, walkers, tops, bottoms) and rise_from(route, bottoms, 1)
+  claim bottoms.size == (old bottoms).size and every at, stop in route.stops {
+    if stop.samples_from == stop.samples_to {
+      is_earliest_of(bottoms[at + 1], route.aboves[at], bottoms)
+    } else {
+      bottoms[at + 1] == (old bottoms)[at + 1]
+    }
+  }
 
   for count, slot in route.junctions {
-    invariant is_fenced(route, walkers, tops, bottoms)
-    invariant every done in route.junctions[..count] {
-      every upper in route.aboves[done - 1] { is_no_later(bottoms[done], bottoms[upper]) }
+    invariant every at, stop in route.stops {
+      stop.samples_from == stop.samples_to or bottoms[at + 1] == (old bottoms)[at + 1]
     }
 
+    invariant is_fenced(route, walkers, tops, bottoms)
+    invariant every done in route.junctions[..count] {
+      is_earliest_of(bottoms[done], route.aboves[done - 1], bottoms)
+    }
+
+    proof aboves_are_higher(route)
     bottoms[slot] = ceiling_under(route, slot - 1, bottoms)
+  }
+
+  prove every at, stop in route.stops {
+    if stop.samples_from == stop.samples_to {
+      is_earliest_of(bottoms[at + 1], route.aboves[at], bottoms)
+    }
+  } by {
+    prove route.junctions.has(u32(at + 1))
   }
 
   prove every at, visit in route.outline.visits {
@@ -227,74 +286,216 @@ inline fn bring_down(
   }
 }
 
+// Gives a sample its turn, and returns its marks. `steps` has been rolled for it, and is left
+// rolled for the next.
+inline fn Course.nudge(
+  self,
+  sample: Size,
+  edit walker: Walker,
+  sweep: Size,
+  floor: Marks,
+  ceiling: Marks,
+  edit dice: Dice,
+  edit steps: Roll,
+  place: ProofOnly<Place>,
+) -> Marks {
+  proved require is_between(walker.marks, floor, ceiling)
+  proved require @has_target(place, sample)
+  proved require if estimates_hold_for(place.models.strata) {
+    @has_walker_at(place, sweep, sample, walker)
+      and @has_limits(place, sweep, floor, ceiling)
+      and are_rolled(place.models, sweep, sample, dice, steps)
+  }
+
+  claim if succeeds {
+    result == walker.marks and is_between(result, floor, ceiling)
+  }
+
+  claim if succeeds and estimates_hold_for(place.models.strata) {
+    @has_walker_at(place, sweep + 1, sample, walker)
+      and are_rolled(place.models, sweep, sample + 1, dice, steps)
+  }
+
+  // Each stage of a move waits for the one before, so the dice are rolled in between.
+  proposed = walker.propose(sweep, floor, ceiling, steps)
+  chances = dice.roll()
+  heights = walker.heights_at(proposed)
+  spec first_steps = steps
+  steps = dice.roll()
+  turn = Turn { sweep, floor, ceiling, proposed, chances }
+  proof if estimates_hold_for(place.models.strata) {
+    answers_are_exact(self, place, sample, walker, turn, first_steps)
+  }
+
+  // The compiler takes a failure to be rare, and so keeps its registers for the common case.
+  // The calls that follow one have their own Turns, which lets the first stay out of memory.
+  walker.nudge_by_sketch(
+    turn,
+    heights,
+    proof_only(@targets[sample]),
+    proof_only(@origin),
+  ) catch Undecided(_) {
+    target = @targets[sample]
+    second = Turn { sweep, floor, ceiling, proposed, chances }
+    if not walker.try_mixture(target, @origin, second) {
+      walker.nudge_exactly(target, @origin, Turn { sweep, floor, ceiling, proposed, chances })
+    }
+
+    return walker.marks
+  }
+
+  walker.marks
+}
+
+// Gives each of a stop's samples its turn, and returns the stop's top and bottom.
+inline fn Course.nudge_stop(
+  self,
+  stop: Stop,
+  edit walkers: [Walker],
+  sweep: Size,
+  floor: Marks,
+  ceiling: Marks,
+  edit dice: Dice,
+  edit steps: Roll,
+  place: ProofOnly<Place>,
+) -> (Marks, Marks) {
+  spec holds = estimates_hold_for(place.models.strata)
+  proved require is_no_later(floor, ceiling) and is_within(stop, walkers, floor, ceiling)
+  proved require place.is_of(stop) and @has_targets_of(place.models.strata)
+  proved require if holds {
+    @has_walkers_at(place, sweep, stop, walkers)
+      and @has_limits(place, sweep, floor, ceiling)
+      and are_rolled(place.models, sweep, stop.samples_from, dice, steps)
+  }
+
+  claim if succeeds {
+    is_no_later(floor, result.1)
+      and is_between(result.0, floor, ceiling)
+      and is_within(stop, walkers, result.1, result.0)
+      and touches(stop, walkers, result.1)
+  }
+
+  claim if succeeds {
+    every other, walker in walkers {
+      stop.samples_from <= other < stop.samples_to or identical(walker, (old walkers)[other])
+    }
+  }
+
+  claim if succeeds and holds {
+    @has_walkers_at(place, sweep + 1, stop, walkers)
+      and are_rolled(place.models, sweep, stop.samples_to, dice, steps)
+      and @has_top(place, sweep + 1, result.0)
+  }
+
+  var top = floor, bottom = ceiling
+  for sample in stop.samples_from..stop.samples_to {
+    invariant every other, walker in walkers {
+      stop.samples_from <= other < sample or identical(walker, (old walkers)[other])
+    }
+
+    invariant is_no_later(floor, bottom) and is_between(top, floor, ceiling)
+    invariant every done in stop.samples_from..sample {
+      is_between(walkers[done].marks, bottom, top)
+    }
+
+    invariant every k in 0..lanes {
+      if sample == stop.samples_from {
+        bottom[k] == ceiling[k]
+      } else {
+        any done in stop.samples_from..sample { bottom[k] == walkers[done].marks[k] }
+      }
+    }
+
+    invariant if holds {
+      are_rolled(place.models, sweep, sample, dice, steps)
+        and every done in stop.samples_from..sample {
+          @has_walker_at(place, sweep + 1, done, walkers[done])
+        }
+    }
+
+    invariant if holds {
+      every k in 0..lanes {
+        top[k] == @mark_of(
+          place.models.lane(k).top_of_first(sweep + 1, place.layer, sample - stop.samples_from)
+        )
+      }
+    }
+
+    row = @nudge(sample, edit walkers[sample], sweep, floor, ceiling, edit dice, edit steps, place)
+    (top, bottom) = (later_of(top, row), earlier_of(bottom, row))
+  }
+
+  (top, bottom)
+}
+
 // Goes from the bottom up, so the bottoms that set a stop's ceiling are still those of the last
 // sweep. Only the junctions need theirs brought down to them.
-simd fn Chains.sweep(edit self, course: Course, sweep: Size) {
+simd fn Chains.sweep(edit self, course: Course, sweep: Size, models: ProofOnly<Models>) {
+  spec holds = estimates_hold_for(models.strata)
   require @tops.size == @bottoms.size == course.route.stops.size + 1,
     @walkers.size == course.targets.size
-  proved require is_fenced(course.route, @walkers, @tops, @bottoms)
+  proved require course.follows(models.strata)
+    and is_fenced(course.route, @walkers, @tops, @bottoms)
+  proved require if holds { @is_at(course, models, sweep) }
   claim if succeeds { is_fenced(course.route, @walkers, @tops, @bottoms) }
+  claim if succeeds and holds { @is_at(course, models, sweep + 1) }
 
   route = course.route
   bring_down(route, edit @bottoms, proof_only(@walkers), proof_only(@tops))
+  proof if holds {
+    bottoms_are_exact(course, models, sweep, @walkers, @tops, @bottoms, 0)
+  }
 
   var dice = copy @dice, steps = copy @steps
   for at, stop in route.stops {
     invariant samples_are_fenced(route, @walkers, @tops, @bottoms)
     invariant stops_are_apart(route, @tops, @bottoms)
     invariant rise_from(route, @bottoms, at + 1) and rise_to(route, @tops, at)
+    invariant every done in 0..at { touches(route.stops[done], @walkers, @bottoms[done + 1]) }
+    invariant if holds {
+      are_rolled(models, sweep, route.samples_before(at), dice, steps)
+    }
+
+    invariant if holds {
+      every done in 0..at {
+        course.has_stop_at(models, sweep + 1, done, @walkers)
+          and course.has_top(course.place(models, done), sweep + 1, @tops[done + 1])
+      }
+    }
+
+    invariant if holds {
+      every left in at..route.stops.size {
+        course.has_stop_at(models, sweep, left, @walkers)
+          and course.has_bottom(course.place(models, left), sweep, @bottoms[left + 1])
+      }
+    }
 
     floor = floor_over(route, at, @tops)
     ceiling = ceiling_under(route, at, @bottoms)
-    proof limits_leave_room(route, @tops, @bottoms, at, floor, ceiling)
-    spec before = @walkers
-    var top = floor, bottom = ceiling
-    for sample in stop.samples_from..stop.samples_to {
-      invariant @walkers.size == before.size
-      invariant every other in 0..@walkers.size {
-        stop.samples_from <= other < sample or @walkers[other].marks == before[other].marks
+    proof {
+      limits_leave_room(route, @tops, @bottoms, at, floor, ceiling)
+      no_sample_is_passed(route, models.strata, at)
+      if holds {
+        floor_is_exact(course, models, sweep + 1, @tops, at, floor)
+        ceiling_is_exact(course, models, sweep, @bottoms, at, ceiling)
       }
-
-      invariant is_no_later(floor, bottom) and is_no_later(floor, top) and is_no_later(top, ceiling)
-      invariant every done in stop.samples_from..sample {
-        is_between(@walkers[done].marks, bottom, top)
-      }
-
-      prove is_between(@walkers[sample].marks, floor, ceiling)
-
-      // Each stage of a move waits for the one before, so the dice are rolled in between.
-      edit walker = @walkers[sample]
-      proposed = walker.propose(sweep, floor, ceiling, steps)
-      chances = dice.roll()
-      heights = walker.heights_at(proposed)
-      steps = dice.roll()
-      turn = Turn { sweep, floor, ceiling, proposed, chances }
-
-      // The compiler takes a failure to be rare, and so keeps its registers for the common case.
-      // The calls that follow one have their own Turns, which lets the first stay out of memory.
-      walker.nudge_by_sketch(
-        turn,
-        heights,
-        proof_only(course.targets[sample]),
-        proof_only(course.origin),
-      ) catch Undecided(_) {
-        (target, origin) = (course.targets[sample], course.origin)
-        second = Turn { sweep, floor, ceiling, proposed, chances }
-        if not walker.try_mixture(target, origin, second) {
-          walker.nudge_exactly(target, origin, Turn { sweep, floor, ceiling, proposed, chances })
-        }
-
-        (top, bottom) = (later_of(top, walker.marks), earlier_of(bottom, walker.marks))
-        continue
-      }
-
-      (top, bottom) = (later_of(top, walker.marks), earlier_of(bottom, walker.marks))
     }
 
+    (top, bottom) = course.nudge_stop(
+      stop,
+      edit @walkers,
+      sweep,
+      floor,
+      ceiling,
+      edit dice,
+      edit steps,
+      proof_only(course.place(models, at)),
+    )
     proof stop_stays_apart(route, @tops, @bottoms, at, floor, ceiling, top, bottom)
     (@tops[at + 1], @bottoms[at + 1]) = (top, bottom)
   }
 
+  proof no_sample_is_passed(route, models.strata, route.stops.size)
   @dice.set(dice)
   @steps.set(steps)
 }
@@ -302,10 +503,19 @@ simd fn Chains.sweep(edit self, course: Course, sweep: Size) {
 // A set of dates from each lane. Its samples are numbered from the bottom layer up.
 type LaneDates = narrow(origin: Origin, walkers: [Walker]) | wide(rows: [Row])
 
-// A set that the chains have kept.
-pub type Kept { dates: LaneDates, strata: ProofOnly<Strata> }
+// A set that the chains have kept. They're numbered from 0.
+pub type Kept {
+  dates: LaneDates,
+  number: Size,
+  models: ProofOnly<Models>,
+  schedule: ProofOnly<Schedule>,
+}
   // Whichever lanes it comes from, it can't break an ordering.
-  claim @dates.obeys(@strata)
+  claim @dates.obeys(@models.strata)
+  // Each lane has what its seed gives alone.
+  claim if estimates_hold_for(@models.strata) {
+    @dates.are_given(@models, sweeps_before(@schedule, @number))
+  }
 
 pub inline fn Kept.row(self, sample: Size) -> Row { @dates.row(sample) }
 
@@ -342,6 +552,18 @@ spec fn LaneDates.obeys(self, strata: Strata) -> Bool {
   }
 }
 
+// Whether each lane has the dates that its seed gives after so many sweeps.
+spec fn LaneDates.are_given(self, models: Models, sweeps: Int) -> Bool {
+  every at, layer in models.strata.layers {
+    every i in 0..layer.samples.size {
+      sample = models.strata.first_sample(at) + i
+      sample < @size() and batch.is_given(models, sweeps, at, i, @row(sample))
+    }
+  }
+}
+
+fn hand_over(kept: Kept, keep: fn(Kept)) { keep(kept) }
+
 // Returns how many sets it kept, which is too few if a date strayed.
 fn run_narrow(
   strata: Strata,
@@ -350,37 +572,89 @@ fn run_narrow(
   first_seed: u64,
   keep: fn(Kept),
 ) -> Int {
+  spec models = Models { strata, first_seed }
   proved require course.follows(strata)
+
+  // It hands over each of these chains' first sets once, in order.
+  claim before hand_over(kept, _) {
+    kept.number == hand_over.calls.size
+      and kept.schedule == schedule
+      and identical(kept.models, models)
+  } except [keep]
+
+  claim result == hand_over.calls.size <= schedule.keep except [keep]
 
   var chains = Chains(strata, course, first_seed)
   for set in 0..schedule.discard + schedule.keep {
+    invariant hand_over.calls.size == max(set - schedule.discard, 0)
     invariant is_fenced(course.route, chains.walkers, chains.tops, chains.bottoms)
+    invariant if estimates_hold_for(strata) { chains.is_at(course, models, set * schedule.sweeps) }
 
     for sweep in set * schedule.sweeps..(set + 1) * schedule.sweeps {
       invariant is_fenced(course.route, chains.walkers, chains.tops, chains.bottoms)
+      invariant if estimates_hold_for(strata) { chains.is_at(course, models, sweep) }
 
-      chains.sweep(course, sweep) catch Strayed(_) { return max(set - schedule.discard, 0) }
+      chains.sweep(course, sweep, proof_only(models)) catch Strayed(_) {
+        return max(set - schedule.discard, 0)
+      }
     }
 
-    proof fences_keep_order(strata, course.route, chains.walkers, chains.tops, chains.bottoms)
-    proof narrow_set_obeys(strata, course.origin, chains.walkers)
-    if set >= schedule.discard {
-      keep(Kept { dates: :narrow(course.origin, chains.walkers), strata: proof_only(strata) })
+    if set < schedule.discard { continue }
+    number = set - schedule.discard
+    proof {
+      fences_keep_order(strata, course.route, chains.walkers, chains.tops, chains.bottoms)
+      narrow_set_obeys(strata, course.origin, chains.walkers)
+      if estimates_hold_for(strata) {
+        narrow_set_is_given(course, models, sweeps_before(schedule, number), chains.walkers)
+      }
     }
+
+    dates: LaneDates = :narrow(course.origin, chains.walkers)
+    hand_over(
+      Kept { dates, number, models: proof_only(models), schedule: proof_only(schedule) },
+      keep,
+    )
   }
 
   schedule.keep
 }
 
 fn keep_wide(wide: batch.Kept, keep: fn(Kept)) {
+  claim before hand_over(kept, _) {
+    kept.number == wide.number
+      and kept.schedule == wide.schedule
+      and identical(kept.models, wide.models)
+  } except [keep]
+
+  claim hand_over.calls.size == 1 except [keep]
+
   flat = wide.rows.flatten()
   proof wide_set_obeys(wide.models.strata, wide.rows, flat)
-  keep(Kept { dates: :wide(flat), strata: proof_only(wide.models.strata) })
+  proof wide_set_is_given(wide.models, sweeps_before(wide.schedule, wide.number), wide.rows, flat)
+  hand_over(
+    Kept { dates: :wide(flat), number: wide.number, models: wide.models, schedule: wide.schedule },
+    keep,
+  )
 }
 
 // Does what batch.run does. If a date strays, that starts over, and supplies the rest of the sets.
 pub fn run(strata: Strata, course: Course?, schedule: Schedule, first_seed: u64, keep: fn(Kept)) {
   proved require if course is some(known) { known.follows(strata) }
+
+  // The narrow lanes hand over every set, or else the wide ones take up from the very next.
+  claim before run_narrow(site, _, plan, seed, _) {
+    identical(site, strata) and plan == schedule and seed == first_seed
+  } except [keep]
+
+  claim before batch.run(site, plan, seed, skip, _) {
+    identical(site, strata)
+      and plan == schedule
+      and seed == first_seed
+      and skip == hand_over.calls.size
+  } except [keep]
+
+  claim batch.run.calls.size <= 1 except [keep]
+  claim batch.run called or run_narrow returned schedule.keep except [keep]
 
   done = if course is some(known) {
     run_narrow(strata, known, schedule, first_seed, keep)
@@ -390,7 +664,5 @@ pub fn run(strata: Strata, course: Course?, schedule: Schedule, first_seed: u64,
 
   if done == schedule.keep { return }
 
-  batch.run(strata, schedule, first_seed, wide => {
-    if wide.number >= done { keep_wide(wide, keep) }
-  })
+  batch.run(strata, schedule, first_seed, done, wide => keep_wide(wide, keep))
 }

@@ -6,7 +6,7 @@ const town: [u8] = embed "../examples/town.txt"
 // Returns how many of the sets came from narrow lanes.
 fn expect_same_as_batch(strata: Strata, schedule: Schedule, first_seed: u64) -> Int {
   var expected = List<List<Row>>(), kept = List<List<Row>>()
-  batch.run(strata, schedule, first_seed, set => expected.push(set.rows.flatten()))
+  batch.run(strata, schedule, first_seed, 0, set => expected.push(set.rows.flatten()))
   course = Course.of(strata)
   run(strata, course, schedule, first_seed, set => {
     kept.push(List.filled_by(strata.sample_count(), sample => set.row(sample)))

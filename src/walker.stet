@@ -78,6 +78,7 @@ pub fn Walker.new(target: Target) -> Walker {
 }
 
 pub fn Walker.start_at(edit self, lane: Size, mark: u16) {
+  require first_mark <= mark <= last_mark
   claim every k in 0..lanes {
     @marks[k] == if k == lane { mark } else { (old @marks)[k] }
   }

@@ -26,6 +26,19 @@ pub spec fn Walker.has_reaches(self, target: Target) -> Bool {
   }
 }
 
+// Whether the turn's proposals are those that metropolis.propose makes from these marks.
+pub spec fn Walker.has_proposed(self, target: Target, turn: Turn, steps: Roll) -> Bool {
+  every k in 0..lanes {
+    turn.proposed[k] == metropolis.propose(
+      i32(@marks[k]),
+      i32(turn.floor[k]),
+      i32(turn.ceiling[k]),
+      target.reaches[turn.sweep % 4],
+      steps.word(k),
+    )
+  }
+}
+
 pub spec fn Walker.is_fresh(self, target: Target) -> Bool {
   @has_reaches(target) and @guide is :unguided
 }
