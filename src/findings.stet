@@ -23,6 +23,9 @@ pub data SampleFinding {
   is_settled: Bool,
 }
 
+// A sample whose agreement is under 60% never passes as fitting its layer.
+pub spec fn SampleFinding.is_judged(self) -> Bool { not (@agreement < 0.6) or @misfit is not none }
+
 // The thing that a phase's chains disagree about most.
 pub data Dispute { about: Text, disagreement: Disagreement }
 
@@ -79,6 +82,8 @@ pub fn Findings.of(site: Site, survey: Survey) -> Findings {
         and is_phase_agreed(site, survey, at + 1))
   }
 
+  claim every sample in result.samples { sample.is_judged() }
+
   firsts = site.strata.first_samples()
   var phases = List<PhaseFinding>()
   for at, phase in site.phases {
@@ -100,6 +105,8 @@ pub fn Findings.of(site: Site, survey: Survey) -> Findings {
     invariant samples.size == firsts[at] and every done, sample in samples {
       done < survey.samples.size and sample.is_settled == is_agreed(survey.samples[done])
     }
+
+    invariant every sample in samples { sample.is_judged() }
 
     samples.append(judge_samples(layer, survey.samples[firsts[at]..firsts[at + 1]]))
   }
@@ -174,6 +181,7 @@ fn stands_apart(ranges: [Interval], at: Size) -> Bool {
 fn judge_samples(layer: Layer, tallies: [Tally]) -> List<SampleFinding> {
   claim result.size == tallies.size
   claim every at, sample in result { sample.is_settled == is_agreed(tallies[at]) }
+  claim every sample in result { sample.is_judged() }
 
   ranges = tallies.map(tally => tally.histogram.range())
   List.filled_by(tallies.size, at => {

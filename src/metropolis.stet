@@ -119,6 +119,19 @@ pub inline fn propose(year: Year, floor: Year, ceiling: Year, reach: Reach, bits
   if (bits & 1) == 0 { year + step } else { year - step }
 }
 
+// So the proposals favor no years: flipping one random bit proposes the way back.
+pub proof fn each_step_has_a_step_back(
+  year: Year,
+  there: Year,
+  floor: Year,
+  ceiling: Year,
+  reach: Reach,
+  bits: u32,
+) {
+  require propose(year, floor, ceiling, reach, bits) == there
+  claim there != year and propose(there, floor, ceiling, reach, bits ^ 1) == year
+}
+
 // Accepts every move to a likelier year, and any other with the ratio of the likelihoods as its
 // chance.
 pub inline fn accepts(old_cost: F32, new_cost: F32, bits: u32) -> Bool {

@@ -19,6 +19,9 @@ pub fn text(found: Findings, plan: Plan) -> Text {
   // It also warns of each unsettled phase by name.
   claim every phase in found.phases { phase.is_settled() or warns_of(result, phase.name) }
 
+  // It names each sample that disagrees with its layer.
+  claim every sample in found.samples { names_if_misfit(result, sample) }
+
   var report = heading(plan)
   if not found.phases.is_empty() {
     add_section(edit report, unicode.format_table(phase_rows(found.phases), []))
@@ -29,7 +32,7 @@ pub fn text(found: Findings, plan: Plan) -> Text {
   }
 
   add_section(edit report, unicode.format_table(sample_rows(found.samples), []))
-  add_section(edit report, misfit_list(found.samples))
+  add_misfits(edit report, found.samples)
   if not found.is_settled() { add_advice(edit report, found.phases) }
   report
 }
@@ -109,14 +112,33 @@ table misfit_text(misfit: Misfit) -> Str {
   :stands_apart => "shares no years with the other samples in"
 }
 
-// The worst comes first, since one bad sample can drag its neighbors out of agreement too.
-fn misfit_list(samples: [SampleFinding]) -> Text {
-  lines = samples.sorted_by(sample => sample.agreement).filter_map(sample => {
-    "  {sample.name} {misfit_text(try sample.misfit)} {sample.layer}\n"
-  })
+spec fn names_if_misfit(report: [u8], sample: SampleFinding) -> Bool {
+  if sample.misfit is some(misfit) {
+    report.contains("  " + sample.name + " " + misfit_text(misfit) + " " + sample.layer + "\n")
+  } else {
+    true
+  }
+}
 
-  if lines.is_empty() { return "No sample disagrees with its layer.\n" }
-  "Samples that disagree with their layer:\n{lines.join("")}"
+// The worst comes first, since one bad sample can drag its neighbors out of agreement too.
+fn add_misfits(edit report: Text, samples: [SampleFinding]) {
+  claim (old report).bytes.is_prefix_of(report)
+  claim every sample in samples { names_if_misfit(report, sample) }
+
+  if samples.all(sample => sample.misfit is none) {
+    report.add("\nNo sample disagrees with its layer.\n")
+    return
+  }
+
+  report.add("\nSamples that disagree with their layer:\n")
+  sorted = samples.sorted_by(sample => sample.agreement)
+  for count, sample in sorted {
+    invariant (old report).bytes.is_prefix_of(report)
+    invariant every done in sorted[..count] { names_if_misfit(report, done) }
+
+    misfit = sample.misfit else continue
+    report.add("  {sample.name} {misfit_text(misfit)} {sample.layer}\n")
+  }
 }
 
 fn dispute_text(dispute: Dispute) -> Text {
