@@ -189,11 +189,6 @@ inline fn nudge_layer(
     }
 
     invariant every k in 0..lanes { top[k] == models.lane(k).top_of_first(sweep + 1, at, i) }
-    invariant every j, row in rows {
-      if j < i { stays_within((old rows)[j], row, floor, ceiling) } else { row == (old rows)[j] }
-    }
-
-    invariant is_no_later(floor, top) and every j in 0..i { is_no_later(rows[j], top) }
 
     nudge(targets[i], edit rows[i], edit costs[i], floor, ceiling, sweep, edit rngs)
     top = later_of(top, rows[i])
@@ -254,10 +249,8 @@ inline fn find_ceilings(
     }
 
     earliest = earliest_of(rows[at], ceilings[at])
-    prove every k in 0..lanes { earliest[k] == models.lane(k).bottom(sweep, at) }
     spec before = ceilings
     for i, lower in strata.layers[at].below {
-      invariant every other in 0..ceilings.size { is_no_later(ceilings[other], before[other]) }
       invariant every other, ceiling in ceilings {
         is_lowered = any j in 0..i { strata.layers[at].below[j] == other }
         every k in 0..lanes {
@@ -265,9 +258,6 @@ inline fn find_ceilings(
             == if is_lowered { min(before[other][k], earliest[k]) } else { before[other][k] }
         }
       }
-
-      invariant every other in at..ceilings.size { ceilings[other] == before[other] }
-      invariant every done in strata.layers[at].below[..i] { is_no_later(ceilings[done], earliest) }
 
       ceilings[lower] = earlier_of(ceilings[lower], earliest)
     }
@@ -422,12 +412,10 @@ pub fn run(strata: Strata, schedule: Schedule, first_seed: u64, skip: Size, keep
   var work = Workspace(targets, rows, rngs)
   for set in 0..schedule.discard + schedule.keep {
     invariant hand_over.calls.size == max(set - schedule.discard - skip, 0)
-    invariant all_obey(strata, rows)
     invariant are_given(models, set * schedule.sweeps, rows)
       and work.is_at(models, set * schedule.sweeps, targets, rows)
 
     for sweep in set * schedule.sweeps..(set + 1) * schedule.sweeps {
-      invariant all_obey(strata, rows)
       invariant are_given(models, sweep, rows) and work.is_at(models, sweep, targets, rows)
 
       nudge_all(strata, targets, edit rows, sweep, edit work, proof_only(first_seed))

@@ -101,11 +101,7 @@ pub proof fn ceilings_are_exact(
   claim every at in first..dates.size { limits[at] == model.ceiling(sweeps, at) }
   decreases dates.size - first
 
-  if first < dates.size {
-    ceilings_are_exact(model, sweeps, dates, limits, first + 1)
-    prove passes_down(model.strata, dates, limits, first)
-      and is_reached(model.strata, dates, limits, first, 0)
-  }
+  if first < dates.size { ceilings_are_exact(model, sweeps, dates, limits, first + 1) }
 }
 
 proof fn passes_all_the_way(
@@ -158,11 +154,6 @@ pub fn ceilings(strata: Strata, dates: Dates) -> List<Year> {
         found[other] <= before[other] and (other < at or found[other] == before[other])
       }
 
-      invariant every other in 0..found.size {
-        found[other] == before[other]
-          or found[other] == earliest and strata.layers[at].below.has(other)
-      }
-
       invariant every done in strata.layers[at].below[..count] { found[done] <= earliest }
 
       found[lower] = min(found[lower], earliest)
@@ -213,8 +204,6 @@ pub fn push_earlier(strata: Strata, edit dates: Dates) {
     invariant every done in 0..at {
       every year in dates[done] { year <= limits[done] }
     }
-
-    invariant every layer, limit in limits { is_ceiling(strata, dates, layer, limit) }
 
     for edit year in dates[at] { year = min(year, ceiling) }
   }

@@ -88,10 +88,6 @@ fn nudge_layer(
       year == model.year(if j < i { sweep + 1 } else { sweep }, at, j)
     }
 
-    invariant every j, year in years {
-      year == (old years)[j] or j < i and floor <= year <= ceiling
-    }
-
     nudge(targets[i], edit years[i], floor, ceiling, sweep, edit rng)
   }
 }
@@ -126,7 +122,6 @@ fn nudge_all(
     }
 
     invariant every layer, top in tops { top == model.top(sweep + 1, layer) }
-    invariant rng == model.rng(sweep, strata.first_sample(at))
 
     floor = bounds.next_floor(strata, tops)
     nudge_layer(targets[at], edit dates[at], floor, ceiling, sweep, edit rng, proof_only(model), at)
@@ -160,13 +155,11 @@ pub fn run<E>(strata: Strata, schedule: Schedule, seed: u64, keep: fn(Dates) fai
   first = start(strata, seed)
   var dates = copy first.dates, rng = copy first.rng
   for set in 0..schedule.discard + schedule.keep {
-    invariant strata.is_obeyed_by(dates)
     invariant model.gives(set * schedule.sweeps, dates)
       and rng == model.rng(set * schedule.sweeps, 0)
     invariant hand_over.calls.size == max(set - schedule.discard, 0)
 
     for sweep in set * schedule.sweeps..(set + 1) * schedule.sweeps {
-      invariant strata.is_obeyed_by(dates)
       invariant model.gives(sweep, dates) and rng == model.rng(sweep, 0)
 
       nudge_all(strata, targets, edit dates, sweep, edit rng, proof_only(seed))

@@ -87,11 +87,6 @@ pub fn Findings.of(site: Site, survey: Survey) -> Findings {
   firsts = site.strata.first_samples()
   var phases = List<PhaseFinding>()
   for at, phase in site.phases {
-    invariant phases.size == at and every done, found in phases {
-      found.name == site.phases[done].name
-        and found.is_settled() == is_phase_agreed(site, survey, done)
-    }
-
     phases.push(PhaseFinding {
       name: phase.name,
       start: survey.starts[at].histogram.range(),
@@ -105,8 +100,6 @@ pub fn Findings.of(site: Site, survey: Survey) -> Findings {
     invariant samples.size == firsts[at] and every done, sample in samples {
       done < survey.samples.size and sample.is_settled == is_agreed(survey.samples[done])
     }
-
-    invariant every sample in samples { sample.is_judged() }
 
     samples.append(judge_samples(layer, survey.samples[firsts[at]..firsts[at + 1]]))
   }

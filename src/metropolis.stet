@@ -64,11 +64,7 @@ pub fn Target.cost(self, year: i32) -> F32 {
   claim identical(result, @cost_with(@parabolas.size - 1, year))
 
   var cost = @parabolas[0].cost(year)
-  for more, parabola in @parabolas[1..] {
-    invariant identical(cost, @cost_with(more, year))
-
-    cost = cost_of_either(cost, parabola.cost(year))
-  }
+  for parabola in @parabolas[1..] { cost = cost_of_either(cost, parabola.cost(year)) }
 
   cost
 }

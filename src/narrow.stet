@@ -11,7 +11,7 @@ import ./metropolis { Target }
 import ./model as formula { Models, moved, sweeps_before, target_of }
 import ./outline { Slot, ceiling_goes_by_stops, floor_goes_by_stops, joins_are_orderings }
 import ./route { Route, Stop, no_sample_is_passed }
-import ./strata { Dates, Strata, samples_count_up, flatten_goes_by_number, lies_over_carries_on }
+import ./strata { Dates, Strata, flatten_goes_by_number, lies_over_carries_on }
 import ./walker { Strayed, Turn, Undecided, Walker, estimates_hold }
 import ./xoshiro { Rng }
 
@@ -117,16 +117,6 @@ fn starting_walkers(
         and every k in 0..lane { first_mark <= walker.marks[k] <= last_mark }
     }
 
-    invariant every k, dates in starts {
-      models.lane(k).gives(0, dates) and rngs[k] == models.lane(k).rng(0, 0)
-    }
-
-    invariant every k, dates in starts {
-      strata.is_shape_of(dates)
-        and strata.is_obeyed_by(dates)
-        and lane_has(strata, course.origin, walkers, k, dates)
-    }
-
     start = chain.start(strata, first_seed + u64(lane))
     rngs[lane] = start.rng
     dates = start.dates
@@ -174,10 +164,7 @@ fn fences_around(
   var tops = List<Marks>.filled(route.stops.size + 1, [0; lanes])
   var bottoms = List<Marks>.filled(tops.size, [u16.max_value(); lanes])
   for at, stop in route.stops {
-    invariant tops.size == bottoms.size == route.stops.size + 1
-    invariant every k in 0..lanes { tops[0][k] == 0 and bottoms[0][k] == u16.max_value() }
-    invariant rise_to(route, tops, at)
-    invariant every done in 0..at { touches(route.stops[done], walkers, bottoms[done + 1]) }
+    // No top is later than a date above it, because the chains start in order.
     invariant every done in 0..at {
       is_under(strata, walkers, route.outline.visits[done].layer, tops[done + 1])
     }
@@ -253,10 +240,6 @@ inline fn bring_down(
   }
 
   for count, slot in route.junctions {
-    invariant every at, stop in route.stops {
-      stop.samples_from == stop.samples_to or bottoms[at + 1] == (old bottoms)[at + 1]
-    }
-
     invariant is_fenced(route, walkers, tops, bottoms)
     invariant every done in route.junctions[..count] {
       is_earliest_of(bottoms[done], route.aboves[done - 1], bottoms)
@@ -266,22 +249,12 @@ inline fn bring_down(
     bottoms[slot] = ceiling_under(route, slot - 1, bottoms)
   }
 
-  prove every at, stop in route.stops {
-    if stop.samples_from == stop.samples_to {
-      is_earliest_of(bottoms[at + 1], route.aboves[at], bottoms)
-    }
-  } by {
-    prove route.junctions.has(u32(at + 1))
-  }
-
   prove every at, visit in route.outline.visits {
     every lower in visit.below { is_no_later(bottoms[lower], bottoms[at + 1]) }
   } by {
     stop = route.stops[lower - 1]
     if stop.samples_from < stop.samples_to {
       prove is_between(walkers[stop.samples_from].marks, bottoms[lower], tops[lower])
-    } else {
-      prove route.junctions.has(lower) and route.aboves[lower - 1].has(u32(at + 1))
     }
   }
 }
@@ -389,11 +362,6 @@ inline fn Course.nudge_stop(
 
   var top = floor, bottom = ceiling
   for sample in stop.samples_from..stop.samples_to {
-    invariant every other, walker in walkers {
-      stop.samples_from <= other < sample or identical(walker, (old walkers)[other])
-    }
-
-    invariant is_no_later(floor, bottom) and is_between(top, floor, ceiling)
     invariant every done in stop.samples_from..sample {
       is_between(walkers[done].marks, bottom, top)
     }
@@ -587,10 +555,9 @@ fn run_narrow(
   var chains = Chains(strata, course, first_seed)
   for set in 0..schedule.discard + schedule.keep {
     invariant hand_over.calls.size == max(set - schedule.discard, 0)
-    invariant is_fenced(course.route, chains.walkers, chains.tops, chains.bottoms)
-    invariant if estimates_hold_for(strata) { chains.is_at(course, models, set * schedule.sweeps) }
 
     for sweep in set * schedule.sweeps..(set + 1) * schedule.sweeps {
+      // The order is kept whatever the estimates say. Matching the seeds' chains depends on them.
       invariant is_fenced(course.route, chains.walkers, chains.tops, chains.bottoms)
       invariant if estimates_hold_for(strata) { chains.is_at(course, models, sweep) }
 

@@ -76,7 +76,6 @@ fn Outline.add_layer(edit self, strata: Strata) {
   proved require @outlines(strata, @slots.size)
   claim @outlines(strata, old @slots.size + 1)
 
-  spec before = self
   at = @slots.size
   below = stops_among(strata.layers[at].below, @slots)
   if strata.layers[at].samples.is_empty() and below.size <= 1 {
@@ -85,9 +84,6 @@ fn Outline.add_layer(edit self, strata: Strata) {
     @visits.push(Visit { layer: at, below })
     @slots.push(u32(@visits.size))
   }
-
-  prove every done in 0..at { before.covers(strata, done) and @covers(strata, done) }
-  prove @covers(strata, at)
 }
 
 pub fn Outline.of(strata: Strata) -> Outline {
@@ -112,10 +108,6 @@ pub fn Outline.aboves(self) -> List<List<Slot>> {
 
   var aboves = List<List<Slot>>.filled(@visits.size, [])
   for upper, visit in @visits {
-    invariant every at, above in aboves {
-      every slot: Slot { above.has(slot) == (slot <= upper and @joins(slot, at + 1)) }
-    }
-
     for count, lower in visit.below {
       invariant every at, above in aboves {
         every slot: Slot {

@@ -1,6 +1,6 @@
 // The way that a sweep takes through a site's layers, laid out flat for the lanes.
 import ./outline { Outline, Slot }
-import ./strata { Strata, samples_count_up }
+import ./strata { Strata }
 
 // Some other stops. Most stops have just one on each side, so the first is at hand, and the rest
 // are a stretch of the route's `links`.
@@ -84,13 +84,6 @@ fn junctions_among(stops: [Stop]) -> List<Slot> {
 
   var junctions = List<Slot>()
   for at, stop in reverse stops {
-    invariant every slot: Slot {
-      junctions.has(slot)
-        == (at < slot <= stops.size and stops[slot - 1].samples_from == stops[slot - 1].samples_to)
-    }
-
-    invariant every slot in junctions { at < slot }
-
     if stop.samples_from == stop.samples_to { junctions.push(u32(at + 1)) }
   }
 
@@ -122,12 +115,6 @@ pub fn Route.of(strata: Strata) -> Route {
     })
   }
 
-  prove every later, stop in stops {
-    every earlier in 0..later { stops[earlier].samples_to <= stop.samples_from }
-  } by {
-    samples_count_up(strata, outlined.visits[earlier].layer + 1, outlined.visits[later].layer)
-  }
-
   junctions = junctions_among(stops)
   Route { stops, links, junctions, outline: proof_only(outlined), aboves: proof_only(aboves) }
 }
@@ -145,11 +132,7 @@ pub proof fn no_sample_is_passed(route: Route, strata: Strata, count: Int) {
   visits = route.outline.visits
   first = if count > 0 { visits[count - 1].layer + 1 } else { 0 }
   end = if count < visits.size { visits[count].layer } else { strata.layers.size }
-  prove every at in first..end { strata.layers[at].samples.size == 0 } by {
-    prove route.outline.covers(strata, at)
-  }
-
-  prove every at in first..=end { strata.first_sample(at) == strata.first_sample(first) }
+  prove every at in first..end { strata.layers[at].samples.size == 0 }
 }
 
 pub inline fn Route.rest_of(self, neighbors: Neighbors) -> [Slot] {

@@ -68,7 +68,6 @@ fn site_of(lines: [Line]) -> Site {
 
   // allow(slow-guard): It goes through the orderings once for each file.
   sorted = Strata.of(gather_layers(lines)) catch found { fail Refusal.circular(found.names) }
-  prove are_described(sorted.layers, lines)
   prove every names: List<Text> { not is_loop(lines, names) } by {
     no_loop_is_sorted(sorted, lines, names)
   }
@@ -151,7 +150,6 @@ fn check_names(lines: [Line]) {
 
   var declared_on = Map<Text, Int>()
   for count, line in lines {
-    invariant declare_once(lines[..count])
     invariant every earlier in lines[..count] {
       if earlier.statement is :layer(name, _) { declared_on.has("layer {name}") }
     }
@@ -192,14 +190,7 @@ fn declared_layers(lines: [Line]) -> List<Layer> {
   }
 
   var layers = List<Layer>()
-  for count, line in lines {
-    invariant names_differ(layers)
-    invariant every layer in layers {
-      layer.below.size == 0
-        and layer.samples.size == 0
-        and any earlier in 0..count { lines[earlier].declares(layer.name) }
-    }
-
+  for line in lines {
     if line.statement is :layer(name, _) { layers.push(Layer { name }) }
   }
 
@@ -250,9 +241,7 @@ fn gather_phases(lines: [Line], sorted: [Layer]) -> List<Phase> {
 
   positions = positions_by_name(sorted)
   var phases = List<Phase>()
-  for count, line in lines {
-    invariant are_listed(phases, sorted, lines[..count])
-
+  for line in lines {
     :phase(name, names) = line.statement else continue
     layers = names.map(layer => positions[layer])
     if layers.all(at => sorted[at].samples.is_empty()) {

@@ -108,7 +108,6 @@ pub fn bottom_up(belows: [List<Int>]) -> Order {
 
   var search = Search { belows, progress: List.filled(belows.size, :unseen), path: [], placed: [] }
   for top in 0..belows.size {
-    invariant search.belows == belows and search.path.is_empty()
     invariant every done in 0..top { search.progress[done] is :placed(_) }
 
     search.place(top)

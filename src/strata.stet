@@ -110,14 +110,6 @@ pub spec fn Strata.first_sample(self, at: Int) -> Int {
   if 0 < at <= @layers.size { @first_sample(at - 1) + @layers[at - 1].samples.size } else { 0 }
 }
 
-pub proof fn samples_count_up(strata: Strata, lower: Int, upper: Int) {
-  require 0 <= lower <= upper <= strata.layers.size
-  claim strata.first_sample(lower) <= strata.first_sample(upper)
-  decreases upper
-
-  if lower < upper { samples_count_up(strata, lower, upper - 1) }
-}
-
 // Whether there's a list for each layer, with an item for each of its samples.
 pub spec fn Strata.is_shape_of<T: Exact>(self, lists: [List<T>]) -> Bool {
   lists.size == @layers.size and every at, list in lists { list.size == @layers[at].samples.size }

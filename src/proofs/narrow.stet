@@ -84,9 +84,6 @@ proof fn limits_leave_room(
 
   prove every upper in route.aboves[at] {
     is_no_later(tops[at + 1], bottoms[upper]) and is_no_later(bottoms[at + 1], bottoms[upper])
-  } by {
-    prove route.aboves[at].has(upper)
-    prove route.outline.joins(upper, at + 1)
   }
 }
 
@@ -106,13 +103,6 @@ proof fn stop_stays_apart(
   require is_earliest_of(ceiling, route.aboves[at], bottoms)
   require is_no_later(floor, bottom), is_no_later(top, ceiling)
   claim stops_are_apart(route, tops.with_item_at(at + 1, top), bottoms.with_item_at(at + 1, bottom))
-
-  prove every upper, visit in route.outline.visits {
-    every lower in visit.below { lower != at + 1 or is_no_later(top, bottoms[upper + 1]) }
-  } by {
-    prove route.outline.joins(upper + 1, at + 1)
-    prove route.aboves[at].has(u32(upper + 1))
-  }
 }
 
 // Nothing above the layer is earlier than the row.

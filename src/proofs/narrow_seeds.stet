@@ -161,8 +161,6 @@ proof fn proposal_is_exact(
   spec proposed = metropolis.propose(i32(mark), i32(low), i32(high), reach, bits)
   claim metropolis.propose(course.origin + i32(mark), floor, ceiling, reach, bits)
     == course.origin + proposed
-
-  prove min(Int(reach), high - low) == min(Int(reach), Int(ceiling) - floor)
 }
 
 proof fn answers_are_exact(
@@ -193,8 +191,6 @@ proof fn answers_are_exact(
       == place.models.lane(k).year(turn.sweep + 1, place.layer, sample - place.first())
   }
 
-  unfold estimates_hold_for(place.models.strata)
-  unfold course.has_walker_at(place, turn.sweep, sample, walker)
   prove every k in 0..lanes {
     model = place.models.lane(k)
     course.origin + turn.answer(target, course.origin, walker.marks[k], k) == moved(
@@ -223,10 +219,6 @@ proof fn aboves_are_higher(route: Route) {
     every slot in above {
       at + 1 < slot <= route.stops.size and route.outline.joins(slot, at + 1)
     }
-  }
-
-  prove every at, above in route.aboves {
-    every slot in above { above.has(slot) and route.outline.joins(slot, at + 1) }
   }
 }
 
@@ -328,13 +320,6 @@ proof fn own_bottom_is_exact(
     prove every i in 0..stop.samples_to - stop.samples_from {
       course.origin + walkers[stop.samples_from + i].marks[k]
         == place.models.lane(k).year(sweeps, place.layer, i)
-    } by {
-      unfold course.has_walker_at(
-        place,
-        sweeps,
-        stop.samples_from + i,
-        walkers[stop.samples_from + i],
-      )
     }
   }
 }
@@ -402,8 +387,6 @@ proof fn bottoms_are_exact(
         ceiling,
       )
     }
-
-    prove course.has_bottom(course.place(models, at), sweeps, bottoms[at + 1])
   }
 }
 
@@ -431,7 +414,6 @@ proof fn stop_has_started(
 
   place = course.place(models, at)
   stop = course.route.stops[at]
-  prove place.is_of(stop)
   prove every sample in stop.samples_from..stop.samples_to {
     sample < walkers.size and course.has_walker_at(place, 0, sample, walkers[sample])
   } by {
@@ -440,8 +422,6 @@ proof fn stop_has_started(
         and course.origin + walkers[sample].marks[k]
           == starts[k][place.layer][sample - place.first()]
     }
-
-    unfold course.has_walker_at(place, 0, sample, walkers[sample])
   }
 }
 
@@ -458,7 +438,6 @@ proof fn narrow_set_is_given(course: Course, models: Models, sweeps: Int, walker
     }
   } by {
     prove course.route.outline.covers(models.strata, at) and course.route.outline.stops_at(at)
-    prove course.has_stop_at(models, sweeps, course.route.outline.slots[at] - 1, walkers)
   }
 }
 

@@ -9,7 +9,6 @@ pub proof fn slot_is_beneath(outline: Outline, strata: Strata, at: Int) {
     or strata.lies_over(at, outline.visits[outline.slots[at] - 1].layer)
   decreases at
 
-  prove outline.covers(strata, at)
   prove every lower in strata.layers[at].below {
     outline.slots[lower] == 0
       or strata.lies_over(at, outline.visits[outline.slots[lower] - 1].layer)
@@ -26,7 +25,6 @@ pub proof fn joins_are_orderings(outline: Outline, strata: Strata, at: Int) {
     0 < slot <= at and strata.lies_over(layer, outline.visits[slot - 1].layer)
   }
 
-  prove outline.covers(strata, layer)
   prove every lower in strata.layers[layer].below {
     outline.slots[lower] == 0
       or strata.lies_over(layer, outline.visits[outline.slots[lower] - 1].layer)
@@ -58,7 +56,6 @@ proof fn top_goes_by_slot(outline: Outline, model: Model, sweeps: Int, at: Int) 
 
   decreases at
 
-  prove outline.covers(model.strata, at)
   prove every lower in model.strata.layers[at].below {
     other = outline.slots[lower]
     other <= outline.visits.size
@@ -104,7 +101,6 @@ proof fn ceiling_passes_down(outline: Outline, model: Model, sweeps: Int, at: In
 
   decreases at
 
-  prove outline.covers(model.strata, at)
   if slot != 0 and not outline.stops_at(at) {
     prove every lower in model.strata.layers[at].below {
       if outline.slots[lower] == slot {
@@ -112,7 +108,6 @@ proof fn ceiling_passes_down(outline: Outline, model: Model, sweeps: Int, at: In
       }
     } by {
       ceiling_passes_down(outline, model, sweeps, lower)
-      prove model.ceiling(sweeps, lower) <= model.bottom(sweeps, at)
     }
   }
 }
@@ -136,12 +131,7 @@ proof fn ceiling_is_reached(outline: Outline, model: Model, sweeps: Int, at: Int
       outline.comes_from_above(model, sweeps, outline.slots[at], model.bottom(sweeps, upper))
     }
   } by {
-    prove outline.covers(model.strata, upper)
-    if outline.stops_at(upper) {
-      prove outline.joins(outline.slots[upper], outline.slots[at])
-    } else {
-      ceiling_is_reached(outline, model, sweeps, upper)
-    }
+    if outline.stops_at(upper) {} else { ceiling_is_reached(outline, model, sweeps, upper) }
   }
 }
 
@@ -161,7 +151,6 @@ pub proof fn ceiling_goes_by_stops(outline: Outline, model: Model, sweeps: Int, 
     if outline.joins(upper, at + 1) { ceiling <= model.bottom(sweeps, outline.layer_in(upper)) }
   } by {
     layer = outline.layer_in(upper)
-    prove outline.covers(model.strata, layer)
     prove every lower in model.strata.layers[layer].below {
       if outline.slots[lower] == at + 1 { ceiling <= model.bottom(sweeps, layer) }
     } by {

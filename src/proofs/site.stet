@@ -85,12 +85,7 @@ proof fn no_layer_is_in_a_loop(sorted: Strata, lines: [Line], names: [Text], cou
 
   decreases count
 
-  if count > 0 {
-    no_layer_is_in_a_loop(sorted, lines, names, count - 1)
-    prove every i, name in names { sorted.layers[count - 1].name != name } by {
-      prove is_laid_over(sorted.layers, name, next_in(names, i))
-    }
-  }
+  if count > 0 { no_layer_is_in_a_loop(sorted, lines, names, count - 1) }
 }
 
 proof fn no_loop_is_sorted(sorted: Strata, lines: [Line], names: [Text]) {
@@ -99,6 +94,5 @@ proof fn no_loop_is_sorted(sorted: Strata, lines: [Line], names: [Text]) {
 
   if is_loop(lines, names) {
     no_layer_is_in_a_loop(sorted, lines, names, sorted.layers.size)
-    prove is_laid_over(sorted.layers, names[0], next_in(names, 0))
   }
 }

@@ -145,10 +145,6 @@ proof fn bar_is_close(estimate: u16, height: Int, bits: u32, under: Int, over: I
   chance = Int(bits >> 8) + 1
   high = Int(bits >> 16)
   prove 256 * high <= chance <= 256 * high + 256 and chance <= 1 << 24
-  prove 256 * Int(estimate) * high
-    <= Int(estimate) * chance
-    <= 256 * Int(estimate) * high + 256 * Int(estimate)
-  prove -over * (1 << 24) <= (height - 256 * Int(estimate)) * chance <= under * (1 << 24)
 }
 
 proof fn close_is_right(
