@@ -430,4 +430,5 @@ pub fn run(strata: Strata, schedule: Schedule, first_seed: u64, skip: Size, keep
   }
 }
 
+// Every kept set leaves through here, so that claims can count them.
 fn hand_over(kept: Kept, keep: fn(Kept)) { keep(kept) }

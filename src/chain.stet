@@ -145,8 +145,10 @@ fn hand_over<E>(
 // Runs the chain that has this seed, and passes each set of dates that it keeps to `keep`.
 pub fn run<E>(strata: Strata, schedule: Schedule, seed: u64, keep: fn(Dates) fails E) {
   spec model = Model { strata, seed }
-  claim before hand_over(_, sweeps, _, _) {
-    sweeps == sweeps_before(schedule, hand_over.calls.size)
+
+  // It hands over each of this seed's sets once, in order.
+  claim before hand_over(followed, sweeps, _, _) {
+    identical(followed, model) and sweeps == sweeps_before(schedule, hand_over.calls.size)
   } except [keep]
 
   claim if succeeds { hand_over.calls.size == schedule.keep } except [keep]

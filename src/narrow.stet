@@ -340,6 +340,7 @@ simd fn Chains.sweep(edit self, course: Course, sweep: Size, models: ProofOnly<M
   @steps.set(steps)
 }
 
+// Every kept set leaves through here, so that claims can count them.
 fn hand_over(kept: Kept, keep: fn(Kept)) { keep(kept) }
 
 // Returns how many sets it kept, which is too few if a date strayed.

@@ -68,8 +68,8 @@ spec fn goes_by_heights(least: F32, old_cost: F32, new_cost: F32, bits: u32) -> 
     }
 }
 
-// The one thing that's assumed here. It's about the arithmetic of three costs, whatever the site or
-// the sketch, and sketch.tests tries it.
+// This is assumed, along with costs being finite. It's about the arithmetic of three costs,
+// whatever the site or the sketch, and sketch.tests tries it.
 pub spec fn heights_decide_moves() -> Bool {
   every least: F32 {
     every old_cost: F32 {
