@@ -82,28 +82,46 @@ to four times slower.
 
 ## What's proved, and what's tested
 
-Proved:
-- In every set of dates that `replay` prints or `date` tallies, no sample is older than one in a layer
-  beneath it, however many layers lie between. That covers the narrow lanes, the wide ones, and the
-  change from one to the other, and doesn't depend on any estimate. The dates are whole years by their
-  type.
-- The layers that the chains run on have all of the file's orderings and no others, each layer has
-  just its own samples, and each phase has just its own layers. That starts from the file's lines once
-  they've been read. Reading a line's words and numbers is only tested.
-- A file whose lines and names are sound is refused as circular if it has a loop, and no file is
-  otherwise. Each layer in the refusal is said to lie over the next, and the last over the first, and
-  none comes twice. Joining them into the message is only tested.
-- A phase is unsettled just when R-hat isn't within 1.05 for its start, its end or one of its samples.
-  The printed report then warns of it by name. The row of a phase, a gap or a sample ends in UNSETTLED
-  just when it's unsettled, and the report has the library's layout of those rows. Tallying the
-  dates, working out R-hat, and that the layout keeps the mark on its line, are only tested.
+The proofs are about runs that don't crash.
 
-Only tested:
-- The narrow lanes, which `date` uses for most sites, keep the very same sets as the wide ones. An
-  estimate that's sure of a move agrees with working it out in full.
-- Each wide lane gives exactly what its seed gives alone, and the reported ranges are those of the
-  replays.
+Proved:
+- **Order.** In every set of dates that a chain keeps, for `replay` or for `date`, no sample is older
+  than one in a layer beneath it, however many layers lie between. That covers the narrow lanes, the
+  wide ones, and the change from one to the other when a date strays, and doesn't depend on any
+  estimate. The dates are whole years by their type.
+- **The file.** The layers that the chains run on have all of the file's orderings and no others, each
+  layer has just its own samples, and each phase has just its own layers. That starts from the file's
+  lines once they've been read. Reading a line's words and numbers is only tested.
+- **Loops.** A file whose lines and names pass their checks is refused as circular if it has a loop,
+  and no other file is. Each layer in the refusal is said to lie over the next, and the last over the
+  first, and none comes twice. Joining them into the message is only tested.
+- **Replays.** The lone chain and each wide lane keep the very same sets for a seed, each once and in
+  order: those of the formula in src/model.stet. So does each narrow lane, even across a change to
+  wide ones, *if the three facts about floats below are true*. The formula shares with the code how a
+  chain starts, what a year costs, and how one move is proposed and accepted.
+- **Unsettled phases.** A phase is unsettled just when R-hat isn't within 1.05 for its start, its end
+  or one of its samples. The printed report then warns of it by name. The row of a phase, a gap or a
+  sample ends in UNSETTLED just when it's unsettled, and the report has the library's layout of those
+  rows. Working out R-hat, and that the layout keeps the mark on its line, are only tested.
+- **Samples that disagree.** A sample whose agreement is under 60% is named in the report. Working out
+  the agreement, and finding a sample that shares no years with its layer, are only tested.
+- **Fair steps.** For each step that can be proposed, flipping one random bit proposes the step back.
+
+The narrow lanes' replays rest on three facts about floats, which are only tested:
+1. Every year has a finite cost.
+2. A move is accepted or not as its two true heights say, unless the new one is within 1.35 of its bar,
+   on a scale up to 65,000. From this it's proved that a sketch that's sure of a move is right.
+3. A mixture that's sure of a move is right, if it has the height of the date that the move is from.
+   That it always has that height is proved.
+
+The last two are tried on sample moves that are close to call. Their margins come from the errors of
+three polynomials, which test/polynomials.stet checks at every possible input.
+
+Also only tested:
+- Which seeds `date` runs, tallying the kept sets, and printing a replay's years. The reported ranges
+  are compared with those of the replays.
 - The chains visit each year as often as they should. On a small site, the dates, phases and gaps are
   compared with weighing every possible set of dates.
-- Which samples disagree, and the text of the report.
-- That no input causes a crash. Indexes and sums that aren't proved safe are checked at run time.
+- The rest of the report's text.
+- That no input causes a crash. Indexes and sums that aren't proved safe are checked at run time, and
+  so is that a chain's first dates fit the narrow lanes.
