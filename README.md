@@ -111,8 +111,8 @@ The narrow lanes' replays rest on three facts about floats, which are only teste
 1. Every year has a finite cost.
 2. A move is accepted or not as its two true heights say, unless the new one is within 1.35 of its bar,
    on a scale up to 65,000. From this it's proved that a sketch that's sure of a move is right.
-3. A mixture that's sure of a move is right, if it has the height of the date that the move is from.
-   That it always has that height is proved.
+3. A mixture only takes on finite heights, and one that's sure of a move is right, if it has the height
+   of the date that the move is from. That it always has that height is proved.
 
 The last two are tried on sample moves that are close to call. Their margins come from the errors of
 three polynomials, which test/polynomials.stet checks at every possible input.
