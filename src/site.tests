@@ -61,6 +61,17 @@ test "whatever is written in a file is read from it" (written: List<Written>, is
   expect parse_lines(lines.join("\n")).map(line => line.statement) == expected
 }
 
+test "a # in a name is refused, and doesn't turn an ordering into a comment" {
+  silt = each("silt#1", "silt #1")
+  expect refusal("{house}\nlayer {silt} over floor\nlayer roof over {silt}")
+    == "line 9: a name can't have a `#`, and a comment needs a space on each side of it"
+}
+
+test "a comment doesn't swallow lines that end in a lone CR" {
+  expect refusal("{house}\n# Trench 2\rsample P2 in pit: 2700 BC +- 30\r")
+    == "line 9: a line has to end with LF or CR LF"
+}
+
 test "a loop is spelled out" {
   expect refusal("layer a over b\nlayer b over c\nlayer c over a")
     == "the orderings are circular: a over b over c over a"
