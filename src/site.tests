@@ -72,6 +72,38 @@ test "a comment doesn't swallow lines that end in a lone CR" {
     == "line 9: a line has to end with LF or CR LF"
 }
 
+// Whether a file that ends with these lines is refused, or else gives a site that passes the test.
+fn is_refused_or(lines: Str, is_right: fn(Site) -> Bool) -> Bool {
+  is_right(parse("layer pit\nsample s in pit: 9 CE +- 1\n{lines}") catch _ { return true })
+}
+
+fn has_over_pit(site: Site, name: Str) -> Bool {
+  site.strata.layers[1..] == [Layer { name, below: [0] }]
+}
+
+test "whatever a name has in it, the file is refused or its line is read to the end" (drawn: Char) {
+  for mark in List.filled_by(128, code => Char(u8(code))) + [drawn] {
+    if mark.is_space() { continue }
+    for name in ["a{mark}1", "a{mark}b", "a{mark}", "a {mark}1"] {
+      expect is_refused_or("layer {name} over pit", site => has_over_pit(site, name))
+      expect is_refused_or(
+        "phase {name}: pit",
+        site => site.phases == [Phase { name, layers: [0] }],
+      )
+    }
+  }
+}
+
+test "whatever ends a comment's line, the file is refused or the next line is read" {
+  ending = each("\n", "\r\n", "\r", "\u{b}", "\u{c}", "\u{85}", "\u{2028}", "\u{2029}")
+  expect is_refused_or("# note{ending}layer a over pit", site => has_over_pit(site, "a"))
+}
+
+test "a comment may have anything else in it" {
+  comment = each("#", "#note", "## 2", "# see #2: C#", "# \u{200f}\u{1b}")
+  expect parse("{comment}\n #2\n{house.replace("# relaid once", comment)}") == parse(house)
+}
+
 test "a loop is spelled out" {
   expect refusal("layer a over b\nlayer b over c\nlayer c over a")
     == "the orderings are circular: a over b over c over a"
