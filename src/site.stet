@@ -79,14 +79,39 @@ fn site_of(lines: [Line]) -> Site {
 fn parse_lines(text: Str) -> List<Line> {
   var lines = List<Line>()
   for index, line in text.trim_prefix("\u{feff}").lines() {
-    (content, _comment) = line.cut('#')
-    if content.is_blank() { continue }
     number = index + 1
+    content = without_comment(line) catch e { fail Refusal.bad_line(number, e.problem) }
+    if content.is_blank() { continue }
     statement = parse_statement(content) catch e { fail Refusal.bad_line(number, e.problem) }
     lines.push(Line { number, statement })
   }
 
   lines
+}
+
+// Refuses a line if what would be left out may not be meant as a comment, since that could silently
+// lose an ordering or a sample.
+fn without_comment(line: Str) -> Str {
+  if line.trim().char_list().any(c => is_other_line_ending(c)) {
+    fail Mistake { problem: "a line has to end with LF or CR LF" }
+  }
+
+  (content, some(comment)) = line.cut('#') else return line
+  if content.is_blank() { return content }
+
+  // Diggers number things as `floor#2` or `floor #2`.
+  if content == content.trim_end() or comment.bytes.first() is some('0'..='9') {
+    fail Mistake {
+      problem: "a name can't have a `#`, and a comment needs a space on each side of it",
+    }
+  }
+
+  content
+}
+
+// An editor may show a new line after any of these.
+fn is_other_line_ending(c: Char) -> Bool {
+  c is '\r' | '\u{b}' | '\u{c}' | '\u{85}' | '\u{2028}' | '\u{2029}'
 }
 
 fn parse_statement(content: Str) -> Statement {
