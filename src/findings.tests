@@ -89,3 +89,15 @@ test "a phase is unsettled by a sample that is neither its first nor its last" {
   )
   expect found.phases[2].dispute?.about == "sample needle"
 }
+
+// Some chains find the needle, and others are still wandering for centuries on each side of it.
+test "a phase is unsettled if its chains agree about its middle, but not about its range" {
+  found = findings_for("""
+    layer a
+    sample s in a: 2500 BCE +- 1 weight 0.99, 2500 BCE +- 500 weight 0.01
+    phase p: a
+    """)
+  (phase, sample) = (found.phases[0], found.samples[0])
+  expect sample.alone.high - sample.alone.low == 4 and phase.start.high - phase.start.low > 400
+  expect not phase.is_settled() and not sample.is_settled
+}
