@@ -1,5 +1,7 @@
 import ./chain { Schedule }
 import ./survey { Plan }
+import ./tally { Group, Sums }
+import ./likelihood
 
 fn findings_for(text: Str, sweeps: chain.Sweeps = 12) -> Findings {
   dug = site.parse(text)
@@ -100,4 +102,52 @@ test "a phase is unsettled if its chains agree about its middle, but not about i
   (phase, sample) = (found.phases[0], found.samples[0])
   expect sample.alone.high - sample.alone.low == 4 and phase.start.high - phase.start.low > 400
   expect not phase.is_settled() and not sample.is_settled
+}
+
+// For 32 made-up chains, given the year that each has in each of its 120 sets.
+fn tally_of(year_in: fn(Size, Size) -> Int) -> Tally {
+  group = Group { first_seed: 0, chains: 32, half_length: 60 }
+  var made = Tally(), sums = Sums()
+  for set in 0..120 { made.add(edit sums, group, lane => i32(year_in(lane, set))) }
+  made
+}
+
+// What's found if the samples have these tallies, and each phase's dates are the first sample's.
+fn findings_from(text: Str, samples: List<Tally>) -> Findings {
+  dug = site.parse(text)
+  spans = dug.phases.map(_ => samples[0])
+  firsts = dug.strata.first_samples()
+  Findings.of(dug, Survey { samples, firsts, starts: spans, ends: spans, gaps: [] })
+}
+
+type Difference = none_at_all | earlier | later | wider | wider_in_first_half | with_a_hole
+type OddChains = Int where 4 <= it <= 16
+type Width = Int where 1 <= it <= 500
+
+// The years that a chain goes round, in widths from the middle of the others.
+fn steps_of(difference: Difference, set: Size) -> [Int; 6] {
+  match difference {
+    :earlier => [-5, -4, -3, -3, -2, -1]
+    :later => [1, 2, 3, 3, 4, 5]
+    :wider => [-8, -4, 0, 0, 4, 8]
+    :wider_in_first_half if set < 60 => [-8, -4, 0, 0, 4, 8]
+    :with_a_hole => [-3, -3, -3, 3, 3, 3]
+    :none_at_all | :wider_in_first_half => [-2, -1, 0, 0, 1, 2]
+  }
+}
+
+test "a phase is settled just when all of its chains give the same range" (
+  middle: likelihood.Center,
+  width: Width,
+  odd_chains: OddChains,
+) {
+  difference = each(Difference.all)
+  kept = tally_of((lane, set) => {
+    steps = steps_of(if lane < odd_chains { difference } else { :none_at_all }, set)
+    middle + width * steps[(lane + set) % 6]
+  })
+
+  found = findings_from("layer a\nsample s in a: 1 CE +- 10000\nphase p: a", [kept])
+  expect found.phases[0].is_settled() == (difference is :none_at_all)
+  expect found.samples[0].is_settled == (difference is :none_at_all)
 }
