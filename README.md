@@ -61,8 +61,9 @@ between each phase and the next one listed. Circular orderings are refused, as i
 
 - **A phase** runs from its earliest sample to its latest. Where it has many loosely dated samples,
   it looks longer than it was, and its gaps look shorter.
-- **UNSETTLED** marks a line that the chains disagree about (split R-hat over 1.05). Try more
-  `--sweeps`. A sample that's thousands of years out of order also causes it, and has to be left out.
+- **UNSETTLED** marks a line that the chains disagree about, in its mean or in its spread (split
+  R-hat over 1.05). Try more `--sweeps`. A sample that's a thousand years or so out of order also
+  causes it, and has to be left out.
 - **A sample disagrees** with its layer if the orderings push it to years that its curves find
   unlikely (an agreement index under 60%), or if its range overlaps no other in its layer. A few sound
   samples in a hundred fall under 60% by chance. A bad one drags its neighbors with it, so the worst is
@@ -99,10 +100,11 @@ Proved:
   order: those of the formula in src/model.stet. So does each narrow lane, even across a change to
   wide ones, *if the three facts about floats below are true*. The formula shares with the code how a
   chain starts, what a year costs, and how one move is proposed and accepted.
-- **Unsettled phases.** A phase is unsettled just when R-hat isn't within 1.05 for its start, its end
-  or one of its samples. The printed report then warns of it by name. The row of a phase, a gap or a
-  sample ends in UNSETTLED just when it's unsettled, and the report has the library's layout of those
-  rows. Working out R-hat, and that the layout keeps the mark on its line, are only tested.
+- **Unsettled phases.** A phase is unsettled just when R-hat isn't within 1.05 for the mean or the
+  spread of its start, its end or one of its samples. The printed report then warns of it by name. The
+  row of a phase, a gap or a sample ends in UNSETTLED just when it's unsettled, and the report has the
+  library's layout of those rows. Working out R-hat, and that the layout keeps the mark on its line,
+  are only tested.
 - **Samples that disagree.** A sample whose agreement is under 60% is named in the report. Working out
   the agreement, and finding a sample that shares no years with its layer, are only tested.
 - **Fair steps.** For each step that can be proposed, flipping one random bit proposes the step back.

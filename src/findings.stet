@@ -47,7 +47,7 @@ pub fn Findings.is_settled(self) -> Bool {
     and @samples.all(sample => sample.is_settled)
 }
 
-pub spec fn is_agreed(tally: Tally) -> Bool { tally.convergence.disagreement() is none }
+pub spec fn is_agreed(tally: Tally) -> Bool { tally.disagreement() is none }
 
 // Whether the chains agree about a phase's start, its end, and each of its samples.
 pub spec fn is_phase_agreed(site: Site, survey: Survey, phase: Int) -> Bool {
@@ -112,7 +112,7 @@ pub fn Findings.of(site: Site, survey: Survey) -> Findings {
 fn dispute_over(about: Str, tally: Tally) -> Dispute? {
   claim (result is none) == is_agreed(tally)
 
-  Dispute { about, disagreement: try tally.convergence.disagreement() }
+  Dispute { about, disagreement: try tally.disagreement() }
 }
 
 // Of two that are as bad, it's the first.
@@ -157,7 +157,7 @@ fn judge_gap(tally: Tally, a: PhaseFinding, b: PhaseFinding) -> GapFinding {
   GapFinding {
     between: (a.name, b.name),
     years: tally.histogram.range(),
-    is_settled: tally.convergence.disagreement() is none and a.is_settled() and b.is_settled(),
+    is_settled: tally.disagreement() is none and a.is_settled() and b.is_settled(),
   }
 }
 
@@ -196,7 +196,7 @@ fn judge_samples(layer: Layer, tallies: [Tally]) -> List<SampleFinding> {
       narrowed: ranges[at],
       agreement,
       misfit,
-      is_settled: tallies[at].convergence.disagreement() is none,
+      is_settled: tallies[at].disagreement() is none,
     }
   })
 }

@@ -143,7 +143,12 @@ fn add_misfits(edit report: Text, samples: [SampleFinding]) {
 fn dispute_text(dispute: Dispute) -> Text {
   found = dispute.disagreement
   seeds = "{found.lowest_seed} and {found.highest_seed}"
-  "about {dispute.about} (R-hat {found.r_hat.to_fixed(2)}), most of all {seeds}"
+  subject = match found.aspect {
+    :mean => dispute.about
+    :spread => "the spread of {dispute.about}"
+  }
+
+  "about {subject} (R-hat {found.r_hat.to_fixed(2)}), most of all {seeds}"
 }
 
 fn add_advice(edit report: Text, phases: [PhaseFinding]) {

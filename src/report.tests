@@ -7,6 +7,12 @@ test "a gap that may be an overlap says so" {
   expect gap_text(Interval { low: -40, high: 1 }) == "up to 1 year, or an overlap of up to 40"
 }
 
+test "a dispute says if it's about a spread" {
+  disagreement = Disagreement { aspect: :spread, r_hat: 1.2, lowest_seed: 7, highest_seed: 3 }
+  expect dispute_text(Dispute { about: "its end", disagreement })
+    == "about the spread of its end (R-hat 1.20), most of all 7 and 3"
+}
+
 fn decade(low: Int) -> Interval { Interval { low, high: low + 10 } }
 
 test "each finding has its place in the report" {
@@ -28,7 +34,13 @@ test "each finding has its place in the report" {
     is_settled: false,
   }
 
-  disagreement = Disagreement { r_hat: 1.5, lowest_seed: 2_000_003, highest_seed: 2_000_001 }
+  disagreement = Disagreement {
+    aspect: :mean,
+    r_hat: 1.5,
+    lowest_seed: 2_000_003,
+    highest_seed: 2_000_001,
+  }
+
   found = Findings {
     phases: [
       PhaseFinding { name: "Camp", start: decade(10), end: decade(30), dispute: none },
@@ -75,7 +87,7 @@ test "the mark ends the line of each unsettled phase, whatever its name" (
 ) {
   dispute = Dispute {
     about: "its end",
-    disagreement: Disagreement { r_hat: 1.5, lowest_seed: 0, highest_seed: 1 },
+    disagreement: Disagreement { aspect: :mean, r_hat: 1.5, lowest_seed: 0, highest_seed: 1 },
   }
 
   phases = named.map(((name, is_settled)) => PhaseFinding {

@@ -43,7 +43,7 @@ test "the tallies are exactly those of the chains replayed one by one" {
     for first in 0..values.size by 2 {
       (a, b) = (values[first], values[first + 1])
       first_seed = u64(3_000_000 + first / 4)
-      expected.add(Halves { first_seed, length: 2, sums: [a + b], sum_of_squares: a * a + b * b })
+      expected.add(Halves { first_seed, length: 2, sums: [a + b], squares: [a * a + b * b] })
     }
 
     expect tally.convergence == expected
@@ -54,7 +54,7 @@ test "the tallies are exactly those of the chains replayed one by one" {
 test "dates, phases and gaps have the chances that weighing every set of dates gives" {
   plan = Plan { seed: 1, chains: 64, schedule: Schedule { discard: 20, keep: 500, sweeps: 30 } }
   each_tally(run(site.parse(sites.tiny), plan), (tally, at) => {
-    expect tally.convergence.disagreement() is none
+    expect tally.disagreement() is none
     for value, chance in sites.exact_chances((a, b, c) => measures(a, b, c)[at]) {
       expect (share_of(tally.histogram, value) - chance).abs() < 0.008
     }

@@ -1,6 +1,6 @@
 // All that's remembered about one number, such as the start of a phase.
 import ./batch { lanes }
-import ./convergence { Convergence, Halves }
+import ./convergence { Convergence, Disagreement, Halves }
 import ./histogram { Histogram }
 import ./calendar
 
@@ -13,6 +13,8 @@ pub fn Tally.merge(edit self, other: Tally) {
   @convergence.merge(other.convergence)
 }
 
+pub fn Tally.disagreement(self) -> Disagreement? { @convergence.disagreement(@histogram) }
+
 // The chains in one batch. In the last batch they may not fill the lanes.
 pub data Group { first_seed: u64, chains: Size, half_length: Int } where 1 <= chains <= lanes
 
@@ -23,12 +25,12 @@ pub type Value = i32 where -max_value <= it <= max_value
 // This many values add up within 32 bits.
 const max_recent = 1000
 
-// Each lane's sum over the half of its chain that's under way.
+// Each lane's sums over the half of its chain that's under way.
 pub type Sums {
   recent: [i32; lanes] = [0; lanes],
   earlier: List<Int> = [],  // It stays empty unless a half is longer than `max_recent`.
+  squares: [Int; lanes] = [0; lanes],
   count: Int = 0,
-  of_squares: i128 = 0,  // over all of the group's chains
 }
 
 pub fn Sums.new() -> Sums { Sums {} }
@@ -40,15 +42,14 @@ pub inline fn Tally.add(
   group: Group,
   value_in_lane: fn(Size) -> Value,
 ) {
-  var values = [i32(0); lanes], squares = 0
+  var values = [i32(0); lanes]
   for k in 0..lanes {
     values[k] = value_in_lane(k)
     sums.recent[k] += values[k]
-    squares += if k < group.chains { Int(values[k]) * values[k] } else { 0 }
+    sums.squares[k] += Int(values[k]) * values[k]
   }
 
   @histogram.add_row(values, group.chains)
-  sums.of_squares += squares
   sums.count += 1
   if sums.count == group.half_length or sums.count % max_recent == 0 { @carry(edit sums, group) }
 }
@@ -62,7 +63,7 @@ fn Tally.carry(edit self, edit sums: Sums, group: Group) {
       first_seed: group.first_seed,
       length: sums.count,
       sums: sums.earlier,
-      sum_of_squares: sums.of_squares,
+      squares: sums.squares[..group.chains],
     })
 
     sums = Sums()

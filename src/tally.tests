@@ -11,7 +11,7 @@ test "long halves of the largest values add up exactly" {
       first_seed: 5,
       length,
       sums: [length * 2_000_000, length * -1_999_999],
-      sum_of_squares: length * (2_000_000 * 2_000_000 + 1_999_999 * 1_999_999),
+      squares: [length * 2_000_000 * 2_000_000, length * 1_999_999 * 1_999_999],
     })
   }
 
