@@ -58,6 +58,18 @@ test "a sample far from the rest of its layer is named, though no ordering contr
   expect found.misfits() == [("shell", :stands_apart)]
 }
 
+test "dating such a sample twice doesn't hide it" {
+  found = findings_for("""
+    layer a
+    sample grain in a: 1000 CE +- 20
+    sample shell in a: 400 CE +- 20
+    sample shell-again in a: 400 CE +- 20
+    sample bone in a: 1030 CE +- 20
+    sample husk in a: 990 CE +- 20
+    """)
+  expect found.misfits().map(misfit => misfit.0) == ["shell", "shell-again"]
+}
+
 test "a chain hops between humps that are far apart" {
   found =
     findings_for("layer a\nsample s in a: 1000 CE +- 10, 1200 CE +- 10\nphase p: a", sweeps: 100)
