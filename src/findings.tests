@@ -163,3 +163,23 @@ test "a phase is settled just when all of its chains give the same range" (
   expect found.phases[0].is_settled() == (difference is :none_at_all)
   expect found.samples[0].is_settled == (difference is :none_at_all)
 }
+
+type Age = early | middle | late
+type Ages = List<Age> where 1 <= it.size <= 12
+
+// The ages are a thousand years apart. Within one, each sample overlaps just the ones beside it.
+test "a layer's samples pass just when theirs is its commonest age" (ages: Ages) {
+  var text = "layer a", tallies = List<Tally>()
+  for at, age in ages {
+    center = 1000 * (1 + Int(age)) + 30 * ages[..at].count(other => other == age)
+    text.add("\nsample s{at} in a: {center} CE +- 20")
+    tallies.push(tally_of((lane, set) => center + 20 * ((lane + set) % 3 - 1)))
+  }
+
+  for at, sample in findings_from(text, tallies).samples {
+    alike = ages.count(age => age == ages[at])
+    is_commonest =
+      Age.all.all(other => other == ages[at] or ages.count(age => age == other) < alike)
+    expect (sample.misfit is none) == is_commonest
+  }
+}
