@@ -65,9 +65,10 @@ between each phase and the next one listed. Circular orderings are refused, as i
   R-hat over 1.05). Try more `--sweeps`. A sample that's a thousand years or so out of order also
   causes it, and has to be left out.
 - **A sample disagrees** with its layer if the orderings push it to years that its curves find
-  unlikely (an agreement index under 60%), or if its range overlaps no other in its layer. A few sound
-  samples in a hundred fall under 60% by chance. A bad one drags its neighbors with it, so the worst is
-  listed first: put a `#` before its line, and run again.
+  unlikely (an agreement index under 60%), or if its layer's ranges fall into groups that share no
+  years, and it isn't in the largest. A few sound samples in a hundred fall under 60% by chance. A bad
+  one drags its neighbors with it, so the worst is listed first: put a `#` before its line, and run
+  again.
 
 ## Speed
 

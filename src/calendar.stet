@@ -12,10 +12,6 @@ pub const tail_share = 0.025
 // A range of years, or of numbers of years, that includes both of its ends.
 pub data Interval { low: Int, high: Int }
 
-pub fn Interval.overlaps(self, other: Interval) -> Bool {
-  @low <= other.high and other.low <= @high
-}
-
 pub fn parse_year(digits: Str, era: Str) -> Int? {
   number = try digits.parse_digits(10)
   if number == 0 { return none }

@@ -21,9 +21,3 @@ test "a range names each era once" {
   expect Interval { low: -9, high: 20 }.years_text() == "10 BCE-20 CE"
   expect Interval { low: 1, high: 20 }.years_text() == "1-20 CE"
 }
-
-test "ranges overlap if they share even one year" {
-  expect Interval { low: 1, high: 5 }.overlaps(Interval { low: 5, high: 9 })
-  expect not Interval { low: 1, high: 4 }.overlaps(Interval { low: 5, high: 9 })
-  expect not Interval { low: 5, high: 9 }.overlaps(Interval { low: 1, high: 4 })
-}

@@ -10,7 +10,7 @@ import ./tally { Tally }
 const min_agreement = 0.6
 
 // How a sample disagrees with its layer.
-pub type Misfit = too_old | too_young | stands_apart
+pub type Misfit = too_old | too_young | stands_apart | in_group_apart
 
 pub data SampleFinding {
   name: Text,
@@ -161,14 +161,32 @@ fn judge_gap(tally: Tally, a: PhaseFinding, b: PhaseFinding) -> GapFinding {
   }
 }
 
-// This catches a sample that no ordering contradicts, such as one that's far too old in the bottom
-// layer.
-fn stands_apart(ranges: [Interval], at: Size) -> Bool {
-  for other, range in ranges {
-    if other != at and range.overlaps(ranges[at]) { return false }
+// The ranges' positions, in the smallest groups that share no years with each other.
+fn groups_among(ranges: [Interval]) -> List<List<Int>> {
+  var groups = List<List<Int>>(), latest = Int.min_value()
+  for at in List.filled_by(ranges.size, at => at).sorted_by(at => ranges[at].low) {
+    if ranges[at].low > latest { groups.push([]) }
+    groups[groups.size - 1].push(at)
+    latest = max(latest, ranges[at].high)
   }
 
-  ranges.size > 1
+  groups
+}
+
+// For each of a layer's samples, whether it's outside the one largest group. This catches samples
+// that no ordering contradicts, such as those that are far too old in the bottom layer.
+fn strays_among(ranges: [Interval]) -> List<Misfit?> {
+  var groups = groups_among(ranges).sorted_by(group => -group.size)
+  if groups.size == 1 or groups.size > 1 and groups[0].size > groups[1].size { groups.remove(0) }
+
+  var misfits = List<Misfit?>.filled(ranges.size, none)
+  for group in groups {
+    for at in group {
+      misfits[at] = if group.size == 1 { :stands_apart } else { :in_group_apart }
+    }
+  }
+
+  misfits
 }
 
 fn judge_samples(layer: Layer, tallies: [Tally]) -> List<SampleFinding> {
@@ -177,16 +195,15 @@ fn judge_samples(layer: Layer, tallies: [Tally]) -> List<SampleFinding> {
   claim every sample in result { sample.is_judged() }
 
   ranges = tallies.map(tally => tally.histogram.range())
+  strays = strays_among(ranges)
   List.filled_by(tallies.size, at => {
     likelihood = layer.samples[at].likelihood
     kept = tallies[at].histogram
     agreement = kept.mean_of(year => likelihood.density(i32(year))) / likelihood.typical_density()
     misfit: Misfit? = if agreement < min_agreement {
       if likelihood.mean() < kept.mean_of(year => F64(year)) { :too_old } else { :too_young }
-    } else if stands_apart(ranges, at) {
-      :stands_apart
     } else {
-      none
+      strays[at]
     }
 
     SampleFinding {

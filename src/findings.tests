@@ -67,7 +67,13 @@ test "dating such a sample twice doesn't hide it" {
     sample bone in a: 1030 CE +- 20
     sample husk in a: 990 CE +- 20
     """)
-  expect found.misfits().map(misfit => misfit.0) == ["shell", "shell-again"]
+  expect found.misfits() == [("shell", :in_group_apart), ("shell-again", :in_group_apart)]
+}
+
+test "ranges that share a year are in one group, whatever lies between them" {
+  ranges =
+    [(10, 12), (0, 10), (13, 20), (2, 3), (5, 6)].map(((low, high)) => Interval { low, high })
+  expect groups_among(ranges) == [[1, 3, 4, 0], [2]]
 }
 
 test "a chain hops between humps that are far apart" {
