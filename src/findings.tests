@@ -48,6 +48,18 @@ test "samples that the orderings contradict are named, with their direction" {
   expect found.misfits() == [("root", :too_young), ("beam", :too_old)]
 }
 
+test "a minor hump on the far side doesn't turn a sample that's too old into one that's too young" {
+  found = findings_for("""
+    layer a
+    layer b over a
+    layer c over b
+    sample under in a: 2835 BCE +- 3
+    sample beam in b: 2870 BCE +- 20 weight 0.8, 2600 BCE +- 20 weight 0.2
+    sample over in c: 2750 BCE +- 3
+    """)
+  expect found.misfits() == [("beam", :too_old)]
+}
+
 test "a sample far from the rest of its layer is named, though no ordering contradicts it" {
   found = findings_for("""
     layer a
