@@ -201,3 +201,22 @@ test "a layer's samples pass just when theirs is its commonest age" (ages: Ages)
     expect (sample.misfit is none) == is_commonest
   }
 }
+
+type Distance = Int where 100 <= it <= 2000
+type MostOfIt = Int where 51 <= it <= 99
+
+test "a sample is too old just when most of its probability is before its layer's years" (
+  near: Distance,
+  far: Distance,
+  percent: MostOfIt,
+) {
+  (main, minor) = each((near, near + far), (near + far, near))
+  (side, expected) = each((-1, Misfit.too_old), (1, Misfit.too_young))
+  curves = [
+    "{5000 - side * main} BCE +- 20 weight {percent}",
+    "{5000 + side * minor} BCE +- 30 weight {100 - percent}",
+  ]
+
+  found = findings_from("layer a\nsample s in a: {curves.join(",")}", [tally_of((_, _) => -4999)])
+  expect found.samples[0].misfit == expected
+}
