@@ -38,6 +38,8 @@
 - A gap is the same whichever of its two phases is listed first. If they overlap, that's reported.
 - A phase is also unsettled if any of its samples is, and a gap is if either of its phases is.
 - Unsettled phases and disagreeing samples leave the exit code at 0.
+- A sample with a low agreement is too old if most of its probability is before its kept dates, and
+  otherwise too young.
 - If a layer's largest groups of samples are the same size, as when its only two share no years, all
   of its samples are named.
 - A seed gives the same chain whatever `--chains` is, on any number of cores. Reordering the file's

@@ -201,7 +201,7 @@ fn judge_samples(layer: Layer, tallies: [Tally]) -> List<SampleFinding> {
     kept = tallies[at].histogram
     agreement = kept.mean_of(year => likelihood.density(i32(year))) / likelihood.typical_density()
     misfit: Misfit? = if agreement < min_agreement {
-      if likelihood.mean() < kept.mean_of(year => F64(year)) { :too_old } else { :too_young }
+      if kept.mean_of(year => likelihood.chance_by(year)) > 0.5 { :too_old } else { :too_young }
     } else {
       strays[at]
     }

@@ -21,8 +21,6 @@ fn Likelihood.weighted_mean(self, value: fn(Bell) -> F64) -> F64 {
   @bells.sum(bell => bell.weight * value(bell)) / @bells.sum(bell => F64(bell.weight))
 }
 
-pub fn Likelihood.mean(self) -> F64 { @weighted_mean(bell => F64(bell.center)) }
-
 fn normal_density(distance: Int, variance: Int) -> F64 {
   (-0.5 * F64(distance).powi(2) / F64(variance)).exp() / (tau * F64(variance)).sqrt()
 }
@@ -39,7 +37,7 @@ pub fn Likelihood.typical_density(self) -> F64 {
 }
 
 // The chance that the date, rounded to a whole year, is `year` or earlier.
-fn Likelihood.chance_by(self, year: Int) -> F64 {
+pub fn Likelihood.chance_by(self, year: Int) -> F64 {
   @weighted_mean(bell => {
     0.5 * ((F64(bell.center - year) - 0.5) / (F64(bell.deviation) * F64(2).sqrt())).erfc()
   })

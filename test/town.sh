@@ -5,4 +5,4 @@ set -eu
 awk -f "$(dirname "$0")/town.awk" > town
 test "$(cksum < town)" = '2160316782 176448'
 "$PROGRAM" date town --chains 40 --discard 20 --keep 20 > report
-test "$(cksum < report)" = '1963828680 113658'
+test "$(cksum < report)" = '2147428466 113652'
