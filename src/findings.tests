@@ -2,6 +2,7 @@ import ./chain { Schedule }
 import ./survey { Plan }
 import ./tally { Group, Sums }
 import ./likelihood
+import ./report
 
 fn findings_for(text: Str, sweeps: chain.Sweeps = 12) -> Findings {
   dug = site.parse(text)
@@ -219,4 +220,24 @@ test "a sample is too old just when most of its probability is before its layer'
 
   found = findings_from("layer a\nsample s in a: {curves.join(",")}", [tally_of((_, _) => -4999)])
   expect found.samples[0].misfit == expected
+}
+
+fn listed_misfits(found: Findings) -> List<Text> {
+  plan = Plan { seed: 1, chains: 32, schedule: Schedule { discard: 0, keep: 120, sweeps: 1 } }
+  lines = report.text(found, plan).lines().filter(line => line.contains(" is too "))
+  lines.map(line => "{line.trim().cut(' ').0}")
+}
+
+// A long run drags all four to about 7600 BCE.
+test "a date with an extra digit is listed before the sound ones that it drags along" {
+  text = """
+    layer a
+    layer b over a
+    sample grain in a: 2600 BCE +- 100
+    sample bone in a: 2500 BCE +- 100
+    sample husk in a: 2400 BCE +- 100
+    sample typo in b: 23000 BCE +- 100
+    """
+  found = findings_from(text, List.filled(4, tally_of((_, _) => -7600)))
+  expect listed_misfits(found) == ["typo", "husk", "bone", "grain"]
 }
