@@ -241,3 +241,20 @@ test "a date with an extra digit is listed before the sound ones that it drags a
   found = findings_from(text, List.filled(4, tally_of((_, _) => -7600)))
   expect listed_misfits(found) == ["typo", "husk", "bone", "grain"]
 }
+
+type Deviations = Int where 2 <= it <= 5000
+
+test "of two samples, the one that's held further from its curve is listed first" (
+  a: Deviations,
+  b: Deviations,
+) {
+  if a == b { return }
+  text = """
+    layer low
+    layer high over low
+    sample a in low: {1 + 10 * a} BCE +- 10
+    sample b in high: {1 + 10 * b} BCE +- 10
+    """
+  found = findings_from(text, List.filled(2, tally_of((lane, _) => lane % 2)))
+  expect listed_misfits(found) == if a > b { ["a", "b"] } else { ["b", "a"] }
+}
