@@ -17,14 +17,19 @@ pub data SampleFinding {
   layer: Text,
   alone: Interval,
   narrowed: Interval,
-  // How likely its curves find its kept dates, compared with dates that nothing has narrowed.
-  agreement: F64,
+  // Unlike the agreements themselves, these still differ for samples that are far out of order.
+  log_agreement: F64,
   misfit: Misfit?,
   is_settled: Bool,
 }
 
+// How likely its curves find its kept dates, compared with dates that nothing has narrowed.
+pub fn SampleFinding.agreement(self) -> F64 { @log_agreement.exp() }
+
 // A sample whose agreement is under 60% never passes as fitting its layer.
-pub spec fn SampleFinding.is_judged(self) -> Bool { not (@agreement < 0.6) or @misfit is not none }
+pub spec fn SampleFinding.is_judged(self) -> Bool {
+  not (@agreement() < 0.6) or @misfit is not none
+}
 
 // The thing that a phase's chains disagree about most.
 pub data Dispute { about: Text, disagreement: Disagreement }
@@ -199,8 +204,9 @@ fn judge_samples(layer: Layer, tallies: [Tally]) -> List<SampleFinding> {
   List.filled_by(tallies.size, at => {
     likelihood = layer.samples[at].likelihood
     kept = tallies[at].histogram
-    agreement = kept.mean_of(year => likelihood.density(i32(year))) / likelihood.typical_density()
-    misfit: Misfit? = if agreement < min_agreement {
+    log_agreement = kept.log_mean_of(year => likelihood.log_density(i32(year)))
+      - likelihood.typical_density().ln()
+    misfit: Misfit? = if log_agreement.exp() < min_agreement {
       if kept.mean_of(year => likelihood.chance_by(year)) > 0.5 { :too_old } else { :too_young }
     } else {
       strays[at]
@@ -211,7 +217,7 @@ fn judge_samples(layer: Layer, tallies: [Tally]) -> List<SampleFinding> {
       layer: layer.name,
       alone: likelihood.range(),
       narrowed: ranges[at],
-      agreement,
+      log_agreement,
       misfit,
       is_settled: tallies[at].disagreement() is none,
     }

@@ -19,7 +19,7 @@ test "a sample that nothing constrains keeps its own range" {
   sample = found.samples[0]
   expect sample.alone == Interval { low: 902, high: 1098 }
   expect (sample.narrowed.low - 902).abs() <= 5 and (sample.narrowed.high - 1098).abs() <= 5
-  expect (sample.agreement - 1.0).abs() < 0.02 and sample.is_settled and sample.misfit is none
+  expect (sample.agreement() - 1.0).abs() < 0.02 and sample.is_settled and sample.misfit is none
 }
 
 test "an ordering narrows two equal dates, and neither disagrees" {

@@ -1,6 +1,7 @@
 // How often each year came up. Unlike a list of the kept dates, it doesn't grow with the run's
 // length.
 import ./calendar { Interval, tail_share }
+import ./logarithms
 
 // The most room that a first row leaves on each side, since it may have a stray value.
 const max_spare = 100
@@ -93,6 +94,19 @@ pub fn Histogram.mean_of(self, measure: fn(Int) -> F64) -> F64 {
   }
 
   total / F64(@total())
+}
+
+// The logarithm of a measure's mean, given the measure's logarithm.
+pub fn Histogram.log_mean_of(self, log_measure: fn(Int) -> F64) -> F64 {
+  var total = logarithms.of_nothing
+  for at in 0..@counts.size {
+    count = @count_at(at)
+    if count > 0 {
+      total = logarithms.of_sum(total, F64(count).ln() + log_measure(@first + at))
+    }
+  }
+
+  total - F64(@total()).ln()
 }
 
 // The lowest value that has at least this share of the values at or below it.

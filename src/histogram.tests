@@ -26,6 +26,8 @@ test "merged histograms give what the sorted values do" (
   }
 
   expect histogram.mean_of(value => F64(value)) == F64(values.sum()) / F64(values.size)
+  mean = histogram.mean_of(value => F64(value).exp())
+  expect histogram.log_mean_of(value => F64(value - 5000)).is_near(mean.ln() - 5000.0, 1.0e-9)
 }
 
 test "counts go on past 16 bits, even as the range grows and another is merged" {

@@ -1,6 +1,7 @@
 // What radiocarbon alone says about a sample's date: a weighted sum of bell curves.
 import math { tau }
 import ./calendar { Interval, Year }
+import ./logarithms
 
 // Radiocarbon reaches back some 55,000 years.
 pub type Center = Int where -59_999 <= it <= 5000
@@ -11,28 +12,37 @@ pub data Bell { center: Center, deviation: Deviation, weight: Weight = 1.0 }
 
 pub data Likelihood { bells: List<Bell> } where bells.size > 0
 
+fn Likelihood.total_weight(self) -> F64 { @bells.sum(bell => F64(bell.weight)) }
+
 // Each bell's share of the probability.
 pub fn Likelihood.shares(self) -> List<F64> {
-  total = @bells.sum(bell => F64(bell.weight))
+  total = @total_weight()
   @bells.map(bell => bell.weight / total)
 }
 
 fn Likelihood.weighted_mean(self, value: fn(Bell) -> F64) -> F64 {
-  @bells.sum(bell => bell.weight * value(bell)) / @bells.sum(bell => F64(bell.weight))
+  @bells.sum(bell => bell.weight * value(bell)) / @total_weight()
 }
 
-fn normal_density(distance: Int, variance: Int) -> F64 {
-  (-0.5 * F64(distance).powi(2) / F64(variance)).exp() / (tau * F64(variance)).sqrt()
+fn log_normal_density(distance: Int, variance: Int) -> F64 {
+  -0.5 * (F64(distance).powi(2) / F64(variance) + (tau * F64(variance)).ln())
 }
 
-pub fn Likelihood.density(self, year: Year) -> F64 {
-  @weighted_mean(bell => normal_density(year - bell.center, bell.deviation.pow(2)))
+// The density itself would underflow at 38 standard deviations.
+pub fn Likelihood.log_density(self, year: Year) -> F64 {
+  var total = logarithms.of_nothing
+  for bell in @bells {
+    height = log_normal_density(year - bell.center, bell.deviation.pow(2))
+    total = logarithms.of_sum(total, bell.weight.ln() + height)
+  }
+
+  total - @total_weight().ln()
 }
 
-// The mean of `density` over dates that are drawn from these curves, with nothing to narrow them.
+// The mean density over dates that are drawn from these curves, with nothing to narrow them.
 pub fn Likelihood.typical_density(self) -> F64 {
   @weighted_mean(a => @weighted_mean(b => {
-    normal_density(a.center - b.center, a.deviation.pow(2) + b.deviation.pow(2))
+    log_normal_density(a.center - b.center, a.deviation.pow(2) + b.deviation.pow(2)).exp()
   }))
 }
 

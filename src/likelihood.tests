@@ -5,7 +5,7 @@ fn two_humps() -> Likelihood {
 }
 
 fn densities(likelihood: Likelihood, from: Int, count: Size) -> List<F64> {
-  List.filled_by(count, i => likelihood.density(i32(from + i)))
+  List.filled_by(count, i => likelihood.log_density(i32(from + i)).exp())
 }
 
 test "one bell's range is 1.96 standard deviations each way" {

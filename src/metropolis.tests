@@ -20,7 +20,7 @@ test "a cost is the logarithm of the curves' density, apart from a constant" {
 
   target = Target.of(curves)
   for year in -2900..-2000 {
-    exact = -(curves.density(i32(year)) * tau.sqrt()).log2()
+    exact = -(curves.log_density(i32(year)).exp() * tau.sqrt()).log2()
     expect (F64(target.cost(i32(year))) - exact).abs() < 1.0e-4
   }
 }

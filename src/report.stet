@@ -101,7 +101,7 @@ fn sample_rows(samples: [SampleFinding]) -> List<List<Text>> {
     sample.layer,
     sample.alone.years_text(),
     sample.narrowed.years_text(),
-    percent(sample.agreement),
+    percent(sample.agreement()),
     mark(sample.is_settled),
   ]))
 }
@@ -132,7 +132,7 @@ fn add_misfits(edit report: Text, samples: [SampleFinding]) {
   }
 
   report.add("\nSamples that disagree with their layer:\n")
-  sorted = samples.sorted_by(sample => sample.agreement)
+  sorted = samples.sorted_by(sample => sample.log_agreement)
   for count, sample in sorted {
     invariant every done in sorted[..count] { names_if_misfit(report, done) }
 

@@ -21,7 +21,7 @@ test "each finding has its place in the report" {
     layer: "pit",
     alone: decade(-9),
     narrowed: decade(5),
-    agreement: 0.599,
+    log_agreement: F64(0.599).ln(),
     misfit: :too_old,
     is_settled: true,
   }
@@ -29,7 +29,7 @@ test "each finding has its place in the report" {
   slag = SampleFinding {
     ..post,
     name: "slag",
-    agreement: 0.1,
+    log_agreement: F64(0.105).ln(),
     misfit: :too_young,
     is_settled: false,
   }
