@@ -5,6 +5,8 @@ test "a gap that may be an overlap says so" {
   expect gap_text(Interval { low: 0, high: 40 }) == "0-40 years"
   expect gap_text(Interval { low: -40, high: -5 }) == "an overlap of 5-40 years"
   expect gap_text(Interval { low: -40, high: 1 }) == "up to 1 year, or an overlap of up to 40"
+  expect gap_text(Interval { low: -1900, high: 1800 })
+    == "up to 1800 years, or an overlap of up to 1900"
 }
 
 test "a dispute says if it's about a spread" {
