@@ -77,7 +77,8 @@ fn under_titles(titles: List<Text>, take rows: List<List<Text>>) -> List<List<Te
 fn gap_text(years: Interval) -> Text {
   if years.low >= 0 { return "{years.low}-{years.high} years" }
   if years.high <= 0 { return "an overlap of {-years.high}-{-years.low} years" }
-  "up to {years.high.with_noun("year", "years")}, or an overlap of up to {-years.low}"
+  unit = if years.high == 1 { "year" } else { "years" }
+  "up to {years.high} {unit}, or an overlap of up to {-years.low}"
 }
 
 fn gap_rows(gaps: [GapFinding]) -> List<List<Text>> {
