@@ -9,6 +9,19 @@
 - What are a phase's dates? We take the dates of its earliest and its latest sample.
 - Should a sample that disagrees with its layer still count? We say yes: it's reported, and leaving
   it out is the diggers' decision.
+- What is the gap between two phases that no ordering joins? We give the distance between them,
+  whichever came first. So two such phases, each with one sample of `2500 BCE +- 100`, get a gap of
+  4-316 years, though they may well be of one date. The gap could be signed, in the phases' listed
+  order, or the report could say that their order is unknown.
+- When does a sample disagree with its layer, if no ordering contradicts it? We say when the layer's
+  ranges fall into groups that share no years. So one vague date (`3400 BCE +- 600`) that overlaps both
+  a stray (4500 BCE) and the rest (2500 BCE) hides the stray, and a bottom layer's only sample is never
+  too old. Naming each sample that misses most of the others would catch the first, but would name
+  all of a midden that grew for centuries.
+- Should a line be unsettled if a layer above or beneath it is? We say no: each goes by its own R-hat,
+  with the limit at 1.05. In a stack of 15 contradictory samples, the one sample that passed (at 1.04)
+  got 1937-2209 CE, where the exact range is 1937-1961 CE. A limit of 1.01, or marking all that an
+  ordering joins to an unsettled sample, would catch that, and would mark many sound lines too.
 
 ## Rules that must always hold
 1. Every kept set of dates consists of whole years.

@@ -63,7 +63,8 @@ between each phase and the next one listed. Circular orderings are refused, as i
   it looks longer than it was, and its gaps look shorter.
 - **UNSETTLED** marks a line that the chains disagree about, in its mean or in its spread (split
   R-hat over 1.05). Try more `--sweeps`. A sample that's a thousand years or so out of order also
-  causes it, and has to be left out.
+  causes it, and has to be left out. Until then, the layers next to it may be off too, even if they
+  have no mark.
 - **A sample disagrees** with its layer if the orderings push it to years that its curves find
   unlikely (an agreement index under 60%), or if its layer's ranges fall into groups that share no
   years, and it isn't in the largest. A few sound samples in a hundred fall under 60% by chance. A bad
@@ -73,7 +74,7 @@ between each phase and the next one listed. Circular orderings are refused, as i
 ## Speed
 
 On four cores with AVX-512, the example takes 0.07 s. A large town of 965 layers and 1,757 samples
-(`awk -f test/town.awk`) takes 3.6 s and 12 MB, which is about 1 ns a move. With only AVX2 it takes
+(`awk -f test/town.awk`) takes 3.6 s and 15 MB, which is about 1 ns a move. With only AVX2 it takes
 about 11 s.
 
 The chains run in *narrow* lanes, where a date has 16 bits. Nearly every move is decided from an
@@ -93,7 +94,8 @@ Proved:
   estimate. The dates are whole years by their type.
 - **The file.** The layers that the chains run on have all of the file's orderings and no others, each
   layer has just its own samples, and each phase has just its own layers. That starts from the file's
-  lines once they've been read. Reading a line's words and numbers is only tested.
+  lines once they've been read. Telling lines from comments, and reading their words and numbers, are
+  only tested.
 - **Loops.** A file whose lines and names pass their checks is refused as circular if it has a loop,
   and no other file is. Each layer in the refusal is said to lie over the next, and the last over the
   first, and none comes twice. Joining them into the message is only tested.
@@ -107,7 +109,8 @@ Proved:
   library's layout of those rows. Working out R-hat, and that the layout keeps the mark on its line,
   are only tested.
 - **Samples that disagree.** A sample whose agreement is under 60% is named in the report. Working out
-  the agreement, and finding a sample that shares no years with its layer, are only tested.
+  the agreement, whether it's too old or too young, which is worst, and finding the samples that share
+  no years with the rest of their layer, are only tested.
 - **Fair steps.** For each step that can be proposed, flipping one random bit proposes the step back.
 
 The narrow lanes' replays rest on three facts about floats, which are only tested:
