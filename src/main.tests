@@ -56,6 +56,22 @@ test "a phase is marked until its chains have run long enough to agree" with sce
   })
 }
 
+test "phases that may be of one date don't get a definite gap" with scenarios {
+  twins = """
+    layer mound-floor
+    layer town-floor
+    sample A in mound-floor: 2500 BCE +- 100
+    sample B in town-floor: 2500 BCE +- 100
+    phase Citadel: mound-floor
+    phase Lower town: town-floor
+    """
+  with_tool(() => {
+    lines = run_command("date - --chains 32 --discard 20 --keep 100", input: twins).stdout.lines()
+    expect lines[7].starts_with("Citadel  Lower town  up to 3")
+    expect lines[7].ends_with(" years either way round")
+  })
+}
+
 test "circular orderings are refused with the loop spelled out" with scenarios {
   with_tool(() => {
     expect run_command(
