@@ -1,3 +1,4 @@
+import sim
 import ./chain { Schedule }
 import ./survey { Plan }
 import ./tally { Group, Sums }
@@ -257,4 +258,80 @@ test "of two samples, the one that's held further from its curve is listed first
     """
   found = findings_from(text, List.filled(2, tally_of((lane, _) => lane % 2)))
   expect listed_misfits(found) == if a > b { ["a", "b"] } else { ["b", "a"] }
+}
+
+// For each set that the plan's chains keep when they're replayed alone, each sample's year by name.
+fn replayed_sets(dug: Site, plan: Plan) -> List<Map<Text, Int>> {
+  names = dug.strata.layers.flat_map(layer => layer.samples.map(sample => sample.name))
+  var sets = List<Map<Text, Int>>()
+  for number in 0..plan.chains {
+    chain.run(dug.strata, plan.schedule, plan.seed_of(number), dates => {
+      years = dates.flat_map(layer => layer.map(year => Int(year)))
+      sets.push(Map.of_pairs(List.filled_by(names.size, at => (names[at], years[at]))))
+    })
+  }
+
+  sets
+}
+
+// What the gap between the phases that have these samples should say, worked out slowly.
+fn expected_gap(sets: [Map<Text, Int>], a: [Text], b: [Text]) -> Text {
+  var gaps = List<Int>(), a_first = 0, b_first = 0
+  for set in sets {
+    (of_a, of_b) = (a.map(name => set[name]).sorted(), b.map(name => set[name]).sorted())
+    if of_a.all(early => of_b.all(late => early < late)) { a_first += 1 }
+    if of_b.all(early => of_a.all(late => early < late)) { b_first += 1 }
+    gaps.push(max(of_a[0], of_b[0]) - min(of_a[a.size - 1], of_b[b.size - 1]))
+  }
+
+  gaps.sort()
+  (low, high) = (gaps[sets.size.ceil_div(40) - 1], gaps[(39 * sets.size).ceil_div(40) - 1])
+  longest = if high == 1 { "up to 1 year" } else { "up to {high} years" }
+  if 1000 * a_first > 25 * sets.size and 1000 * b_first > 25 * sets.size {
+    "{longest} either way round" + if low < 0 { ", or an overlap of up to {-low}" } else { "" }
+  } else if low >= 0 {
+    "{low}-{high} years"
+  } else if high <= 0 {
+    "an overlap of {-high}-{-low} years"
+  } else {
+    "{longest}, or an overlap of up to {-low}"
+  }
+}
+
+// The words of the gap between phases P and Q, and any mark after them.
+fn reported_gap(text: Str, plan: Plan) -> Text {
+  dug = site.parse(text)
+  printed = report.text(Findings.of(dug, survey.run(dug, plan)), plan)
+  "{printed.lines()[7].words().list()[2..].join(" ")}"
+}
+
+// Layers a, b and c have a sample each, named for them. Their curves are so narrow and so close
+// that dates often tie. Layer c may lie over a, with a layer between them that has no samples.
+fn any_three_layers(is_c_over_a: Bool) -> Text {
+  var text = "layer a\nlayer b\nlayer fill over a\nlayer c"
+  if is_c_over_a { text.add(" over fill") }
+  for name in ["a", "b", "c"] {
+    text.add("\nsample {name} in {name}: {100 + Sim.below(7)} CE +- {1 + Sim.below(3)}")
+  }
+
+  text
+}
+
+test "a gap says what its chains' replays do, whichever phase is listed first" (seed: u32) {
+  is_c_over_a = Sim.below(3) == 0
+  layers = any_three_layers(is_c_over_a)
+  choices: List<List<Text>> = [["a"], ["b"], ["c"], ["a", "b"], ["b", "c"]]
+  (p, q) = (sim.one_of(choices), sim.one_of(choices))
+
+  // With 40 or 80 sets, a count is often just 2.5%. With 33 chains, most of a batch is unused.
+  (chains, keep) = sim.one_of([(2, 20), (4, 20), (33, 4)])
+  plan = Plan { seed, chains, schedule: Schedule { discard: 2, keep, sweeps: 3 } }
+
+  (phase_p, phase_q) = ("phase P: {p.join(" ")}", "phase Q: {q.join(" ")}")
+  gap = reported_gap("{layers}\n{phase_p}\n{phase_q}", plan)
+  expect reported_gap("{layers}\n{phase_q}\n{phase_p}", plan) == gap
+
+  sets = replayed_sets(site.parse(layers), plan)
+  expect gap.trim_suffix(" UNSETTLED") == expected_gap(sets, p, q)
+  if is_c_over_a and p.has("a") and q.has("c") { expect not gap.contains("either way round") }
 }
