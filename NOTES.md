@@ -9,10 +9,6 @@
 - What are a phase's dates? We take the dates of its earliest and its latest sample.
 - Should a sample that disagrees with its layer still count? We say yes: it's reported, and leaving
   it out is the diggers' decision.
-- What is the gap between two phases that no ordering joins? We give the distance between them,
-  whichever came first. So two such phases, each with one sample of `2500 BCE +- 100`, get a gap of
-  4-316 years, though they may well be of one date. The gap could be signed, in the phases' listed
-  order, or the report could say that their order is unknown.
 - When does a sample disagree with its layer, if no ordering contradicts it? We say when the layer's
   ranges fall into groups that share no years. So one vague date (`3400 BCE +- 600`) that overlaps both
   a stray (4500 BCE) and the rest (2500 BCE) hides the stray, and a bottom layer's only sample is never
@@ -32,6 +28,8 @@
 5. A phase whose chains disagree is marked unsettled.
 6. The ranges are those that the curves and the orderings imply: the chains favor no years of their own.
 7. A sample that disagrees with its layer is named.
+8. A gap reads the same whichever of its phases is listed first, and is never either way round if a
+   sample of one lies beneath a sample of the other.
 
 ## Other rules
 - A range leaves out 2.5% at each end, and is one stretch of years even if the dates have two humps.
@@ -48,7 +46,6 @@
   read, or a wrong name, is reported before any loop.
 - Samples in one layer have no order among themselves.
 - A site or a phase with no samples is refused. A layer may be in several phases, or in none.
-- A gap is the same whichever of its two phases is listed first. If they overlap, that's reported.
 - A phase is also unsettled if any of its samples is, and a gap is if either of its phases is.
 - Unsettled phases and disagreeing samples leave the exit code at 0.
 - A sample with a low agreement is too old if most of its probability is before its kept dates, and

@@ -61,6 +61,10 @@ between each phase and the next one listed. Circular orderings are refused, as i
 
 - **A phase** runs from its earliest sample to its latest. Where it has many loosely dated samples,
   it looks longer than it was, and its gaps look shorter.
+- **A gap** is the years between two phases, whichever came first, or else their overlap. It's
+  *either way round* if each phase ends in an earlier year than the other starts in more than 2.5% of
+  the kept sets, as in `up to 316 years either way round`. Then their order is unknown, and there may
+  have been no gap at all.
 - **UNSETTLED** marks a line that the chains disagree about, in its mean or in its spread (split
   R-hat over 1.05). Try more `--sweeps`. A sample that's a thousand years or so out of order also
   causes it, and has to be left out. Until then, the layers next to it may be off too, even if they

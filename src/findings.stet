@@ -3,7 +3,7 @@ import ./calendar { Interval }
 import ./convergence { Disagreement }
 import ./site { Site }
 import ./strata { Layer }
-import ./survey { Survey }
+import ./survey { Precedence, Survey }
 import ./tally { Tally }
 
 // The usual line for Bronk Ramsey's agreement index.
@@ -38,7 +38,12 @@ pub data PhaseFinding { name: Text, start: Interval, end: Interval, dispute: Dis
 
 pub fn PhaseFinding.is_settled(self) -> Bool { @dispute is none }
 
-pub data GapFinding { between: (Text, Text), years: Interval, is_settled: Bool }
+pub data GapFinding {
+  between: (Text, Text),
+  years: Interval,
+  is_either_way_round: Bool,
+  is_settled: Bool,
+}
 
 pub data Findings {
   phases: List<PhaseFinding>,
@@ -109,8 +114,10 @@ pub fn Findings.of(site: Site, survey: Survey) -> Findings {
     samples.append(judge_samples(layer, survey.samples[firsts[at]..firsts[at + 1]]))
   }
 
-  gaps =
-    List.filled_by(survey.gaps.size, at => judge_gap(survey.gaps[at], phases[at], phases[at + 1]))
+  gaps = List.filled_by(survey.gaps.size, at => {
+    judge_gap(survey.gaps[at], survey.precedences[at], phases[at], phases[at + 1])
+  })
+
   Findings { phases, gaps, samples }
 }
 
@@ -158,10 +165,11 @@ fn worst_dispute(site: Site, survey: Survey, firsts: [Size], phase: Size) -> Dis
   worst
 }
 
-fn judge_gap(tally: Tally, a: PhaseFinding, b: PhaseFinding) -> GapFinding {
+fn judge_gap(tally: Tally, precedence: Precedence, a: PhaseFinding, b: PhaseFinding) -> GapFinding {
   GapFinding {
     between: (a.name, b.name),
     years: tally.histogram.range(),
+    is_either_way_round: precedence.is_either_way_round(),
     is_settled: tally.disagreement() is none and a.is_settled() and b.is_settled(),
   }
 }

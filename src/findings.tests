@@ -149,7 +149,14 @@ fn findings_from(text: Str, samples: List<Tally>) -> Findings {
   dug = site.parse(text)
   spans = dug.phases.map(_ => samples[0])
   firsts = dug.strata.first_samples()
-  Findings.of(dug, Survey { samples, firsts, starts: spans, ends: spans, gaps: [] })
+  Findings.of(dug, Survey {
+    samples,
+    firsts,
+    starts: spans,
+    ends: spans,
+    gaps: [],
+    precedences: [],
+  })
 }
 
 type Difference = none_at_all | earlier | later | wider | wider_in_first_half | with_a_hole

@@ -74,11 +74,14 @@ fn under_titles(titles: List<Text>, take rows: List<List<Text>>) -> List<List<Te
   rows
 }
 
-fn gap_text(years: Interval) -> Text {
+fn gap_text(years: Interval, is_either_way_round: Bool) -> Text {
+  unit = if years.high == 1 { "year" } else { "years" }
+  longest = "up to {years.high} {unit}"
+  overlap = if years.low < 0 { ", or an overlap of up to {-years.low}" } else { "" }
+  if is_either_way_round { return "{longest} either way round{overlap}" }
   if years.low >= 0 { return "{years.low}-{years.high} years" }
   if years.high <= 0 { return "an overlap of {-years.high}-{-years.low} years" }
-  unit = if years.high == 1 { "year" } else { "years" }
-  "up to {years.high} {unit}, or an overlap of up to {-years.low}"
+  "{longest}{overlap}"
 }
 
 fn gap_rows(gaps: [GapFinding]) -> List<List<Text>> {
@@ -86,7 +89,12 @@ fn gap_rows(gaps: [GapFinding]) -> List<List<Text>> {
   claim every at, gap in gaps { is_marked(result[at + 1], gap.between.0, gap.is_settled) }
 
   under_titles(["Between", "And", "Gap"], gaps.map(gap => {
-    [gap.between.0, gap.between.1, gap_text(gap.years), mark(gap.is_settled)]
+    [
+      gap.between.0,
+      gap.between.1,
+      gap_text(gap.years, gap.is_either_way_round),
+      mark(gap.is_settled),
+    ]
   }))
 }
 

@@ -2,11 +2,30 @@ import ./chain { Schedule }
 import ./convergence { Disagreement }
 
 test "a gap that may be an overlap says so" {
-  expect gap_text(Interval { low: 0, high: 40 }) == "0-40 years"
-  expect gap_text(Interval { low: -40, high: -5 }) == "an overlap of 5-40 years"
-  expect gap_text(Interval { low: -40, high: 1 }) == "up to 1 year, or an overlap of up to 40"
-  expect gap_text(Interval { low: -1900, high: 1800 })
+  expect gap_text(Interval { low: 0, high: 40 }, false) == "0-40 years"
+  expect gap_text(Interval { low: -40, high: -5 }, false) == "an overlap of 5-40 years"
+  expect gap_text(Interval { low: -40, high: 1 }, false)
+    == "up to 1 year, or an overlap of up to 40"
+  expect gap_text(Interval { low: -1900, high: 1800 }, false)
     == "up to 1800 years, or an overlap of up to 1900"
+}
+
+test "a gap that's either way round has no least length, and keeps its mark" {
+  expect gap_text(Interval { low: 4, high: 316 }, true) == "up to 316 years either way round"
+  expect gap_text(Interval { low: 0, high: 1 }, true) == "up to 1 year either way round"
+  expect gap_text(Interval { low: -105, high: 86 }, true)
+    == "up to 86 years either way round, or an overlap of up to 105"
+  expect gap_text(Interval { low: -1, high: 1 }, true)
+    == "up to 1 year either way round, or an overlap of up to 1"
+
+  gap = GapFinding {
+    between: ("A", "B"),
+    years: decade(5),
+    is_either_way_round: true,
+    is_settled: false,
+  }
+
+  expect gap_rows([gap])[1] == ["A", "B", "up to 15 years either way round", "UNSETTLED"]
 }
 
 test "a dispute says if it's about a spread" {
@@ -53,7 +72,14 @@ test "each finding has its place in the report" {
         dispute: Dispute { about: "its end", disagreement },
       },
     ],
-    gaps: [GapFinding { between: ("Camp", "Kiln"), years: decade(15), is_settled: false }],
+    gaps: [
+      GapFinding {
+        between: ("Camp", "Kiln"),
+        years: decade(15),
+        is_either_way_round: false,
+        is_settled: false,
+      },
+    ],
     samples: [post, slag],
   }
 

@@ -19,7 +19,20 @@ fn merge_each(edit tallies: [Tally], others: [Tally]) {
   for at, edit tally in tallies { tally.merge(others[at]) }
 }
 
-// `starts` and `ends` go by phase, and `gaps[i]` is between phases i and i + 1.
+// Of all the kept sets, how many have one of two phases ending in an earlier year than the other
+// starts. A gap's length doesn't say which came first.
+pub data Precedence { sets: Int = 0, a_first: Int = 0, b_first: Int = 0 }
+
+fn Precedence.merge(edit self, other: Precedence) {
+  @sets += other.sets
+  @a_first += other.a_first
+  @b_first += other.b_first
+}
+
+// Whether each phase came first in more than 2.5% of the sets.
+pub fn Precedence.is_either_way_round(self) -> Bool { 40 * min(@a_first, @b_first) > @sets }
+
+// `starts` and `ends` go by phase. `gaps[i]` and `precedences[i]` are between phases i and i + 1.
 pub data Survey {
   samples: List<Tally>,
   // The position in `samples` of each layer's first sample, and then their count.
@@ -27,15 +40,18 @@ pub data Survey {
   starts: List<Tally>,
   ends: List<Tally>,
   gaps: List<Tally>,
+  precedences: List<Precedence>,
 }
 
 fn Survey.new(site: Site) -> Survey {
+  gap_count = max(site.phases.size - 1, 0)
   Survey {
     samples: List.filled(site.strata.sample_count(), Tally()),
     firsts: site.strata.first_samples(),
     starts: site.phases.map(_ => Tally()),
     ends: site.phases.map(_ => Tally()),
-    gaps: List.filled(max(site.phases.size - 1, 0), Tally()),
+    gaps: List.filled(gap_count, Tally()),
+    precedences: List.filled(gap_count, Precedence {}),
   }
 }
 
@@ -57,6 +73,19 @@ inline fn Survey.span_of(self, phase: Phase, kept: Kept) -> Span {
 // It doesn't matter which phase came first. If they overlap, this is minus the overlap's length.
 inline fn gap_between(a: Span, b: Span, lane: Size) -> Value {
   max(a.start[lane], b.start[lane]) - min(a.end[lane], b.end[lane])
+}
+
+// Adds a set from each of the first `chains` lanes.
+inline fn Precedence.add(edit self, a: Span, b: Span, chains: Size) {
+  @sets += chains
+  @a_first += count_earlier(a.end, b.start, chains)
+  @b_first += count_earlier(b.end, a.start, chains)
+}
+
+inline fn count_earlier(years: batch.Row, others: batch.Row, chains: Size) -> Int {
+  var count = 0
+  for k in 0..lanes { count += Int(k < chains and years[k] < others[k]) }
+  count
 }
 
 fn Survey.tally_count(self) -> Size { @samples.size + @starts.size + @ends.size + @gaps.size }
@@ -81,6 +110,7 @@ simd fn Survey.add(edit self, edit sums: [Sums], phases: [Phase], group: Group, 
     next += 2
     if previous is some(before) {
       @gaps[at - 1].add(edit sums[next], group, lane => gap_between(before, span, lane))
+      @precedences[at - 1].add(before, span, group.chains)
       next += 1
     }
 
@@ -108,6 +138,7 @@ fn Survey.merge(edit self, other: Survey) {
   merge_each(edit @starts, other.starts)
   merge_each(edit @ends, other.ends)
   merge_each(edit @gaps, other.gaps)
+  for at, edit precedence in @precedences { precedence.merge(other.precedences[at]) }
 }
 
 // The batches are shared among this many jobs, each of which has a Survey in memory.

@@ -32,7 +32,11 @@ test "the tallies are exactly those of the chains replayed one by one" {
     })
   }
 
-  each_tally(run(tiny, plan), (tally, at) => {
+  surveyed = run(tiny, plan)
+  expect surveyed.precedences
+    == [Precedence { sets: kept.size, a_first: kept.count(set => set[7] > 0), b_first: 0 }]
+
+  each_tally(surveyed, (tally, at) => {
     values = kept.map(set => set[at])
     for value in Set.of(values) {
       expect share_of(tally.histogram, value)
@@ -70,4 +74,12 @@ test "a gap is the same either way round, and is negative for an overlap" {
   expect gap_between(span(25, 40), span(0, 10), 0) == 15
   expect gap_between(span(0, 30), span(25, 40), 0) == -5
   expect gap_between(span(0, 90), span(25, 40), 0) == -15
+}
+
+test "a gap is either way round only if each phase is first in more than 2.5% of the sets" {
+  sets = each(40, 128_000, 1_000_000_000_000)
+  (just, over) = (sets / 40, sets / 40 + 1)
+  (a_first, b_first) = (each(0, just, over), each(0, just, over))
+  expect Precedence { sets, a_first, b_first }.is_either_way_round()
+    == (a_first == over and b_first == over)
 }
