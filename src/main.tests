@@ -72,6 +72,26 @@ test "phases that may be of one date don't get a definite gap" with scenarios {
   })
 }
 
+test "a vague date doesn't hide a stray" with scenarios {
+  pit = """
+    layer pit
+    sample A in pit: 2500 BCE +- 30
+    sample B in pit: 2510 BCE +- 30
+    sample C in pit: 2490 BCE +- 30
+    sample D in pit: 2500 BCE +- 30
+    sample V in pit: 2750 BCE +- 150
+    sample X in pit: 3050 BCE +- 30
+    """
+  with_tool(() => {
+    dated = run_command("date - --chains 32 --discard 20 --keep 100", input: pit)
+    expect dated.exit_code == 0
+    expect dated.stdout.lines().last_items(2) == [
+      "Samples that disagree with their layer:",
+      "  X shares no years with most of the samples in pit",
+    ]
+  })
+}
+
 test "circular orderings are refused with the loop spelled out" with scenarios {
   with_tool(() => {
     expect run_command(
