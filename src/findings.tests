@@ -230,10 +230,15 @@ test "a sample is too old just when most of its probability is before its layer'
   expect found.samples[0].misfit == expected
 }
 
-fn listed_misfits(found: Findings) -> List<Text> {
+// The report's lines about the samples that disagree with their layer.
+fn misfit_lines(found: Findings) -> List<Text> {
   plan = Plan { seed: 1, chains: 32, schedule: Schedule { discard: 0, keep: 120, sweeps: 1 } }
-  lines = report.text(found, plan).lines().filter(line => line.contains(" is too "))
-  lines.map(line => "{line.trim().cut(' ').0}")
+  printed = report.text(found, plan)
+  printed.lines().filter(line => line.starts_with("  ")).map(line => "{line.trim()}")
+}
+
+fn listed_misfits(found: Findings) -> List<Text> {
+  misfit_lines(found).filter(line => line.contains(" is too ")).map(line => "{line.cut(' ').0}")
 }
 
 // A long run drags all four to about 7600 BCE.
@@ -265,6 +270,74 @@ test "of two samples, the one that's held further from its curve is listed first
     """
   found = findings_from(text, List.filled(2, tally_of((lane, _) => lane % 2)))
   expect listed_misfits(found) == if a > b { ["a", "b"] } else { ["b", "a"] }
+}
+
+fn share_a_year(a: Interval, b: Interval) -> Bool { a.low <= b.high and b.low <= a.high }
+
+// The positions of all the ranges that a run of shared years leads to from this one.
+fn group_of(ranges: [Interval], own: Int) -> Set<Int> {
+  var group = Set.of([own])
+  for _ in ranges {
+    for at, range in ranges {
+      if group.any(member => share_a_year(ranges[member], range)) { group.add(at) }
+    }
+  }
+
+  group
+}
+
+// What should be said of a sample whose agreement is good, worked out slowly.
+fn expected_stray(ranges: [Interval], own: Int) -> Text? {
+  group = group_of(ranges, own)
+  for other in 0..ranges.size {
+    if group.has(other) or group_of(ranges, other).size < group.size { continue }
+    if group.size == 1 { return "shares no years with the other samples" }
+    return "is in a group that shares no years with the other samples"
+  }
+
+  apart = ranges.filter(range => not share_a_year(range, ranges[own]))
+  for candidate in apart {
+    for year in candidate.low..=candidate.high {
+      if 2 * apart.count(range => range.low <= year <= range.high) > ranges.size {
+        return "shares no years with most of the samples"
+      }
+    }
+  }
+
+  none
+}
+
+// Most are short and near the middle, so ends often meet. Some are far off, and some are vague.
+fn any_range() -> Interval {
+  middle = sim.one_of([10, 10, 10, 9, 11, 4 + Sim.below(13), 4 + Sim.below(13)])
+  reach = sim.one_of([1, 2, 2, 9])
+  Interval { low: middle - Sim.below(reach), high: middle + Sim.below(reach) }
+}
+
+type SampleCount = Int where 1 <= it <= 10
+
+// A sample whose curve is at 5000 BCE is too old, and that's what is said even if it's a stray.
+test "a layer's samples are named as a slow look at each year names them" (count: SampleCount) {
+  for _ in 0..5 {
+    ranges = List.filled_by(count, _ => any_range())
+    are_too_old = ranges.map(_ => Sim.below(8) == 0)
+    var text = "layer a"
+    for at, is_too_old in are_too_old {
+      text.add("\nsample s{at} in a: {if is_too_old { "5000 BCE" } else { "10 CE" }} +- 50")
+    }
+
+    found = findings_from(text, ranges.map(range => {
+      tally_of((_, set) => if set % 2 == 0 { range.low } else { range.high })
+    }))
+
+    expect found.samples.map(sample => sample.narrowed) == ranges
+
+    worst_first = List.filled_by(count, at => at).sorted_by(at => found.samples[at].log_agreement)
+    expect misfit_lines(found) == worst_first.filter_map(at => {
+      if are_too_old[at] { return "s{at} is too old for a" }
+      "s{at} {try expected_stray(ranges, at)} in a"
+    })
+  }
 }
 
 // For each set that the plan's chains keep when they're replayed alone, each sample's year by name.
