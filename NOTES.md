@@ -9,11 +9,6 @@
 - What are a phase's dates? We take the dates of its earliest and its latest sample.
 - Should a sample that disagrees with its layer still count? We say yes: it's reported, and leaving
   it out is the diggers' decision.
-- When does a sample disagree with its layer, if no ordering contradicts it? We say when the layer's
-  ranges fall into groups that share no years. So one vague date (`3400 BCE +- 600`) that overlaps both
-  a stray (4500 BCE) and the rest (2500 BCE) hides the stray, and a bottom layer's only sample is never
-  too old. Naming each sample that misses most of the others would catch the first, but would name
-  all of a midden that grew for centuries.
 - Should a line be unsettled if a layer above or beneath it is? We say no: each goes by its own R-hat,
   with the limit at 1.05. In a stack of 15 contradictory samples, the one sample that passed (at 1.04)
   got 1937-2209 CE, where the exact range is 1937-1961 CE. A limit of 1.01, or marking all that an
@@ -52,5 +47,7 @@
   otherwise too young.
 - If a layer's largest groups of samples are the same size, as when its only two share no years, all
   of its samples are named.
+- A sample that disagrees in several ways is listed once. A low agreement is given first, then being
+  outside its layer's largest group, and only then sharing no years with most of the samples.
 - A seed gives the same chain whatever `--chains` is, on any number of cores. Reordering the file's
   layers, samples or curves may change it.

@@ -70,10 +70,13 @@ between each phase and the next one listed. Circular orderings are refused, as i
   causes it, and has to be left out. Until then, the layers next to it may be off too, even if they
   have no mark.
 - **A sample disagrees** with its layer if the orderings push it to years that its curves find
-  unlikely (an agreement index under 60%), or if its layer's ranges fall into groups that share no
-  years, and it isn't in the largest. A few sound samples in a hundred fall under 60% by chance. A bad
-  one drags its neighbors with it, so the worst is listed first: put a `#` before its line, and run
-  again.
+  unlikely (an agreement index under 60%), or if its layer's "In order" ranges fall into groups that
+  share no years, and it isn't in the largest. It also disagrees if more than half of all the layer's
+  samples have one year in common, and each of those shares no year with it. Ranges include both ends.
+  A few sound samples in a hundred fall under 60% by chance. A bad one drags its neighbors with it, so
+  the worst is listed first: put a `#` before its line, and run again.
+- **No rule finds every stray.** A vague date can still hide one where no such majority exists, and a
+  bottom layer's only sample is never too old.
 
 ## Speed
 

@@ -21,6 +21,16 @@ test "$(grep -c '^S[0-9].*%$' report)" -eq 1000
 # A separate sampler, which drew each date straight from its curves, put the gap at 202-274 years.
 grep -Eq '^Early +Late +20[1-3]-27[3-5] years$' report
 
+# 50,000 samples in one layer, with a stray on each side that a vague date joins to the rest.
+awk 'BEGIN {
+  print "layer pit\nsample vague in pit: 2500 BCE +- 900"
+  print "sample early in pit: 3300 BCE +- 30\nsample late in pit: 1700 BCE +- 30"
+  for (i = 3; i < 50000; i++) print "sample S" i " in pit: " 2490 + i % 21 " BCE +- 30"
+}' > pit
+"$PROGRAM" date pit --chains 32 --discard 10 --keep 10 --sweeps 5 > report
+test "$(grep -c ' shares no years ' report)" -eq 2
+test "$(grep -Ec '^  (early|late) shares no years with most of the samples in pit$' report)" -eq 2
+
 # An ordering holds through 100,000 layers that have no samples.
 awk 'BEGIN {
   for (i = 100000; i > 0; i--) print "layer L" i " over L" i - 1
