@@ -1,18 +1,7 @@
 # Notes
 
 ## Open questions about the spec
-- May two layers, one over the other, date to the same year? We say yes: dates are whole years, and
-  a floor can be relaid within one.
-- What is believed before the samples are seen? The spec names only the curves and the orderings, so
-  every set of dates that obeys the orderings starts out equally likely. There are no phase
-  boundaries of the kind that OxCal has, so a phase with many samples tends to look longer than it was.
-- What are a phase's dates? We take the dates of its earliest and its latest sample.
-- Should a sample that disagrees with its layer still count? We say yes: it's reported, and leaving
-  it out is the diggers' decision.
-- Should a line be unsettled if a layer above or beneath it is? We say no: each goes by its own R-hat,
-  with the limit at 1.05. In a stack of 15 contradictory samples, the one sample that passed (at 1.04)
-  got 1937-2209 CE, where the exact range is 1937-1961 CE. A limit of 1.01, or marking all that an
-  ordering joins to an unsettled sample, would catch that, and would mark many sound lines too.
+None.
 
 ## Rules that must always hold
 1. Every kept set of dates consists of whole years.
@@ -27,6 +16,13 @@
    sample of one lies beneath a sample of the other.
 
 ## Other rules
+- Two layers, one over the other, may date to the same year.
+- Every set of dates that obeys the orderings starts out equally likely, and a phase runs from its
+  earliest sample to its latest. There are no phase boundaries of the kind that OxCal has.
+- A sample that disagrees with its layer still counts, until the diggers leave it out.
+- Each line is marked unsettled by its own R-hat, with the limit at 1.05, and not because a layer above
+  or beneath it is. A phase is also unsettled if any of its samples is, and a gap is if either of its
+  phases is.
 - A range leaves out 2.5% at each end, and is one stretch of years even if the dates have two humps.
 - There's no year 0. BC and AD may be written for BCE and CE. BP is refused, since it usually marks a
   date that hasn't been calibrated.
@@ -41,7 +37,6 @@
   read, or a wrong name, is reported before any loop.
 - Samples in one layer have no order among themselves.
 - A site or a phase with no samples is refused. A layer may be in several phases, or in none.
-- A phase is also unsettled if any of its samples is, and a gap is if either of its phases is.
 - Unsettled phases and disagreeing samples leave the exit code at 0.
 - A sample with a low agreement is too old if most of its probability is before its kept dates, and
   otherwise too young.
