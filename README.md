@@ -115,9 +115,13 @@ Proved:
   row of a phase, a gap or a sample ends in UNSETTLED just when it's unsettled, and the report has the
   library's layout of those rows. Working out R-hat, and that the layout keeps the mark on its line,
   are only tested.
+- **Gaps.** If a sample of one of a gap's phases lies beneath a sample of the other, neither
+  counting a batch of chains nor adding two counts together can make the gap either way round.
+  Sharing the batches among the cores, which other gaps are either way round, and a gap's words, are
+  only tested. They're compared with the replays, with the phases listed in both orders.
 - **Samples that disagree.** A sample whose agreement is under 60% is named in the report. Working out
   the agreement, whether it's too old or too young, which is worst, and finding the samples that share
-  no years with the rest of their layer, are only tested.
+  no years with the rest of their layer, or with most of it, are only tested.
 - **Fair steps.** For each step that can be proposed, flipping one random bit proposes the step back.
 
 The narrow lanes' replays rest on three facts about floats, which are only tested:

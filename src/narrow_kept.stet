@@ -20,6 +20,10 @@ pub type Kept {
 
 pub inline fn Kept.row(self, sample: Size) -> Row { @dates.row(sample) }
 
+pub spec fn Kept.size(self) -> Int { @dates.size() }
+
+pub spec fn Kept.obeys(self, strata: Strata) -> Bool { @dates.obeys(strata) }
+
 inline fn LaneDates.row(self, sample: Size) -> Row {
   match self {
     :narrow(origin, walkers) => {

@@ -5,7 +5,10 @@ import ./calendar { first_year, last_year }
 import ./chain { Schedule }
 import ./narrow { Course, Kept }
 import ./site { Phase, Site }
+import ./strata { Strata }
 import ./tally { Group, Sums, Tally, Value }
+
+part proofs/survey
 
 const max_chains = 1_000_000
 pub type ChainCount = Int where 2 <= it <= max_chains
@@ -44,6 +47,8 @@ pub data Survey {
 }
 
 fn Survey.new(site: Site) -> Survey {
+  claim result.fits(site)
+
   gap_count = max(site.phases.size - 1, 0)
   Survey {
     samples: List.filled(site.strata.sample_count(), Tally()),
@@ -59,6 +64,10 @@ fn Survey.new(site: Site) -> Survey {
 data Span { start: batch.Row, end: batch.Row }
 
 inline fn Survey.span_of(self, phase: Phase, kept: Kept) -> Span {
+  claim every at in phase.layers {
+    every sample in @firsts[at]..@firsts[at + 1] { result.has(kept, sample) }
+  }
+
   var start: batch.Row = [last_year; lanes], end: batch.Row = [first_year; lanes]
   for at in phase.layers {
     for sample in @firsts[at]..@firsts[at + 1] {
@@ -83,6 +92,8 @@ inline fn Precedence.add(edit self, a: Span, b: Span, chains: Size) {
 }
 
 inline fn count_earlier(years: batch.Row, others: batch.Row, chains: Size) -> Int {
+  claim if batch.is_no_later(others, years) { result == 0 }
+
   var count = 0
   for k in 0..lanes { count += Int(k < chains and years[k] < others[k]) }
   count
@@ -95,7 +106,10 @@ fn Survey.tally_count(self) -> Size { @samples.size + @starts.size + @ends.size 
 const lookahead = 4
 
 // `sums` has an item for each tally, in the order that they're added to.
-simd fn Survey.add(edit self, edit sums: [Sums], phases: [Phase], group: Group, kept: Kept) {
+simd fn Survey.add(edit self, edit sums: [Sums], site: Site, group: Group, kept: Kept) {
+  spec was_fitting = (old self).fits(site) and kept.obeys(site.strata)
+  claim if was_fitting { @fits(site) }
+
   for sample in 0..@samples.size {
     if @samples.get(sample + lookahead) is some(ahead) { ahead.histogram.prefetch() }
     row = kept.row(sample)
@@ -103,13 +117,27 @@ simd fn Survey.add(edit self, edit sums: [Sums], phases: [Phase], group: Group, 
   }
 
   var previous: Span? = none, next = @samples.size
-  for at, phase in phases {
+  for at, phase in site.phases {
+    invariant if was_fitting {
+      @fits(site)
+        and if previous is some(before) {
+          at > 0 and before.covers(site.strata, site.phases[at - 1], kept)
+        } else {
+          true
+        }
+    }
+
     span = @span_of(phase, kept)
     @starts[at].add(edit sums[next], group, lane => span.start[lane])
     @ends[at].add(edit sums[next + 1], group, lane => span.end[lane])
     next += 2
     if previous is some(before) {
       @gaps[at - 1].add(edit sums[next], group, lane => gap_between(before, span, lane))
+      proof if was_fitting {
+        starts_by_the_others_end(site.strata, kept, site.phases[at - 1], phase, before, span)
+        starts_by_the_others_end(site.strata, kept, phase, site.phases[at - 1], span, before)
+      }
+
       @precedences[at - 1].add(before, span, group.chains)
       next += 1
     }
@@ -121,6 +149,9 @@ simd fn Survey.add(edit self, edit sums: [Sums], phases: [Phase], group: Group, 
 fn Survey.add_batch(edit self, site: Site, course: Course?, plan: Plan, first_chain: Size) {
   proved require if course is some(known) { known.follows(site.strata) }
 
+  // No gap becomes either way round if a sample of one phase lies beneath a sample of the other.
+  claim if (old self).fits(site) { @fits(site) }
+
   group = Group {
     first_seed: plan.seed_of(first_chain),
     chains: min(plan.chains - first_chain, lanes),
@@ -129,11 +160,17 @@ fn Survey.add_batch(edit self, site: Site, course: Course?, plan: Plan, first_ch
 
   var sums = List.filled(@tally_count(), Sums())
   narrow.run(site.strata, course, plan.schedule, group.first_seed, kept => {
-    @add(edit sums, site.phases, group, kept)
+    invariant if (old self).fits(site) { @fits(site) }
+
+    @add(edit sums, site, group, kept)
   })
 }
 
 fn Survey.merge(edit self, other: Survey) {
+  claim every site: Site {
+    if (old self).fits(site) and other.fits(site) { @fits(site) }
+  }
+
   merge_each(edit @samples, other.samples)
   merge_each(edit @starts, other.starts)
   merge_each(edit @ends, other.ends)
