@@ -148,6 +148,7 @@ fn worst_dispute(site: Site, survey: Survey, firsts: [Size], phase: Size) -> Dis
   spec are_ends_agreed = worst is none
   layers = site.phases[phase].layers
   for count, at in layers {
+    // There's no dispute so far just if the ends and the layers that are done are all agreed.
     invariant (worst is none)
       == (are_ends_agreed and every done in layers[..count] { is_layer_agreed(site, survey, done) })
 

@@ -368,8 +368,10 @@ fn run_narrow(
     invariant hand_over.calls.size == max(set - schedule.discard, 0)
 
     for sweep in set * schedule.sweeps..(set + 1) * schedule.sweeps {
-      // The order is kept whatever the estimates say. Matching the seeds' chains depends on them.
+      // The order is kept whatever the estimates say.
       invariant is_fenced(course.route, chains.walkers, chains.tops, chains.bottoms)
+
+      // Matching the seeds' chains depends on them.
       invariant if estimates_hold_for(strata) { chains.is_at(course, models, sweep) }
 
       chains.sweep(course, sweep, proof_only(models)) catch Strayed(_) {

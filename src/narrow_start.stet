@@ -19,6 +19,8 @@ fn starting_walkers(
   for lane in 0..lanes {
     invariant starts.size == lane
       and (lane == 0 or strata.first_sample(strata.layers.size) <= walkers.size)
+
+    // The dates that have been filled in so far all fit the narrow lanes.
     invariant walkers.size == course.targets.size and every sample, walker in walkers {
       walker.is_fresh(course.targets[sample])
         and every k in 0..lane { first_mark <= walker.marks[k] <= last_mark }

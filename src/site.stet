@@ -233,11 +233,15 @@ fn gather_layers(lines: [Line]) -> List<Layer> {
   for count, line in lines {
     invariant layers.size == empty.size
       and every at, layer in layers { layer.name == empty[at].name }
+
+    // Each layer has just the samples that the lines so far give it.
     invariant every layer in layers {
       identical(layer.samples, samples_in(lines[..count], layer.name))
     }
 
     invariant every earlier in 0..count { is_placed(lines[earlier], empty) }
+
+    // A layer has no orderings until its own line is reached.
     invariant every layer in layers {
       layer.below.size == 0 or any earlier in 0..count { lines[earlier].declares(layer.name) }
     }

@@ -411,18 +411,6 @@ proof fn stop_has_started(
   }
 
   claim course.has_stop_at(models, 0, at, walkers)
-
-  place = course.place(models, at)
-  stop = course.route.stops[at]
-  prove every sample in stop.samples_from..stop.samples_to {
-    sample < walkers.size and course.has_walker_at(place, 0, sample, walkers[sample])
-  } by {
-    prove every k in 0..lanes {
-      sample < walkers.size
-        and course.origin + walkers[sample].marks[k]
-          == starts[k][place.layer][sample - place.first()]
-    }
-  }
 }
 
 proof fn narrow_set_is_given(course: Course, models: Models, sweeps: Int, walkers: [Walker]) {
