@@ -76,7 +76,8 @@ between each phase and the next one listed. Circular orderings are refused, as i
   A few sound samples in a hundred fall under 60% by chance. A bad one drags its neighbors with it, so
   the worst is listed first: put a `#` before its line, and run again.
 - **No rule finds every stray.** A vague date can still hide one where no such majority exists, and a
-  bottom layer's only sample is never too old.
+  bottom layer's only sample is never too old, since nothing lies beneath it. If the report calls one
+  too old, the chains haven't covered its curves yet, so try more `--sweeps`.
 
 ## Speed
 
