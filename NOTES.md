@@ -1,28 +1,43 @@
 # Notes
 
 ## Open questions about the spec
-None.
+- Does a start or an end count as "a layer" when it's beneath or over every layer of *another* bounded
+  phase? If each layer of Town is over a different layer of Village, Village's start is beneath every
+  layer of Town. It's taken not to count, since the rule for two bounded phases would then be needless.
+  So there, Town may start before Village does, and Village may end after Town.
 
 ## Rules that must always hold
 1. Every kept set of dates consists of whole years.
 2. In every kept set, no sample is older than one in a layer beneath it, however many layers lie
    between them, and even if those have no samples.
 3. Circular orderings are refused, with the loop spelled out. No others are refused as circular.
-4. Any chain can be replayed alone from its seed, and gives the very same sets of dates.
+4. Any chain can be replayed alone from its seed, and gives the very same sets of dates, with the
+   bounded phases' starts and ends.
 5. A phase whose chains disagree is marked unsettled.
-6. The ranges are those that the curves and the orderings imply: the chains favor no years of their own.
+6. The ranges are those that the curves, the orderings and the bounded phases' weights imply: the chains
+   favor no years of their own.
 7. A sample that disagrees with its layer is named.
 8. A gap reads the same whichever of its phases is listed first, and is never either way round if a
    sample of one lies beneath a sample of the other.
+9. In every kept set, a bounded phase's start and end are whole years, enclose all of its samples, and
+   obey these orderings, which run through other layers and allow equal years:
+   - The start is like a dated layer beneath all of the phase's layers, and the end like one over them all.
+   - A layer that's beneath every layer of the phase is beneath its start, and one that's over every
+     layer of it is over its end.
+   - If every layer of one bounded phase is over every layer of another, its start is over the other's end.
 
 ## Other rules
 - Two layers, one over the other, may date to the same year.
-- Every set of dates that obeys the orderings starts out equally likely, and a phase runs from its
-  earliest sample to its latest. There are no phase boundaries of the kind that OxCal has.
+- Every set of dates that obeys the orderings starts out equally likely, apart from the bounded phases'
+  weights. Each sample in a bounded phase divides the set's likelihood by Y + K. Y is the end minus the
+  start. K is the size of the tallest stack that includes the sample's layer, counting only the phase's
+  layers that have samples. A stack's layers lie each over the next, directly or not.
+- A bounded phase's layers that have no samples still count for its orderings.
+- No start or end is more than a million years from 1 BCE.
 - A sample that disagrees with its layer still counts, until the diggers leave it out.
 - Each line is marked unsettled by its own R-hat, with the limit at 1.05, and not because a layer above
-  or beneath it is. A phase is also unsettled if any of its samples is, and a gap is if either of its
-  phases is.
+  or beneath it is. A phase is also unsettled if any of its samples is, a bounded one if its length is,
+  and a gap if either of its phases is.
 - A range leaves out 2.5% at each end, and is one stretch of years even if the dates have two humps.
 - There's no year 0. BC and AD may be written for BCE and CE. BP is refused, since it usually marks a
   date that hasn't been calibrated.
@@ -36,7 +51,11 @@ None.
 - If there are several loops, one is spelled out, which may not be the shortest. A line that can't be
   read, or a wrong name, is reported before any loop.
 - Samples in one layer have no order among themselves.
-- A site or a phase with no samples is refused. A layer may be in several phases, or in none.
+- A site or a phase with no samples is refused. A layer may be in several phases, or in none, but in
+  only one that's bounded. A layer that's listed twice in one phase counts once.
+- The two refusals of bounded phases come after all others, so one with no samples at all is told that
+  it has none. The first phase that breaks either is refused. If it breaks both, it's told that it needs
+  5 samples. If it shares several layers, the first that it lists is named.
 - Unsettled phases and disagreeing samples leave the exit code at 0.
 - A sample with a low agreement is too old if most of its probability is before its kept dates, and
   otherwise too young.
