@@ -5,8 +5,10 @@ import ./strata { Layer, Sample, Strata, is_laid_over, names_differ, next_in }
 
 part proofs/site
 
-// `layers` has positions in the site's strata.
-pub data Phase { name: Text, layers: List<Int> }
+// `layers` has positions in the site's strata. A bounded phase has a start and an end of its own.
+pub data Phase { name: Text, layers: List<Int>, is_bounded: Bool = false }
+
+const min_bounded_samples = 5
 
 // There's at least one sample in the site, and in each of its phases.
 pub type Site { pub readonly strata: Strata, pub readonly phases: List<Phase> }
@@ -30,19 +32,19 @@ pub fn Refusal.message(self) -> Text {
 type Statement =
   | layer(name: Text, below: List<Text>)
   | sample(sample: Sample, layer: Text)
-  | phase(name: Text, layers: List<Text>)
+  | phase(name: Text, layers: List<Text>, is_bounded: Bool)
 
 fn Statement.subject(self) -> Text {
   match self {
     :layer(name, _) => "layer {name}"
     :sample(sample, _) => "sample {sample.name}"
-    :phase(name, _) => "phase {name}"
+    :phase(name, _, _) => "phase {name}"
   }
 }
 
 fn Statement.layers_named(self) -> List<Text> {
   match self {
-    :layer(_, names) | :phase(_, names) => names
+    :layer(_, names) | :phase(_, names, _) => names
     :sample(_, name) => [name]
   }
 }
@@ -73,7 +75,9 @@ fn site_of(lines: [Line]) -> Site {
   }
 
   if sorted.sample_count() == 0 { fail Refusal.no_samples }
-  Site { strata: sorted, phases: gather_phases(lines, sorted.layers) }
+  phases = gather_phases(lines, sorted.layers)
+  check_bounded(lines, sorted.layers)
+  Site { strata: sorted, phases }
 }
 
 fn parse_lines(text: Str) -> List<Line> {
@@ -120,7 +124,7 @@ fn parse_statement(content: Str) -> Statement {
   }
 
   (head, tail) = content.cut(':')
-  words: List<Text> = head.words().map(word => "{word}")
+  words = words_of(head)
   match (words, tail) {
     (["layer", name], none) => :layer(name, [])
     (["layer", name, "over", _, ..], none) => :layer(name, words[3..])
@@ -128,11 +132,17 @@ fn parse_statement(content: Str) -> Statement {
       bells = curves.split(',').map(curve => parse_bell(curve))
       :sample(Sample { name, likelihood: Likelihood { bells } }, layer)
     }
-    (["phase", _, ..], some(layers)) =>
-      :phase(words[1..].join(" "), layers.words().map(word => "{word}"))
+    (["phase", _, ..], some(layers)) => :phase(words[1..].join(" "), words_of(layers), false)
+    (["bounded", "phase", _, ..], some(layers)) =>
+      :phase(words[2..].join(" "), words_of(layers), true)
+    (["bounded", "phase", ..], _) => fail Mistake {
+      problem: "expected `bounded phase NAME: LAYER...`",
+    }
     else => fail Mistake { problem: "expected {expected_form(words.first() else "")}" }
   }
 }
+
+fn words_of(text: Str) -> List<Text> { text.words().map(word => "{word}") }
 
 table expected_form(keyword: Str) -> Str {
   "layer"  => "`layer NAME` or `layer NAME over LAYER...`"
@@ -257,7 +267,7 @@ fn gather_layers(lines: [Line]) -> List<Layer> {
     match line.statement {
       :layer(name, below) => layers[positions[name]].below = below.map(lower => positions[lower])
       :sample(sample, layer) => layers[positions[layer]].samples.push(sample)
-      :phase(_, _) => {}
+      :phase(_, _, _) => {}
     }
   }
 
@@ -271,14 +281,37 @@ fn gather_phases(lines: [Line], sorted: [Layer]) -> List<Phase> {
   positions = positions_by_name(sorted)
   var phases = List<Phase>()
   for line in lines {
-    :phase(name, names) = line.statement else continue
+    :phase(name, names, is_bounded) = line.statement else continue
     layers = names.map(layer => positions[layer])
     if layers.all(at => sorted[at].samples.is_empty()) {
       fail Refusal.bad_line(line.number, "phase {name} has no samples to date it by")
     }
 
-    phases.push(Phase { name, layers })
+    phases.push(Phase { name, layers, is_bounded })
   }
 
   phases
+}
+
+fn check_bounded(lines: [Line], sorted: [Layer]) {
+  claim if fails refusal { refusal is :bad_line(_, _) }
+
+  positions = positions_by_name(sorted)
+  var owners = Map<Text, Text>()
+  for line in lines {
+    :phase(name, names, true) = line.statement else continue
+    layers = Set.of(names).keys()
+    if layers.sum(layer => sorted[positions[layer]].samples.size) < min_bounded_samples {
+      problem = "bounded phase {name} needs at least {min_bounded_samples} samples"
+      fail Refusal.bad_line(line.number, problem)
+    }
+
+    for layer in layers {
+      if owners.get(layer) is some(owner) {
+        fail Refusal.bad_line(line.number, "layer {layer} is already in bounded phase {owner}")
+      }
+
+      owners[layer] = name
+    }
+  }
 }

@@ -53,8 +53,10 @@ test "whatever is written in a file is read from it" (written: List<Written>, is
       lines.push("sample s{year} in {name}: {Int(year) + 1} CE +- 7")
     }
 
-    expected.push(:phase("The {name}", below))
+    expected.push(:phase("The {name}", below, false))
     lines.push("phase The {name}: {below.join("  ")}\n")
+    expected.push(:phase("phase {name}", below, true))
+    lines.push("bounded  phase phase {name}: {below.join(" ")}")
   }
 
   if is_top_down { (expected, lines) = (expected.reversed(), lines.reversed()) }
@@ -126,12 +128,52 @@ test "there has to be something to date" {
     == "line 9: phase p has no samples to date it by"
 }
 
+// Its 13 lines give the pit and the floor five samples each, and the ash between them none.
+fn camp() -> Text {
+  samples = ["pit", "floor"].flat_map(layer => {
+    List.filled_by(5, i => "sample {layer}{i} in {layer}: 2500 BCE +- 30\n")
+  })
+
+  "layer pit\nlayer ash over pit\nlayer floor over ash\n{samples.join("")}"
+}
+
+test "a bounded phase needs five samples, and a layer that's listed twice counts once" {
+  expect parse("{camp()}bounded phase First camp: pit pit").phases
+    == [Phase { name: "First camp", layers: [0, 0], is_bounded: true }]
+  expect refusal("{camp().replace("sample pit0", "#")}bounded phase First camp: pit ash pit")
+    == "line 14: bounded phase First camp needs at least 5 samples"
+}
+
+test "a bounded phase may share its layers with an ordinary one only, and its name with neither" {
+  first = "{camp()}bounded phase Camp: pit ash\n"
+  expect refusal("{first}phase House: pit ash floor") == "accepted"
+  expect refusal("{first}bounded phase House: floor ash pit")
+    == "line 15: layer ash is already in bounded phase Camp"
+  expect refusal("{first}{each("", "bounded ")}phase Camp: floor")
+    == "line 15: phase Camp is already on line 14"
+}
+
+test "the other refusals come first, and then that of the first bounded phase that's wrong" {
+  small = "{camp().replace("sample pit0", "#")}bounded phase A: ash floor\n"
+  (few, sharing) = ("bounded phase B: pit\n", "bounded phase C: floor\n")
+  expect refusal(small + few + sharing) == "line 15: bounded phase B needs at least 5 samples"
+  expect refusal(small + sharing + few) == "line 15: layer floor is already in bounded phase A"
+  expect refusal("{small}bounded phase D: ash pit")
+    == "line 15: bounded phase D needs at least 5 samples"
+  expect refusal("{small}{few}{each("", "bounded ")}phase E: ash")
+    == "line 16: phase E has no samples to date it by"
+  expect refusal("{small}{few}bounded phase F: roof") == "line 16: there's no layer roof"
+  expect refusal("{small}{few}layer a over a") == "the orderings are circular: a over a"
+}
+
 test "a line that can't be read is told its form" {
   expect refusal(each("floor a", ": a")) == "line 1: expected `layer`, `sample` or `phase`"
   expect refusal(each("layer", "layer a over", "layer a under b", "layer a: b"))
     == "line 1: expected `layer NAME` or `layer NAME over LAYER...`"
   expect refusal("sample s in a") == "line 1: expected `sample NAME in LAYER: CURVE, CURVE...`"
   expect refusal("phase: a") == "line 1: expected `phase NAME: LAYER...`"
+  expect refusal(each("bounded phase: a", "bounded phase Camp a"))
+    == "line 1: expected `bounded phase NAME: LAYER...`"
   expect refusal("layer a\u{1b}[2J") == "line 1: there's a control character"
   expect curve_refusal(each("", "2450 +- 40", "2450 BCE +- 40,"))
     .starts_with("line 2: expected a curve")

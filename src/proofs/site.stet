@@ -33,7 +33,7 @@ spec fn samples_in(lines: [Line], layer: Str) -> List<Sample> {
 spec fn is_placed(line: Line, layers: [Layer]) -> Bool {
   match line.statement {
     :layer(name, _) | :sample(_, name) => any layer in layers { layer.name == name }
-    :phase(_, _) => true
+    :phase(_, _, _) => true
   }
 }
 
@@ -53,12 +53,14 @@ spec fn are_named(positions: [Int], layers: [Layer], names: [Text]) -> Bool {
     and every i, at in positions { 0 <= at < layers.size and layers[at].name == names[i] }
 }
 
-// Whether there's a phase for each line that gives one, in order, with that line's name and layers.
+// Whether there's a phase for each line that gives one, in order, with that line's name, kind and
+// layers.
 spec fn are_listed(phases: [Phase], layers: [Layer], lines: [Line]) -> Bool {
-  listing = lines.filter(line => line.statement is :phase(_, _))
+  listing = lines.filter(line => line.statement is :phase(_, _, _))
   phases.size == listing.size and every at, phase in phases {
-    listing[at].statement is :phase(name, names)
+    listing[at].statement is :phase(name, names, is_bounded)
       and phase.name == name
+      and phase.is_bounded == is_bounded
       and are_named(phase.layers, layers, names)
   }
 }
