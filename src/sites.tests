@@ -45,6 +45,10 @@ pub fn any_nearby_curves() -> Likelihood {
   }
 }
 
+pub fn is_over(strata: Strata, upper: Int, lower: Int) -> Bool {
+  strata.layers[upper].below.any(next => next == lower or is_over(strata, next, lower))
+}
+
 fn years_beneath(strata: Strata, dates: Dates, at: Int) -> List<Int> {
   strata.layers[at].below.flat_map(
     lower => dates[lower].map(year => Int(year)) + years_beneath(strata, dates, lower)
