@@ -1,5 +1,6 @@
 // A site's layers, samples and phases, and the file that the diggers describe them in.
 import ./calendar
+import ./frame { Frame }
 import ./likelihood { Bell, Center, Deviation, Likelihood, Weight }
 import ./strata { Layer, Sample, Strata, is_laid_over, names_differ, next_in }
 
@@ -11,7 +12,11 @@ pub data Phase { name: Text, layers: List<Int>, is_bounded: Bool = false }
 const min_bounded_samples = 5
 
 // There's at least one sample in the site, and in each of its phases.
-pub type Site { pub readonly strata: Strata, pub readonly phases: List<Phase> }
+pub type Site {
+  pub readonly strata: Strata,
+  pub readonly phases: List<Phase>,
+  pub readonly frame: Frame,
+}
 
 pub type Refusal =
   | not_utf8
@@ -57,7 +62,10 @@ pub fn parse(text: Str) -> Site { site_of(parse_lines(text)) }
 
 fn site_of(lines: [Line]) -> Site {
   // The site has just the layers, orderings, samples and phases that the lines give it.
-  claim if succeeds { are_described(result.strata.layers, lines) }
+  claim if succeeds {
+    are_described(result.strata.layers, lines) and names_differ(result.strata.layers)
+  }
+
   claim if succeeds { are_listed(result.phases, result.strata.layers, lines) }
 
   // Only a real loop is refused as one, and unless a name is wrong, every loop is.
@@ -77,7 +85,7 @@ fn site_of(lines: [Line]) -> Site {
   if sorted.sample_count() == 0 { fail Refusal.no_samples }
   phases = gather_phases(lines, sorted.layers)
   check_bounded(lines, sorted.layers)
-  Site { strata: sorted, phases }
+  Site { strata: sorted, phases, frame: Frame.of(sorted, phases.filter(phase => phase.is_bounded)) }
 }
 
 fn parse_lines(text: Str) -> List<Line> {

@@ -45,6 +45,32 @@ pub fn any_nearby_curves() -> Likelihood {
   }
 }
 
+// The file for a tangled site, in which up to three bounded phases and an ordinary one have some of
+// the layers. Its curves may contradict the orderings.
+pub fn any_bounded_file() -> Text {
+  var text = "", members: List<List<Int>> = [[], [], [], [], []], counts = [0; 5]
+  (size, is_in_runs) = (2 + Sim.below(8), Sim.below(2) == 0)
+  for at in 0..size {
+    below = List.filled_by(min(at, Sim.below(4)), _ => " L{at - 1 - Sim.below(min(at, 3))}")
+    text.add("layer L{at}{if below.is_empty() { "" } else { " over" }}{below.join("")}\n")
+    phase = if is_in_runs and Sim.below(4) > 0 { 2 - 3 * at / size } else { Sim.below(5) }
+    members[phase].push(at)
+    for i in 0..if at == 0 { 5 } else { sim.one_of([0, 3, 5]) } {
+      curve = "{1 + Sim.below(200)} CE +- {sim.one_of([1, 15, 300])}"
+      text.add("sample S{at}.{i} in L{at}: {curve}\n")
+      counts[phase] += 1
+    }
+  }
+
+  for phase in 0..4 {
+    if counts[phase] == 0 { continue }
+    kind = if phase < 3 and counts[phase] >= 5 { "bounded phase" } else { "phase" }
+    text.add("{kind} P{phase}:{members[phase].map(at => " L{at}").join("")}\n")
+  }
+
+  text
+}
+
 pub fn is_over(strata: Strata, upper: Int, lower: Int) -> Bool {
   strata.layers[upper].below.any(next => next == lower or is_over(strata, next, lower))
 }

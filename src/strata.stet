@@ -5,15 +5,42 @@ import ./sorting
 
 pub data Sample { name: Text, likelihood: Likelihood }
 
-// `below` has the positions of the layers that this one was laid directly over.
-pub data Layer { name: Text, below: List<Int> = [], samples: List<Sample> = [] }
+// What a layer is to the bounded phase that has this number, if it's anything to one.
+pub type Role = free | inside(phase: Size) | start(phase: Size) | end(phase: Size)
 
-pub type Strata { pub readonly layers: List<Layer> }
+// `below` has the positions of the layers that this one was laid directly over.
+pub data Layer { name: Text, below: List<Int> = [], samples: List<Sample> = [], role: Role = :free }
+
+// How many of a bounded phase's samples are in layers whose tallest stack has this size.
+pub data Height { size: Size, samples: Int }
+
+// A bounded phase. Its start and its end are the layers at these positions.
+pub data Bounded { start: Size, end: Size, heights: List<Height> }
+
+// Only a frame's strata have bounded phases.
+pub type Strata { pub readonly layers: List<Layer>, pub readonly bounded: List<Bounded> }
   // Each layer comes after all that it lies over, so there can't be a loop.
   claim every at, layer in @layers {
     every lower in layer.below { 0 <= lower < at }
   }
-  claim names_differ(@layers)
+  claim have_roles(@layers, @bounded)
+
+// Whether the layers' roles and the bounded phases refer to each other.
+fn have_roles(layers: [Layer], bounded: [Bounded]) -> Bool {
+  (bounded.all(phase => {
+    phase.start < phase.end < layers.size
+      and layers[phase.start].samples.size == 1
+      and layers[phase.end].samples.size == 1
+  }))
+    and every at, layer in layers {
+      match layer.role {
+        :free => true
+        :inside(phase) => phase < bounded.size
+        :start(phase) => phase < bounded.size and bounded[phase].start == at
+        :end(phase) => phase < bounded.size and bounded[phase].end == at
+      }
+    }
+}
 
 // Each of these layers is said to lie over the next, and the last over the first.
 pub data Loop { names: List<Text> }
@@ -54,7 +81,9 @@ pub spec fn next_in(names: [Text], i: Int) -> Text {
 // Sorts the layers from the bottom up, or fails with a Loop.
 pub fn Strata.of(layers: [Layer]) -> Strata {
   require layers.all(layer => layer.below.all(lower => 0 <= lower < layers.size))
+  require layers.all(layer => layer.role is :free)
   proved require names_differ(layers)
+  claim if succeeds { names_differ(result.layers) and result.bounded.size == 0 }
 
   // No ordering is lost or made up, and each layer keeps its own samples.
   claim if succeeds {
@@ -84,11 +113,7 @@ pub fn Strata.of(layers: [Layer]) -> Strata {
     fail Loop { names: cycle.layers.map(at => layers[at].name) }
   }
 
-  sorted = order.layers.map(at => Layer {
-    ..layers[at],
-    below: layers[at].below.map(lower => Int(order.positions[lower])),
-  })
-
+  sorted = arranged(layers, order)
   prove every at, layer in layers {
     moved = sorted[order.positions[at]]
     moved.name == layer.name
@@ -97,7 +122,23 @@ pub fn Strata.of(layers: [Layer]) -> Strata {
       and every i, lower in layer.below { sorted[moved.below[i]].name == layers[lower].name }
   }
 
-  Strata { layers: sorted }
+  Strata { layers: sorted, bounded: [] }
+}
+
+fn arranged(layers: [Layer], order: sorting.Order) -> List<Layer> {
+  order.layers.map(at => Layer {
+    ..layers[at],
+    below: layers[at].below.map(lower => Int(order.positions[lower])),
+  })
+}
+
+// `bounded` has positions in the result.
+pub fn Strata.in_order(layers: [Layer], order: sorting.Order, bounded: List<Bounded>) -> Strata {
+  proved require order.sorts(layers.map(layer => layer.below))
+
+  sorted = arranged(layers, order)
+  if not have_roles(sorted, bounded) { panic("the roles are those of the bounded phases") }
+  Strata { layers: sorted, bounded }
 }
 
 pub fn Strata.sample_count(self) -> Int { @layers.sum(layer => layer.samples.size) }
