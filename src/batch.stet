@@ -3,11 +3,12 @@
 //
 // Every lane moves the same sample at the same time, with its own dates and random numbers, so
 // nothing is gathered or shuffled. Each lane gives exactly what chain.stet gives for its seed.
+import ./boundary { length_between }
 import ./calendar { Year, first_year, last_year }
 import ./chain { Schedule, Targets }
 import ./metropolis { Target }
-import ./model { Models, are_targets_of, moved, sweeps_before, target_of }
-import ./strata { Dates, Strata }
+import ./model { Models, are_targets_of, boundary_moved, moved, sweeps_before, target_of }
+import ./strata { Bounded, Dates, Strata }
 import ./xoshiro { Rng }
 
 part proofs/batch
@@ -150,6 +151,42 @@ inline fn nudge(
       & (proposed[k] <= ceiling[k])
     row[k] = if moves { proposed[k] } else { row[k] }
     costs[k] = if moves { new_costs[k] } else { costs[k] }
+  }
+}
+
+// `other` is the other end of the phase.
+simd fn nudge_boundary(
+  phase: Bounded,
+  edit row: Row,
+  other: Row,
+  floor: Row,
+  ceiling: Row,
+  sweep: Size,
+  edit rngs: Rngs,
+) {
+  claim stays_within(old row, row, floor, ceiling)
+  claim every k in 0..lanes {
+    rng = (old rngs).lane(k)
+    row[k] == boundary_moved(phase, (old row)[k], other[k], floor[k], ceiling[k], sweep, rng)
+      and rngs.lane(k) == rng.stepped().stepped()
+  }
+
+  share = boundary.share(phase, sweep)
+  step_bits = rngs.next()
+  chance_bits = rngs.next()
+  var proposed = [i32(0); lanes], lengths = [i32(0); lanes], new_lengths = [i32(0); lanes]
+  for k in 0..lanes {
+    proposed[k] = boundary.propose(row[k], other[k], floor[k], ceiling[k], share, step_bits[k])
+    lengths[k] = length_between(row[k], other[k])
+    new_lengths[k] = length_between(proposed[k], other[k])
+  }
+
+  rises = boundary.rises(phase, lengths, new_lengths)
+  for k in 0..lanes {
+    moves = metropolis.accepts(0.0, rises[k], chance_bits[k])
+      & (floor[k] <= proposed[k])
+      & (proposed[k] <= ceiling[k])
+    row[k] = if moves { proposed[k] } else { row[k] }
   }
 }
 
@@ -311,6 +348,21 @@ simd fn nudge_all(
 
     floor = floor_over(layer.below, work.tops)
     prove is_floor(strata, rows, at, floor)
+    if strata.boundary(at) is some(edge) {
+      (phase, other) = (strata.bounded[edge.phase], rows[edge.other][0])
+      nudge_boundary(
+        phase,
+        edit rows[at][0],
+        other,
+        floor,
+        work.ceilings[at],
+        sweep,
+        edit work.rngs,
+      )
+      work.tops[at] = later_of(floor, rows[at][0])
+      continue
+    }
+
     work.tops[at] = nudge_layer(
       targets[at],
       edit rows[at],

@@ -28,6 +28,14 @@ test "each lane is the chain that its seed gives alone" (first_seed: u32) {
   )
 }
 
+test "so it is with bounded phases" (first_seed: u32) {
+  expect_lanes_match_lone_chains(
+    site.parse(sites.any_bounded_file()).frame.strata,
+    Schedule { discard: 1, keep: 4, sweeps: 3 },
+    first_seed,
+  )
+}
+
 test "lanes and lone chains stay together on the example town" {
   strata = site.parse(town.utf8_lossy()).strata
   expect_lanes_match_lone_chains(strata, Schedule { discard: 5, keep: 20, sweeps: 10 }, 1_000_000)

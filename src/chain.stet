@@ -1,9 +1,10 @@
 // One Metropolis chain, run alone and written plainly. This defines what a seed's chain is.
+import ./boundary { length_between }
 import ./bounds
 import ./calendar { Year }
 import ./metropolis { Target }
 import ./model as formula { Model, are_targets_of, moved, sweeps_before, target_of }
-import ./strata { Dates, Strata }
+import ./strata { Bounded, Dates, Strata }
 import ./xoshiro { Rng }
 
 pub type Discard = Int where 0 <= it <= 1_000_000
@@ -61,6 +62,26 @@ fn nudge(target: Target, edit year: Year, floor: Year, ceiling: Year, sweep: Siz
 
   proposed = metropolis.propose(year, floor, ceiling, target.reach(sweep), rng.next())
   is_accepted = metropolis.accepts(target.cost(year), target.cost(proposed), rng.next())
+  if is_accepted and floor <= proposed <= ceiling { year = proposed }
+}
+
+// `other` is the other end of the phase.
+fn nudge_boundary(
+  phase: Bounded,
+  edit year: Year,
+  other: Year,
+  floor: Year,
+  ceiling: Year,
+  sweep: Size,
+  edit rng: Rng,
+) {
+  claim year == old year or floor <= year <= ceiling
+  claim year == formula.boundary_moved(phase, old year, other, floor, ceiling, sweep, old rng)
+  claim rng == (old rng).stepped().stepped()
+
+  proposed = boundary.propose(year, other, floor, ceiling, boundary.share(phase, sweep), rng.next())
+  rise = boundary.rise(phase, length_between(year, other), length_between(proposed, other))
+  is_accepted = metropolis.accepts(0.0, rise, rng.next())
   if is_accepted and floor <= proposed <= ceiling { year = proposed }
 }
 
@@ -124,7 +145,22 @@ fn nudge_all(
     invariant every layer, top in tops { top == model.top(sweep + 1, layer) }
 
     floor = bounds.next_floor(strata, tops)
-    nudge_layer(targets[at], edit dates[at], floor, ceiling, sweep, edit rng, proof_only(model), at)
+    if strata.boundary(at) is some(edge) {
+      (phase, other) = (strata.bounded[edge.phase], dates[edge.other][0])
+      nudge_boundary(phase, edit dates[at][0], other, floor, ceiling, sweep, edit rng)
+    } else {
+      nudge_layer(
+        targets[at],
+        edit dates[at],
+        floor,
+        ceiling,
+        sweep,
+        edit rng,
+        proof_only(model),
+        at,
+      )
+    }
+
     tops.push(bounds.top_of(dates[at], floor))
   }
 }

@@ -14,6 +14,13 @@ test "every set obeys every ordering, from the first sweep on" (seed: u64) {
   for dates in kept { sites.expect_in_order(strata, dates) }
 }
 
+test "so does every start and end" (seed: u64) {
+  strata = site.parse(sites.any_bounded_file()).frame.strata
+  for dates in kept_sets(strata, Schedule { discard: 0, keep: 20, sweeps: 1 }, seed) {
+    sites.expect_in_order(strata, dates)
+  }
+}
+
 test "a schedule only chooses which of a seed's sweeps are kept" {
   strata = site.parse(sites.tiny).strata
   all = kept_sets(strata, Schedule { discard: 0, keep: 18, sweeps: 1 }, 7)

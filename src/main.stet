@@ -57,8 +57,8 @@ fn run(options: Options) {
       print_report(dug, survey.run(dug, plan), plan)
     }
     :replay(file, seed) => {
-      strata = read_site(file).strata
-      io.with_stdout(add => replay.write(strata, schedule, seed, add))
+      dug = read_site(file)
+      io.with_stdout(add => replay.write(dug.frame, schedule, seed, add))
     }
   }
 }

@@ -28,6 +28,36 @@ test "a replay prints the same whole years every time, in order" with scenarios 
   })
 }
 
+// The phases are listed from the top down, and the roof is in neither.
+fn bounded_house() -> Text {
+  samples = ["floor", "pit"].flat_map(layer => {
+    List.filled_by(5, i => "sample {layer}{i} in {layer}: 2500 BCE +- 40\n")
+  })
+
+  "layer pit\nlayer floor over pit\nlayer roof over floor\nsample R in roof: 2450 BCE +- 40\n"
+    + "bounded phase Brick house: floor\nphase All: pit floor\nbounded phase Camp: pit\n"
+    + samples.join("")
+}
+
+test "a replay has each bounded phase's start and end, after the samples" with scenarios {
+  with_tool(() => {
+    lines = run_command(
+      "replay - 7 --discard 0 --keep 50 --sweeps 2",
+      input: bounded_house(),
+    ).stdout.lines()
+    expect lines.size == 51
+    expect lines[0]
+      == "pit0\tpit1\tpit2\tpit3\tpit4\tfloor0\tfloor1\tfloor2\tfloor3\tfloor4\tR"
+        + "\tstart of Brick house\tend of Brick house\tstart of Camp\tend of Camp"
+    for line in lines[1..] {
+      years = line.split('\t').filter_map(cell => cell.to_int())
+      expect years.size == 15 and years[14] <= years[11] and years[12] <= years[10]
+      expect years[..5].all(year => years[13] <= year <= years[14])
+      expect years[5..10].all(year => years[11] <= year <= years[12])
+    }
+  })
+}
+
 test "the report's range can be worked out by replaying the seeds that it names" with scenarios {
   with_tool(() => {
     schedule = "--discard 2 --keep 40 --sweeps 5"

@@ -7,7 +7,7 @@ import ./calendar { Year }
 import ./likelihood { Likelihood }
 
 // The longest step that a move may try. With 16 random bits, the product fits in a 32-bit lane.
-const max_reach = 65_535
+pub const max_reach = 65_535
 pub type Reach = i32 where 1 <= it <= max_reach
 
 // The cost of one bell curve.

@@ -1,9 +1,10 @@
 // What a seed's chain is, as a formula for each date after any number of sweeps. It's only for
 // proofs: the lone chain and both kinds of lanes are each proved to give these dates.
+import ./boundary { length_between }
 import ./calendar { Year, first_year, last_year }
 import ./chain { Schedule }
 import ./metropolis { Target }
-import ./strata { Strata }
+import ./strata { Bounded, Strata }
 import ./xoshiro { Rng }
 
 // A date's next year, from the generator's next two numbers.
@@ -20,6 +21,25 @@ pub spec fn moved(
   proposed =
     metropolis.propose(year, floor, ceiling, target.reaches[sweep.floor_mod(4)], rng.output())
   is_accepted = metropolis.accepts(target.cost(year), target.cost(proposed), rng.stepped().output())
+  if is_accepted and floor <= proposed <= ceiling { proposed } else { year }
+}
+
+// Likewise for a bounded phase's start or end, given the other.
+pub spec fn boundary_moved(
+  phase: Bounded,
+  year: Year,
+  other: Year,
+  floor: Year,
+  ceiling: Year,
+  sweep: Size,
+  rng: Rng,
+) -> Year {
+  opaque
+
+  proposed =
+    boundary.propose(year, other, floor, ceiling, boundary.share(phase, sweep), rng.output())
+  rise = boundary.rise(phase, length_between(year, other), length_between(proposed, other))
+  is_accepted = metropolis.accepts(0.0, rise, rng.stepped().output())
   if is_accepted and floor <= proposed <= ceiling { proposed } else { year }
 }
 
@@ -55,14 +75,15 @@ pub spec fn Model.year(self, sweeps: Int, at: Int, i: Int) -> Year {
   decreases (sweeps, 0, at, 1, 0)
 
   if sweeps == 0 { return chain.start(@strata, @seed).dates[at][i] }
-  moved(
-    target_of(@strata, at, i),
-    @year(sweeps - 1, at, i),
-    @floor_of_first(sweeps, at, @strata.layers[at].below.size),
-    @ceiling_from(sweeps - 1, at, at + 1),
-    sweeps - 1,
-    @rng(sweeps - 1, @strata.first_sample(at) + i),
-  )
+  year = @year(sweeps - 1, at, i)
+  floor = @floor_of_first(sweeps, at, @strata.layers[at].below.size)
+  ceiling = @ceiling_from(sweeps - 1, at, at + 1)
+  rng = @rng(sweeps - 1, @strata.first_sample(at) + i)
+  edge = @strata.boundary(at)
+    else return moved(target_of(@strata, at, i), year, floor, ceiling, sweeps - 1, rng)
+
+  other = @year(if edge.other < at { sweeps } else { sweeps - 1 }, edge.other, 0)
+  boundary_moved(@strata.bounded[edge.phase], year, other, floor, ceiling, sweeps - 1, rng)
 }
 
 // The latest date in or beneath the first `count` of the layers that this one was laid over.

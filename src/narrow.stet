@@ -24,9 +24,12 @@ pub spec fn Course.follows(self, strata: Strata) -> Bool {
   @route.follows(strata) and @has_targets_of(strata)
 }
 
-// It's none if the curves are too wide or too far apart for marks.
+// It's none if the curves are too wide or too far apart for marks, or there's a bounded phase,
+// whose start and end have no curves to keep them near.
 pub fn Course.of(strata: Strata) -> Course? {
   claim if result is some(course) { course.follows(strata) }
+
+  if not strata.bounded.is_empty() { return none }
 
   var first: Year = calendar.last_year, last: Year = calendar.first_year
   for layer in strata.layers {

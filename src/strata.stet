@@ -141,6 +141,19 @@ pub fn Strata.in_order(layers: [Layer], order: sorting.Order, bounded: List<Boun
   Strata { layers: sorted, bounded }
 }
 
+// A layer that's a bounded phase's start or end. `other` is the position of the phase's other one.
+pub data Boundary { phase: Size, other: Size }
+
+pub inline fn Strata.boundary(self, at: Size) -> Boundary? {
+  require at < @layers.size
+
+  match @layers[at].role {
+    :start(phase) => Boundary { phase, other: @bounded[phase].end }
+    :end(phase) => Boundary { phase, other: @bounded[phase].start }
+    :free | :inside(_) => none
+  }
+}
+
 pub fn Strata.sample_count(self) -> Int { @layers.sum(layer => layer.samples.size) }
 
 // Samples are numbered through the whole site, from the bottom layer up. This is the number of a
