@@ -34,7 +34,14 @@ pub spec fn SampleFinding.is_judged(self) -> Bool {
 // The thing that a phase's chains disagree about most.
 pub data Dispute { about: Text, disagreement: Disagreement }
 
-pub data PhaseFinding { name: Text, start: Interval, end: Interval, dispute: Dispute? }
+// Only a bounded phase has a length.
+pub data PhaseFinding {
+  name: Text,
+  start: Interval,
+  end: Interval,
+  length: Interval? = none,
+  dispute: Dispute?,
+}
 
 pub fn PhaseFinding.is_settled(self) -> Bool { @dispute is none }
 
@@ -59,11 +66,14 @@ pub fn Findings.is_settled(self) -> Bool {
 
 pub spec fn is_agreed(tally: Tally) -> Bool { tally.disagreement() is none }
 
-// Whether the chains agree about a phase's start, its end, and each of its samples.
+// Whether the chains agree about a phase's start, its end, each of its samples, and its length if
+// it's bounded.
 pub spec fn is_phase_agreed(site: Site, survey: Survey, phase: Int) -> Bool {
   0 <= phase < min(site.phases.size, min(survey.starts.size, survey.ends.size))
     and is_agreed(survey.starts[phase])
     and is_agreed(survey.ends[phase])
+    and (not site.phases[phase].is_bounded
+      or phase < survey.lengths.size and is_agreed(survey.lengths[phase]))
     and every at in site.phases[phase].layers { is_layer_agreed(site, survey, at) }
 }
 
@@ -74,9 +84,14 @@ spec fn is_layer_agreed(site: Site, survey: Survey, at: Int) -> Bool {
 }
 
 pub fn Findings.of(site: Site, survey: Survey) -> Findings {
-  // A phase is settled just when its chains agree about its start, its end and all of its samples.
+  // A phase is settled just when its chains agree about its start, its end, all of its samples, and
+  // its length if it's bounded.
   claim result.phases.size == site.phases.size and every at, phase in result.phases {
     phase.name == site.phases[at].name and phase.is_settled() == is_phase_agreed(site, survey, at)
+  }
+
+  claim every at, phase in result.phases {
+    (phase.length is not none) == site.phases[at].is_bounded
   }
 
   // A sample is settled just when they agree about it, and a gap needs both of its phases too.
@@ -101,6 +116,7 @@ pub fn Findings.of(site: Site, survey: Survey) -> Findings {
       name: phase.name,
       start: survey.starts[at].histogram.range(),
       end: survey.ends[at].histogram.range(),
+      length: if phase.is_bounded { survey.lengths[at].histogram.range() } else { none },
       dispute: worst_dispute(site, survey, firsts, at),
     })
   }
@@ -145,6 +161,10 @@ fn worst_dispute(site: Site, survey: Survey, firsts: [Size], phase: Size) -> Dis
     dispute_over("its start", survey.starts[phase]),
     dispute_over("its end", survey.ends[phase]),
   )
+  if site.phases[phase].is_bounded {
+    worst = worse_of(worst, dispute_over("its length", survey.lengths[phase]))
+  }
+
   spec are_ends_agreed = worst is none
   layers = site.phases[phase].layers
   for count, at in layers {

@@ -170,9 +170,28 @@ fn findings_from(text: Str, samples: List<Tally>) -> Findings {
     firsts,
     starts: spans,
     ends: spans,
+    lengths: spans,
     gaps: [],
     precedences: [],
   })
+}
+
+test "a bounded phase is unsettled if its chains disagree about its length alone" {
+  (agreed, disputed) = (tally_of((_, set) => set % 6), tally_of((lane, set) => lane + set % 6))
+  samples = List.filled_by(5, i => "sample s{i} in a: 3 CE +- 2\n").join("")
+  dug = site.parse("layer a\n{samples}phase Plain: a\nbounded phase Camp: a")
+  found = Findings.of(dug, Survey {
+    samples: List.filled(5, agreed),
+    firsts: [0, 5],
+    starts: [agreed, agreed],
+    ends: [agreed, agreed],
+    lengths: [Tally(), disputed],
+    gaps: [agreed],
+    precedences: [Precedence {}],
+  })
+
+  expect found.phases.map(phase => phase.dispute?.about else "") == ["", "its length"]
+  expect not found.gaps[0].is_settled and found.samples.all(sample => sample.is_settled)
 }
 
 type Difference = none_at_all | earlier | later | wider | wider_in_first_half | with_a_hole

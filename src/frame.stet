@@ -6,8 +6,12 @@ import ./stacks { beyond_all, outermost }
 import ./strata { Bounded, Height, Layer, Role, Sample, Strata }
 
 // The layers are numbered as in the site, and then each bounded phase's start and its end follow.
-// `places` says where each is in `strata`.
-pub type Frame { pub readonly strata: Strata, pub readonly places: List<Size> }
+// `places` says where each is in `strata`, and `numbers` says the same of their dates.
+pub type Frame {
+  pub readonly strata: Strata,
+  pub readonly places: List<Size>,
+  pub readonly numbers: List<Size>,
+}
 
 fn start_of(strata: Strata, phase: Size) -> Int { strata.layers.size + 2 * phase }
 
@@ -89,5 +93,16 @@ pub fn Frame.of(strata: Strata, bounded: [Phase]) -> Frame {
     heights: heights_in(strata, bounded[number]),
   })
 
-  Frame { strata: Strata.in_order(layers, order, phases), places: order.positions }
+  sorted = Strata.in_order(layers, order, phases)
+  Frame { strata: sorted, places: order.positions, numbers: numbers_in(sorted, order.positions) }
+}
+
+fn numbers_in(strata: Strata, places: [Size]) -> List<Size> {
+  firsts = strata.first_samples()
+  var numbers = List<Size>()
+  for at in places {
+    for number in firsts[at]..firsts[at + 1] { numbers.push(number) }
+  }
+
+  numbers
 }

@@ -135,6 +135,46 @@ test "circular orderings are refused with the loop spelled out" with scenarios {
   })
 }
 
+fn expect_refusal(command: Str, file: Str, message: Str) {
+  expect run_command(command, input: file)
+    == CommandResult { exit_code: 1, stderr: "strata: {message}\n" }
+}
+
+test "a bounded phase is refused if it's small or shares a layer, but a loop comes first"
+    with scenarios {
+  small = """
+    layer pit
+    layer floor over pit
+    sample P1 in pit: 2500 BCE +- 30
+    sample P2 in pit: 2490 BCE +- 30
+    sample P3 in pit: 2480 BCE +- 30
+    sample F1 in floor: 2400 BCE +- 30
+    bounded phase First camp: pit floor pit
+    """
+  sharing = "layer pit\nlayer ash over pit\nlayer floor over ash\n"
+    + List.filled_by(5, i => "sample P{i + 1} in pit: {2500 - 10 * i} BCE +- 30\n").join("")
+    + List.filled_by(5, i => "sample F{i + 1} in floor: {2400 - 10 * i} BCE +- 30\n").join("")
+    + "bounded phase Camp: pit ash\nbounded phase House: ash floor\n"
+  circular = """
+    bounded phase Camp: pit
+    layer pit over floor
+    layer ash over pit
+    layer floor over ash
+    sample P1 in pit: 2500 BCE +- 30
+    sample P2 in pit: 2490 BCE +- 30
+    """
+  with_tool(() => {
+    command = each("date -", "replay - 1000000")
+    expect_refusal(command, small, "line 7: bounded phase First camp needs at least 5 samples")
+    expect_refusal(command, sharing, "line 15: layer ash is already in bounded phase Camp")
+    expect_refusal(
+      command,
+      circular,
+      "the orderings are circular: pit over floor over ash over pit",
+    )
+  })
+}
+
 test "a file that can't be used is reported" with scenarios {
   with_tool(() => {
     write_file("latin-1", [u8(0xb1)])

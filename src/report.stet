@@ -13,6 +13,8 @@ pub fn text(found: Findings, plan: Plan) -> Text {
   // It has each table, with the marks that the functions below put in them.
   claim found.phases.size == 0
     or result.contains(unicode.format_table(phase_rows(found.phases), []))
+  claim found.phases.all(phase => phase.length is none)
+    or result.contains(unicode.format_table(length_rows(found.phases), []))
   claim found.gaps.size == 0 or result.contains(unicode.format_table(gap_rows(found.gaps), []))
   claim result.contains(unicode.format_table(sample_rows(found.samples), []))
 
@@ -25,6 +27,10 @@ pub fn text(found: Findings, plan: Plan) -> Text {
   var report = heading(plan)
   if not found.phases.is_empty() {
     add_section(edit report, unicode.format_table(phase_rows(found.phases), []))
+  }
+
+  if found.phases.any(phase => phase.length is not none) {
+    add_section(edit report, unicode.format_table(length_rows(found.phases), []))
   }
 
   if not found.gaps.is_empty() {
@@ -67,6 +73,20 @@ fn phase_rows(phases: [PhaseFinding]) -> List<List<Text>> {
   under_titles(["Phase", "Start", "End"], phases.map(phase => {
     [phase.name, phase.start.years_text(), phase.end.years_text(), mark(phase.is_settled())]
   }))
+}
+
+fn length_rows(phases: [PhaseFinding]) -> List<List<Text>> {
+  spec bounded = phases.filter(phase => phase.length is not none)
+  claim result.size == bounded.size + 1
+  claim every at, phase in bounded { is_marked(result[at + 1], phase.name, phase.is_settled()) }
+
+  var rows: List<List<Text>> = [["Bounded phase", "Lasted"]]
+  for phase in phases {
+    length = phase.length else continue
+    rows.push([phase.name, "{length.low}-{length.high} years", mark(phase.is_settled())])
+  }
+
+  rows
 }
 
 fn under_titles(titles: List<Text>, take rows: List<List<Text>>) -> List<List<Text>> {

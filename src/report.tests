@@ -108,6 +108,36 @@ test "each finding has its place in the report" {
     """
 }
 
+test "bounded phases have a table of their own, and an unsettled one is marked in both" {
+  disagreement = Disagreement { aspect: :mean, r_hat: 1.5, lowest_seed: 3, highest_seed: 1 }
+  camp = PhaseFinding { name: "Camp", start: decade(10), end: decade(30), dispute: none }
+  phases = [
+    PhaseFinding {
+      ..camp,
+      name: "Kiln",
+      length: decade(1200),
+      dispute: Dispute { about: "its length", disagreement },
+    },
+    camp,
+    PhaseFinding { ..camp, name: "Yard", length: Interval { low: 0, high: 1 } },
+  ]
+
+  plan = Plan { seed: 2, chains: 5, schedule: Schedule { discard: 1, keep: 4, sweeps: 3 } }
+  lines = text(Findings { phases, gaps: [], samples: [] }, plan).lines().map(line => "{line}")
+  expect lines[2..10].join("\n") == """
+    Phase  Start     End
+    Kiln   10-20 CE  30-40 CE  UNSETTLED
+    Camp   10-20 CE  30-40 CE
+    Yard   10-20 CE  30-40 CE
+
+    Bounded phase  Lasted
+    Kiln           1200-1210 years  UNSETTLED
+    Yard           0-1 years
+    """
+  expect lines.last()
+    == "  Kiln: the chains disagree about its length (R-hat 1.50), most of all 3 and 1"
+}
+
 // The proof stops where the rows go to the library, so this follows the mark on to the phase's
 // line.
 test "the mark ends the line of each unsettled phase, whatever its name" (

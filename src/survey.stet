@@ -3,6 +3,7 @@ import parallel
 import ./batch { lanes }
 import ./calendar { first_year, last_year }
 import ./chain { Schedule }
+import ./frame { Frame }
 import ./narrow { Course, Kept }
 import ./site { Phase, Site }
 import ./strata { Strata }
@@ -35,13 +36,15 @@ fn Precedence.merge(edit self, other: Precedence) {
 // Whether each phase came first in more than 2.5% of the sets.
 pub fn Precedence.is_either_way_round(self) -> Bool { 40 * min(@a_first, @b_first) > @sets }
 
-// `starts` and `ends` go by phase. `gaps[i]` and `precedences[i]` are between phases i and i + 1.
+// `starts`, `ends` and `lengths` go by phase, and a length is left empty unless its phase is
+// bounded. `gaps[i]` and `precedences[i]` are between phases i and i + 1.
 pub data Survey {
   samples: List<Tally>,
   // The position in `samples` of each layer's first sample, and then their count.
   firsts: List<Size>,
   starts: List<Tally>,
   ends: List<Tally>,
+  lengths: List<Tally>,
   gaps: List<Tally>,
   precedences: List<Precedence>,
 }
@@ -55,15 +58,17 @@ fn Survey.new(site: Site) -> Survey {
     firsts: site.strata.first_samples(),
     starts: site.phases.map(_ => Tally()),
     ends: site.phases.map(_ => Tally()),
+    lengths: site.phases.map(_ => Tally()),
     gaps: List.filled(gap_count, Tally()),
     precedences: List.filled(gap_count, Precedence {}),
   }
 }
 
-// A phase's earliest and latest date in each chain.
+// A phase's start and end in each chain.
 data Span { start: batch.Row, end: batch.Row }
 
-inline fn Survey.span_of(self, phase: Phase, kept: Kept) -> Span {
+// An ordinary phase runs from its earliest date to its latest.
+inline fn Survey.span_of(self, frame: Frame, phase: Phase, kept: Kept) -> Span {
   claim every at in phase.layers {
     every sample in @firsts[at]..@firsts[at + 1] { result.has(kept, sample) }
   }
@@ -71,12 +76,18 @@ inline fn Survey.span_of(self, phase: Phase, kept: Kept) -> Span {
   var start: batch.Row = [last_year; lanes], end: batch.Row = [first_year; lanes]
   for at in phase.layers {
     for sample in @firsts[at]..@firsts[at + 1] {
-      row = kept.row(sample)
+      row = kept.row(frame.numbers[sample])
       (start, end) = (batch.earlier_of(start, row), batch.later_of(end, row))
     }
   }
 
   Span { start, end }
+}
+
+// That of the bounded phase that has this number among them.
+inline fn Survey.own_span(self, frame: Frame, number: Size, kept: Kept) -> Span {
+  first = @samples.size + 2 * number
+  Span { start: kept.row(frame.numbers[first]), end: kept.row(frame.numbers[first + 1]) }
 }
 
 // It doesn't matter which phase came first. If they overlap, this is minus the overlap's length.
@@ -99,7 +110,9 @@ inline fn count_earlier(years: batch.Row, others: batch.Row, chains: Size) -> In
   count
 }
 
-fn Survey.tally_count(self) -> Size { @samples.size + @starts.size + @ends.size + @gaps.size }
+fn Survey.tally_count(self, site: Site) -> Size {
+  @samples.size + @starts.size + @ends.size + site.frame.strata.bounded.size + @gaps.size
+}
 
 // The sweeps since the last set have pushed the histograms out of the cache, so each is fetched
 // this many samples ahead.
@@ -112,11 +125,11 @@ simd fn Survey.add(edit self, edit sums: [Sums], site: Site, group: Group, kept:
 
   for sample in 0..@samples.size {
     if @samples.get(sample + lookahead) is some(ahead) { ahead.histogram.prefetch() }
-    row = kept.row(sample)
+    row = kept.row(site.frame.numbers[sample])
     @samples[sample].add(edit sums[sample], group, lane => row[lane])
   }
 
-  var previous: Span? = none, next = @samples.size
+  var previous: Span? = none, next = @samples.size, bounded_count = 0
   for at, phase in site.phases {
     invariant if was_fitting {
       @fits(site)
@@ -127,10 +140,20 @@ simd fn Survey.add(edit self, edit sums: [Sums], site: Site, group: Group, kept:
         }
     }
 
-    span = @span_of(phase, kept)
+    span = if phase.is_bounded {
+      @own_span(site.frame, bounded_count, kept)
+    } else {
+      @span_of(site.frame, phase, kept)
+    }
+
     @starts[at].add(edit sums[next], group, lane => span.start[lane])
     @ends[at].add(edit sums[next + 1], group, lane => span.end[lane])
     next += 2
+    if phase.is_bounded {
+      @lengths[at].add(edit sums[next], group, lane => span.end[lane] - span.start[lane])
+      (next, bounded_count) = (next + 1, bounded_count + 1)
+    }
+
     if previous is some(before) {
       @gaps[at - 1].add(edit sums[next], group, lane => gap_between(before, span, lane))
       proof if was_fitting {
@@ -147,7 +170,7 @@ simd fn Survey.add(edit self, edit sums: [Sums], site: Site, group: Group, kept:
 }
 
 fn Survey.add_batch(edit self, site: Site, course: Course?, plan: Plan, first_chain: Size) {
-  proved require if course is some(known) { known.follows(site.strata) }
+  proved require if course is some(known) { known.follows(site.frame.strata) }
 
   // No gap becomes either way round if a sample of one phase lies beneath a sample of the other.
   claim if (old self).fits(site) { @fits(site) }
@@ -158,8 +181,8 @@ fn Survey.add_batch(edit self, site: Site, course: Course?, plan: Plan, first_ch
     half_length: plan.schedule.keep / 2,
   }
 
-  var sums = List.filled(@tally_count(), Sums())
-  narrow.run(site.strata, course, plan.schedule, group.first_seed, kept => {
+  var sums = List.filled(@tally_count(site), Sums())
+  narrow.run(site.frame.strata, course, plan.schedule, group.first_seed, kept => {
     invariant if (old self).fits(site) { @fits(site) }
 
     @add(edit sums, site, group, kept)
@@ -174,6 +197,7 @@ fn Survey.merge(edit self, other: Survey) {
   merge_each(edit @samples, other.samples)
   merge_each(edit @starts, other.starts)
   merge_each(edit @ends, other.ends)
+  merge_each(edit @lengths, other.lengths)
   merge_each(edit @gaps, other.gaps)
   for at, edit precedence in @precedences { precedence.merge(other.precedences[at]) }
 }
@@ -182,7 +206,7 @@ fn Survey.merge(edit self, other: Survey) {
 const max_jobs = 16
 
 pub fn run(site: Site, plan: Plan) -> Survey {
-  course = Course.of(site.strata)
+  course = Course.of(site.frame.strata)
   parallel.fold(
     plan.chains.ceil_div(lanes),
     max_jobs,

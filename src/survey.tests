@@ -1,5 +1,6 @@
 import ./convergence { Convergence, Halves }
 import ./histogram { Histogram }
+import ./replay
 import ./sites
 
 // Calls `check` with each tally for the tiny site, and its position in `measures`.
@@ -63,6 +64,64 @@ test "dates, phases and gaps have the chances that weighing every set of dates g
       expect (share_of(tally.histogram, value) - chance).abs() < 0.008
     }
   })
+}
+
+// For each set that the plan's chains print when they're replayed, the year under each heading.
+fn replayed_sets(dug: Site, plan: Plan) -> List<Map<Text, Int>> {
+  var sets = List<Map<Text, Int>>()
+  for number in 0..plan.chains {
+    var printed = List<u8>()
+    replay.write(dug.frame, plan.schedule, plan.seed_of(number), line => printed.extend(line))
+    rows = printed.utf8_lossy().lines().map(line => line.split('\t').map(cell => "{cell}"))
+    for row in rows[1..] {
+      years =
+        row.filter_map(cell => cell.to_int()).map(year => if year < 0 { year + 1 } else { year })
+      sets.push(Map.of_pairs(List.filled_by(years.size, at => (rows[0][at], years[at]))))
+    }
+  }
+
+  sets
+}
+
+fn span_in(set: Map<Text, Int>, dug: Site, phase: Phase) -> (Int, Int) {
+  if phase.is_bounded {
+    return (set["start of {phase.name}"], set["end of {phase.name}"])
+  }
+
+  samples = phase.layers.flat_map(at => dug.strata.layers[at].samples)
+  years = samples.map(sample => set[sample.name]).sorted()
+  (years[0], years[years.size - 1])
+}
+
+fn expect_tally(tally: Tally, values: [Int]) {
+  for value in Set.of(values) {
+    expect share_of(tally.histogram, value)
+      == F64(values.count(seen => seen == value)) / F64(values.size)
+  }
+}
+
+test "a site with bounded phases is tallied as its replays print it" (seed: u32) {
+  dug = site.parse(sites.any_bounded_file())
+  plan = Plan { seed, chains: 3, schedule: Schedule { discard: 1, keep: 4, sweeps: 2 } }
+  (surveyed, sets) = (run(dug, plan), replayed_sets(dug, plan))
+  for at, sample in dug.strata.layers.flat_map(layer => layer.samples) {
+    expect_tally(surveyed.samples[at], sets.map(set => set[sample.name]))
+  }
+
+  for at, phase in dug.phases {
+    spans = sets.map(set => span_in(set, dug, phase))
+    expect_tally(surveyed.starts[at], spans.map(own => own.0))
+    expect_tally(surveyed.ends[at], spans.map(own => own.1))
+    if phase.is_bounded {
+      expect_tally(surveyed.lengths[at], spans.map(own => own.1 - own.0))
+    }
+
+    if at == 0 { continue }
+    expect_tally(surveyed.gaps[at - 1], sets.map(set => {
+      (a, b) = (span_in(set, dug, dug.phases[at - 1]), span_in(set, dug, phase))
+      max(a.0, b.0) - min(a.1, b.1)
+    }))
+  }
 }
 
 fn span(start: calendar.Year, end: calendar.Year) -> Span {
