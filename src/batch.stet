@@ -3,15 +3,17 @@
 //
 // Every lane moves the same sample at the same time, with its own dates and random numbers, so
 // nothing is gathered or shuffled. Each lane gives exactly what chain.stet gives for its seed.
+import cpu/simd512
 import ./boundary { length_between }
 import ./calendar { Year, first_year, last_year }
 import ./chain { Schedule, Targets }
 import ./metropolis { Target }
 import ./model { Models, are_targets_of, boundary_moved, moved, sweeps_before, target_of }
 import ./strata { Bounded, Dates, Strata }
+import ./stretch { Stretch, Turn }
 import ./xoshiro { Rng }
 
-part proofs/batch
+part batch_stretch, proofs/batch
 
 // A row is two AVX-512 vectors or four AVX2 ones. A move is one long run of dependent
 // instructions, so a single vector would leave the processor waiting.
@@ -312,7 +314,13 @@ inline fn find_ceilings(
 }
 
 // What a batch needs besides its dates. Only `costs` and `rngs` carry over from sweep to sweep.
-type Workspace { costs: List<List<Costs>>, rngs: Rngs, ceilings: List<Row>, tops: List<Row> }
+type Workspace {
+  costs: List<List<Costs>>,
+  rngs: Rngs,
+  ceilings: List<Row>,
+  tops: List<Row>,
+  trial: Trial,
+}
 
 simd fn nudge_all(
   strata: Strata,
@@ -375,6 +383,8 @@ simd fn nudge_all(
       at,
     )
   }
+
+  if not strata.bounded.is_empty() { try_stretch(strata, targets, edit rows, sweep, edit work) }
 }
 
 fn starting_rows(strata: Strata, first_seed: u64, edit rngs: Rngs) -> Rows {
@@ -431,7 +441,7 @@ fn Workspace.new(targets: Targets, rows: Rows, rngs: Rngs) -> Workspace {
 
   costs = List.filled_by(rows.size, at => starting_costs(targets[at], rows[at]))
   blank = List<Row>.filled(rows.size, [0; lanes])
-  Workspace { costs, rngs, ceilings: blank, tops: blank }
+  Workspace { costs, rngs, ceilings: blank, tops: blank, trial: Trial { rows, tops: blank } }
 }
 
 // A set of dates that the chains have kept. They're numbered from 0.

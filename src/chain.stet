@@ -5,6 +5,7 @@ import ./calendar { Year }
 import ./metropolis { Target }
 import ./model as formula { Model, are_targets_of, moved, sweeps_before, target_of }
 import ./strata { Bounded, Dates, Strata }
+import ./stretch { Turn }
 import ./xoshiro { Rng }
 
 pub type Discard = Int where 0 <= it <= 1_000_000
@@ -113,6 +114,47 @@ fn nudge_layer(
   }
 }
 
+// Tries to stretch the bounded phase whose turn it is. `tops` has those of the dates as they are.
+fn try_stretch(
+  strata: Strata,
+  targets: Targets,
+  edit dates: Dates,
+  tops: [Year],
+  sweep: Size,
+  edit rng: Rng,
+) {
+  turn = Turn.after(strata, sweep)
+  phase = strata.bounded[turn.phase]
+  (start, end) = (dates[phase.start][0], dates[phase.end][0])
+  step_bits = rng.next()
+  move = turn.propose(start, end, step_bits, rng.next())
+
+  var tried = copy dates, new_tops = List<Year>(), fits = true, sample: u32 = 0
+  tried[phase.start][0] = move.new_start
+  tried[phase.end][0] = move.new_end
+  var rise = boundary.rise(phase, end - start, move.new_end - move.new_start)
+  for at, layer in strata.layers {
+    new_floor = bounds.next_floor(strata, new_tops)
+    if layer.role == :inside(turn.phase) {
+      floor = bounds.next_floor(strata, tops[..at])
+      for i, year in dates[at] {
+        new_year = move.carry(year, new_floor, sample)
+        target = targets[at][i]
+        rise += target.cost(new_year)
+          - target.cost(year)
+          + move.toll(year, floor, new_year, new_floor)
+        tried[at][i] = new_year
+        sample += 1
+      }
+    }
+
+    fits = fits and tried[at].all(year => new_floor <= year)
+    new_tops.push(bounds.top_of(tried[at], new_floor))
+  }
+
+  if stretch.accepts(rise, rng.next()) and fits { dates = tried }
+}
+
 // Goes from the bottom up, so the dates that set a layer's ceiling haven't moved when its turn
 // comes.
 fn nudge_all(
@@ -162,6 +204,10 @@ fn nudge_all(
     }
 
     tops.push(bounds.top_of(dates[at], floor))
+  }
+
+  if not strata.bounded.is_empty() {
+    try_stretch(strata, targets, edit dates, tops, sweep, edit rng)
   }
 }
 

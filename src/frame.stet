@@ -4,6 +4,7 @@ import ./site { Phase }
 import ./sorting
 import ./stacks { beyond_all, outermost }
 import ./strata { Bounded, Height, Layer, Role, Sample, Strata }
+import ./stretch { Reaches }
 
 // The layers are numbered as in the site, and then each bounded phase's start and its end follow.
 // `places` says where each is in `strata`, and `numbers` says the same of their dates.
@@ -46,6 +47,10 @@ fn links_among(strata: Strata, bounded: [Phase]) -> List<Link> {
   links
 }
 
+fn samples_in(strata: Strata, phase: Phase) -> List<Sample> {
+  Set.of(phase.layers).keys().flat_map(at => strata.layers[at].samples)
+}
+
 fn heights_in(strata: Strata, phase: Phase) -> List<Height> {
   dated = Set.of(phase.layers).keys().filter(at => not strata.layers[at].samples.is_empty())
   var counts = Map<Size, Int>()
@@ -67,7 +72,7 @@ fn layers_with_boundaries(strata: Strata, bounded: [Phase]) -> List<Layer> {
   var layers = copy strata.layers
   for number, phase in bounded {
     for at in phase.layers { layers[at].role = :inside(number) }
-    samples = Set.of(phase.layers).keys().flat_map(at => strata.layers[at].samples)
+    samples = samples_in(strata, phase)
     earliest = samples.min_by(sample => sample.likelihood.extent().1)
     latest = samples.max_by(sample => sample.likelihood.extent().0)
     layers.push(boundary("start of {phase.name}", :start(number), earliest))
@@ -91,6 +96,7 @@ pub fn Frame.of(strata: Strata, bounded: [Phase]) -> Frame {
     start: order.positions[start_of(strata, number)],
     end: order.positions[end_of(strata, number)],
     heights: heights_in(strata, bounded[number]),
+    reaches: Reaches.of(samples_in(strata, bounded[number]).map(sample => sample.likelihood)),
   })
 
   sorted = Strata.in_order(layers, order, phases)

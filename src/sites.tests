@@ -120,3 +120,56 @@ pub fn exact_chances(measure: fn(Int, Int, Int) -> Int) -> Map<Int, F64> {
 
   Map.of_pairs(chances.map((value, weight) => (value, weight / total)))
 }
+
+// A bounded phase of two stacked layers, with this many samples each, and a pit that's beside them.
+// The ground is beneath all of it, and the grave is over only its lower layer.
+pub fn camp(count: Int) -> Text {
+  var text = """
+    layer ground
+    layer low over ground
+    layer fill over low
+    layer high over fill
+    layer pit over ground
+    layer grave over low
+    sample g in ground: 15 CE +- 3
+    sample v in grave: 21 CE +- 3
+    sample p in pit: 19 CE +- 4
+    bounded phase Camp: low high pit
+    """
+  for i in 0..count {
+    text.add("\nsample l{i} in low: 20 CE +- 5\nsample h{i} in high: 21 CE +- 4")
+  }
+
+  text
+}
+
+fn bell_area(first: Int, last: Int, center: Int, deviation: Int) -> F64 {
+  var area = 0.0
+  for year in first..=last { area += bell_height(year, center, deviation) }
+  area
+}
+
+// The exact chance of each value that `measure` can have, given the start and the end of `camp`.
+pub fn exact_camp_chances(count: Int, measure: fn(Int, Int) -> Int) -> Map<Int, F64> {
+  var chances = Map<Int, F64>(), total = 0.0
+  for start in -5..45 {
+    for end in start..120 {
+      // This adds up the ways in which `latest` is the year of the lower layer's latest sample.
+      var stacked = 0.0
+      for latest in start..=min(end, 45) {
+        low = bell_area(start, latest, 20, 5).powi(count)
+          - bell_area(start, latest - 1, 20, 5).powi(count)
+        stacked += low * bell_area(latest, min(end, 45), 21, 4).powi(count)
+          * bell_area(latest, 45, 21, 3)
+      }
+
+      length = F64(end - start)
+      weight = bell_area(-5, start, 15, 3) * stacked / (length + 2.0).powi(2 * count)
+        * bell_area(start, min(end, 45), 19, 4) / (length + 1.0)
+      chances.get_or_insert(measure(start, end), 0.0) += weight
+      total += weight
+    }
+  }
+
+  Map.of_pairs(chances.map((value, weight) => (value, weight / total)))
+}

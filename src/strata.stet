@@ -2,6 +2,7 @@
 import ./calendar { Year }
 import ./likelihood { Likelihood }
 import ./sorting
+import ./stretch { Reaches }
 
 pub data Sample { name: Text, likelihood: Likelihood }
 
@@ -14,8 +15,9 @@ pub data Layer { name: Text, below: List<Int> = [], samples: List<Sample> = [], 
 // How many of a bounded phase's samples are in layers whose tallest stack has this size.
 pub data Height { size: Size, samples: Int }
 
-// A bounded phase. Its start and its end are the layers at these positions.
-pub data Bounded { start: Size, end: Size, heights: List<Height> }
+// A bounded phase. Its start and its end are the layers at these positions, and `reaches` has the
+// longest steps that they may take together.
+pub data Bounded { start: Size, end: Size, heights: List<Height>, reaches: Reaches }
 
 // Only a frame's strata have bounded phases.
 pub type Strata { pub readonly layers: List<Layer>, pub readonly bounded: List<Bounded> }

@@ -66,6 +66,24 @@ test "dates, phases and gaps have the chances that weighing every set of dates g
   })
 }
 
+// With 12 samples a layer, the phase is often squeezed into a few years, which only a stretch
+// leaves. It takes about 70 sweeps for the sets to be independent.
+test "a bounded phase's start, end and length have the chances that its weights give" {
+  set_time_limit(120s)
+  count = each(2, 12)
+  plan = Plan { seed: 1, chains: 64, schedule: Schedule { discard: 20, keep: 500, sweeps: 70 } }
+  surveyed = run(site.parse(sites.camp(count)), plan)
+  for at, tally in surveyed.starts + surveyed.ends + surveyed.lengths {
+    expect tally.disagreement() is none
+    for value, chance in sites.exact_camp_chances(
+      count,
+      (start, end) => [start, end, end - start][at],
+    ) {
+      expect (share_of(tally.histogram, value) - chance).abs() < 0.008
+    }
+  }
+}
+
 // For each set that the plan's chains print when they're replayed, the year under each heading.
 fn replayed_sets(dug: Site, plan: Plan) -> List<Map<Text, Int>> {
   var sets = List<Map<Text, Int>>()

@@ -15,6 +15,10 @@ sample s4 in floor: 2600 BCE +- 70
 sample s5 in floor: 2300 BCE +- 300
 END
 
+range_of() {
+  cut -f "$1" kept | sort -n | awk 'NR == 35 { first = -$1 } NR == 1365 { print first "-" (-$1) }'
+}
+
 check_site() {
   "$PROGRAM" date site --seed 4 --chains 70 --keep 20 > report
   for seed in $(seq 4000000 4000069); do
@@ -25,8 +29,7 @@ check_site() {
   awk '$1 > $3 || $2 > $3 || $3 > $4 || $3 > $5 { print "out of order: " $0; exit 1 }' kept
 
   for column in 1 2 3 4 5; do
-    range=$(cut -f "$column" kept | sort -n |
-      awk 'NR == 35 { first = -$1 } NR == 1365 { print first "-" (-$1) }')
+    range=$(range_of "$column")
     reported=$(awk -v name="s$column" '$1 == name && $4 == "BCE" { print $5 }' report)
     if [ "$range" != "$reported" ]; then
       echo "s$column: the report says $reported, but the replays give $range"
@@ -40,3 +43,9 @@ check_site
 # This sample is too far from the rest for narrow lanes, so the wide ones get their turn.
 printf 'layer cave\nsample s6 in cave: 45000 BCE +- 900\n' >> site
 check_site
+
+# So do a bounded phase's start and end, which are a replay's last two columns.
+printf 'bounded phase House: pit drain floor\n' >> site
+check_site
+awk '$7 > $1 || $7 > $2 || $4 > $8 || $5 > $8 { print "not enclosed: " $0; exit 1 }' kept
+grep -Eq "^House +$(range_of 7) BCE +$(range_of 8) BCE" report
