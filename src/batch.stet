@@ -8,12 +8,14 @@ import ./boundary { length_between }
 import ./calendar { Year, first_year, last_year }
 import ./chain { Schedule, Targets }
 import ./metropolis { Target }
-import ./model { Models, are_targets_of, boundary_moved, moved, sweeps_before, target_of }
+import ./model {
+  Models, are_targets_of, boundary_moved, carried_rise, moved, sweeps_before, target_of,
+}
 import ./strata { Bounded, Dates, Strata }
 import ./stretch { Stretch, Turn }
 import ./xoshiro { Rng }
 
-part batch_stretch, proofs/batch
+part batch_stretch, proofs/batch, proofs/batch_stretch
 
 // A row is two AVX-512 vectors or four AVX2 ones. A move is one long run of dependent
 // instructions, so a single vector would leave the processor waiting.
@@ -173,6 +175,7 @@ simd fn nudge_boundary(
       and rngs.lane(k) == rng.stepped().stepped()
   }
 
+  simd512.enable()
   share = boundary.share(phase, sweep)
   step_bits = rngs.next()
   chance_bits = rngs.next()
@@ -206,6 +209,7 @@ inline fn nudge_layer(
 ) -> Row {
   spec first = models.strata.first_sample(at)
   proved require is_layer_given(models, sweep, at, rows) and rngs.are_at(models, sweep, first)
+  proved require models.strata.boundary(at) is none
   proved require every k in 0..lanes {
     floor[k] == models.lane(k).floor(sweep + 1, at)
       and ceiling[k] == models.lane(k).ceiling(sweep, at)
@@ -213,7 +217,7 @@ inline fn nudge_layer(
 
   proved require are_layer_costs(targets, rows, costs)
   proved require every i, target in targets { identical(target, target_of(models.strata, at, i)) }
-  claim is_layer_given(models, sweep + 1, at, rows)
+  claim is_layer_nudged(models, sweep + 1, at, rows)
     and rngs.are_at(models, sweep, first + rows.size)
   claim are_layer_costs(targets, rows, costs)
   claim every k in 0..lanes { result[k] == models.lane(k).top(sweep + 1, at) }
@@ -224,7 +228,11 @@ inline fn nudge_layer(
   for i in 0..rows.size {
     invariant rngs.are_at(models, sweep, first + i) and are_layer_costs(targets, rows, costs)
     invariant every j, row in rows {
-      is_given(models, if j < i { sweep + 1 } else { sweep }, at, j, row)
+      if j < i {
+        is_nudged(models, sweep + 1, at, j, row)
+      } else {
+        is_given(models, sweep, at, j, row)
+      }
     }
 
     invariant every k in 0..lanes { top[k] == models.lane(k).top_of_first(sweep + 1, at, i) }
@@ -234,6 +242,44 @@ inline fn nudge_layer(
   }
 
   top
+}
+
+// Like `nudge_layer`, for a start or an end.
+inline fn nudge_boundary_layer(
+  phase: Bounded,
+  edit rows: [Row],
+  other: Row,
+  floor: Row,
+  ceiling: Row,
+  sweep: Size,
+  edit rngs: Rngs,
+  models: ProofOnly<Models>,
+  at: Size,
+) -> Row {
+  spec first = models.strata.first_sample(at)
+  proved require is_layer_given(models, sweep, at, rows) and rngs.are_at(models, sweep, first)
+  proved require every k in 0..lanes {
+    floor[k] == models.lane(k).floor(sweep + 1, at)
+      and ceiling[k] == models.lane(k).ceiling(sweep, at)
+  }
+
+  proved require models.strata.boundary(at) is some(edge)
+    and identical(phase, models.strata.bounded[edge.phase])
+    and if edge.other < at {
+      is_nudged(models, sweep + 1, edge.other, 0, other)
+    } else {
+      is_given(models, sweep, edge.other, 0, other)
+    }
+
+  claim is_layer_nudged(models, sweep + 1, at, rows)
+    and rngs.are_at(models, sweep, first + rows.size)
+  claim every k in 0..lanes { result[k] == models.lane(k).top(sweep + 1, at) }
+  claim every i, row in rows { stays_within((old rows)[i], row, floor, ceiling) }
+  claim is_no_later(floor, result) and every row in rows { is_no_later(row, result) }
+
+  nudge_boundary(phase, edit rows[0], other, floor, ceiling, sweep, edit rngs)
+  prove rows.size == 1 and is_nudged(models, sweep + 1, at, 0, rows[0])
+  later_of(floor, rows[0])
 }
 
 inline fn earliest_of(rows: [Row], ceiling: Row) -> Row {
@@ -336,7 +382,8 @@ simd fn nudge_all(
   claim all_obey(strata, rows)
   proved require are_targets_of(strata, targets)
   proved require are_given(models, sweep, rows) and work.is_at(models, sweep, targets, rows)
-  claim are_given(models, sweep + 1, rows) and work.is_at(models, sweep + 1, targets, rows)
+  claim are_nudged(models, sweep + 1, rows, work.tops)
+    and work.is_after(models, sweep, targets, rows)
 
   find_ceilings(strata, rows, edit work.ceilings, first_seed, sweep)
   for at, layer in strata.layers {
@@ -344,7 +391,11 @@ simd fn nudge_all(
     invariant all_obey(strata, rows)
     invariant every done in 0..at { is_top(strata, rows, done, work.tops[done]) }
     invariant every other, layer_rows in rows {
-      is_layer_given(models, if other < at { sweep + 1 } else { sweep }, other, layer_rows)
+      if other < at {
+        is_layer_nudged(models, sweep + 1, other, layer_rows)
+      } else {
+        is_layer_given(models, sweep, other, layer_rows)
+      }
     }
 
     invariant every done in 0..at {
@@ -352,22 +403,23 @@ simd fn nudge_all(
     }
 
     invariant work.rngs.are_at(models, sweep, strata.first_sample(at))
-      and work.has_costs(targets, rows)
+      and are_all_costs(strata, targets, rows, work.costs)
 
     floor = floor_over(layer.below, work.tops)
     prove is_floor(strata, rows, at, floor)
     if strata.boundary(at) is some(edge) {
       (phase, other) = (strata.bounded[edge.phase], rows[edge.other][0])
-      nudge_boundary(
+      work.tops[at] = nudge_boundary_layer(
         phase,
-        edit rows[at][0],
+        edit rows[at],
         other,
         floor,
         work.ceilings[at],
         sweep,
         edit work.rngs,
+        proof_only(models),
+        at,
       )
-      work.tops[at] = later_of(floor, rows[at][0])
       continue
     }
 
@@ -383,8 +435,28 @@ simd fn nudge_all(
       at,
     )
   }
+}
 
-  if not strata.bounded.is_empty() { try_stretch(strata, targets, edit rows, sweep, edit work) }
+fn make_sweep(
+  strata: Strata,
+  targets: Targets,
+  edit rows: Rows,
+  sweep: Size,
+  edit work: Workspace,
+  first_seed: ProofOnly<u64>,
+) {
+  spec models = Models { strata, first_seed }
+  proved require all_obey(strata, rows)
+  claim all_obey(strata, rows)
+  proved require are_targets_of(strata, targets)
+  proved require are_given(models, sweep, rows) and work.is_at(models, sweep, targets, rows)
+  claim are_given(models, sweep + 1, rows) and work.is_at(models, sweep + 1, targets, rows)
+
+  nudge_all(strata, targets, edit rows, sweep, edit work, first_seed)
+  if strata.bounded.is_empty() { return }
+  spec (nudged, tops) = (rows, work.tops)
+  try_stretch(strata, targets, edit rows, sweep, edit work, first_seed)
+  proof stretches_keep_order(models, sweep + 1, nudged, tops, rows)
 }
 
 fn starting_rows(strata: Strata, first_seed: u64, edit rngs: Rngs) -> Rows {
@@ -437,7 +509,8 @@ fn starting_costs(targets: [Target], rows: [Row]) -> List<Costs> {
 fn Workspace.new(targets: Targets, rows: Rows, rngs: Rngs) -> Workspace {
   proved require targets.size == rows.size
     and every at, layer in rows { targets[at].size == layer.size }
-  claim result.has_costs(targets, rows) and result.rngs == rngs
+  claim result.costs.size == rows.size and result.rngs == rngs
+  claim every at, layer in rows { are_layer_costs(targets[at], layer, result.costs[at]) }
 
   costs = List.filled_by(rows.size, at => starting_costs(targets[at], rows[at]))
   blank = List<Row>.filled(rows.size, [0; lanes])
@@ -480,7 +553,7 @@ pub fn run(strata: Strata, schedule: Schedule, first_seed: u64, skip: Size, keep
     for sweep in set * schedule.sweeps..(set + 1) * schedule.sweeps {
       invariant are_given(models, sweep, rows) and work.is_at(models, sweep, targets, rows)
 
-      nudge_all(strata, targets, edit rows, sweep, edit work, proof_only(first_seed))
+      make_sweep(strata, targets, edit rows, sweep, edit work, proof_only(first_seed))
     }
 
     if set - schedule.discard < skip { continue }

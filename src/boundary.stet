@@ -33,7 +33,7 @@ pub fn rise(phase: Bounded, length: i32, new_length: i32) -> F32 {
 
 pub inline fn rises<n>(phase: Bounded, lengths: [i32; n], new_lengths: [i32; n]) -> [F32; n] {
   claim every k in 0..n {
-    identical(result[k], rise(phase, lengths[k], new_lengths[k]))
+    identical(result[k], rise_with(phase, phase.heights.size, lengths[k], new_lengths[k]))
   }
 
   var totals = [F32(0); n]
@@ -53,9 +53,7 @@ pub inline fn rises<n>(phase: Bounded, lengths: [i32; n], new_lengths: [i32; n])
 const spacings: [F32; 4] = [3.0, 8.0, 3.0, 40.0]
 
 // The longest step to try, as a share of the phase's length.
-pub fn share(phase: Bounded, sweep: Size) -> F32 {
-  spacings[sweep % 4] / F32(phase.heights.sum(height => height.samples))
-}
+pub fn share(phase: Bounded, sweep: Size) -> F32 { spacings[sweep % 4] / F32(phase.samples) }
 
 // `other` is the phase's other end. The steps go by the least length that the limits allow, which
 // doesn't depend on `year`, so each is as likely as the step back.

@@ -5,7 +5,7 @@ import ./calendar { Year }
 import ./metropolis { Target }
 import ./model as formula { Model, are_targets_of, moved, sweeps_before, target_of }
 import ./strata { Bounded, Dates, Strata }
-import ./stretch { Turn }
+import ./stretch { Stretch, Turn }
 import ./xoshiro { Rng }
 
 pub type Discard = Int where 0 <= it <= 1_000_000
@@ -97,66 +97,27 @@ fn nudge_layer(
   at: Size,
 ) {
   spec first = model.strata.first_sample(at)
-  proved require model.gives_layer(sweep, at, years) and rng == model.rng(sweep, first)
+  proved require model.gives_layer(sweep, at, years)
+    and model.strata.boundary(at) is none
+    and rng == model.rng(sweep, first)
   proved require floor == model.floor(sweep + 1, at) and ceiling == model.ceiling(sweep, at)
   proved require targets.size == years.size
     and every i, target in targets { identical(target, target_of(model.strata, at, i)) }
   claim every i, year in years { year == (old years)[i] or floor <= year <= ceiling }
-  claim model.gives_layer(sweep + 1, at, years) and rng == model.rng(sweep, first + years.size)
+  claim model.nudges_layer(sweep + 1, at, years) and rng == model.rng(sweep, first + years.size)
 
   for i in 0..years.size {
     invariant rng == model.rng(sweep, first + i)
     invariant every j, year in years {
-      year == model.year(if j < i { sweep + 1 } else { sweep }, at, j)
+      year == if j < i { model.nudged(sweep + 1, at, j) } else { model.year(sweep, at, j) }
     }
 
     nudge(targets[i], edit years[i], floor, ceiling, sweep, edit rng)
   }
 }
 
-// Tries to stretch the bounded phase whose turn it is. `tops` has those of the dates as they are.
-fn try_stretch(
-  strata: Strata,
-  targets: Targets,
-  edit dates: Dates,
-  tops: [Year],
-  sweep: Size,
-  edit rng: Rng,
-) {
-  turn = Turn.after(strata, sweep)
-  phase = strata.bounded[turn.phase]
-  (start, end) = (dates[phase.start][0], dates[phase.end][0])
-  step_bits = rng.next()
-  move = turn.propose(start, end, step_bits, rng.next())
-
-  var tried = copy dates, new_tops = List<Year>(), fits = true, sample: u32 = 0
-  tried[phase.start][0] = move.new_start
-  tried[phase.end][0] = move.new_end
-  var rise = boundary.rise(phase, end - start, move.new_end - move.new_start)
-  for at, layer in strata.layers {
-    new_floor = bounds.next_floor(strata, new_tops)
-    if layer.role == :inside(turn.phase) {
-      floor = bounds.next_floor(strata, tops[..at])
-      for i, year in dates[at] {
-        new_year = move.carry(year, new_floor, sample)
-        target = targets[at][i]
-        rise += target.cost(new_year)
-          - target.cost(year)
-          + move.toll(year, floor, new_year, new_floor)
-        tried[at][i] = new_year
-        sample += 1
-      }
-    }
-
-    fits = fits and tried[at].all(year => new_floor <= year)
-    new_tops.push(bounds.top_of(tried[at], new_floor))
-  }
-
-  if stretch.accepts(rise, rng.next()) and fits { dates = tried }
-}
-
 // Goes from the bottom up, so the dates that set a layer's ceiling haven't moved when its turn
-// comes.
+// comes. Returns the layers' tops.
 fn nudge_all(
   strata: Strata,
   targets: Targets,
@@ -164,14 +125,14 @@ fn nudge_all(
   sweep: Size,
   edit rng: Rng,
   seed: ProofOnly<u64>,
-) {
+) -> List<Year> {
   spec model = Model { strata, seed }
   proved require strata.is_obeyed_by(dates)
   proved require are_targets_of(strata, targets)
     and model.gives(sweep, dates)
     and rng == model.rng(sweep, 0)
   claim strata.is_obeyed_by(dates)
-  claim model.gives(sweep + 1, dates) and rng == model.rng(sweep + 1, 0)
+  claim model.nudges(sweep + 1, dates, result) and rng == model.stretch_rng(sweep + 1)
 
   ceilings = bounds.ceilings(strata, dates)
   proof bounds.ceilings_are_exact(model, sweep, dates, ceilings, 0)
@@ -181,10 +142,15 @@ fn nudge_all(
     invariant strata.is_obeyed_by(dates)
     invariant tops.size == at and bounds.are_tops(strata, dates, tops)
     invariant every layer, years in dates {
-      model.gives_layer(if layer < at { sweep + 1 } else { sweep }, layer, years)
+      if layer < at {
+        model.nudges_layer(sweep + 1, layer, years)
+      } else {
+        model.gives_layer(sweep, layer, years)
+      }
     }
 
     invariant every layer, top in tops { top == model.top(sweep + 1, layer) }
+    invariant rng == model.rng(sweep, strata.first_sample(at))
 
     floor = bounds.next_floor(strata, tops)
     if strata.boundary(at) is some(edge) {
@@ -206,9 +172,130 @@ fn nudge_all(
     tops.push(bounds.top_of(dates[at], floor))
   }
 
-  if not strata.bounded.is_empty() {
-    try_stretch(strata, targets, edit dates, tops, sweep, edit rng)
+  tops
+}
+
+// Carries a layer of the phase that's being stretched, and returns its new dates. `first` is the
+// number of its first sample.
+fn carry_layer(
+  move: Stretch,
+  targets: [Target],
+  years: [Year],
+  floor: Year,
+  new_floor: Year,
+  first: Size,
+  edit rise: F32,
+  model: ProofOnly<Model>,
+  sweeps: ProofOnly<Int>,
+  at: Size,
+) -> List<Year> {
+  proved require model.has_stretch(sweeps) and model.nudges_layer(sweeps, at, years)
+  proved require model.strata.layers[at].role == :inside(model.turn(sweeps).phase)
+  proved require identical(move, model.move(sweeps)) and first == model.strata.first_sample(at)
+  proved require floor == model.floor(sweeps, at) and new_floor == model.tried_floor(sweeps, at)
+  proved require identical(rise, model.rise(sweeps, at, 0))
+  proved require targets.size == years.size
+    and every i, target in targets { identical(target, target_of(model.strata, at, i)) }
+  claim model.tries_layer(sweeps, at, result) and identical(rise, model.rise(sweeps, at + 1, 0))
+
+  var tried = List<Year>()
+  for i, year in years {
+    invariant tried.size == i and every j, done in tried { done == model.tried(sweeps, at, j) }
+    invariant identical(rise, model.rise(sweeps, at, i))
+
+    new_year = move.carry(year, new_floor, u32.wrap(first + i))
+    rise += targets[i].cost(new_year)
+      - targets[i].cost(year)
+      + move.toll(year, floor, new_year, new_floor)
+    tried.push(new_year)
   }
+
+  tried
+}
+
+// Tries to stretch the bounded phase whose turn it is.
+fn try_stretch(
+  strata: Strata,
+  targets: Targets,
+  edit dates: Dates,
+  tops: [Year],
+  sweep: Size,
+  edit rng: Rng,
+  seed: ProofOnly<u64>,
+) {
+  spec model = Model { strata, seed }
+  proved require strata.bounded.size > 0 and are_targets_of(strata, targets)
+  proved require model.nudges(sweep + 1, dates, tops) and rng == model.stretch_rng(sweep + 1)
+  claim model.gives(sweep + 1, dates) and rng == model.rng(sweep + 1, 0)
+
+  turn = Turn.after(strata, sweep)
+  phase = strata.bounded[turn.phase]
+  (start, end) = (dates[phase.start][0], dates[phase.end][0])
+  step_bits = rng.next()
+  move = turn.propose(start, end, step_bits, rng.next())
+  prove turn == model.turn(sweep + 1) and identical(move, model.move(sweep + 1))
+
+  var tried: Dates = [], new_tops = List<Year>(), fits = true, first: Size = 0
+  var rise = boundary.rise(phase, end - start, move.new_end - move.new_start)
+  for at, layer in strata.layers {
+    invariant tried.size == new_tops.size == at and first == strata.first_sample(at)
+    invariant every done, years in tried { model.tries_layer(sweep + 1, done, years) }
+    invariant every done, top in new_tops { top == model.tried_top(sweep + 1, done) }
+    invariant fits == model.fits(sweep + 1, at) and identical(rise, model.rise(sweep + 1, at, 0))
+
+    new_floor = bounds.next_floor(strata, new_tops)
+    prove new_floor == model.tried_floor(sweep + 1, at)
+    years: List<Year> = match layer.role {
+      :start(number) if number == turn.phase => [move.new_start]
+      :end(number) if number == turn.phase => [move.new_end]
+      :inside(number) if number == turn.phase => {
+        floor = bounds.next_floor(strata, tops[..at])
+        carry_layer(
+          move,
+          targets[at],
+          dates[at],
+          floor,
+          new_floor,
+          first,
+          edit rise,
+          proof_only(model),
+          proof_only(sweep + 1),
+          at,
+        )
+      }
+      else => dates[at]
+    }
+
+    prove model.tries_layer(sweep + 1, at, years)
+    fits = fits and years.all(year => new_floor <= year)
+    first += years.size
+    new_tops.push(bounds.top_of(years, new_floor))
+    tried.push(years)
+  }
+
+  if stretch.accepts(rise, rng.next()) and fits { dates = tried }
+}
+
+fn make_sweep(
+  strata: Strata,
+  targets: Targets,
+  edit dates: Dates,
+  sweep: Size,
+  edit rng: Rng,
+  seed: ProofOnly<u64>,
+) {
+  spec model = Model { strata, seed }
+  proved require strata.is_obeyed_by(dates)
+  proved require are_targets_of(strata, targets)
+    and model.gives(sweep, dates)
+    and rng == model.rng(sweep, 0)
+  claim strata.is_obeyed_by(dates)
+  claim model.gives(sweep + 1, dates) and rng == model.rng(sweep + 1, 0)
+
+  tops = nudge_all(strata, targets, edit dates, sweep, edit rng, seed)
+  if strata.bounded.is_empty() { return }
+  proof formula.a_stretch_keeps_order(model, sweep + 1)
+  try_stretch(strata, targets, edit dates, tops, sweep, edit rng, seed)
 }
 
 // Every kept set leaves through here, so none can break an ordering, or differ from the model's.
@@ -246,7 +333,7 @@ pub fn run<E>(strata: Strata, schedule: Schedule, seed: u64, keep: fn(Dates) fai
     for sweep in set * schedule.sweeps..(set + 1) * schedule.sweeps {
       invariant model.gives(sweep, dates) and rng == model.rng(sweep, 0)
 
-      nudge_all(strata, targets, edit dates, sweep, edit rng, proof_only(seed))
+      make_sweep(strata, targets, edit dates, sweep, edit rng, proof_only(seed))
     }
 
     if set >= schedule.discard {

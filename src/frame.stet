@@ -92,11 +92,15 @@ pub fn Frame.of(strata: Strata, bounded: [Phase]) -> Frame {
     panic("starts and ends make no loops")
   }
 
-  phases = List.filled_by(bounded.size, number => Bounded {
-    start: order.positions[start_of(strata, number)],
-    end: order.positions[end_of(strata, number)],
-    heights: heights_in(strata, bounded[number]),
-    reaches: Reaches.of(samples_in(strata, bounded[number]).map(sample => sample.likelihood)),
+  phases = List.filled_by(bounded.size, number => {
+    curves = samples_in(strata, bounded[number]).map(sample => sample.likelihood)
+    Bounded {
+      start: order.positions[start_of(strata, number)],
+      end: order.positions[end_of(strata, number)],
+      samples: curves.size,
+      heights: heights_in(strata, bounded[number]),
+      reaches: Reaches.of(curves),
+    }
   })
 
   sorted = Strata.in_order(layers, order, phases)

@@ -5,7 +5,10 @@ import ./calendar { Year, first_year, last_year }
 import ./chain { Schedule }
 import ./metropolis { Target }
 import ./strata { Bounded, Strata }
+import ./stretch { Stretch, Turn }
 import ./xoshiro { Rng }
+
+part model_stretch
 
 // A date's next year, from the generator's next two numbers.
 pub spec fn moved(
@@ -31,14 +34,25 @@ pub spec fn boundary_moved(
   other: Year,
   floor: Year,
   ceiling: Year,
-  sweep: Size,
+  sweep: Int,
   rng: Rng,
 ) -> Year {
   opaque
 
-  proposed =
-    boundary.propose(year, other, floor, ceiling, boundary.share(phase, sweep), rng.output())
-  rise = boundary.rise(phase, length_between(year, other), length_between(proposed, other))
+  proposed = boundary.propose(
+    year,
+    other,
+    floor,
+    ceiling,
+    boundary.share(phase, sweep.floor_mod(4)),
+    rng.output(),
+  )
+  rise = boundary.rise_with(
+    phase,
+    phase.heights.size,
+    length_between(year, other),
+    length_between(proposed, other),
+  )
   is_accepted = metropolis.accepts(0.0, rise, rng.stepped().output())
   if is_accepted and floor <= proposed <= ceiling { proposed } else { year }
 }
@@ -62,15 +76,29 @@ pub spec fn Model.rng(self, sweeps: Int, sample: Int) -> Rng {
 
   if sample > 0 { return @rng(sweeps, sample - 1).stepped().stepped() }
   if sweeps > 0 {
-    return @rng(sweeps - 1, @strata.first_sample(@strata.layers.size))
+    rng = @rng(sweeps - 1, @strata.first_sample(@strata.layers.size))
+    return if @strata.bounded.size == 0 { rng } else { rng.stepped().stepped().stepped() }
   }
 
   chain.start(@strata, @seed).rng
 }
 
-// The date of a layer's `i`th sample. Its floor has already moved in a sweep, and its ceiling
-// hasn't.
+// The date of a layer's `i`th sample.
 pub spec fn Model.year(self, sweeps: Int, at: Int, i: Int) -> Year {
+  require sweeps >= 0, 0 <= at < @strata.layers.size and 0 <= i < @strata.layers[at].samples.size
+  claim if not @has_stretch(sweeps) { result == @nudged(sweeps, at, i) }
+  decreases (sweeps, 5, 0, 0, 0)
+
+  if @has_stretch(sweeps) and @is_stretched(sweeps) {
+    @tried(sweeps, at, i)
+  } else {
+    @nudged(sweeps, at, i)
+  }
+}
+
+// The same, but before the last sweep's stretch. Its floor has already moved in that sweep, and its
+// ceiling hasn't.
+pub spec fn Model.nudged(self, sweeps: Int, at: Int, i: Int) -> Year {
   require sweeps >= 0, 0 <= at < @strata.layers.size and 0 <= i < @strata.layers[at].samples.size
   decreases (sweeps, 0, at, 1, 0)
 
@@ -82,11 +110,16 @@ pub spec fn Model.year(self, sweeps: Int, at: Int, i: Int) -> Year {
   edge = @strata.boundary(at)
     else return moved(target_of(@strata, at, i), year, floor, ceiling, sweeps - 1, rng)
 
-  other = @year(if edge.other < at { sweeps } else { sweeps - 1 }, edge.other, 0)
+  other = if edge.other < at {
+    @nudged(sweeps, edge.other, 0)
+  } else {
+    @year(sweeps - 1, edge.other, 0)
+  }
+
   boundary_moved(@strata.bounded[edge.phase], year, other, floor, ceiling, sweeps - 1, rng)
 }
 
-// The latest date in or beneath the first `count` of the layers that this one was laid over.
+// The latest nudged date in or beneath the first `count` of the layers that this one was laid over.
 pub spec fn Model.floor_of_first(self, sweeps: Int, at: Int, count: Int) -> Year {
   require sweeps >= 0, 0 <= at < @strata.layers.size and 0 <= count <= @strata.layers[at].below.size
 
@@ -109,14 +142,14 @@ pub spec fn Model.floor_of_first(self, sweeps: Int, at: Int, count: Int) -> Year
   )
 }
 
-// The latest of a layer's floor and its first `count` dates.
+// The latest of a layer's floor and its first `count` nudged dates.
 pub spec fn Model.top_of_first(self, sweeps: Int, at: Int, count: Int) -> Year {
   require sweeps >= 0,
     0 <= at < @strata.layers.size and 0 <= count <= @strata.layers[at].samples.size
 
   spec floor = @floor_of_first(sweeps, at, @strata.layers[at].below.size)
-  claim floor <= result and every i in 0..count { @year(sweeps, at, i) <= result }
-  claim result == floor or any i in 0..count { @year(sweeps, at, i) == result }
+  claim floor <= result and every i in 0..count { @nudged(sweeps, at, i) <= result }
+  claim result == floor or any i in 0..count { @nudged(sweeps, at, i) == result }
 
   decreases (sweeps, 0, at, 2, count)
 
@@ -124,7 +157,7 @@ pub spec fn Model.top_of_first(self, sweeps: Int, at: Int, count: Int) -> Year {
     return @floor_of_first(sweeps, at, @strata.layers[at].below.size)
   }
 
-  max(@top_of_first(sweeps, at, count - 1), @year(sweeps, at, count - 1))
+  max(@top_of_first(sweeps, at, count - 1), @nudged(sweeps, at, count - 1))
 }
 
 // The earliest date in or above the layers that were laid over this one, from position `first` on.
@@ -141,7 +174,7 @@ pub spec fn Model.ceiling_from(self, sweeps: Int, at: Int, first: Int) -> Year {
       and result == @bottom_of_first(sweeps, upper, @strata.layers[upper].samples.size)
   }
 
-  decreases (sweeps, 1, @strata.layers.size - first, 1, 0)
+  decreases (sweeps, 6, @strata.layers.size - first, 1, 0)
 
   if first == @strata.layers.size { return last_year }
   rest = @ceiling_from(sweeps, at, first + 1)
@@ -162,7 +195,7 @@ pub spec fn Model.bottom_of_first(self, sweeps: Int, at: Int, count: Int) -> Yea
   claim result <= ceiling and every i in 0..count { result <= @year(sweeps, at, i) }
   claim result == ceiling or any i in 0..count { @year(sweeps, at, i) == result }
 
-  decreases (sweeps, 1, @strata.layers.size - at, 0, count)
+  decreases (sweeps, 6, @strata.layers.size - at, 0, count)
 
   if count == 0 { return @ceiling_from(sweeps, at, at + 1) }
   min(@bottom_of_first(sweeps, at, count - 1), @year(sweeps, at, count - 1))
@@ -203,11 +236,25 @@ pub spec fn Model.gives_layer(self, sweeps: Int, at: Int, years: [Year]) -> Bool
     and every i, year in years { year == @year(sweeps, at, i) }
 }
 
+// Likewise, before the last sweep's stretch.
+pub spec fn Model.nudges_layer(self, sweeps: Int, at: Int, years: [Year]) -> Bool {
+  @has_layer(sweeps, at)
+    and years.size == @strata.layers[at].samples.size
+    and every i, year in years { year == @nudged(sweeps, at, i) }
+}
+
 // Whether these are all of the dates after so many sweeps.
 pub spec fn Model.gives(self, sweeps: Int, dates: [List<Year>]) -> Bool {
   sweeps >= 0
     and dates.size == @strata.layers.size
     and every at, years in dates { @gives_layer(sweeps, at, years) }
+}
+
+// Whether these are all of the dates and their tops, before the last sweep's stretch.
+pub spec fn Model.nudges(self, sweeps: Int, dates: [List<Year>], tops: [Year]) -> Bool {
+  dates.size == tops.size == @strata.layers.size and every at, years in dates {
+    @nudges_layer(sweeps, at, years) and tops[at] == @top(sweeps, at)
+  }
 }
 
 pub spec fn are_targets_of(strata: Strata, targets: [List<Target>]) -> Bool {

@@ -9,6 +9,13 @@ pub data Sample { name: Text, likelihood: Likelihood }
 // What a layer is to the bounded phase that has this number, if it's anything to one.
 pub type Role = free | inside(phase: Size) | start(phase: Size) | end(phase: Size)
 
+pub inline fn Role.is_of(self, phase: Size) -> Bool {
+  match self {
+    :free => false
+    :inside(own) | :start(own) | :end(own) => own == phase
+  }
+}
+
 // `below` has the positions of the layers that this one was laid directly over.
 pub data Layer { name: Text, below: List<Int> = [], samples: List<Sample> = [], role: Role = :free }
 
@@ -17,7 +24,7 @@ pub data Height { size: Size, samples: Int }
 
 // A bounded phase. Its start and its end are the layers at these positions, and `reaches` has the
 // longest steps that they may take together.
-pub data Bounded { start: Size, end: Size, heights: List<Height>, reaches: Reaches }
+pub data Bounded { start: Size, end: Size, samples: Size, heights: List<Height>, reaches: Reaches }
 
 // Only a frame's strata have bounded phases.
 pub type Strata { pub readonly layers: List<Layer>, pub readonly bounded: List<Bounded> }

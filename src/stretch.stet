@@ -48,10 +48,26 @@ table Way    | start: Sign | end: Sign | stride: Stride {
 // What every chain tries at the end of a sweep.
 pub data Turn { phase: Size, start: Sign, end: Sign, reach: Reach }
 
+pub spec fn turn_after(strata: Strata, sweep: Int) -> Turn {
+  opaque
+
+  require sweep >= 0, strata.bounded.size > 0
+  claim result.phase < strata.bounded.size
+
+  phase = sweep % strata.bounded.size
+  way = Way.all[sweep / strata.bounded.size % Way.all.size]
+  Turn {
+    phase,
+    start: way.start,
+    end: way.end,
+    reach: strata.bounded[phase].reaches.at(way.stride),
+  }
+}
+
 // A try goes through the whole site, so the phases take turns.
 pub fn Turn.after(strata: Strata, sweep: Size) -> Turn {
   require strata.bounded.size > 0
-  claim result.phase < strata.bounded.size
+  claim result == turn_after(strata, sweep)
 
   phase = sweep % strata.bounded.size
   way = Way.all[sweep / strata.bounded.size % Way.all.size]

@@ -92,10 +92,53 @@ spec fn Workspace.is_at(
   targets: [List<Target>],
   rows: [List<Row>],
 ) -> Bool {
-  @rngs.are_at(models, sweeps, 0) and @has_costs(targets, rows)
+  @rngs.are_at(models, sweeps, 0) and are_all_costs(models.strata, targets, rows, @costs)
 }
 
-spec fn Workspace.has_costs(self, targets: [List<Target>], rows: [List<Row>]) -> Bool {
-  targets.size == rows.size == @costs.size
-    and every at, layer in rows { are_layer_costs(targets[at], layer, @costs[at]) }
+// Likewise, once a sweep has nudged every date.
+spec fn Workspace.is_after(
+  self,
+  models: Models,
+  sweep: Int,
+  targets: [List<Target>],
+  rows: [List<Row>],
+) -> Bool {
+  @rngs.are_at(models, sweep, models.strata.first_sample(models.strata.layers.size))
+    and are_all_costs(models.strata, targets, rows, @costs)
+}
+
+// Those of a start or an end are never used.
+spec fn are_all_costs(
+  strata: Strata,
+  targets: [List<Target>],
+  rows: [List<Row>],
+  costs: [List<Costs>],
+) -> Bool {
+  targets.size == rows.size == costs.size == strata.layers.size and every at, layer in rows {
+    strata.layers[at].role is :start(_) | :end(_) or are_layer_costs(targets[at], layer, costs[at])
+  }
+}
+
+// Like `is_given`, but before the last sweep's stretch.
+spec fn is_nudged(models: Models, sweeps: Int, at: Int, i: Int, row: Row) -> Bool {
+  sweeps >= 0
+    and 0 <= at < models.strata.layers.size
+    and 0 <= i < models.strata.layers[at].samples.size
+    and every k in 0..lanes { row[k] == models.lane(k).nudged(sweeps, at, i) }
+}
+
+spec fn is_layer_nudged(models: Models, sweeps: Int, at: Int, rows: [Row]) -> Bool {
+  sweeps >= 0
+    and 0 <= at < models.strata.layers.size
+    and rows.size == models.strata.layers[at].samples.size
+    and every i, row in rows { is_nudged(models, sweeps, at, i, row) }
+}
+
+spec fn are_nudged(models: Models, sweeps: Int, rows: [List<Row>], tops: [Row]) -> Bool {
+  sweeps >= 0
+    and rows.size == tops.size == models.strata.layers.size
+    and (every at, layer in rows { is_layer_nudged(models, sweeps, at, layer) })
+    and every at, top in tops {
+      every k in 0..lanes { top[k] == models.lane(k).top(sweeps, at) }
+    }
 }

@@ -37,7 +37,8 @@ spec fn Course.place(self, models: Models, at: Int) -> Place {
 spec fn Course.mark_of(self, year: Int) -> Int { max(0, min(year - @origin, 65_535)) }
 
 spec fn Course.has_targets_of(self, strata: Strata) -> Bool {
-  @targets.size == strata.first_sample(strata.layers.size)
+  strata.bounded.size == 0
+    and @targets.size == strata.first_sample(strata.layers.size)
     and (every target in @targets {
       every reach in target.reaches { reach <= max_reach }
     })
@@ -51,6 +52,7 @@ spec fn Course.has_targets_of(self, strata: Strata) -> Bool {
 
 spec fn Course.has_target(self, place: Place, sample: Int) -> Bool {
   place.has(sample)
+    and place.models.strata.bounded.size == 0
     and sample < @targets.size
     and identical(
       @targets[sample],

@@ -79,6 +79,7 @@ spec fn are_distinct(names: [Text]) -> Bool {
 // Each of a loop's layers would lie over a lower one that's in the loop too, and so on forever.
 proof fn no_layer_is_in_a_loop(sorted: Strata, lines: [Line], names: [Text], count: Int) {
   require are_described(sorted.layers, lines),
+    names_differ(sorted.layers),
     is_loop(lines, names),
     0 <= count <= sorted.layers.size
   claim every at in 0..count {
@@ -91,7 +92,7 @@ proof fn no_layer_is_in_a_loop(sorted: Strata, lines: [Line], names: [Text], cou
 }
 
 proof fn no_loop_is_sorted(sorted: Strata, lines: [Line], names: [Text]) {
-  require are_described(sorted.layers, lines)
+  require are_described(sorted.layers, lines), names_differ(sorted.layers)
   claim not is_loop(lines, names)
 
   if is_loop(lines, names) {
