@@ -2,49 +2,129 @@
 // phase, whose one date each is its start or its end.
 import ./site { Phase }
 import ./sorting
-import ./stacks { beyond_all, outermost }
-import ./strata { Bounded, Height, Layer, Role, Sample, Strata }
+import ./stacks { are_layers_of, beyond_all, is_inside, lies_beyond_all, outermost }
+import ./strata { Bounded, Height, Layer, Role, Sample, Strata, lies_over_carries_on }
 import ./stretch { Reaches }
 
-// The layers are numbered as in the site, and then each bounded phase's start and its end follow.
-// `places` says where each is in `strata`, and `numbers` says the same of their dates.
+part proofs/frame
+
+// Its *parts* are the site's layers, and then each bounded phase's start and its end. `places` says
+// where each part is in `strata`, and `numbers` says the same of their dates, in that order.
 pub type Frame {
   pub readonly strata: Strata,
   pub readonly places: List<Size>,
   pub readonly numbers: List<Size>,
+  // The number of the first date in each of `strata`'s layers, and then their count.
+  pub readonly firsts: List<Size>,
+}
+  claim every place in @places { place < @strata.layers.size }
+  claim @firsts.size == @strata.layers.size + 1
+    and every at, first in @firsts { first == @strata.first_sample(at) }
+
+// The parts that are the start and the end of the bounded phase that has this number among them.
+pub inline fn start_of(strata: Strata, number: Size) -> Int { strata.layers.size + 2 * number }
+
+pub inline fn end_of(strata: Strata, number: Size) -> Int { start_of(strata, number) + 1 }
+
+// The layers that a phase's start and end are joined to: its own lowest and highest, and the
+// nearest that are beneath and over all of it. Any more would only cost time in every sweep.
+data Neighbors { lowest: List<Int>, highest: List<Int>, beneath: List<Int>, over: List<Int> }
+
+fn Neighbors.of(strata: Strata, layers: [Int]) -> Neighbors {
+  claim result.are_of(strata, layers)
+
+  Neighbors {
+    lowest: outermost(strata, layers, :beneath),
+    highest: outermost(strata, layers, :over),
+    beneath: outermost(strata, beyond_all(strata, layers, :beneath), :over),
+    over: outermost(strata, beyond_all(strata, layers, :over), :beneath),
+  }
 }
 
-fn start_of(strata: Strata, phase: Size) -> Int { strata.layers.size + 2 * phase }
+// The parts that a phase's start lies directly over. Another phase's end is left out if a layer
+// between the two phases already joins them.
+fn below_start(
+  strata: Strata,
+  bounded: [Phase],
+  neighbors: [Neighbors],
+  number: Size,
+) -> List<Int> {
+  proved require are_neighbors(strata, bounded, neighbors) and number < bounded.size
+  claim is_below_start(strata, bounded, neighbors, number, result)
 
-fn end_of(strata: Strata, phase: Size) -> Int { strata.layers.size + 2 * phase + 1 }
+  beneath = Set.of(beyond_all(strata, bounded[number].layers, :beneath))
+  prove every at: Int {
+    beneath.has(at) == lies_beyond_all(strata, at, :beneath, bounded[number].layers)
+  }
 
-// An ordering that has a start or an end on at least one side.
-data Link { upper: Int, lower: Int }
+  var below = copy neighbors[number].beneath
+  for other, phase in bounded {
+    invariant every at in neighbors[number].beneath { below.has(at) }
+    invariant every part in below { may_be_below_start(strata, bounded, number, part) }
+    invariant every done in 0..other {
+      follows_if_over(strata, bounded, neighbors, number, done, below)
+    }
 
-// Every link costs time in every sweep, so those that follow from others are mostly left out.
-fn links_among(strata: Strata, bounded: [Phase]) -> List<Link> {
-  next_over =
-    bounded.map(phase => outermost(strata, beyond_all(strata, phase.layers, :over), :beneath))
-  var links = List<Link>()
-  for number, phase in bounded {
-    (start, end) = (start_of(strata, number), end_of(strata, number))
-    beneath = beyond_all(strata, phase.layers, :beneath)
-    links += outermost(strata, phase.layers, :beneath).map(upper => Link { upper, lower: start })
-    links += outermost(strata, phase.layers, :over).map(lower => Link { upper: end, lower })
-    links += outermost(strata, beneath, :over).map(lower => Link { upper: start, lower })
-    links += next_over[number].map(upper => Link { upper, lower: end })
-
-    // If a layer lies between two phases, it already joins them.
-    is_beneath = Set.of(beneath)
-    for other, earlier in bounded {
-      if earlier.layers.all(at => is_beneath.has(at))
-          and not next_over[other].any(at => is_beneath.has(at)) {
-        links.push(Link { upper: start, lower: end_of(strata, other) })
-      }
+    if phase.layers.all(at => beneath.has(at))
+        and not neighbors[other].over.any(at => beneath.has(at)) {
+      prove is_all_over(strata, bounded[number], phase)
+      below.push(end_of(strata, other))
     }
   }
 
-  links
+  below
+}
+
+fn lay_over(edit belows: [List<Int>], uppers: [Int], lower: Int) {
+  claim every upper, below in belows {
+    every part: Int {
+      below.has(part) == ((old belows)[upper].has(part) or part == lower and uppers.has(upper))
+    }
+  }
+
+  for count, upper in uppers {
+    invariant every other, below in belows {
+      every part: Int {
+        below.has(part)
+          == ((old belows)[other].has(part) or part == lower and uppers[..count].has(other))
+      }
+    }
+
+    belows[upper].push(lower)
+  }
+}
+
+// For each of the site's layers, the parts that it lies directly over.
+fn below_layers(strata: Strata, neighbors: [Neighbors]) -> List<List<Int>> {
+  claim result.size == strata.layers.size
+  claim every at, below in result { is_below_layer(strata, neighbors, neighbors.size, at, below) }
+
+  var belows = strata.layers.map(layer => layer.below)
+  for number, near in neighbors {
+    invariant belows.size == strata.layers.size
+      and every at, below in belows { is_below_layer(strata, neighbors, number, at, below) }
+
+    lay_over(edit belows, near.lowest, start_of(strata, number))
+    lay_over(edit belows, near.over, end_of(strata, number))
+  }
+
+  belows
+}
+
+// For each part, those that it lies directly over.
+fn belows_of(strata: Strata, bounded: [Phase], neighbors: [Neighbors]) -> List<List<Int>> {
+  proved require are_neighbors(strata, bounded, neighbors)
+  claim are_belows(strata, bounded, neighbors, bounded.size, result)
+
+  var belows = below_layers(strata, neighbors)
+  for number, near in neighbors {
+    invariant are_belows(strata, bounded, neighbors, number, belows)
+
+    belows.push(below_start(strata, bounded, neighbors, number))
+    belows.push(near.highest)
+  }
+
+  belows
 }
 
 fn samples_in(strata: Strata, phase: Phase) -> List<Sample> {
@@ -67,30 +147,47 @@ fn boundary(name: Text, role: Role, like: Sample?) -> Layer {
   Layer { name, role, samples: [Sample { ..sample, name }] }
 }
 
-// Numbered as the frame's `places` are, and with just the site's own orderings.
-fn layers_with_boundaries(strata: Strata, bounded: [Phase]) -> List<Layer> {
-  var layers = copy strata.layers
+// A layer for each part.
+fn layers_of(strata: Strata, bounded: [Phase], belows: [List<Int>]) -> List<Layer> {
+  require belows.size == strata.layers.size + 2 * bounded.size
+  claim result.size == belows.size and every part, layer in result { layer.below == belows[part] }
+  claim every at, layer in strata.layers { identical(result[at].samples, layer.samples) }
+  claim every part in strata.layers.size..result.size { result[part].samples.size == 1 }
+
+  var roles = List<Role>.filled(strata.layers.size, :free), boundaries = List<Layer>()
   for number, phase in bounded {
-    for at in phase.layers { layers[at].role = :inside(number) }
+    invariant boundaries.size == 2 * number
+      and every layer in boundaries { layer.samples.size == 1 }
+
+    for at in phase.layers { roles[at] = :inside(number) }
     samples = samples_in(strata, phase)
     earliest = samples.min_by(sample => sample.likelihood.extent().1)
     latest = samples.max_by(sample => sample.likelihood.extent().0)
-    layers.push(boundary("start of {phase.name}", :start(number), earliest))
-    layers.push(boundary("end of {phase.name}", :end(number), latest))
+    boundaries.push(boundary("start of {phase.name}", :start(number), earliest))
+    boundaries.push(boundary("end of {phase.name}", :end(number), latest))
   }
 
-  layers
+  count = strata.layers.size
+  List.filled_by(belows.size, part => if part < count {
+    Layer { ..strata.layers[part], below: belows[part], role: roles[part] }
+  } else {
+    Layer { ..boundaries[part - count], below: belows[part] }
+  })
 }
 
 // Each of the phases has samples, and they share no layers.
 pub fn Frame.of(strata: Strata, bounded: [Phase]) -> Frame {
-  var layers = layers_with_boundaries(strata, bounded)
-  for link in links_among(strata, bounded) { layers[link.upper].below.push(link.lower) }
+  // It has the site's samples and orderings, and those of the starts and the ends.
+  claim result.is_of(strata, bounded)
+
+  // It has no other orderings.
+  claim result.has_only_rules(strata, bounded)
+
+  neighbors = bounded.map(phase => Neighbors.of(strata, phase.layers))
+  belows = belows_of(strata, bounded, neighbors)
 
   // A way from one layer to another through a start or an end is one that the site already has.
-  order = sorting.bottom_up(layers.map(layer => layer.below)) catch _ {
-    panic("starts and ends make no loops")
-  }
+  order = sorting.bottom_up(belows) catch _ { panic("starts and ends make no loops") }
 
   phases = List.filled_by(bounded.size, number => {
     curves = samples_in(strata, bounded[number]).map(sample => sample.likelihood)
@@ -103,12 +200,16 @@ pub fn Frame.of(strata: Strata, bounded: [Phase]) -> Frame {
     }
   })
 
-  sorted = Strata.in_order(layers, order, phases)
-  Frame { strata: sorted, places: order.positions, numbers: numbers_in(sorted, order.positions) }
+  sorted = Strata.in_order(layers_of(strata, bounded, belows), order, phases)
+  (places, firsts) = (order.positions, sorted.first_samples())
+  frame = Frame { strata: sorted, places, numbers: numbers_at(places, firsts), firsts }
+  prove frame.has_just(belows)
+  proof links_give_the_rules(frame, strata, bounded, neighbors, belows)
+  proof links_are_rules(frame, strata, bounded, neighbors, belows)
+  frame
 }
 
-fn numbers_in(strata: Strata, places: [Size]) -> List<Size> {
-  firsts = strata.first_samples()
+fn numbers_at(places: [Size], firsts: [Size]) -> List<Size> {
   var numbers = List<Size>()
   for at in places {
     for number in firsts[at]..firsts[at + 1] { numbers.push(number) }

@@ -17,6 +17,7 @@ pub type Site {
   pub readonly phases: List<Phase>,
   pub readonly frame: Frame,
 }
+  claim @frame.is_of(@strata, @phases.filter(phase => phase.is_bounded))
 
 pub type Refusal =
   | not_utf8
@@ -67,6 +68,9 @@ fn site_of(lines: [Line]) -> Site {
   }
 
   claim if succeeds { are_listed(result.phases, result.strata.layers, lines) }
+  claim if succeeds {
+    result.frame.has_only_rules(result.strata, result.phases.filter(phase => phase.is_bounded))
+  }
 
   // Only a real loop is refused as one, and unless a name is wrong, every loop is.
   claim if fails :circular(names) { is_loop(lines, names) and are_distinct(names) }

@@ -144,6 +144,12 @@ fn arranged(layers: [Layer], order: sorting.Order) -> List<Layer> {
 // `bounded` has positions in the result.
 pub fn Strata.in_order(layers: [Layer], order: sorting.Order, bounded: List<Bounded>) -> Strata {
   proved require order.sorts(layers.map(layer => layer.below))
+  claim result.layers.size == order.layers.size and every at, layer in layers {
+    placed = result.layers[order.positions[at]]
+    identical(placed.samples, layer.samples)
+      and placed.below.size == layer.below.size
+      and every i, lower in layer.below { placed.below[i] == order.positions[lower] }
+  }
 
   sorted = arranged(layers, order)
   if not have_roles(sorted, bounded) { panic("the roles are those of the bounded phases") }

@@ -3,7 +3,7 @@ import parallel
 import ./batch { lanes }
 import ./calendar { first_year, last_year }
 import ./chain { Schedule }
-import ./frame { Frame }
+import ./frame { Frame, end_of, end_part, start_of, start_part }
 import ./narrow { Course, Kept }
 import ./site { Phase, Site }
 import ./strata { Strata }
@@ -68,15 +68,14 @@ fn Survey.new(site: Site) -> Survey {
 data Span { start: batch.Row, end: batch.Row }
 
 // An ordinary phase runs from its earliest date to its latest.
-inline fn Survey.span_of(self, frame: Frame, phase: Phase, kept: Kept) -> Span {
-  claim every at in phase.layers {
-    every sample in @firsts[at]..@firsts[at + 1] { result.has(kept, sample) }
-  }
+inline fn span_of(frame: Frame, phase: Phase, kept: Kept) -> Span {
+  claim result.covers(frame, phase, kept)
 
   var start: batch.Row = [last_year; lanes], end: batch.Row = [first_year; lanes]
   for at in phase.layers {
-    for sample in @firsts[at]..@firsts[at + 1] {
-      row = kept.row(frame.numbers[sample])
+    place = frame.places[at]
+    for sample in frame.firsts[place]..frame.firsts[place + 1] {
+      row = kept.row(sample)
       (start, end) = (batch.earlier_of(start, row), batch.later_of(end, row))
     }
   }
@@ -85,9 +84,23 @@ inline fn Survey.span_of(self, frame: Frame, phase: Phase, kept: Kept) -> Span {
 }
 
 // That of the bounded phase that has this number among them.
-inline fn Survey.own_span(self, frame: Frame, number: Size, kept: Kept) -> Span {
-  first = @samples.size + 2 * number
-  Span { start: kept.row(frame.numbers[first]), end: kept.row(frame.numbers[first + 1]) }
+inline fn own_span(site: Site, number: Size, kept: Kept) -> Span {
+  spec bounded = site.phases.filter(phase => phase.is_bounded)
+
+  // It encloses all of the phase's samples.
+  claim if kept.obeys(site.frame.strata) and number < bounded.size {
+    result.covers(site.frame, bounded[number], kept)
+  }
+
+  frame = site.frame
+  (start, end) =
+    (frame.places[start_of(site.strata, number)], frame.places[end_of(site.strata, number)])
+  span = Span { start: kept.row(frame.firsts[start]), end: kept.row(frame.firsts[end]) }
+  proof if kept.obeys(frame.strata) and number < bounded.size {
+    boundaries_enclose(site.strata, frame, bounded[number], number, kept, span)
+  }
+
+  span
 }
 
 // It doesn't matter which phase came first. If they overlap, this is minus the overlap's length.
@@ -120,7 +133,7 @@ const lookahead = 4
 
 // `sums` has an item for each tally, in the order that they're added to.
 simd fn Survey.add(edit self, edit sums: [Sums], site: Site, group: Group, kept: Kept) {
-  spec was_fitting = (old self).fits(site) and kept.obeys(site.strata)
+  spec was_fitting = (old self).fits(site) and kept.obeys(site.frame.strata)
   claim if was_fitting { @fits(site) }
 
   for sample in 0..@samples.size {
@@ -131,21 +144,24 @@ simd fn Survey.add(edit self, edit sums: [Sums], site: Site, group: Group, kept:
 
   var previous: Span? = none, next = @samples.size, bounded_count = 0
   for at, phase in site.phases {
+    invariant bounded_count == site.phases[..at].count(each => each.is_bounded)
     invariant if was_fitting {
       @fits(site)
         and if previous is some(before) {
-          at > 0 and before.covers(site.strata, site.phases[at - 1], kept)
+          at > 0 and before.covers(site.frame, site.phases[at - 1], kept)
         } else {
           true
         }
     }
 
+    proof bounded_go_by_number(site.phases, at)
     span = if phase.is_bounded {
-      @own_span(site.frame, bounded_count, kept)
+      own_span(site, bounded_count, kept)
     } else {
-      @span_of(site.frame, phase, kept)
+      span_of(site.frame, phase, kept)
     }
 
+    prove if was_fitting { span.covers(site.frame, phase, kept) }
     @starts[at].add(edit sums[next], group, lane => span.start[lane])
     @ends[at].add(edit sums[next + 1], group, lane => span.end[lane])
     next += 2
@@ -157,8 +173,8 @@ simd fn Survey.add(edit self, edit sums: [Sums], site: Site, group: Group, kept:
     if previous is some(before) {
       @gaps[at - 1].add(edit sums[next], group, lane => gap_between(before, span, lane))
       proof if was_fitting {
-        starts_by_the_others_end(site.strata, kept, site.phases[at - 1], phase, before, span)
-        starts_by_the_others_end(site.strata, kept, phase, site.phases[at - 1], span, before)
+        starts_by_the_others_end(site, kept, site.phases[at - 1], phase, before, span)
+        starts_by_the_others_end(site, kept, phase, site.phases[at - 1], span, before)
       }
 
       @precedences[at - 1].add(before, span, group.chains)

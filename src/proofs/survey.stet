@@ -38,21 +38,65 @@ spec fn Span.has(self, kept: Kept, sample: Int) -> Bool {
     and batch.is_no_later(kept.row(sample), @end)
 }
 
-spec fn Span.covers(self, strata: Strata, phase: Phase, kept: Kept) -> Bool {
+// Whether every sample in the phase's layers is.
+spec fn Span.covers(self, frame: Frame, phase: Phase, kept: Kept) -> Bool {
   every at in phase.layers {
-    every sample in strata.first_sample(at)..strata.first_sample(at + 1) { @has(kept, sample) }
+    0 <= at < frame.places.size
+      and every sample in frame.firsts[frame.places[at]]..frame.firsts[frame.places[at] + 1] {
+        @has(kept, sample)
+      }
   }
 }
 
-proof fn starts_by_the_others_end(
+// The first date of a part.
+spec fn date_of(frame: Frame, part: Int) -> Int {
+  require 0 <= part < frame.places.size
+
+  frame.firsts[frame.places[part]]
+}
+
+spec fn is_dated(frame: Frame, part: Int) -> Bool {
+  0 <= part < frame.places.size and frame.strata.layers[frame.places[part]].samples.size > 0
+}
+
+proof fn boundaries_enclose(
   strata: Strata,
+  frame: Frame,
+  phase: Phase,
+  number: Int,
+  kept: Kept,
+  span: Span,
+) {
+  spec (start, end) = (start_part(strata, number), end_part(strata, number))
+
+  require kept.obeys(frame.strata), frame.encloses(strata, phase.layers, number)
+  require is_dated(frame, start),
+    date_of(frame, start) < kept.size(),
+    span.start == kept.row(date_of(frame, start))
+  require is_dated(frame, end),
+    date_of(frame, end) < kept.size(),
+    span.end == kept.row(date_of(frame, end))
+
+  claim span.covers(frame, phase, kept)
+
+  prove date_of(frame, start) < frame.strata.first_sample(frame.places[start] + 1)
+  prove date_of(frame, end) < frame.strata.first_sample(frame.places[end] + 1)
+}
+
+proof fn starts_by_the_others_end(
+  site: Site,
   kept: Kept,
   lower: Phase,
   upper: Phase,
   below: Span,
   above: Span,
 ) {
-  require kept.obeys(strata), below.covers(strata, lower, kept), above.covers(strata, upper, kept)
+  spec (strata, frame) = (site.strata, site.frame)
+
+  require kept.obeys(frame.strata),
+    below.covers(frame, lower, kept),
+    above.covers(frame, upper, kept)
+
   claim if has_sample_beneath(strata, lower, upper) { batch.is_no_later(below.start, above.end) }
 
   prove every a in lower.layers {
@@ -64,8 +108,21 @@ proof fn starts_by_the_others_end(
       }
     }
   } by {
-    prove strata.first_sample(a) < strata.first_sample(a + 1)
-      and strata.first_sample(b) < strata.first_sample(b + 1)
-    prove batch.is_no_later(kept.row(strata.first_sample(a)), kept.row(strata.first_sample(b)))
+    prove frame.puts_over(b, a) and is_dated(frame, a) and is_dated(frame, b)
+    prove date_of(frame, a) < frame.firsts[frame.places[a] + 1]
+      and date_of(frame, b) < frame.firsts[frame.places[b] + 1]
+    prove batch.is_no_later(kept.row(date_of(frame, a)), kept.row(date_of(frame, b)))
   }
+}
+
+proof fn bounded_go_by_number(phases: [Phase], at: Int) {
+  require 0 <= at < phases.size
+
+  spec bounded = phases.filter(phase => phase.is_bounded)
+  spec number = phases[..at].count(phase => phase.is_bounded)
+  claim if phases[at].is_bounded { number < bounded.size and bounded[number] == phases[at] }
+
+  decreases phases.size
+
+  if at + 1 < phases.size { bounded_go_by_number(phases[..phases.size - 1], at) }
 }
