@@ -31,6 +31,11 @@ awk 'BEGIN {
 test "$(grep -c ' shares no years ' report)" -eq 2
 test "$(grep -Ec '^  (early|late) shares no years with most of the samples in pit$' report)" -eq 2
 
+# The same layer, as a bounded phase.
+echo 'bounded phase Pit: pit' >> pit
+"$PROGRAM" date pit --chains 32 --discard 2 --keep 4 --sweeps 2 > report
+test "$(grep -c '^S[0-9]' report)" -eq 49997
+
 # An ordering holds through 100,000 layers that have no samples.
 awk 'BEGIN {
   for (i = 100000; i > 0; i--) print "layer L" i " over L" i - 1
@@ -39,6 +44,25 @@ awk 'BEGIN {
 "$PROGRAM" date shaft --discard 0 --keep 100 --sweeps 1 > report
 "$PROGRAM" replay shaft 1 --discard 0 --keep 100 --sweeps 2 > kept
 test "$(awk 'NR > 1 && $1 <= $2' kept | wc -l)" -eq 100
+
+# A bounded phase may have all of those layers.
+awk 'BEGIN {
+  for (i = 1; i <= 3; i++) print "sample S" i " in L" 25000 * i ": 2500 BCE +- 50"
+  printf "bounded phase Shaft:"
+  for (i = 0; i <= 100000; i++) printf " L%d", i
+}' >> shaft
+"$PROGRAM" replay shaft 1 --discard 0 --keep 10 --sweeps 2 > kept
+test "$(awk 'NR > 1 && $6 <= $1 && $1 <= $3 && $3 <= $5 && $5 <= $7' kept | wc -l)" -eq 10
+
+# Each of 1,000 bounded phases ends before the next starts.
+awk 'BEGIN {
+  for (i = 0; i < 1000; i++) {
+    print "layer L" i (i > 0 ? " over L" i - 1 : "") "\nbounded phase P" i ": L" i
+    for (j = 0; j < 5; j++) print "sample S" i "." j " in L" i ": " 55000 - 50 * i " BCE +- 40"
+  }
+}' > pile
+"$PROGRAM" date pile --chains 32 --discard 2 --keep 4 --sweeps 2 > report
+test "$(grep -Ec '^P[0-9]+ +P[0-9]+ +[0-9]+-[0-9]+ years' report)" -eq 999
 
 # The most chains and the most kept sets, on the widest and furthest curves.
 cat > extremes <<'END'
@@ -53,3 +77,11 @@ END
 grep -q 'seeds 4294967295000000 to 4294967295999999' report
 "$PROGRAM" date extremes --chains 32 --keep 1000000 --sweeps 1 > report
 grep -Eq '^A +79[56][0-9]{2}-40[34][0-9]{2} BCE' report
+
+# The fewest samples on those curves leave a start and an end free to go as far as years do.
+awk 'BEGIN {
+  print "layer a\nbounded phase A: a"
+  for (i = 0; i < 5; i++) print "sample S" i " in a: " (i % 2 ? "5000 CE" : "60000 BCE") " +- 10000"
+}' > extremes
+"$PROGRAM" date extremes --chains 32 --keep 200000 --sweeps 1 > report
+grep -Eq '^A +6[0-9]{4}-3[0-9]{5} years$' report
