@@ -31,6 +31,7 @@ Samples that disagree with their layer:
 
 To replay one chain alone, give its seed, and the same `--discard`, `--keep` and `--sweeps` if you
 changed them. It prints a line for each kept set of dates, with tabs between years and -2500 for 2500 BCE.
+After the samples come each bounded phase's start and end.
 
     tmp/strata replay examples/town.txt 1000042
 
@@ -57,10 +58,31 @@ a weight, which is its area relative to the sample's other curves (1 by default)
 between each phase and the next one listed. Circular orderings are refused, as in
 `the orderings are circular: pit over floor over silt over pit`.
 
+## When to bound a phase
+
+An ordinary phase runs from its earliest sample to its latest, so the more dates it has, the longer it
+looks, and the shorter its gaps. A bounded one has a start and an end of its own:
+
+```text
+bounded phase Walled town: platform floor-1 street
+```
+
+Bound a phase if you want to know when it began or ended, how long it lasted, or whether a gap followed,
+and above all if it has many loosely dated samples. It needs at least 5 samples, and can't share a layer
+with another bounded phase. With only a few, expect its ranges to be wide.
+
+Bounding assumes that the samples are spread over one unbroken period, and draws their dates together.
+So leave a phase ordinary if it's just a grouping, such as all of one trench, or if its samples come
+from separate episodes. An ordinary phase may share a bounded one's layers.
+
+The start is beneath all of the phase's layers, and over any layer that's beneath every one of them.
+The end is the same the other way up. If every layer of one bounded phase is over every layer of
+another, it starts no earlier than that one ends. NOTES.md has the weights that draw the dates together.
+
 ## Reading the report
 
-- **A phase** runs from its earliest sample to its latest. Where it has many loosely dated samples,
-  it looks longer than it was, and its gaps look shorter.
+- **A phase** runs from its earliest sample to its latest, unless it's bounded. Then its Start, its End
+  and its gaps come from its own two years, and a second table says how long it *Lasted*.
 - **A gap** is the years between two phases, whichever came first, or else their overlap. It's
   *either way round* if each phase ends in an earlier year than the other starts in more than 2.5% of
   the kept sets, as in `up to 316 years either way round`. Then their order is unknown, and there may
@@ -68,7 +90,8 @@ between each phase and the next one listed. Circular orderings are refused, as i
 - **UNSETTLED** marks a line that the chains disagree about, in its mean or in its spread (split
   R-hat over 1.05). Try more `--sweeps`. A sample that's a thousand years or so out of order also
   causes it, and has to be left out. Until then, the layers next to it may be off too, even if they
-  have no mark.
+  have no mark. More sweeps may not settle a bounded phase that could be either very short or long, as
+  when all of its samples have the same two humps, or its layers alternate with another's.
 - **A sample disagrees** with its layer if the orderings push it to years that its curves find
   unlikely (an agreement index under 60%), or if its layer's "In order" ranges fall into groups that
   share no years, and it isn't in the largest. It also disagrees if more than half of all the layer's
@@ -77,7 +100,8 @@ between each phase and the next one listed. Circular orderings are refused, as i
   the worst is listed first: put a `#` before its line, and run again.
 - **No rule finds every stray.** A vague date can still hide one where no such majority exists, and a
   bottom layer's only sample is never too old, since nothing lies beneath it. If the report calls one
-  too old, the chains haven't covered its curves yet, so try more `--sweeps`.
+  too old, the chains haven't covered its curves yet, so try more `--sweeps`. In a bounded phase it
+  can be too old, since the phase's other samples draw it toward them.
 
 ## Speed
 
@@ -91,6 +115,11 @@ full, so each chain is exactly the one that `replay` prints. A site whose curves
 32,000 years, or that has a sample whose own curves span 16,000, runs in *wide* lanes, which are up
 to four times slower.
 
+A site with a bounded phase always runs in wide lanes. Each sweep then also tries to stretch or shift
+one bounded phase as a whole, which frees a chain that has it squeezed into a few years. On four newer
+cores, where the large town takes 1.1 s, it takes 7.4 s with all six phases bounded, or 10 s with only
+AVX2. A mound of 400 samples (test/mounds.sh) takes about 1.5 s there, and settles.
+
 ## What's proved, and what's tested
 
 The proofs are about runs that don't crash.
@@ -100,22 +129,26 @@ Proved:
   than one in a layer beneath it, however many layers lie between. That covers the narrow lanes, the
   wide ones, and the change from one to the other when a date strays, and doesn't depend on any
   estimate. The dates are whole years by their type.
-- **The file.** The layers that the chains run on have all of the file's orderings and no others, each
-  layer has just its own samples, and each phase has just its own layers. That starts from the file's
-  lines once they've been read. Telling lines from comments, and reading their words and numbers, are
-  only tested.
+- **Starts and ends.** In those same sets, a bounded phase's start and end are whole years, enclose its
+  samples, and obey all of the orderings under "When to bound a phase". That adding them never makes a
+  loop is checked on every run.
+- **The file.** The layers that the chains run on have all of the file's orderings, those of the starts
+  and ends, and no others. Each layer has just its own samples, and each phase has just its own layers,
+  and is bounded just if its line says so. That starts from the file's lines once they've been read.
+  Telling lines from comments, and reading their words and numbers, are only tested.
 - **Loops.** A file whose lines and names pass their checks is refused as circular if it has a loop,
   and no other file is. Each layer in the refusal is said to lie over the next, and the last over the
   first, and none comes twice. Joining them into the message is only tested.
 - **Replays.** The lone chain and each wide lane keep the very same sets for a seed, each once and in
-  order: those of the formula in src/model.stet. So does each narrow lane, even across a change to
-  wide ones, *if the three facts about floats below are true*. The formula shares with the code how a
-  chain starts, what a year costs, and how one move is proposed and accepted.
+  order, with the starts and ends: those of the formula in src/model.stet. So does each narrow lane,
+  even across a change to wide ones, *if the three facts about floats below are true*. The formula
+  shares with the code how a chain starts, what a year costs, and how one move or stretch is proposed,
+  weighed and accepted.
 - **Unsettled phases.** A phase is unsettled just when R-hat isn't within 1.05 for the mean or the
-  spread of its start, its end or one of its samples. The printed report then warns of it by name. The
-  row of a phase, a gap or a sample ends in UNSETTLED just when it's unsettled, and the report has the
-  library's layout of those rows. Working out R-hat, and that the layout keeps the mark on its line,
-  are only tested.
+  spread of its start, its end, one of its samples, or its length if it's bounded. The printed report
+  then warns of it by name. The row of a phase in either table, of a gap or of a sample ends in
+  UNSETTLED just when it's unsettled, and the report has the library's layout of those rows. Working
+  out R-hat, and that the layout keeps the mark on its line, are only tested.
 - **Gaps.** If a sample of one of a gap's phases lies beneath a sample of the other, neither
   counting a batch of chains nor adding two counts together can make the gap either way round.
   Sharing the batches among the cores, which other gaps are either way round, and a gap's words, are
@@ -123,7 +156,8 @@ Proved:
 - **Samples that disagree.** A sample whose agreement is under 60% is named in the report. Working out
   the agreement, whether it's too old or too young, which is worst, and finding the samples that share
   no years with the rest of their layer, or with most of it, are only tested.
-- **Fair steps.** For each step that can be proposed, flipping one random bit proposes the step back.
+- **Fair steps.** For each step that can be proposed for one date, start or end, flipping one random bit
+  proposes the step back. That stretching a whole phase is fair is only tested.
 
 The narrow lanes' replays rest on three facts about floats, which are only tested:
 1. Every year has a finite cost.
@@ -139,7 +173,10 @@ Also only tested:
 - Which seeds `date` runs, tallying the kept sets, and printing a replay's years. The reported ranges
   are compared with those of the replays.
 - The chains visit each year as often as they should. On a small site, the dates, phases and gaps are
-  compared with weighing every possible set of dates.
+  compared with weighing every possible set of dates. So are a bounded phase's start, end and length.
+- A bounded phase's weights: which layers count toward K, and how tall their stacks are.
+- Refusing a bounded phase that's too small or shares a layer.
+- That bounded phases settle, on five made-up mounds and the large town.
 - The rest of the report's text.
 - That no input causes a crash. Indexes and sums that aren't proved safe are checked at run time, and
   so is that a chain's first dates fit the narrow lanes.
