@@ -278,7 +278,6 @@ inline fn nudge_boundary_layer(
   claim is_no_later(floor, result) and every row in rows { is_no_later(row, result) }
 
   nudge_boundary(phase, edit rows[0], other, floor, ceiling, sweep, edit rngs)
-  prove rows.size == 1 and is_nudged(models, sweep + 1, at, 0, rows[0])
   later_of(floor, rows[0])
 }
 

@@ -267,7 +267,6 @@ simd fn try_stretch(
     proof_only(sweep + 1),
   )
   for at, layer in strata.layers {
-    invariant are_all_costs(strata, targets, rows, work.costs)
     invariant every other, layer_rows in rows {
       if other < at {
         is_layer_given(models, sweep + 1, other, layer_rows)

@@ -37,11 +37,7 @@ pub inline fn rises<n>(phase: Bounded, lengths: [i32; n], new_lengths: [i32; n])
   }
 
   var totals = [F32(0); n]
-  for count, height in phase.heights {
-    invariant every k in 0..n {
-      identical(totals[k], rise_with(phase, count, lengths[k], new_lengths[k]))
-    }
-
+  for height in phase.heights {
     for k in 0..n { totals[k] += rise_for(height, lengths[k], new_lengths[k]) }
   }
 

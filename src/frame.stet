@@ -53,13 +53,9 @@ fn below_start(
   claim is_below_start(strata, bounded, neighbors, number, result)
 
   beneath = Set.of(beyond_all(strata, bounded[number].layers, :beneath))
-  prove every at: Int {
-    beneath.has(at) == lies_beyond_all(strata, at, :beneath, bounded[number].layers)
-  }
 
   var below = copy neighbors[number].beneath
   for other, phase in bounded {
-    invariant every at in neighbors[number].beneath { below.has(at) }
     invariant every part in below { may_be_below_start(strata, bounded, number, part) }
     invariant every done in 0..other {
       follows_if_over(strata, bounded, neighbors, number, done, below)
@@ -67,7 +63,6 @@ fn below_start(
 
     if phase.layers.all(at => beneath.has(at))
         and not neighbors[other].over.any(at => beneath.has(at)) {
-      prove is_all_over(strata, bounded[number], phase)
       below.push(end_of(strata, other))
     }
   }
@@ -82,16 +77,7 @@ fn lay_over(edit belows: [List<Int>], uppers: [Int], lower: Int) {
     }
   }
 
-  for count, upper in uppers {
-    invariant every other, below in belows {
-      every part: Int {
-        below.has(part)
-          == ((old belows)[other].has(part) or part == lower and uppers[..count].has(other))
-      }
-    }
-
-    belows[upper].push(lower)
-  }
+  for upper in uppers { belows[upper].push(lower) }
 }
 
 // For each of the site's layers, the parts that it lies directly over.
@@ -101,9 +87,6 @@ fn below_layers(strata: Strata, neighbors: [Neighbors]) -> List<List<Int>> {
 
   var belows = strata.layers.map(layer => layer.below)
   for number, near in neighbors {
-    invariant belows.size == strata.layers.size
-      and every at, below in belows { is_below_layer(strata, neighbors, number, at, below) }
-
     lay_over(edit belows, near.lowest, start_of(strata, number))
     lay_over(edit belows, near.over, end_of(strata, number))
   }
@@ -118,8 +101,6 @@ fn belows_of(strata: Strata, bounded: [Phase], neighbors: [Neighbors]) -> List<L
 
   var belows = below_layers(strata, neighbors)
   for number, near in neighbors {
-    invariant are_belows(strata, bounded, neighbors, number, belows)
-
     belows.push(below_start(strata, bounded, neighbors, number))
     belows.push(near.highest)
   }

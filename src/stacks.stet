@@ -25,11 +25,7 @@ fn tallest_beneath(strata: Strata, is_counted: [Bool]) -> List<Size> {
   claim every at, size in result { (size > 0) == has_counted(strata, is_counted, :beneath, at) }
 
   var sizes = List<Size>()
-  for at, layer in strata.layers {
-    invariant sizes.size == at and every done, size in sizes {
-      (size > 0) == has_counted(strata, is_counted, :beneath, done)
-    }
-
+  for layer in strata.layers {
     var size: Size = 0
     for count, lower in layer.below {
       invariant (size > 0)
@@ -38,7 +34,6 @@ fn tallest_beneath(strata: Strata, is_counted: [Bool]) -> List<Size> {
       size = max(size, sizes[lower] + Int(is_counted[lower]))
     }
 
-    prove (size > 0) == has_counted(strata, is_counted, :beneath, at)
     sizes.push(size)
   }
 

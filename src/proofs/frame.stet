@@ -295,6 +295,8 @@ proof fn a_phase_is_bounded(
   prove near.are_of(strata, bounded[number].layers)
   prove every at in near.lowest { belows[at].has(start) }
   prove every at in near.over { belows[at].has(end) }
+
+  // Each of the four kinds of neighbor stands for all the layers behind it.
   is_beneath_the_rest(frame, strata, start, near.lowest)
   is_over_the_rest(frame, strata, end, near.highest)
   is_over_the_rest(frame, strata, start, near.beneath)
@@ -312,10 +314,6 @@ proof fn links_give_the_rules(
     are_belows(strata, bounded, neighbors, bounded.size, belows)
   require frame.has_just(belows)
   claim frame.has_rules(strata, bounded)
-
-  prove every at, layer in strata.layers {
-    every next in layer.below { belows[at].has(next) }
-  }
 
   prove every upper in 0..strata.layers.size {
     every lower in 0..strata.layers.size {
@@ -339,7 +337,6 @@ proof fn links_give_the_rules(
     }
   } by {
     (start, end) = (start_part(strata, later), end_part(strata, earlier))
-    prove follows_if_over(strata, bounded, neighbors, later, earlier, belows[start])
     prove every at in neighbors[earlier].over {
       if lies_beyond_all(strata, at, :beneath, upper.layers) { frame.puts_over(start, end) }
     } by {
@@ -363,10 +360,6 @@ proof fn a_link_is_a_rule(
   if upper >= strata.layers.size {
     number = (upper - strata.layers.size) / 2
     prove upper == start_part(strata, number) or upper == end_part(strata, number)
-    prove is_below_start(strata, bounded, neighbors, number, belows[start_part(strata, number)])
-    prove neighbors[number].are_of(strata, bounded[number].layers)
-  } else {
-    prove every lower in belows[upper] { belows[upper].has(lower) }
   }
 }
 

@@ -61,8 +61,6 @@ proof fn counted_is_over_those_below(strata: Strata, is_counted: [Bool], at: Int
   } by {
     prove every own in 0..is_counted.size {
       if strata.lies_over(own, at) { strata.lies_over(own, lower) }
-    } by {
-      lies_over_carries_on(strata, own, at, lower)
     }
   }
 }
@@ -72,6 +70,7 @@ proof fn lies_carries_on(strata: Strata, far: Int, side: Side, middle: Int, near
     lies(strata, far, side, near)
   }
 
+  // There's one of these for each side.
   lies_over_carries_on(strata, far, middle, near)
   lies_over_carries_on(strata, near, middle, far)
 }

@@ -78,9 +78,6 @@ proof fn boundaries_enclose(
     span.end == kept.row(date_of(frame, end))
 
   claim span.covers(frame, phase, kept)
-
-  prove date_of(frame, start) < frame.strata.first_sample(frame.places[start] + 1)
-  prove date_of(frame, end) < frame.strata.first_sample(frame.places[end] + 1)
 }
 
 proof fn starts_by_the_others_end(
@@ -108,9 +105,6 @@ proof fn starts_by_the_others_end(
       }
     }
   } by {
-    prove frame.puts_over(b, a) and is_dated(frame, a) and is_dated(frame, b)
-    prove date_of(frame, a) < frame.firsts[frame.places[a] + 1]
-      and date_of(frame, b) < frame.firsts[frame.places[b] + 1]
     prove batch.is_no_later(kept.row(date_of(frame, a)), kept.row(date_of(frame, b)))
   }
 }
