@@ -36,11 +36,11 @@ pub type Strata { pub readonly layers: List<Layer>, pub readonly bounded: List<B
 
 // Whether the layers' roles and the bounded phases refer to each other.
 fn have_roles(layers: [Layer], bounded: [Bounded]) -> Bool {
-  (bounded.all(phase => {
+  bounded.all(phase => {
     phase.start < phase.end < layers.size
       and layers[phase.start].samples.size == 1
       and layers[phase.end].samples.size == 1
-  }))
+  })
     and every at, layer in layers {
       match layer.role {
         :free => true
