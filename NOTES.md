@@ -1,10 +1,9 @@
 # Notes
 
 ## Open questions about the spec
-- Does a start or an end count as "a layer" when it's beneath or over every layer of *another* bounded
-  phase? If each layer of Town is over a different layer of Village, Village's start is beneath every
-  layer of Town. It's taken not to count, since the rule for two bounded phases would then be needless.
-  So there, Town may start before Village does, and Village may end after Town.
+- Should the table itself show what's unsettled, and which samples disagree? Its five columns have no
+  place for either, but rules 5 and 7 still hold. So `--table` says both on standard error, and someone
+  who's only given the saved table won't see them. A sixth column would travel with it.
 
 ## Rules that must always hold
 1. Every kept set of dates consists of whole years.
@@ -13,10 +12,10 @@
 3. Circular orderings are refused, with the loop spelled out. No others are refused as circular.
 4. Any chain can be replayed alone from its seed, and gives the very same sets of dates, with the
    bounded phases' starts and ends.
-5. A phase whose chains disagree is marked unsettled.
+5. A phase whose chains disagree is marked unsettled. With `--table`, that's on standard error.
 6. The ranges are those that the curves, the orderings and the bounded phases' weights imply: the chains
    favor no years of their own.
-7. A sample that disagrees with its layer is named.
+7. A sample that disagrees with its layer is named. With `--table`, that's on standard error.
 8. A gap reads the same whichever of its phases is listed first, and is never either way round if a
    sample of one lies beneath a sample of the other.
 9. In every kept set, a bounded phase's start and end are whole years, enclose all of its samples, and
@@ -25,6 +24,7 @@
    - A layer that's beneath every layer of the phase is beneath its start, and one that's over every
      layer of it is over its end.
    - If every layer of one bounded phase is over every layer of another, its start is over the other's end.
+10. Each figure in the table is the report's, for the same file and options.
 
 ## Other rules
 - Two layers, one over the other, may date to the same year.
@@ -33,6 +33,9 @@
   start. K is the size of the tallest stack that includes the sample's layer, counting only the phase's
   layers that have samples. A stack's layers lie each over the next, directly or not.
 - A bounded phase's layers that have no samples still count for its orderings.
+- A start or an end doesn't count as a layer beneath or over another bounded phase. So if each layer of
+  Town is over a different layer of Village, Town may start before Village does, and Village may end
+  after Town.
 - No start or end is more than a million years from 1 BCE.
 - A sample that disagrees with its layer still counts, until the diggers leave it out.
 - Each line is marked unsettled by its own R-hat, with the limit at 1.05, and not because a layer above
@@ -65,3 +68,7 @@
   outside its layer's largest group, and only then sharing no years with most of the samples.
 - A seed gives the same chain whatever `--chains` is, on any number of cores. Reordering the file's
   layers, samples or curves may change it.
+- With `--table`, standard output has the table alone, with a row for each range, settled or not.
+- The table's warnings name each phase, gap and sample that the report would mark, and each sample that
+  disagrees. They're printed before the table, so a reader that stops early, like `head`, can't lose
+  them. If there's nothing to warn of, standard error is empty.
