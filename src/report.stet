@@ -43,6 +43,40 @@ pub fn text(found: Findings, plan: Plan) -> Text {
   report
 }
 
+// What the report warns of, to go with a table that has only the ranges.
+pub fn warnings(found: Findings) -> Text? {
+  has_misfits = found.samples.any(sample => sample.misfit is not none)
+  if found.is_settled() and not has_misfits { return none }
+
+  var notice = "strata: the table doesn't show these warnings.\n"
+  if has_misfits { add_misfits(edit notice, found.samples) }
+  if not found.is_settled() {
+    add_section(edit notice, unsettled_lines(found))
+    add_advice(edit notice, found.phases)
+  }
+
+  notice
+}
+
+fn unsettled_lines(found: Findings) -> Text {
+  var lines = ""
+  for phase in found.phases {
+    if not phase.is_settled() { lines.add("Phase {phase.name} is UNSETTLED\n") }
+  }
+
+  for gap in found.gaps {
+    if not gap.is_settled {
+      lines.add("The gap between {gap.between.0} and {gap.between.1} is UNSETTLED\n")
+    }
+  }
+
+  for sample in found.samples {
+    if not sample.is_settled { lines.add("Sample {sample.name} is UNSETTLED\n") }
+  }
+
+  lines
+}
+
 pub spec fn warns_of(report: [u8], phase: [u8]) -> Bool {
   report.contains("\nDon't rely on what's UNSETTLED. ")
     and report.contains("  " + phase + ": the chains disagree")

@@ -162,3 +162,76 @@ test "the mark ends the line of each unsettled phase, whatever its name" (
       .ends_with(if is_settled { "30-40 CE" } else { "30-40 CE  UNSETTLED" })
   }
 }
+
+fn sound_findings() -> Findings {
+  camp = PhaseFinding { name: "Camp", start: decade(10), end: decade(30), dispute: none }
+  gap = GapFinding {
+    between: ("Camp", "Kiln"),
+    years: decade(15),
+    is_either_way_round: false,
+    is_settled: true,
+  }
+
+  post = SampleFinding {
+    name: "post",
+    layer: "pit",
+    alone: decade(-9),
+    narrowed: decade(5),
+    log_agreement: 0.0,
+    misfit: none,
+    is_settled: true,
+  }
+
+  Findings {
+    phases: [camp, PhaseFinding { ..camp, name: "Kiln" }],
+    gaps: [gap],
+    samples: [post, SampleFinding { ..post, name: "slag" }],
+  }
+}
+
+test "a table's warnings have all that the report would mark or name" {
+  var found = sound_findings()
+  expect warnings(found) is none
+
+  found.samples[0].misfit = :too_old
+  expect warnings(found) == """
+    strata: the table doesn't show these warnings.
+
+    Samples that disagree with their layer:
+      post is too old for pit
+
+    """
+
+  disagreement = Disagreement { aspect: :mean, r_hat: 1.5, lowest_seed: 3, highest_seed: 1 }
+  found.phases[1].dispute = Dispute { about: "its end", disagreement }
+  found.gaps[0].is_settled = false
+  found.samples[1].is_settled = false
+  expect warnings(found) == """
+    strata: the table doesn't show these warnings.
+
+    Samples that disagree with their layer:
+      post is too old for pit
+
+    Phase Kiln is UNSETTLED
+    The gap between Camp and Kiln is UNSETTLED
+    Sample slag is UNSETTLED
+
+    Don't rely on what's UNSETTLED. Try more --sweeps, or leave out a sample that disagrees.
+      Kiln: the chains disagree about its end (R-hat 1.50), most of all 3 and 1
+
+    """
+}
+
+test "a gap or a sample is warned of even if every phase is settled" {
+  var found = sound_findings()
+  is_gap = each(true, false)
+  if is_gap { found.gaps[0].is_settled = false } else { found.samples[1].is_settled = false }
+  expect warnings(found) == """
+    strata: the table doesn't show these warnings.
+
+    {if is_gap { "The gap between Camp and Kiln" } else { "Sample slag" }} is UNSETTLED
+
+    Don't rely on what's UNSETTLED. Try more --sweeps, or leave out a sample that disagrees.
+
+    """
+}
