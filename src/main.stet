@@ -6,6 +6,7 @@ import ./chain { Schedule }
 import ./findings { Findings }
 import ./replay
 import ./report
+import ./sheet
 import ./site { Site }
 import ./survey { Plan, Survey }
 
@@ -18,15 +19,17 @@ data Options {
 }
 
 type Command =
-  | date(file: cli.FileOrDash, DateOptions)  // date the phases, their gaps and the samples
+  // date the phases, their gaps and the samples, in a report or a --table
+  | date(file: cli.FileOrDash, DateOptions)
   | replay(file: cli.FileOrDash, seed: u64)  // print the sets of dates that one chain keeps
 
 data DateOptions {
   chains: survey.ChainCount = 128,  // how many chains to run
   seed: u32 = 1,                    // the chains' seeds count up from this many million
+  is_table: Bool,                   // print the ranges as one table, for a spreadsheet
 }
 
-DateOptions is cli.Cli
+DateOptions is cli.Cli { is_table as "--table" }
 Options is cli.Cli { command as "COMMAND" }
 
 fn read_site(file: cli.FileOrDash) -> Site {
@@ -48,13 +51,22 @@ fn print_report(dug: Site, tallies: Survey, plan: Plan) {
   io.with_stdout(add => add(text))
 }
 
+// The warnings go first, so that a reader that stops early can't lose them.
+fn print_table(dug: Site, tallies: Survey) {
+  found = Findings.of(dug, tallies)
+  if report.warnings(found) is some(warnings) { io.print_error(warnings) }
+  text = sheet.text(found)
+  io.with_stdout(add => add(text))
+}
+
 fn run(options: Options) {
   schedule = Schedule { discard: options.discard, keep: options.keep, sweeps: options.sweeps }
   match options.command {
     :date(file, date) => {
       dug = read_site(file)
       plan = Plan { seed: date.seed, chains: date.chains, schedule }
-      print_report(dug, survey.run(dug, plan), plan)
+      tallies = survey.run(dug, plan)
+      if date.is_table { print_table(dug, tallies) } else { print_report(dug, tallies, plan) }
     }
     :replay(file, seed) => {
       dug = read_site(file)

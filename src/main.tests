@@ -122,10 +122,36 @@ test "a vague date doesn't hide a stray" with scenarios {
   })
 }
 
+test "a table's warnings go to standard error, and leave its rows as they are" with scenarios {
+  with_tool(() => {
+    hasty = run_command("date house --table --chains 32 --discard 0 --keep 4 --sweeps 1")
+    expect hasty.exit_code == 0 and hasty.stderr.contains("\nPhase Camp is UNSETTLED\n")
+
+    patiently = "--table --chains 32 --discard 20 --keep 100"
+    stray = run_command("date - {patiently}", input: house.replace("2500 BCE", "2300 BCE"))
+    expect stray.exit_code == 0 and stray.stderr.contains("\n  P1 is too young for pit\n")
+
+    sound = run_command("date house {patiently}")
+    expect sound.exit_code == 0 and sound.stderr == ""
+    for lines in [hasty.stdout.lines(), stray.stdout.lines(), sound.stdout.lines()] {
+      expect lines.size == 10 and lines.all(line => line.count("\t") == 4)
+    }
+  })
+}
+
+test "the help shows --table, which is a wrong option for a replay" with scenarios {
+  with_tool(() => {
+    expect run_command(each("--help", "date --help")).stdout.contains("--table")
+
+    replayed = run_command("replay house 1000042 --table")
+    expect replayed.exit_code == 2 and replayed.stdout == "" and replayed.stderr.contains("--table")
+  })
+}
+
 test "circular orderings are refused with the loop spelled out" with scenarios {
   with_tool(() => {
     expect run_command(
-      each("date -", "replay - 7"),
+      each("date -", "date - --table", "replay - 7"),
       input: house.replace("layer pit", "layer pit over floor"),
     )
       == CommandResult {
@@ -164,7 +190,7 @@ test "a bounded phase is refused if it's small or shares a layer, but a loop com
     sample P2 in pit: 2490 BCE +- 30
     """
   with_tool(() => {
-    command = each("date -", "replay - 1000000")
+    command = each("date -", "date - --table", "replay - 1000000")
     expect_refusal(command, small, "line 7: bounded phase First camp needs at least 5 samples")
     expect_refusal(command, sharing, "line 15: layer ash is already in bounded phase Camp")
     expect_refusal(
