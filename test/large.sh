@@ -36,6 +36,11 @@ echo 'bounded phase Pit: pit' >> pit
 "$PROGRAM" date pit --chains 32 --discard 2 --keep 4 --sweeps 2 > report
 test "$(grep -c '^S[0-9]' report)" -eq 49997
 
+# Its table has every row, and its warnings every sample that the report marks.
+"$PROGRAM" date pit --chains 32 --discard 2 --keep 4 --sweeps 2 --table > table 2> warnings
+test "$(wc -l < table)" -eq 100004
+test "$(grep -c '^Sample .* is UNSETTLED$' warnings)" -eq "$(grep -c '%  *UNSETTLED$' report)"
+
 # An ordering holds through 100,000 layers that have no samples.
 awk 'BEGIN {
   for (i = 100000; i > 0; i--) print "layer L" i " over L" i - 1
