@@ -53,6 +53,19 @@ fn print_report(dug: Site, tallies: Survey, plan: Plan) {
 
 // The warnings go first, so that a reader that stops early can't lose them.
 fn print_table(dug: Site, tallies: Survey) {
+  claim if succeeds { io.printed() == sheet.text(Findings.of(dug, tallies)) }
+
+  // Even if the table can't be written, no unsettled phase or disagreeing sample goes unnamed.
+  claim every at, phase in dug.phases {
+    findings.is_phase_agreed(dug, tallies, at)
+      or any io.print_error(notice) returned _ { report.warns_of(notice, phase.name) }
+  }
+
+  claim every sample in Findings.of(dug, tallies).samples {
+    sample.misfit is none
+      or any io.print_error(notice) returned _ { report.names_if_misfit(notice, sample) }
+  }
+
   found = Findings.of(dug, tallies)
   if report.warnings(found) is some(warnings) { io.print_error(warnings) }
   text = sheet.text(found)

@@ -45,6 +45,12 @@ pub fn text(found: Findings, plan: Plan) -> Text {
 
 // What the report warns of, to go with a table that has only the ranges.
 pub fn warnings(found: Findings) -> Text? {
+  claim (result is none) == (found.is_settled() and found.samples.all(each => each.misfit is none))
+  claim if result is some(notice) {
+    (every phase in found.phases { phase.is_settled() or warns_of(notice, phase.name) })
+      and every sample in found.samples { names_if_misfit(notice, sample) }
+  }
+
   has_misfits = found.samples.any(sample => sample.misfit is not none)
   if found.is_settled() and not has_misfits { return none }
 
@@ -177,7 +183,7 @@ table misfit_text(misfit: Misfit) -> Str {
   :apart_from_most => "shares no years with most of the samples in"
 }
 
-spec fn names_if_misfit(report: [u8], sample: SampleFinding) -> Bool {
+pub spec fn names_if_misfit(report: [u8], sample: SampleFinding) -> Bool {
   if sample.misfit is some(misfit) {
     report.contains("  " + sample.name + " " + misfit_text(misfit) + " " + sample.layer + "\n")
   } else {

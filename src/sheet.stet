@@ -19,6 +19,10 @@ fn rows(found: Findings) -> List<Row> {
 }
 
 fn signed(years: Interval) -> Interval {
+  // There's no year 0, and the lesser stays first.
+  claim result.low != 0 and result.high != 0
+  claim (result.low <= result.high) == (years.low <= years.high)
+
   Interval { low: signed_year(years.low), high: signed_year(years.high) }
 }
 
@@ -33,6 +37,10 @@ fn phase_rows(phase: PhaseFinding) -> List<Row> {
 }
 
 fn gap_row(gap: GapFinding) -> Row {
+  // It's never narrower than the chains found, and never a definite gap if the order is unknown.
+  claim result.range.low <= gap.years.low and result.range.high == gap.years.high
+  claim if gap.is_either_way_round { result.range.low <= 0 }
+
   row = Row { what: "gap", name: gap.between.0, other: gap.between.1, range: gap.years }
   if not gap.is_either_way_round { return row }
 
