@@ -103,6 +103,35 @@ another, it starts no earlier than that one ends. NOTES.md has the weights that 
   too old, the chains haven't covered its curves yet, so try more `--sweeps`. In a bounded phase it
   can be too old, since the phase's other samples draw it toward them.
 
+## A table for a spreadsheet
+
+With `--table`, `date` prints the report's ranges as one table, with tabs between its columns.
+
+    tmp/strata date examples/town.txt --table > town.tsv
+
+```text
+what      name              with           from   to
+start     Kot Diji village                 -2934  -2771
+end       Kot Diji village                 -2781  -2598
+...
+gap       Kot Diji village  Walled town    8      222
+...
+alone     K1                first-hearths  -2905  -2652
+in order  K1                first-hearths  -2913  -2713
+...
+```
+
+- Each phase has a `start` and an `end`, and `lasted` if it's bounded. Then each `gap` has its two
+  phases as they're listed, and each sample has `alone` and `in order`, with its layer.
+- `from` is the lesser. Years are as in a replay: -2500 is 2500 BCE, and there's no year 0.
+- An overlap is negative, so `up to 40 years, or an overlap of up to 12` runs from -12 to 40. A
+  `gap either way round` runs from 0, unless it may be an overlap.
+- Names are never quoted. If one starts with `"` or `=`, or looks like a number or a date, import its
+  column as text, with no quote character.
+
+**The table has no marks, so read standard error before you publish it.** That names each phase, gap and
+sample that's UNSETTLED, and each sample that disagrees with its layer. It's empty if there are none.
+
 ## Speed
 
 On four cores with AVX-512, the example takes 0.07 s. A large town of 965 layers and 1,757 samples
@@ -156,6 +185,9 @@ Proved:
 - **Samples that disagree.** A sample whose agreement is under 60% is named in the report. Working out
   the agreement, whether it's too old or too young, which is worst, and finding the samples that share
   no years with the rest of their layer, or with most of it, are only tested.
+- **The table's warnings.** With `--table`, each unsettled phase, and each sample that the report would
+  say disagrees, is named on standard error, even if the table can't be written. Naming the unsettled
+  gaps and samples there is only tested.
 - **Fair steps.** For each step that can be proposed for one date, start or end, flipping one random bit
   proposes the step back. That stretching a whole phase is fair is only tested.
 
@@ -178,5 +210,7 @@ Also only tested:
 - Refusing a bounded phase that's too small or shares a layer.
 - That bounded phases settle, on five made-up mounds and the large town.
 - The rest of the report's text.
+- That the table has the report's figures, in the right rows. It's compared with the report's own words,
+  on made-up sites.
 - That no input causes a crash. Indexes and sums that aren't proved safe are checked at run time, and
   so is that a chain's first dates fit the narrow lanes.
