@@ -151,59 +151,60 @@ AVX2. A mound of 400 samples (test/mounds.sh) takes about 1.5 s there, and settl
 
 ## What's proved, and what's tested
 
-The proofs are about runs that don't crash.
+The proofs are about runs that don't crash. They start from the file's lines once those have been read.
+Reading the options, telling lines from comments, and reading and checking their words and numbers, are
+only tested.
 
 Proved:
-- **Order.** In every set of dates that a chain keeps, for `replay` or for `date`, no sample is older
-  than one in a layer beneath it, however many layers lie between. That covers the narrow lanes, the
-  wide ones, and the change from one to the other when a date strays, and doesn't depend on any
-  estimate. The dates are whole years by their type.
+- **Order.** In every set of dates that a chain keeps, for `replay` or for `date`, the dates are whole
+  years, and no sample is older than one in a layer beneath it, however many layers lie between. That
+  holds in both kinds of lanes, and doesn't depend on any estimate.
 - **Starts and ends.** In those same sets, a bounded phase's start and end are whole years, enclose its
   samples, and obey all of the orderings under "When to bound a phase". That adding them never makes a
   loop is checked on every run.
 - **The file.** The layers that the chains run on have all of the file's orderings, those of the starts
   and ends, and no others. Each layer has just its own samples, and each phase has just its own layers,
-  and is bounded just if its line says so. That starts from the file's lines once they've been read.
-  Telling lines from comments, and reading their words and numbers, are only tested.
+  and is bounded just if its line says so.
 - **Loops.** A file whose lines and names pass their checks is refused as circular if it has a loop,
   and no other file is. Each layer in the refusal is said to lie over the next, and the last over the
   first, and none comes twice. Joining them into the message is only tested.
-- **Replays.** The lone chain and each wide lane keep the very same sets for a seed, each once and in
-  order, with the starts and ends: those of the formula in src/model.stet. So does each narrow lane,
-  even across a change to wide ones, *if the three facts about floats below are true*. The formula
-  shares with the code how a chain starts, what a year costs, and how one move or stretch is proposed,
-  weighed and accepted.
+- **Replays.** For one seed, `date` and `replay` keep the very same sets, each once and in order, with
+  the starts and ends. In narrow lanes, which most sites without a bounded phase use, that's proved only
+  *if the three facts about rounding below are true*. It shows that the two agree, and not that they
+  weigh the years rightly.
 - **Unsettled phases.** A phase is unsettled just when R-hat isn't within 1.05 for the mean or the
   spread of its start, its end, one of its samples, or its length if it's bounded. The printed report
   then warns of it by name. The row of a phase in either table, of a gap or of a sample ends in
   UNSETTLED just when it's unsettled, and the report has the library's layout of those rows. Working
   out R-hat, and that the layout keeps the mark on its line, are only tested.
-- **Gaps.** If a sample of one of a gap's phases lies beneath a sample of the other, neither
-  counting a batch of chains nor adding two counts together can make the gap either way round.
-  Sharing the batches among the cores, which other gaps are either way round, and a gap's words, are
-  only tested. They're compared with the replays, with the phases listed in both orders.
+- **Gaps.** If a sample of one phase lies beneath a sample of the other, the upper phase is never
+  counted as coming first, so the counts can't make their gap either way round. Gathering the counts
+  from the cores, carrying that answer into the report or the table, and which other gaps are either
+  way round, are only tested.
 - **Samples that disagree.** A sample whose agreement is under 60% is named in the report. Working out
   the agreement, whether it's too old or too young, which is worst, and finding the samples that share
   no years with the rest of their layer, or with most of it, are only tested.
-- **The table's warnings.** With `--table`, each unsettled phase, and each sample that the report would
-  say disagrees, is named on standard error, even if the table can't be written. Naming the unsettled
-  gaps and samples there is only tested.
-- **Fair steps.** For each step that can be proposed for one date, start or end, flipping one random bit
-  proposes the step back. That stretching a whole phase is fair is only tested.
+- **The table's warnings.** With `--table`, a warning that names each unsettled phase, and each sample
+  that the report would say disagrees, is sent to standard error, even if the table can't be written.
+  It isn't proved to arrive: if standard error can't be written, it's lost, and the exit code is still
+  0. Naming the unsettled gaps and samples there is only tested.
+- **Fair steps.** Each step that's proposed for one date, start or end has a step back that's just as
+  likely, if the random numbers are even. That steps are then accepted as often as they should be, and
+  that stretching a whole phase is fair, are only tested.
 
-The narrow lanes' replays rest on three facts about floats, which are only tested:
-1. Every year has a finite cost.
-2. A move is accepted or not as its two true heights say, unless the new one is within 1.35 of its bar,
-   on a scale up to 65,000. From this it's proved that a sketch that's sure of a move is right.
-3. A mixture only takes on finite heights, and one that's sure of a move is right, if it has the height
-   of the date that the move is from. That it always has that height is proved.
+The narrow lanes' replays rest on three facts about rounding, which are only tested:
+1. The logarithm of a sample's likelihood is a finite number in every year.
+2. Unless a move is very close to call, rounding doesn't change whether it's accepted. From this it's
+   proved that the usual estimate (src/sketch.stet) is right whenever it's sure of a move.
+3. The estimate for steep or sharp curves (src/mixture.stet) stays finite, and is right whenever it's
+   sure of a move.
 
 The last two are tried on sample moves that are close to call. Their margins come from the errors of
 three polynomials, which test/polynomials.stet checks at every possible input.
 
 Also only tested:
-- Which seeds `date` runs, tallying the kept sets, and printing a replay's years. The reported ranges
-  are compared with those of the replays.
+- Which seeds `date` runs, tallying the kept sets into ranges, and printing each year under the right
+  name. The reported ranges and gaps are compared with those of the replays.
 - The chains visit each year as often as they should. On a small site, the dates, phases and gaps are
   compared with weighing every possible set of dates. So are a bounded phase's start, end and length.
 - A bounded phase's weights: which layers count toward K, and how tall their stacks are.
