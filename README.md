@@ -174,9 +174,9 @@ Proved:
   weigh the years rightly.
 - **Unsettled phases.** A phase is unsettled just when R-hat isn't within 1.05 for the mean or the
   spread of its start, its end, one of its samples, or its length if it's bounded. The printed report
-  then warns of it by name. The row of a phase in either table, of a gap or of a sample ends in
-  UNSETTLED just when it's unsettled, and the report has the library's layout of those rows. Working
-  out R-hat, and that the layout keeps the mark on its line, are only tested.
+  then warns of it by name. In the report, each row for a phase, a gap or a sample ends in UNSETTLED
+  just when that's unsettled. (`--table` has no marks.) Working out R-hat, and that lining up the
+  columns keeps the mark on its line, are only tested.
 - **Gaps.** If a sample of one phase lies beneath a sample of the other, the upper phase is never
   counted as coming first, so the counts can't make their gap either way round. Gathering the counts
   from the cores, carrying that answer into the report or the table, and which other gaps are either
