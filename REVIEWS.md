@@ -47,7 +47,7 @@ These follow the written rules, but each could mislead a digger. All were seen.
 6. **A phase with one sample, inside another phase, has a gap of `0-0 years`.** A fire of 2500 BCE in a
    town of 2800 to 2200 BCE reads as if one had directly followed the other.
 7. **An unmarked line among unsettled ones can be off.** In stacks of 20 to 40 layers whose samples have
-   several humps, an end of such a range was as much as 22 years from the exact one. Each of those
+   several humps, 42 runs had such a line, and one range ended 22 years too early. Each of those
    runs had other lines marked, and named samples that disagree.
 
 ### What was tried
