@@ -52,27 +52,27 @@ sample P3 in pit: 2450 BCE +- 2
 sample P4 in pit: 2450 BCE +- 2
 bounded phase House: floor-1 ash floor-2 floor-3 pit
 END
-"$PROGRAM" date site --chains 512 --keep 2000 > report
+"$PROGRAM" date site --chains 512 --keep 10000 --sweeps 10 > report
 diff - report <<'END'
-95% ranges from 512 chains (seeds 1000000 to 1000511, --discard 500 --keep 2000 --sweeps 40)
+95% ranges from 512 chains (seeds 1000000 to 1000511, --discard 500 --keep 10000 --sweeps 10)
 
 Phase  Start          End
 House  2457-2452 BCE  2448-2443 BCE
 
 Bounded phase  Lasted
-House          4-13 years
+House          4-12 years
 
 Sample  Layer    Alone          In order       Agreement
-F1      floor-1  2455-2451 BCE  2454-2451 BCE  100%
-F2      floor-1  2455-2451 BCE  2454-2451 BCE  100%
+F1      floor-1  2455-2451 BCE  2454-2451 BCE  99%
+F2      floor-1  2455-2451 BCE  2454-2451 BCE  99%
 F3      floor-2  2452-2448 BCE  2452-2448 BCE  102%
 F4      floor-2  2452-2448 BCE  2452-2448 BCE  102%
-F5      floor-3  2449-2445 BCE  2449-2446 BCE  100%
-F6      floor-3  2449-2445 BCE  2449-2446 BCE  100%
-P1      pit      2454-2446 BCE  2453-2447 BCE  106%
-P2      pit      2454-2446 BCE  2453-2447 BCE  106%
-P3      pit      2454-2446 BCE  2453-2447 BCE  106%
-P4      pit      2454-2446 BCE  2453-2447 BCE  106%
+F5      floor-3  2449-2445 BCE  2449-2446 BCE  99%
+F6      floor-3  2449-2445 BCE  2449-2446 BCE  99%
+P1      pit      2454-2446 BCE  2453-2447 BCE  107%
+P2      pit      2454-2446 BCE  2453-2447 BCE  107%
+P3      pit      2454-2446 BCE  2453-2447 BCE  107%
+P4      pit      2454-2446 BCE  2453-2447 BCE  107%
 
 No sample disagrees with its layer.
 END

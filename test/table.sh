@@ -168,3 +168,68 @@ in order|b1|M-1|-2508|-2492
 alone|b2|M-2|-2468|-2452
 in order|b2|M-2|-2468|-2452
 END
+
+# A bounded phase with stacks of five and two dated layers, which have one to four samples each.
+cat > site <<'END'
+layer floor-1
+layer floor-2 over floor-1
+layer floor-3 over floor-2
+layer floor-4 over floor-3
+layer floor-5 over floor-4
+layer floor-6 over floor-5
+layer fill-1
+layer fill-2 over fill-1
+sample F1 in floor-1: 2500 BCE +- 2
+sample F2a in floor-2: 2498 BCE +- 2
+sample F2b in floor-2: 2498 BCE +- 2
+sample F2c in floor-2: 2498 BCE +- 2
+sample F2d in floor-2: 2498 BCE +- 2
+sample F4a in floor-4: 2496 BCE +- 2
+sample F4b in floor-4: 2496 BCE +- 2
+sample F5a in floor-5: 2495 BCE +- 2
+sample F5b in floor-5: 2495 BCE +- 2
+sample F5c in floor-5: 2495 BCE +- 2
+sample F6 in floor-6: 2494 BCE +- 2
+sample P1 in fill-1: 2500 BCE +- 2
+sample P2a in fill-2: 2499 BCE +- 2
+sample P2b in fill-2: 2499 BCE +- 2
+sample P2c in fill-2: 2499 BCE +- 2
+bounded phase House: floor-1 floor-2 floor-3 floor-4 floor-5 floor-6 fill-1 fill-2
+END
+"$PROGRAM" date site --table --chains 512 --keep 2000 > table
+expect_table <<'END'
+what|name|with|from|to
+start|House||-2503|-2498
+end|House||-2497|-2491
+lasted|House||2|11
+alone|F1|floor-1|-2504|-2496
+in order|F1|floor-1|-2502|-2498
+alone|F2a|floor-2|-2502|-2494
+in order|F2a|floor-2|-2500|-2496
+alone|F2b|floor-2|-2502|-2494
+in order|F2b|floor-2|-2500|-2496
+alone|F2c|floor-2|-2502|-2494
+in order|F2c|floor-2|-2500|-2496
+alone|F2d|floor-2|-2502|-2494
+in order|F2d|floor-2|-2500|-2496
+alone|F4a|floor-4|-2500|-2492
+in order|F4a|floor-4|-2498|-2495
+alone|F4b|floor-4|-2500|-2492
+in order|F4b|floor-4|-2498|-2495
+alone|F5a|floor-5|-2499|-2491
+in order|F5a|floor-5|-2497|-2493
+alone|F5b|floor-5|-2499|-2491
+in order|F5b|floor-5|-2497|-2493
+alone|F5c|floor-5|-2499|-2491
+in order|F5c|floor-5|-2497|-2493
+alone|F6|floor-6|-2498|-2490
+in order|F6|floor-6|-2497|-2492
+alone|P1|fill-1|-2504|-2496
+in order|P1|fill-1|-2502|-2498
+alone|P2a|fill-2|-2503|-2495
+in order|P2a|fill-2|-2501|-2495
+alone|P2b|fill-2|-2503|-2495
+in order|P2b|fill-2|-2501|-2495
+alone|P2c|fill-2|-2503|-2495
+in order|P2c|fill-2|-2501|-2495
+END
