@@ -1,3 +1,4 @@
+import ./boundary
 import ./site { Site }
 import ./sites { is_over }
 
@@ -77,6 +78,45 @@ test "a stack runs through any layers, but counts only the phase's that have sam
     Height { size: 2, samples: 5 },
     Height { size: 1, samples: 5 },
   ]
+}
+
+// The size of the tallest stack of these layers that includes `own`, by trying every choice of
+// them.
+fn tallest_stack(strata: Strata, layers: [Int], own: Int) -> Int {
+  var tallest = 0
+  for choice in 0..1 << layers.size {
+    stack = layers.filter(at => (choice >> layers.count(other => other < at)) % 2 == 1)
+    if stack.has(own) and stack.all(a => stack.all(b => a <= b or is_over(strata, a, b))) {
+      tallest = max(tallest, stack.size)
+    }
+  }
+
+  tallest
+}
+
+// What the phase's samples divide a set's likelihood by, if it lasts so many years.
+fn expected_divisor(strata: Strata, phase: Phase, years: Int) -> F64 {
+  dated = phase.layers.filter(at => not strata.layers[at].samples.is_empty())
+  var divisor = 1.0
+  for at in dated {
+    k = tallest_stack(strata, dated, at)
+    for i in 0..strata.layers[at].samples.size {
+      divisor *= F64(years + if i < 2 { k / 2 + 1 } else { k })
+    }
+  }
+
+  divisor
+}
+
+test "a phase's length costs what the weights of its samples say" (length: u8, new_length: u8) {
+  dug = site.parse(sites.any_bounded_file())
+  for bounded in dug.frame.strata.bounded {
+    start = dug.frame.strata.layers[bounded.start].name
+    phase = dug.phases.filter(each => start == "start of {each.name}")[0]
+    ratio =
+      expected_divisor(dug.strata, phase, new_length) / expected_divisor(dug.strata, phase, length)
+    expect (F64(boundary.rise(bounded, length, new_length)) - ratio.log2()).abs() < 0.001
+  }
 }
 
 test "one phase's start isn't a layer to another" {

@@ -55,7 +55,7 @@ pub fn any_bounded_file() -> Text {
     text.add("layer L{at}{if below.is_empty() { "" } else { " over" }}{below.join("")}\n")
     phase = if is_in_runs and Sim.below(4) > 0 { 2 - 3 * at / size } else { Sim.below(5) }
     members[phase].push(at)
-    for i in 0..if at == 0 { 5 } else { sim.one_of([0, 3, 5]) } {
+    for i in 0..if at == 0 { 5 } else { sim.one_of([0, 0, 1, 2, 3, 5, 5]) } {
       curve = "{1 + Sim.below(200)} CE +- {sim.one_of([1, 15, 300])}"
       text.add("sample S{at}.{i} in L{at}: {curve}\n")
       counts[phase] += 1
@@ -168,6 +168,55 @@ pub fn exact_camp_chances(count: Int, measure: fn(Int, Int) -> Int) -> Map<Int, 
         * bell_area(start, min(end, 45), 19, 4) / (length + 1.0)
       chances.get_or_insert(measure(start, end), 0.0) += weight
       total += weight
+    }
+  }
+
+  Map.of_pairs(chances.map((value, weight) => (value, weight / total)))
+}
+
+// A bounded phase of one stack, whose layers have this many samples, from the bottom up.
+const tower_counts = [1, 3, 2, 1, 4, 1]
+
+pub fn tower() -> Text {
+  var text = "bounded phase Tower: L0 L1 L2 L3 L4 L5"
+  for at, count in tower_counts {
+    text.add("\nlayer L{at}{if at > 0 { " over L{at - 1}" } else { "" }}")
+    for i in 0..count { text.add("\nsample s{at}.{i} in L{at}: {20 + at} CE +- 3") }
+  }
+
+  text
+}
+
+// For each year, the weight of all the ways in which it's the tower's latest date.
+fn tower_tops(start: Int) -> Map<Int, F64> {
+  var tops = Map.of_pairs([(start, 1.0)])
+  for at, count in tower_counts {
+    var next = Map<Int, F64>()
+    for floor, weight in tops {
+      for top in floor..45 {
+        ways = bell_area(floor, top, 20 + at, 3).powi(count)
+          - bell_area(floor, top - 1, 20 + at, 3).powi(count)
+        next.get_or_insert(top, 0.0) += weight * ways
+      }
+    }
+
+    tops = next
+  }
+
+  tops
+}
+
+// Like `exact_camp_chances`, for `tower`. K is 6, so H is 4. Nine of its samples go by H.
+pub fn exact_tower_chances(measure: fn(Int, Int) -> Int) -> Map<Int, F64> {
+  var chances = Map<Int, F64>(), total = 0.0
+  for start in 0..35 {
+    for top, ways in tower_tops(start) {
+      for end in top..60 {
+        length = F64(end - start)
+        weight = ways / (length + 4.0).powi(9) / (length + 6.0).powi(3)
+        chances.get_or_insert(measure(start, end), 0.0) += weight
+        total += weight
+      }
     }
   }
 

@@ -84,6 +84,18 @@ test "a bounded phase's start, end and length have the chances that its weights 
   }
 }
 
+test "so do those of a tall stack, whose layers have one to four samples" {
+  set_time_limit(120s)
+  plan = Plan { seed: 1, chains: 64, schedule: Schedule { discard: 20, keep: 500, sweeps: 70 } }
+  surveyed = run(site.parse(sites.tower()), plan)
+  for at, tally in surveyed.starts + surveyed.ends + surveyed.lengths {
+    expect tally.disagreement() is none
+    for value, chance in sites.exact_tower_chances((start, end) => [start, end, end - start][at]) {
+      expect (share_of(tally.histogram, value) - chance).abs() < 0.008
+    }
+  }
+}
+
 // For each set that the plan's chains print when they're replayed, the year under each heading.
 fn replayed_sets(dug: Site, plan: Plan) -> List<Map<Text, Int>> {
   var sets = List<Map<Text, Int>>()

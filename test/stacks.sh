@@ -1,6 +1,7 @@
 #!/bin/sh
 # A tall stack doesn't stretch a short bounded phase.
 set -eu
+here=$(dirname "$0")
 
 # 40 samples that are a year apart, in 40 layers. The true length is 39 years.
 awk 'BEGIN {
@@ -13,3 +14,15 @@ awk 'BEGIN {
 }' > stack
 "$PROGRAM" date stack > report
 grep -Eq '^P +2[1-3]-12[0-2] years$' report || { cat report; exit 1; }
+
+# However its 40 samples are stacked, about 95 of 100 made-up phases' ranges hold the true length.
+for deep in 40 20 10 1; do
+  for seed in $(seq 100); do
+    awk -v seed="$seed" -v deep="$deep" -v each=$((40 / deep)) -f "$here/stack.awk" > stack
+    "$PROGRAM" date stack --table --chains 32 --discard 100 --keep 200 > table 2> warnings
+    awk '/^bounded/ { truth = $NF } /^lasted/ { print truth, $3, $4 }' stack table
+  done > lengths
+
+  held=$(awk '$2 <= $1 && $1 <= $3' lengths | wc -l)
+  test "$held" -ge 90 || { echo "$deep layers deep, only $held ranges held the truth"; exit 1; }
+done
