@@ -29,9 +29,11 @@
 ## Other rules
 - Two layers, one over the other, may date to the same year.
 - Every set of dates that obeys the orderings starts out equally likely, apart from the bounded phases'
-  weights. Each sample in a bounded phase divides the set's likelihood by Y + K. Y is the end minus the
-  start. K is the size of the tallest stack that includes the sample's layer, counting only the phase's
-  layers that have samples. A stack's layers lie each over the next, directly or not.
+  weights. Two samples in each layer of a bounded phase, or its only one, each divide the set's
+  likelihood by Y + H, and the layer's other samples each divide it by Y + K. Y is the end minus the
+  start. K is the size of the tallest stack that includes the layer, counting only the phase's layers
+  that have samples. H is half of K, rounded down, plus 1. A stack's layers lie each over the next,
+  directly or not.
 - A bounded phase's layers that have no samples still count for its orderings.
 - A start or an end doesn't count as a layer beneath or over another bounded phase. So if each layer of
   Town is over a different layer of Village, Town may start before Village does, and Village may end

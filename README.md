@@ -79,6 +79,12 @@ The start is beneath all of the phase's layers, and over any layer that's beneat
 The end is the same the other way up. If every layer of one bounded phase is over every layer of
 another, it starts no earlier than that one ends. NOTES.md has the weights that draw the dates together.
 
+A short phase with many samples in a tall stack can still look too long, and may need more `--sweeps`.
+On made-up phases of 50 to 100 years with 40 samples of `+- 60`, the Lasted range held the true length
+at least 96 times in 100, whether they had 1, 10, 20 or 40 layers. With 200 samples in 20 or 40 layers
+it held 33 times in 40, and every miss was too long. With 40 layers of two or more samples each, most
+runs were UNSETTLED with the default options. `--sweeps 400` settled those with two.
+
 ## Reading the report
 
 - **A phase** runs from its earliest sample to its latest, unless it's bounded. Then its Start, its End
@@ -207,7 +213,9 @@ Also only tested:
   name. The reported ranges and gaps are compared with those of the replays.
 - The chains visit each year as often as they should. On a small site, the dates, phases and gaps are
   compared with weighing every possible set of dates. So are a bounded phase's start, end and length.
-- A bounded phase's weights: which layers count toward K, and how tall their stacks are.
+- A bounded phase's weights: which layers count toward K, how tall their stacks are, and which samples
+  go by H. They're compared with a slow reading of the rule, on made-up sites.
+- That a bounded phase's range holds its true length, on made-up stacks of up to 40 layers.
 - Refusing a bounded phase that's too small or shares a layer.
 - That bounded phases settle, on five made-up mounds and the large town.
 - The rest of the report's text.

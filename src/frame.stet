@@ -112,11 +112,14 @@ fn samples_in(strata: Strata, phase: Phase) -> List<Sample> {
   Set.of(phase.layers).keys().flat_map(at => strata.layers[at].samples)
 }
 
+// A layer's first two samples go by about half of its tallest stack, and the rest by all of it.
 fn heights_in(strata: Strata, phase: Phase) -> List<Height> {
   dated = Set.of(phase.layers).keys().filter(at => not strata.layers[at].samples.is_empty())
   var counts = Map<Size, Int>()
   for i, size in stacks.heights(strata, dated) {
-    counts.get_or_insert(size, 0) += strata.layers[dated[i]].samples.size
+    samples = strata.layers[dated[i]].samples.size
+    counts.get_or_insert(size / 2 + 1, 0) += min(samples, 2)
+    if samples > 2 { counts.get_or_insert(size, 0) += samples - 2 }
   }
 
   counts.map((size, samples) => Height { size, samples })

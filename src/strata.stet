@@ -19,7 +19,8 @@ pub inline fn Role.is_of(self, phase: Size) -> Bool {
 // `below` has the positions of the layers that this one was laid directly over.
 pub data Layer { name: Text, below: List<Int> = [], samples: List<Sample> = [], role: Role = :free }
 
-// How many of a bounded phase's samples are in layers whose tallest stack has this size.
+// How many of a bounded phase's samples divide a set's likelihood by its length plus `size`, which
+// is their layer's K or H in NOTES.md.
 pub data Height { size: Size, samples: Int }
 
 // A bounded phase. Its start and its end are the layers at these positions, and `reaches` has the
