@@ -166,6 +166,39 @@ fn expect_refusal(command: Str, file: Str, message: Str) {
     == CommandResult { exit_code: 1, stderr: "strata: {message}\n" }
 }
 
+test "a # that may be part of a name is refused, and any other starts a comment" with scenarios {
+  problem = "a name can't have a `#`, and a comment needs a space on each side of it"
+  lettered = """
+    layer pit
+    layer silt #A over pit
+    layer floor over silt #A
+    sample P in pit: 2100 BCE +- 30
+    sample F in floor: 2500 BCE +- 30
+    """
+  doubled = """
+    #Trench 4
+    layer pit # cut into bedrock
+    sample P in pit: 2500 BCE +- 30
+    sample Q in pit: 2480 BCE +- 30 ## a beam
+    """
+  commented = "#Trench #4\n  ##2\nlayer pit #\nlayer floor over pit\t#\tswept\n"
+    + "sample P in pit: 2560 BCE +- 3 # see #A and C#\r\nsample F in floor: 2500 BCE +- 3 #\r\n"
+  with_tool(() => {
+    expect_refusal("date -", lettered, "line 2: {problem}")
+    expect_refusal("replay - 1000000", doubled, "line 4: {problem}")
+    expect run_command("date - --table", input: commented) == CommandResult {
+      stdout: """
+        what\tname\twith\tfrom\tto
+        alone\tP\tpit\t-2566\t-2554
+        in order\tP\tpit\t-2566\t-2554
+        alone\tF\tfloor\t-2506\t-2494
+        in order\tF\tfloor\t-2506\t-2494
+
+        """,
+    }
+  })
+}
+
 test "a bounded phase is refused if it's small or shares a layer, but a loop comes first"
     with scenarios {
   small = """
