@@ -86,12 +86,27 @@ fn has_over_pit(site: Site, name: Str) -> Bool {
 test "whatever a name has in it, the file is refused or its line is read to the end" (drawn: Char) {
   for mark in List.filled_by(128, code => Char(u8(code))) + [drawn] {
     if mark.is_space() { continue }
-    for name in ["a{mark}1", "a{mark}b", "a{mark}", "a {mark}1"] {
+    for name in ["a{mark}1", "a{mark}b", "a{mark}", "a {mark}1", "a {mark}b", "a #{mark}"] {
       expect is_refused_or("layer {name} over pit", site => has_over_pit(site, name))
       expect is_refused_or(
         "phase {name}: pit",
         site => site.phases == [Phase { name, layers: [0] }],
       )
+    }
+  }
+}
+
+test "after a statement, a # starts a comment just if it stands alone" (drawn: Char) {
+  for mark in List.filled_by(128, code => Char(u8(code))) + ['\u{a0}', drawn] {
+    if mark == '\n' or is_other_line_ending(mark) { continue }
+    expected = if mark is ' ' | '\t' {
+      "accepted"
+    } else {
+      "line 2: a name can't have a `#`, and a comment needs a space on each side of it"
+    }
+
+    for comment in [" #{mark}", " #{mark}b # c", "{mark}#", "{mark}# b #c"] {
+      expect refusal("sample s in a: 9 CE +- 1\nlayer a{comment}") == expected
     }
   }
 }
