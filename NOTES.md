@@ -50,8 +50,8 @@
   years, and its weight is from 1e-100 to 1e100.
 - Every layer has to be declared. A layer's or a sample's name is one word, no name has `#`, `:` or
   a control character, and no two layers, samples or phases share one.
-- After a statement, a comment's `#` needs a space before it, and can't have a digit straight after
-  it. So `floor#2` and `floor #2` are refused, and don't turn the rest of the line into a comment.
+- The white space around a comment's `#` is what separates words, such as a space or a tab. A no-break
+  space doesn't count, on either side.
 - Lines end with LF or CR LF. Any other line ending is refused, even in a comment.
 - If there are several loops, one is spelled out, which may not be the shortest. A line that can't be
   read, or a wrong name, is reported before any loop.

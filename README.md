@@ -58,6 +58,10 @@ a weight, which is its area relative to the sample's other curves (1 by default)
 between each phase and the next one listed. Circular orderings are refused, as in
 `the orderings are circular: pit over floor over silt over pit`.
 
+A line that starts with `#` is a comment. After a statement, the line's first `#` needs white space
+before it, and white space or the line's end after it. So `silt#2`, `silt #A` and `## note` are refused
+there. But `silt # A` starts a comment, and any ordering after it on that line is left out.
+
 ## When to bound a phase
 
 An ordinary phase runs from its earliest sample to its latest, so the more dates it has, the longer it

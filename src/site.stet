@@ -115,8 +115,9 @@ fn without_comment(line: Str) -> Str {
   (content, some(comment)) = line.cut('#') else return line
   if content.is_blank() { return content }
 
-  // Diggers number things as `floor#2` or `floor #2`.
-  if content == content.trim_end() or comment.bytes.first() is some('0'..='9') {
+  // Diggers label things as `floor#2`, `floor #2` or `floor #A`.
+  is_touched = comment.bytes.first() is some(next) and not next.is_space()
+  if content == content.trim_end() or is_touched {
     fail Mistake {
       problem: "a name can't have a `#`, and a comment needs a space on each side of it",
     }

@@ -117,8 +117,15 @@ test "whatever ends a comment's line, the file is refused or the next line is re
 }
 
 test "a comment may have anything else in it" {
-  comment = each("#", "#note", "## 2", "# see #2: C#", "# \u{200f}\u{1b}")
+  comment = each("#", "# see #2: C#", "# \u{200f}\u{1b}")
   expect parse("{comment}\n #2\n{house.replace("# relaid once", comment)}") == parse(house)
+}
+
+test "only a line that's all comment needs no space after its #" {
+  comment = each("#note", "## 2")
+  expect parse("{comment}\n {comment}\n{house}") == parse(house)
+  expect refusal(house.replace("# relaid once", comment))
+    == "line 3: a name can't have a `#`, and a comment needs a space on each side of it"
 }
 
 test "a loop is spelled out" {
