@@ -34,3 +34,16 @@ cmp expected err
 
 expect_exit 2 "$PROGRAM" replay missing 7
 expect_text err 'no such file or folder'
+
+# A table is only printed if its warnings could be written.
+printf 'layer a\nlayer b over a\nsample A in a: 2450 CE +- 30\nsample B in b: 2400 BCE +- 30\n' > typo
+expect_exit 0 "$PROGRAM" date typo --table --chains 32
+expect_text err 'B is too old for b'
+for redirect in '2> /dev/full' '2>&-'; do
+  expect_exit 2 sh -c "\"\$PROGRAM\" date typo --table --chains 32 $redirect"
+  test ! -s out
+
+  # With nothing to warn of, standard error isn't needed.
+  expect_exit 0 sh -c "\"\$PROGRAM\" date site --table --chains 32 $redirect"
+  test "$(wc -l < out)" -eq 3
+done
