@@ -55,6 +55,15 @@ fn print_report(dug: Site, tallies: Survey, plan: Plan) {
 fn print_table(dug: Site, tallies: Survey) {
   claim if succeeds { io.printed() == sheet.text(Findings.of(dug, tallies)) }
 
+  // It neither succeeds nor prints any of the table, unless all of the warnings were written.
+  claim if report.warnings(Findings.of(dug, tallies)) is some(warnings) {
+    (any Stderr.write(notice) returned :done { notice == "{warnings}\n" })
+      or fails and io.printed() == ""
+  }
+
+  // With nothing to warn of, it doesn't need standard error.
+  claim if report.warnings(Findings.of(dug, tallies)) is none { Stderr.write never called }
+
   // Even if the table can't be written, no unsettled phase or disagreeing sample goes unnamed.
   claim every at, phase in dug.phases {
     findings.is_phase_agreed(dug, tallies, at)
@@ -89,6 +98,8 @@ fn run(options: Options) {
 }
 
 fn main() -> u8 {
+  claim if print_table failed _ { result == 2 }
+
   options = cli.read<Options>("strata") catch e { return cli.report(e) }
   run(options) catch e {
     return match e {
