@@ -1,9 +1,7 @@
 # Notes
 
 ## Open questions about the spec
-- Should the table itself show what's unsettled, and which samples disagree? Its five columns have no
-  place for either, but rules 5 and 7 still hold. So `--table` says both on standard error, and someone
-  who's only given the saved table won't see them. A sixth column would travel with it.
+None.
 
 ## Rules that must always hold
 1. Every kept set of dates consists of whole years.
@@ -25,6 +23,7 @@
      layer of it is over its end.
    - If every layer of one bounded phase is over every layer of another, its start is over the other's end.
 10. Each figure in the table is the report's, for the same file and options.
+11. If `--table` exits with 0, all of its warnings were written.
 
 ## Other rules
 - Two layers, one over the other, may date to the same year.

@@ -141,6 +141,7 @@ in order  K1                first-hearths  -2913  -2713
 
 **The table has no marks, so read standard error before you publish it.** That names each phase, gap and
 sample that's UNSETTLED, and each sample that disagrees with its layer. It's empty if there are none.
+If they can't all be written, no table is printed, and the exit code is 2.
 
 ## Speed
 
@@ -196,8 +197,9 @@ Proved:
   no years with the rest of their layer, or with most of it, are only tested.
 - **The table's warnings.** With `--table`, a warning that names each unsettled phase, and each sample
   that the report would say disagrees, is sent to standard error, even if the table can't be written.
-  It isn't proved to arrive: if standard error can't be written, it's lost, and the exit code is still
-  0. Naming the unsettled gaps and samples there is only tested.
+  Unless the system says that all of the warnings were written, none of the table is printed, and the
+  exit code is 2. With nothing to warn of, the table doesn't depend on standard error. Naming the
+  unsettled gaps and samples there is only tested.
 - **Fair steps.** Each step that's proposed for one date, start or end has a step back that's just as
   likely, if the random numbers are even. That steps are then accepted as often as they should be, and
   that stretching a whole phase is fair, are only tested.

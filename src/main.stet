@@ -67,16 +67,19 @@ fn print_table(dug: Site, tallies: Survey) {
   // Even if the table can't be written, no unsettled phase or disagreeing sample goes unnamed.
   claim every at, phase in dug.phases {
     findings.is_phase_agreed(dug, tallies, at)
-      or any io.print_error(notice) returned _ { report.warns_of(notice, phase.name) }
+      or any Stderr.write(notice) returned _ { report.warns_of(notice, phase.name) }
   }
 
   claim every sample in Findings.of(dug, tallies).samples {
     sample.misfit is none
-      or any io.print_error(notice) returned _ { report.names_if_misfit(notice, sample) }
+      or any Stderr.write(notice) returned _ { report.names_if_misfit(notice, sample) }
   }
 
   found = Findings.of(dug, tallies)
-  if report.warnings(found) is some(warnings) { io.print_error(warnings) }
+  if report.warnings(found) is some(warnings) and Stderr.write("{warnings}\n") is :failed(reason) {
+    fail io.Error { path: "standard error", reason }
+  }
+
   text = sheet.text(found)
   io.with_stdout(add => add(text))
 }
