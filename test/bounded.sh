@@ -133,6 +133,42 @@ T7      platform  2598-2594 BCE  2598-2595 BCE  95%
 No sample disagrees with its layer.
 END
 
+# The same, with the phases listed from the top down.
+{ grep -v 'phase Village' site; grep 'phase Village' site; } > swapped
+"$PROGRAM" date swapped --chains 512 --keep 2000 > report
+diff - report <<'END'
+95% ranges from 512 chains (seeds 1000000 to 1000511, --discard 500 --keep 2000 --sweeps 40)
+
+Phase    Start          End
+Town     2600-2597 BCE  2597-2594 BCE
+Village  2606-2603 BCE  2603-2600 BCE
+
+Bounded phase  Lasted
+Town           0-6 years
+Village        0-6 years
+
+Between  And      Gap
+Town     Village  1-6 years
+
+Sample  Layer     Alone          In order       Agreement
+V1      hearths   2606-2602 BCE  2605-2602 BCE  95%
+V2      hearths   2606-2602 BCE  2605-2602 BCE  95%
+V3      hearths   2606-2602 BCE  2605-2602 BCE  95%
+V4      hearths   2604-2600 BCE  2604-2601 BCE  102%
+V5      hearths   2604-2600 BCE  2604-2601 BCE  102%
+V6      hearths   2604-2600 BCE  2604-2601 BCE  102%
+V7      hearths   2604-2600 BCE  2604-2601 BCE  102%
+T1      platform  2600-2596 BCE  2599-2596 BCE  102%
+T2      platform  2600-2596 BCE  2599-2596 BCE  102%
+T3      platform  2600-2596 BCE  2599-2596 BCE  102%
+T4      platform  2600-2596 BCE  2599-2596 BCE  102%
+T5      platform  2598-2594 BCE  2598-2595 BCE  95%
+T6      platform  2598-2594 BCE  2598-2595 BCE  95%
+T7      platform  2598-2594 BCE  2598-2595 BCE  95%
+
+No sample disagrees with its layer.
+END
+
 # Each of the town's layers is over only some of the village's, so the two may overlap.
 cat > site <<'END'
 layer hearths

@@ -126,3 +126,14 @@ C       c      2478-2322 BCE  2485-2324 BCE  101%
 
 No sample disagrees with its layer.
 END
+
+# Two bounded phases that no ordering joins, whose gap is on the edge of being either way round.
+awk 'BEGIN {
+  print "layer a\nlayer b"
+  for (i = 1; i <= 5; i++) print "sample A" i " in a: 2500 BCE +- 50\nsample B" i " in b: 2484 BCE +- 50"
+}' > base
+printf 'bounded phase Citadel: a\nbounded phase Town: b\n' | cat base - | "$PROGRAM" date - > listed
+printf 'bounded phase Town: b\nbounded phase Citadel: a\n' | cat base - | "$PROGRAM" date - > swapped
+gap=$(sed -n 's/^Citadel  *Town  *//p' listed)
+test -n "$gap"
+test "$(sed -n 's/^Town  *Citadel  *//p' swapped)" = "$gap"
