@@ -1,4 +1,6 @@
+import sim
 import ./convergence { Convergence, Halves }
+import ./findings { Findings }
 import ./histogram { Histogram }
 import ./replay
 import ./sites
@@ -151,6 +153,32 @@ test "a site with bounded phases is tallied as its replays print it" (seed: u32)
       (a, b) = (span_in(set, dug, dug.phases[at - 1]), span_in(set, dug, phase))
       max(a.0, b.0) - min(a.1, b.1)
     }))
+  }
+}
+
+fn with_phases_shuffled(file: Str) -> Text {
+  var lines = file.lines().filter(line => not line.contains("phase "))
+  for line in file.lines() {
+    if line.contains("phase ") { lines.insert(Sim.below(lines.size + 1), line) }
+  }
+
+  lines.join("\n")
+}
+
+test "the order of the phases' lines changes no finding, and no replayed year" (seed: u32) {
+  file = sites.any_bounded_file()
+  (listed, shuffled) = (site.parse(file), site.parse(with_phases_shuffled(file)))
+  plan = Plan { seed, chains: 2, schedule: Schedule { discard: 1, keep: 4, sweeps: 2 } }
+  expect replayed_sets(shuffled, plan) == replayed_sets(listed, plan)
+
+  (a, b) = (Findings.of(listed, run(listed, plan)), Findings.of(shuffled, run(shuffled, plan)))
+  expect b.samples == a.samples and b.phases.sorted_by(phase => phase.name[..]) == a.phases
+  for gap in a.gaps {
+    for other in b.gaps {
+      if other.between == gap.between or other.between == (gap.between.1, gap.between.0) {
+        expect findings.GapFinding { ..other, between: gap.between } == gap
+      }
+    }
   }
 }
 
