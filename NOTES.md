@@ -14,8 +14,8 @@ None.
 6. The ranges are those that the curves, the orderings and the bounded phases' weights imply: the chains
    favor no years of their own.
 7. A sample that disagrees with its layer is named. With `--table`, that's on standard error.
-8. A gap reads the same whichever of its phases is listed first, and is never either way round if a
-   sample of one lies beneath a sample of the other.
+8. A gap reads the same whichever of its phases is listed first, bounded or not, and is never either
+   way round if a sample of one lies beneath a sample of the other.
 9. In every kept set, a bounded phase's start and end are whole years, enclose all of its samples, and
    obey these orderings, which run through other layers and allow equal years:
    - The start is like a dated layer beneath all of the phase's layers, and the end like one over them all.
@@ -69,6 +69,8 @@ None.
   outside its layer's largest group, and only then sharing no years with most of the samples.
 - A seed gives the same chain whatever `--chains` is, on any number of cores. Reordering the file's
   layers, samples or curves may change it.
+- Reordering the phases' lines changes no figure, wording, mark or replayed year. It only changes the
+  order of rows and columns, and which pairs get a gap.
 - With `--table`, standard output has the table alone, with a row for each range, settled or not.
 - The table's warnings name each phase, gap and sample that the report would mark, and each sample that
   disagrees. They're printed before the table, so a reader that stops early, like `head`, can't lose

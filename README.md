@@ -222,6 +222,7 @@ Also only tested:
 - A bounded phase's weights: which layers count toward K, how tall their stacks are, and which samples
   go by H. They're compared with a slow reading of the rule, on made-up sites.
 - That a bounded phase's range holds its true length, on made-up stacks of up to 40 layers.
+- That the order of the phases' lines changes no figure, mark or replayed year, on made-up sites.
 - Refusing a bounded phase that's too small or shares a layer.
 - That bounded phases settle, on five made-up mounds and the large town.
 - The rest of the report's text.

@@ -95,7 +95,7 @@ fn run(options: Options) {
     }
     :replay(file, seed) => {
       dug = read_site(file)
-      io.with_stdout(add => replay.write(dug.frame, schedule, seed, add))
+      io.with_stdout(add => replay.write(dug, schedule, seed, add))
     }
   }
 }

@@ -15,9 +15,22 @@ const min_bounded_samples = 5
 pub type Site {
   pub readonly strata: Strata,
   pub readonly phases: List<Phase>,
+  // The chains take the bounded phases in this order, which doesn't depend on how they're listed.
+  pub readonly bounded: List<Phase>,
+  // For each of `phases`, its position in `bounded`, if it has one.
+  pub readonly numbers: List<Int?>,
   pub readonly frame: Frame,
 }
-  claim @frame.is_of(@strata, @phases.filter(phase => phase.is_bounded))
+  claim @frame.is_of(@strata, @bounded)
+  claim @bounded.size == @phases.count(phase => phase.is_bounded)
+    and every phase in @bounded { phase.is_bounded and @phases.has(phase) }
+  claim @numbers.size == @phases.size and every at, phase in @phases {
+    if @numbers[at] is some(number) {
+      0 <= number < @bounded.size and @bounded[number] == phase
+    } else {
+      not phase.is_bounded
+    }
+  }
 
 pub type Refusal =
   | not_utf8
@@ -68,9 +81,7 @@ fn site_of(lines: [Line]) -> Site {
   }
 
   claim if succeeds { are_listed(result.phases, result.strata.layers, lines) }
-  claim if succeeds {
-    result.frame.has_only_rules(result.strata, result.phases.filter(phase => phase.is_bounded))
-  }
+  claim if succeeds { result.frame.has_only_rules(result.strata, result.bounded) }
 
   // Only a real loop is refused as one, and unless a name is wrong, every loop is.
   claim if fails :circular(names) { is_loop(lines, names) and are_distinct(names) }
@@ -89,7 +100,20 @@ fn site_of(lines: [Line]) -> Site {
   if sorted.sample_count() == 0 { fail Refusal.no_samples }
   phases = gather_phases(lines, sorted.layers)
   check_bounded(lines, sorted.layers)
-  Site { strata: sorted, phases, frame: Frame.of(sorted, phases.filter(phase => phase.is_bounded)) }
+  bounded = bounded_among(phases)
+  numbers = phases.map(phase => bounded.find(phase))
+  Site { strata: sorted, phases, bounded, numbers, frame: Frame.of(sorted, bounded) }
+}
+
+// From the bottom up, by their lowest layers. They share no layers, so none tie.
+fn bounded_among(phases: [Phase]) -> List<Phase> {
+  claim result.size == phases.count(phase => phase.is_bounded)
+  claim every phase in result { phase.is_bounded and phases.has(phase) }
+  claim every phase in phases { not phase.is_bounded or result.has(phase) }
+
+  phases
+    .filter(phase => phase.is_bounded)
+    .sorted_by(phase => phase.layers.min() else panic("a phase has layers"))
 }
 
 fn parse_lines(text: Str) -> List<Line> {

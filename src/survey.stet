@@ -85,19 +85,17 @@ inline fn span_of(frame: Frame, phase: Phase, kept: Kept) -> Span {
 
 // That of the bounded phase that has this number among them.
 inline fn own_span(site: Site, number: Size, kept: Kept) -> Span {
-  spec bounded = site.phases.filter(phase => phase.is_bounded)
-
   // It encloses all of the phase's samples.
-  claim if kept.obeys(site.frame.strata) and number < bounded.size {
-    result.covers(site.frame, bounded[number], kept)
+  claim if kept.obeys(site.frame.strata) and number < site.bounded.size {
+    result.covers(site.frame, site.bounded[number], kept)
   }
 
   frame = site.frame
   (start, end) =
     (frame.places[start_of(site.strata, number)], frame.places[end_of(site.strata, number)])
   span = Span { start: kept.row(frame.firsts[start]), end: kept.row(frame.firsts[end]) }
-  proof if kept.obeys(frame.strata) and number < bounded.size {
-    boundaries_enclose(site.strata, frame, bounded[number], number, kept, span)
+  proof if kept.obeys(frame.strata) and number < site.bounded.size {
+    boundaries_enclose(site.strata, frame, site.bounded[number], number, kept, span)
   }
 
   span
@@ -142,9 +140,8 @@ simd fn Survey.add(edit self, edit sums: [Sums], site: Site, group: Group, kept:
     @samples[sample].add(edit sums[sample], group, lane => row[lane])
   }
 
-  var previous: Span? = none, next = @samples.size, bounded_count = 0
+  var previous: Span? = none, next = @samples.size
   for at, phase in site.phases {
-    invariant bounded_count == site.phases[..at].count(each => each.is_bounded)
     invariant if was_fitting {
       @fits(site)
         and if previous is some(before) {
@@ -154,9 +151,8 @@ simd fn Survey.add(edit self, edit sums: [Sums], site: Site, group: Group, kept:
         }
     }
 
-    proof bounded_go_by_number(site.phases, at)
-    span = if phase.is_bounded {
-      own_span(site, bounded_count, kept)
+    span = if site.numbers[at] is some(number) {
+      own_span(site, number, kept)
     } else {
       span_of(site.frame, phase, kept)
     }
@@ -167,7 +163,7 @@ simd fn Survey.add(edit self, edit sums: [Sums], site: Site, group: Group, kept:
     next += 2
     if phase.is_bounded {
       @lengths[at].add(edit sums[next], group, lane => span.end[lane] - span.start[lane])
-      (next, bounded_count) = (next + 1, bounded_count + 1)
+      next += 1
     }
 
     if previous is some(before) {

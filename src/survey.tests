@@ -103,7 +103,7 @@ fn replayed_sets(dug: Site, plan: Plan) -> List<Map<Text, Int>> {
   var sets = List<Map<Text, Int>>()
   for number in 0..plan.chains {
     var printed = List<u8>()
-    replay.write(dug.frame, plan.schedule, plan.seed_of(number), line => printed.extend(line))
+    replay.write(dug, plan.schedule, plan.seed_of(number), line => printed.extend(line))
     rows = printed.utf8_lossy().lines().map(line => line.split('\t').map(cell => "{cell}"))
     for row in rows[1..] {
       years =

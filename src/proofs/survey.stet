@@ -108,15 +108,3 @@ proof fn starts_by_the_others_end(
     prove batch.is_no_later(kept.row(date_of(frame, a)), kept.row(date_of(frame, b)))
   }
 }
-
-proof fn bounded_go_by_number(phases: [Phase], at: Int) {
-  require 0 <= at < phases.size
-
-  spec bounded = phases.filter(phase => phase.is_bounded)
-  spec number = phases[..at].count(phase => phase.is_bounded)
-  claim if phases[at].is_bounded { number < bounded.size and bounded[number] == phases[at] }
-
-  decreases phases.size
-
-  if at + 1 < phases.size { bounded_go_by_number(phases[..phases.size - 1], at) }
-}
