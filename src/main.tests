@@ -86,6 +86,58 @@ test "a phase is marked until its chains have run long enough to agree" with sce
   })
 }
 
+test "the advice says so if both extremes are in one chain" with scenarios {
+  camp = """
+    layer pit
+    layer floor over pit
+    sample P in pit: 2500 BCE +- 40
+    sample F in floor: 2480 BCE +- 40
+    phase Camp: pit
+    phase House: floor
+    """
+  command = "date - --chains 2 --seed 3 --discard 10 --keep 20 --sweeps 4"
+  with_tool(() => {
+    dated = run_command(command, input: camp)
+    expect dated.exit_code == 0 and dated.stdout == """
+      95% ranges from 2 chains (seeds 3000000 to 3000001, --discard 10 --keep 20 --sweeps 4)
+
+      Phase  Start          End
+      Camp   2580-2467 BCE  2580-2467 BCE  UNSETTLED
+      House  2555-2419 BCE  2555-2419 BCE  UNSETTLED
+
+      Between  And    Gap
+      Camp     House  7-95 years  UNSETTLED
+
+      Sample  Layer  Alone          In order       Agreement
+      P       pit    2578-2422 BCE  2580-2467 BCE  102%       UNSETTLED
+      F       floor  2558-2402 BCE  2555-2419 BCE  114%       UNSETTLED
+
+      No sample disagrees with its layer.
+
+      Don't rely on what's UNSETTLED. Try more --sweeps, or leave out a sample that disagrees.
+        Camp: the chains disagree about its start (R-hat 1.39), most of all 3000001 and 3000000
+        House: the chains disagree about its start (R-hat 1.19), most of all the two halves of 3000001
+
+      """
+
+    tabled = run_command("{command} --table", input: camp)
+    expect tabled.stderr.ends_with("most of all the two halves of 3000001\n\n")
+    expect tabled.exit_code == 0 and tabled.stdout == """
+      what\tname\twith\tfrom\tto
+      start\tCamp\t\t-2580\t-2467
+      end\tCamp\t\t-2580\t-2467
+      start\tHouse\t\t-2555\t-2419
+      end\tHouse\t\t-2555\t-2419
+      gap\tCamp\tHouse\t7\t95
+      alone\tP\tpit\t-2578\t-2422
+      in order\tP\tpit\t-2580\t-2467
+      alone\tF\tfloor\t-2558\t-2402
+      in order\tF\tfloor\t-2555\t-2419
+
+      """
+  })
+}
+
 test "phases that may be of one date don't get a definite gap" with scenarios {
   twins = """
     layer mound-floor
