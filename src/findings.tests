@@ -226,6 +226,26 @@ test "a phase is settled just when all of its chains give the same range" (
   expect found.samples[0].is_settled == (difference is :none_at_all)
 }
 
+// Two of the 64 halves stand out, by their means or by their spreads.
+test "the advice names the chain of each extreme half, and none twice" (is_spread: Bool) {
+  low = Sim.below(64)
+  high = sim.one_of([low ^ 1, (low + 1 + Sim.below(63)) % 64])
+  kept = tally_of((lane, set) => {
+    (half, step) = (2 * lane + set / 60, 2 * (set % 2) - 1)
+    size = if half == low { 1 } else if half == high { 90 } else { 9 }
+    if is_spread { size * step } else { size + step }
+  })
+
+  found = findings_from("layer a\nsample s in a: 1 CE +- 10000\nphase p: a", [kept])
+  plan = Plan { seed: 0, chains: 32, schedule: Schedule { discard: 0, keep: 120, sweeps: 1 } }
+  for printed in [report.text(found, plan), report.warnings(found) else ""] {
+    named = printed.cut_text("most of all ").1 else ""
+    seeds = named.words().filter_map(word => word.to_int())
+    expect seeds == Set.of([low / 2, high / 2]).keys()
+    expect named.starts_with("the two halves of ") == (seeds.size == 1)
+  }
+}
+
 type Age = early | middle | late
 type Ages = List<Age> where 1 <= it.size <= 12
 
