@@ -42,6 +42,8 @@ None.
 - Each line is marked unsettled by its own R-hat, with the limit at 1.05, and not because a layer above
   or beneath it is. A phase is also unsettled if any of its samples is, a bounded one if its length is,
   and a gap if either of its phases is.
+- The advice about an unsettled phase names the seeds of the half-chains whose mean, or spread, was the
+  lowest and the highest. If both are in one chain, it says `most of all the two halves of 3000001`.
 - A range leaves out 2.5% at each end, and is one stretch of years even if the dates have two humps.
 - There's no year 0. BC and AD may be written for BCE and CE. BP is refused, since it usually marks a
   date that hasn't been calibrated.

@@ -18,7 +18,8 @@ pub data Halves { first_seed: u64, length: Int, sums: [Int], squares: [Int] }
 
 pub type Aspect = mean | spread
 
-// The seeds are those of the chains whose mean, or whose spread, was the lowest and the highest.
+// The seeds are those of the halves whose mean, or whose spread, was the lowest and the highest.
+// Those may be the two halves of one chain.
 pub data Disagreement { aspect: Aspect, r_hat: F64, lowest_seed: u64, highest_seed: u64 }
 
 // The halves that are lowest and highest by some measure. Each has that, and its seed.

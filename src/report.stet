@@ -213,7 +213,12 @@ fn add_misfits(edit report: Text, samples: [SampleFinding]) {
 
 fn dispute_text(dispute: Dispute) -> Text {
   found = dispute.disagreement
-  seeds = "{found.lowest_seed} and {found.highest_seed}"
+  seeds = if found.lowest_seed == found.highest_seed {
+    "the two halves of {found.lowest_seed}"
+  } else {
+    "{found.lowest_seed} and {found.highest_seed}"
+  }
+
   subject = match found.aspect {
     :mean => dispute.about
     :spread => "the spread of {dispute.about}"
