@@ -106,8 +106,9 @@ runs were UNSETTLED with the default options. `--sweeps 400` settled those with 
   unlikely (an agreement index under 60%), or if its layer's "In order" ranges fall into groups that
   share no years, and it isn't in the largest. It also disagrees if more than half of all the layer's
   samples have one year in common, and each of those shares no year with it. Ranges include both ends.
-  A few sound samples in a hundred fall under 60% by chance. A bad one drags its neighbors with it, so
-  the worst is listed first: put a `#` before its line, and run again.
+  A few sound samples in a hundred fall under 60% by chance, and more in a phase that's short beside
+  their errors. A bad one drags its neighbors with it, so the worst is listed first: put a `#` before
+  its line, and run again.
 - **No rule finds every stray.** A vague date can still hide one where no such majority exists, and a
   bottom layer's only sample is never too old, since nothing lies beneath it. If the report calls one
   too old, the chains haven't covered its curves yet, so try more `--sweeps`. In a bounded phase it

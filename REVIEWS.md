@@ -1,5 +1,8 @@
 # Reviews
 
+Nothing from the two reviews of 2027-01-08 is open. Both bugs are fixed, and so are `silt #A` and the
+tall stack's weights. The owner settled their other points as built.
+
 ## 2027-01-08, at 6b4ac4e (after `--table`)
 
 One small bug was found. No range was wrong in a run that had nothing marked UNSETTLED.
