@@ -36,7 +36,8 @@ After the samples come each bounded phase's start and end.
     tmp/strata replay examples/town.txt 1000042
 
 `--help` lists the options, and `-` reads standard input. The exit code is 1 if the file is refused,
-and 2 for a wrong option, or if reading or writing fails.
+and 2 for a wrong option, or if reading or writing fails. An unsettled phase or a sample that disagrees
+leaves it at 0, and that sample still counts until you leave it out.
 
 ## The file
 
