@@ -200,6 +200,171 @@ test "the help shows --table, which is a wrong option for a replay" with scenari
   })
 }
 
+fn expect_output(command: Str, file: Str, stdout: Str) {
+  with_tool(() => {
+    expect run_command(command, input: file) == CommandResult { stdout }
+  })
+}
+
+test "years on each side of 1 BCE are read and reported, after a byte-order mark" with scenarios {
+  file = """
+    layer pit
+    layer floor over pit
+    layer roof over floor
+    sample root in pit: 60 AD ± 40
+    sample grain in floor: 10 BC±5
+    sample beam in roof: 95 BCE +- 40
+    phase House: floor roof
+    """
+  expect_output(
+    "date - --chains 32 --discard 100 --keep 200",
+    "\u{feff}{file}",
+    """
+      95% ranges from 32 chains (seeds 1000000 to 1000031, --discard 100 --keep 200 --sweeps 40)
+
+      Phase  Start     End
+      House  20-1 BCE  16 BCE-41 CE
+
+      Sample  Layer  Alone          In order      Agreement
+      root    pit    19 BCE-138 CE  64-6 BCE      17%
+      grain   floor  20 BCE-1 CE    20-1 BCE      100%
+      beam    roof   173-17 BCE     16 BCE-41 CE  8%
+
+      Samples that disagree with their layer:
+        beam is too old for roof
+        root is too young for pit
+
+      """,
+  )
+}
+
+test "a seed's chain stays the same, and is printed from the bottom layer up" with scenarios {
+  file = """
+    layer floor over silt
+    layer silt over pit
+    layer pit
+    sample F in floor: 2 CE +- 6 weight 1
+    sample P1 in pit: 4 BCE +- 4 weight 3, 21 BCE +- 3 weight 1
+    sample P2 in pit: 2 BCE +- 5 weight 1
+    phase Camp: pit
+    """
+  expect_output("replay - 1000042 --discard 5 --keep 6 --sweeps 7", file, """
+    P1\tP2\tF
+    -8\t-4\t11
+    -2\t-1\t13
+    -4\t-7\t7
+    -5\t-1\t3
+    2\t-1\t5
+    -8\t-7\t2
+
+    """)
+}
+
+test "so does its chain with bounded phases, whose columns are as they're listed" with scenarios {
+  file = """
+    layer pit
+    layer floor over pit
+    sample P1 in pit: 2515 BCE +- 20
+    sample P2 in pit: 2510 BCE +- 20
+    sample P3 in pit: 2505 BCE +- 20
+    sample P4 in pit: 2500 BCE +- 20
+    sample P5 in pit: 2495 BCE +- 20
+    sample F1 in floor: 2475 BCE +- 20
+    sample F2 in floor: 2470 BCE +- 20
+    sample F3 in floor: 2465 BCE +- 20
+    sample F4 in floor: 2460 BCE +- 20
+    sample F5 in floor: 2455 BCE +- 20
+    bounded phase Brick house: floor
+    phase All: pit floor
+    bounded phase Camp: pit
+    """
+  expect_output("replay - 7 --discard 20 --keep 4 --sweeps 10", file, """
+    P1\tP2\tP3\tP4\tP5\tF1\tF2\tF3\tF4\tF5\tstart of Brick house\tend of Brick house\tstart of Camp\tend of Camp
+    -2508\t-2504\t-2504\t-2502\t-2510\t-2479\t-2480\t-2479\t-2480\t-2479\t-2480\t-2478\t-2515\t-2500
+    -2507\t-2502\t-2507\t-2500\t-2501\t-2469\t-2472\t-2475\t-2474\t-2466\t-2475\t-2460\t-2508\t-2500
+    -2522\t-2517\t-2514\t-2512\t-2517\t-2466\t-2470\t-2461\t-2476\t-2474\t-2476\t-2461\t-2522\t-2512
+    -2519\t-2513\t-2516\t-2508\t-2514\t-2476\t-2467\t-2478\t-2474\t-2466\t-2478\t-2461\t-2521\t-2505
+
+    """)
+}
+
+test "a site that's too long for narrow lanes has its strays named as a group" with scenarios {
+  file = """
+    layer cave
+    layer pit over cave
+    sample C in cave: 45000 BCE +- 900
+    sample grain in pit: 2500 BCE +- 20
+    sample shell in pit: 3100 BCE +- 20
+    sample shell-again in pit: 3090 BCE +- 20
+    sample bone in pit: 2470 BCE +- 20
+    sample husk in pit: 2510 BCE +- 20
+    phase Cave: cave
+    phase Camp: pit
+    """
+  expect_output("date - --chains 32 --discard 100 --keep 200", file, """
+    95% ranges from 32 chains (seeds 1000000 to 1000031, --discard 100 --keep 200 --sweeps 40)
+
+    Phase  Start            End
+    Cave   46803-43278 BCE  46803-43278 BCE
+    Camp   3141-3075 BCE    2499-2431 BCE
+
+    Between  And   Gap
+    Cave     Camp  40172-43690 years
+
+    Sample       Layer  Alone            In order         Agreement
+    C            cave   46764-43236 BCE  46803-43278 BCE  100%
+    grain        pit    2539-2461 BCE    2539-2461 BCE    99%
+    shell        pit    3139-3061 BCE    3139-3061 BCE    99%
+    shell-again  pit    3129-3051 BCE    3129-3050 BCE    99%
+    bone         pit    2509-2431 BCE    2509-2431 BCE    99%
+    husk         pit    2549-2471 BCE    2549-2472 BCE    100%
+
+    Samples that disagree with their layer:
+      shell-again is in a group that shares no years with the other samples in pit
+      shell is in a group that shares no years with the other samples in pit
+
+    """)
+}
+
+test "the advice says if a dispute is about a spread, or about one sample" with scenarios {
+  file = """
+    layer kiln
+    layer well
+    sample slag in kiln: 2500 BCE +- 1 weight 0.99, 2500 BCE +- 500 weight 0.01
+    sample first in well: 40000 BCE +- 20
+    sample needle in well: 30000 BCE +- 1, 2000 CE +- 1
+    sample last in well: 3000 CE +- 20
+    phase Kiln: kiln
+    phase Well: well
+    """
+  expect_output("date - --chains 32 --discard 50 --keep 200 --sweeps 12", file, """
+    95% ranges from 32 chains (seeds 1000000 to 1000031, --discard 50 --keep 200 --sweeps 12)
+
+    Phase  Start            End
+    Kiln   2885-2103 BCE    2885-2103 BCE  UNSETTLED
+    Well   40039-39960 BCE  2960-3039 CE   UNSETTLED
+
+    Between  And   Gap
+    Kiln     Well  0-0 years  UNSETTLED
+
+    Sample  Layer  Alone              In order           Agreement
+    slag    kiln   2502-2498 BCE      2885-2103 BCE      89%        UNSETTLED
+    first   well   40039-39961 BCE    40039-39960 BCE    99%
+    needle  well   30002 BCE-2002 CE  30002 BCE-2002 CE  97%        UNSETTLED
+    last    well   2961-3039 CE       2960-3039 CE       99%
+
+    Samples that disagree with their layer:
+      needle shares no years with the other samples in well
+      first shares no years with the other samples in well
+      last shares no years with the other samples in well
+
+    Don't rely on what's UNSETTLED. Try more --sweeps, or leave out a sample that disagrees.
+      Kiln: the chains disagree about the spread of its start (R-hat 1.11), most of all 1000015 and 1000006
+      Well: the chains disagree about sample needle (R-hat 6.54), most of all 1000001 and 1000004
+
+    """)
+}
+
 test "circular orderings are refused with the loop spelled out" with scenarios {
   with_tool(() => {
     expect run_command(
@@ -282,6 +447,27 @@ test "a bounded phase is refused if it's small or shares a layer, but a loop com
       command,
       circular,
       "the orderings are circular: pit over floor over ash over pit",
+    )
+  })
+}
+
+test "a line that can't be read is refused before a wrong name, and that before a loop"
+    with scenarios {
+  with_tool(() => {
+    expect_refusal(
+      "date -",
+      "layer pit\nsample P in pit: 2500 BCE +- 30\nbounded phase Camp pit\n",
+      "line 3: expected `bounded phase NAME: LAYER...`",
+    )
+    expect_refusal(
+      "date -",
+      "layer pit over rock\nsample P in pit: 4000 BP +- 30\n",
+      "line 2: 4000 BP isn't a year from 60000 BCE to 5000 CE",
+    )
+    expect_refusal(
+      "date -",
+      "layer pit over floor\nlayer floor over pit\nsample P in pit: 2500 BCE +- 30\nphase Camp: pit flor\n",
+      "line 4: there's no layer flor",
     )
   })
 }
