@@ -72,7 +72,7 @@ pub spec fn is_phase_agreed(site: Site, survey: Survey, phase: Int) -> Bool {
   0 <= phase < min(site.phases.size, min(survey.starts.size, survey.ends.size))
     and is_agreed(survey.starts[phase])
     and is_agreed(survey.ends[phase])
-    and (not site.phases[phase].is_bounded
+    and (not site.phases[phase].is_bounded()
       or phase < survey.lengths.size and is_agreed(survey.lengths[phase]))
     and every at in site.phases[phase].layers { is_layer_agreed(site, survey, at) }
 }
@@ -91,7 +91,7 @@ pub fn Findings.of(site: Site, survey: Survey) -> Findings {
   }
 
   claim every at, phase in result.phases {
-    (phase.length is not none) == site.phases[at].is_bounded
+    (phase.length is not none) == site.phases[at].is_bounded()
   }
 
   // A sample is settled just when they agree about it, and a gap needs both of its phases too.
@@ -116,7 +116,7 @@ pub fn Findings.of(site: Site, survey: Survey) -> Findings {
       name: phase.name,
       start: survey.starts[at].histogram.range(),
       end: survey.ends[at].histogram.range(),
-      length: if phase.is_bounded { survey.lengths[at].histogram.range() } else { none },
+      length: if phase.is_bounded() { survey.lengths[at].histogram.range() } else { none },
       dispute: worst_dispute(site, survey, firsts, at),
     })
   }
@@ -161,7 +161,7 @@ fn worst_dispute(site: Site, survey: Survey, firsts: [Size], phase: Size) -> Dis
     dispute_over("its start", survey.starts[phase]),
     dispute_over("its end", survey.ends[phase]),
   )
-  if site.phases[phase].is_bounded {
+  if site.phases[phase].is_bounded() {
     worst = worse_of(worst, dispute_over("its length", survey.lengths[phase]))
   }
 

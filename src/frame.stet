@@ -1,6 +1,6 @@
 // The strata that the chains run on. They're the site's own, with two more layers for each bounded
 // phase, whose one date each is its start or its end.
-import ./site { Phase }
+import ./phases { Phase }
 import ./sorting
 import ./stacks { are_layers_of, beyond_all, is_inside, lies_beyond_all, outermost }
 import ./strata { Bounded, Height, Layer, Role, Sample, Strata, lies_over_carries_on }

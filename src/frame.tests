@@ -4,7 +4,7 @@ import ./sites { is_over }
 
 // Every pair of names that the rules put one over the other, through any number of others.
 fn expected_orderings(dug: Site) -> Set<(Text, Text)> {
-  (strata, bounded) = (dug.strata, dug.phases.filter(phase => phase.is_bounded))
+  (strata, bounded) = (dug.strata, dug.phases.filter(phase => phase.is_bounded()))
   var pairs = Set<(Text, Text)>()
   for at, layer in strata.layers {
     for lower in layer.below { pairs.add((layer.name, strata.layers[lower].name)) }

@@ -18,8 +18,8 @@ pub fn write<E>(site: Site, schedule: Schedule, seed: u64, add: fn([u8]) fails E
 fn column_places(site: Site) -> List<Size> {
   places = site.frame.places
   var columns = copy places[..site.strata.layers.size]
-  for listed in site.numbers {
-    number = listed else continue
+  for phase in site.phases {
+    :bounded(number) = phase.kind else continue
     columns.extend([places[start_of(site.strata, number)], places[end_of(site.strata, number)]])
   }
 

@@ -2,34 +2,22 @@
 import ./calendar
 import ./frame { Frame }
 import ./likelihood { Bell, Center, Deviation, Likelihood, Weight }
+import ./phases { Draft, Phase, are_by_number, check_bounded, numbered }
 import ./strata { Layer, Sample, Strata, is_laid_over, names_differ, next_in }
 
 part proofs/site
-
-// `layers` has positions in the site's strata. A bounded phase has a start and an end of its own.
-pub data Phase { name: Text, layers: List<Int>, is_bounded: Bool = false }
-
-const min_bounded_samples = 5
 
 // There's at least one sample in the site, and in each of its phases.
 pub type Site {
   pub readonly strata: Strata,
   pub readonly phases: List<Phase>,
-  // The chains take the bounded phases in this order, which doesn't depend on how they're listed.
-  pub readonly bounded: List<Phase>,
-  // For each of `phases`, its position in `bounded`, if it has one.
-  pub readonly numbers: List<Int?>,
   pub readonly frame: Frame,
 }
-  claim @frame.is_of(@strata, @bounded)
-  claim @bounded.size == @phases.count(phase => phase.is_bounded)
-    and every phase in @bounded { phase.is_bounded and @phases.has(phase) }
-  claim @numbers.size == @phases.size and every at, phase in @phases {
-    if @numbers[at] is some(number) {
-      0 <= number < @bounded.size and @bounded[number] == phase
-    } else {
-      not phase.is_bounded
-    }
+  // The frame has a start and an end for each bounded phase, and just the orderings that it should.
+  claim any bounded: List<Phase> {
+    are_by_number(bounded, @phases)
+      and @frame.is_of(@strata, bounded)
+      and @frame.has_only_rules(@strata, bounded)
   }
 
 pub type Refusal =
@@ -81,7 +69,6 @@ fn site_of(lines: [Line]) -> Site {
   }
 
   claim if succeeds { are_listed(result.phases, result.strata.layers, lines) }
-  claim if succeeds { result.frame.has_only_rules(result.strata, result.bounded) }
 
   // Only a real loop is refused as one, and unless a name is wrong, every loop is.
   claim if fails :circular(names) { is_loop(lines, names) and are_distinct(names) }
@@ -98,22 +85,10 @@ fn site_of(lines: [Line]) -> Site {
   }
 
   if sorted.sample_count() == 0 { fail Refusal.no_samples }
-  phases = gather_phases(lines, sorted.layers)
-  check_bounded(lines, sorted.layers)
-  bounded = bounded_among(phases)
-  numbers = phases.map(phase => bounded.find(phase))
-  Site { strata: sorted, phases, bounded, numbers, frame: Frame.of(sorted, bounded) }
-}
-
-// From the bottom up, by their lowest layers. They share no layers, so none tie.
-fn bounded_among(phases: [Phase]) -> List<Phase> {
-  claim result.size == phases.count(phase => phase.is_bounded)
-  claim every phase in result { phase.is_bounded and phases.has(phase) }
-  claim every phase in phases { not phase.is_bounded or result.has(phase) }
-
-  phases
-    .filter(phase => phase.is_bounded)
-    .sorted_by(phase => phase.layers.min() else panic("a phase has layers"))
+  drafts = gather_phases(lines, sorted.layers)
+  check_bounded(drafts, sorted.layers)
+  (listed, bounded) = numbered(drafts)
+  Site { strata: sorted, phases: listed, frame: Frame.of(sorted, bounded) }
 }
 
 fn parse_lines(text: Str) -> List<Line> {
@@ -311,12 +286,12 @@ fn gather_layers(lines: [Line]) -> List<Layer> {
   layers
 }
 
-fn gather_phases(lines: [Line], sorted: [Layer]) -> List<Phase> {
-  claim if succeeds { are_listed(result, sorted, lines) }
+fn gather_phases(lines: [Line], sorted: [Layer]) -> List<Draft> {
+  claim if succeeds { are_drafted(result, sorted, lines) }
   claim if fails refusal { refusal is :bad_line(_, _) }
 
   positions = positions_by_name(sorted)
-  var phases = List<Phase>()
+  var drafts = List<Draft>()
   for line in lines {
     :phase(name, names, is_bounded) = line.statement else continue
     layers = names.map(layer => positions[layer])
@@ -324,31 +299,8 @@ fn gather_phases(lines: [Line], sorted: [Layer]) -> List<Phase> {
       fail Refusal.bad_line(line.number, "phase {name} has no samples to date it by")
     }
 
-    phases.push(Phase { name, layers, is_bounded })
+    drafts.push(Draft { line_number: line.number, name, layers, is_bounded })
   }
 
-  phases
-}
-
-fn check_bounded(lines: [Line], sorted: [Layer]) {
-  claim if fails refusal { refusal is :bad_line(_, _) }
-
-  positions = positions_by_name(sorted)
-  var owners = Map<Text, Text>()
-  for line in lines {
-    :phase(name, names, true) = line.statement else continue
-    layers = Set.of(names).keys()
-    if layers.sum(layer => sorted[positions[layer]].samples.size) < min_bounded_samples {
-      problem = "bounded phase {name} needs at least {min_bounded_samples} samples"
-      fail Refusal.bad_line(line.number, problem)
-    }
-
-    for layer in layers {
-      if owners.get(layer) is some(owner) {
-        fail Refusal.bad_line(line.number, "layer {layer} is already in bounded phase {owner}")
-      }
-
-      owners[layer] = name
-    }
-  }
+  drafts
 }

@@ -161,7 +161,7 @@ fn camp() -> Text {
 
 test "a bounded phase needs five samples, and a layer that's listed twice counts once" {
   expect parse("{camp()}bounded phase First camp: pit pit").phases
-    == [Phase { name: "First camp", layers: [0, 0], is_bounded: true }]
+    == [Phase { name: "First camp", layers: [0, 0], kind: :bounded(0) }]
   expect refusal("{camp().replace("sample pit0", "#")}bounded phase First camp: pit ash pit")
     == "line 14: bounded phase First camp needs at least 5 samples"
 }

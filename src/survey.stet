@@ -5,7 +5,8 @@ import ./calendar { first_year, last_year }
 import ./chain { Schedule }
 import ./frame { Frame, end_of, end_part, start_of, start_part }
 import ./narrow { Course, Kept }
-import ./site { Phase, Site }
+import ./phases { Phase }
+import ./site { Site }
 import ./strata { Strata }
 import ./tally { Group, Sums, Tally, Value }
 
@@ -86,16 +87,22 @@ inline fn span_of(frame: Frame, phase: Phase, kept: Kept) -> Span {
 // That of the bounded phase that has this number among them.
 inline fn own_span(site: Site, number: Size, kept: Kept) -> Span {
   // It encloses all of the phase's samples.
-  claim if kept.obeys(site.frame.strata) and number < site.bounded.size {
-    result.covers(site.frame, site.bounded[number], kept)
+  claim every phase in site.phases {
+    if kept.obeys(site.frame.strata) and phase.kind == :bounded(number) {
+      result.covers(site.frame, phase, kept)
+    }
   }
 
   frame = site.frame
   (start, end) =
     (frame.places[start_of(site.strata, number)], frame.places[end_of(site.strata, number)])
   span = Span { start: kept.row(frame.firsts[start]), end: kept.row(frame.firsts[end]) }
-  proof if kept.obeys(frame.strata) and number < site.bounded.size {
-    boundaries_enclose(site.strata, frame, site.bounded[number], number, kept, span)
+  prove every phase in site.phases {
+    if kept.obeys(frame.strata) and phase.kind == :bounded(number) {
+      span.covers(frame, phase, kept)
+    }
+  } by {
+    boundaries_enclose(site.strata, frame, phase, number, kept, span)
   }
 
   span
@@ -151,17 +158,16 @@ simd fn Survey.add(edit self, edit sums: [Sums], site: Site, group: Group, kept:
         }
     }
 
-    span = if site.numbers[at] is some(number) {
-      own_span(site, number, kept)
-    } else {
-      span_of(site.frame, phase, kept)
+    span = match phase.kind {
+      :ordinary => span_of(site.frame, phase, kept)
+      :bounded(number) => own_span(site, number, kept)
     }
 
     prove if was_fitting { span.covers(site.frame, phase, kept) }
     @starts[at].add(edit sums[next], group, lane => span.start[lane])
     @ends[at].add(edit sums[next + 1], group, lane => span.end[lane])
     next += 2
-    if phase.is_bounded {
+    if phase.is_bounded() {
       @lengths[at].add(edit sums[next], group, lane => span.end[lane] - span.start[lane])
       next += 1
     }

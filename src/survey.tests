@@ -116,7 +116,7 @@ fn replayed_sets(dug: Site, plan: Plan) -> List<Map<Text, Int>> {
 }
 
 fn span_in(set: Map<Text, Int>, dug: Site, phase: Phase) -> (Int, Int) {
-  if phase.is_bounded {
+  if phase.is_bounded() {
     return (set["start of {phase.name}"], set["end of {phase.name}"])
   }
 
@@ -144,7 +144,7 @@ test "a site with bounded phases is tallied as its replays print it" (seed: u32)
     spans = sets.map(set => span_in(set, dug, phase))
     expect_tally(surveyed.starts[at], spans.map(own => own.0))
     expect_tally(surveyed.ends[at], spans.map(own => own.1))
-    if phase.is_bounded {
+    if phase.is_bounded() {
       expect_tally(surveyed.lengths[at], spans.map(own => own.1 - own.0))
     }
 

@@ -60,8 +60,19 @@ spec fn are_listed(phases: [Phase], layers: [Layer], lines: [Line]) -> Bool {
   phases.size == listing.size and every at, phase in phases {
     listing[at].statement is :phase(name, names, is_bounded)
       and phase.name == name
-      and phase.is_bounded == is_bounded
+      and phase.is_bounded() == is_bounded
       and are_named(phase.layers, layers, names)
+  }
+}
+
+// The same, before the bounded phases are numbered.
+spec fn are_drafted(drafts: [Draft], layers: [Layer], lines: [Line]) -> Bool {
+  listing = lines.filter(line => line.statement is :phase(_, _, _))
+  drafts.size == listing.size and every at, draft in drafts {
+    listing[at].statement is :phase(name, names, is_bounded)
+      and draft.name == name
+      and draft.is_bounded == is_bounded
+      and are_named(draft.layers, layers, names)
   }
 }
 
