@@ -3,7 +3,7 @@ import ./calendar { Interval }
 import ./convergence { Disagreement }
 import ./site { Site }
 import ./strata { Layer }
-import ./survey { Precedence, Survey }
+import ./survey { GapTallies, Survey }
 import ./tally { Tally }
 
 // The usual line for Bronk Ramsey's agreement index.
@@ -69,11 +69,11 @@ pub spec fn is_agreed(tally: Tally) -> Bool { tally.disagreement() is none }
 // Whether the chains agree about a phase's start, its end, each of its samples, and its length if
 // it's bounded.
 pub spec fn is_phase_agreed(site: Site, survey: Survey, phase: Int) -> Bool {
-  0 <= phase < min(site.phases.size, min(survey.starts.size, survey.ends.size))
-    and is_agreed(survey.starts[phase])
-    and is_agreed(survey.ends[phase])
+  0 <= phase < min(site.phases.size, survey.phases.size)
+    and is_agreed(survey.phases[phase].start)
+    and is_agreed(survey.phases[phase].end)
     and (not site.phases[phase].is_bounded()
-      or phase < survey.lengths.size and is_agreed(survey.lengths[phase]))
+      or survey.phases[phase].length is some(length) and is_agreed(length))
     and every at in site.phases[phase].layers { is_layer_agreed(site, survey, at) }
 }
 
@@ -84,6 +84,8 @@ spec fn is_layer_agreed(site: Site, survey: Survey, at: Int) -> Bool {
 }
 
 pub fn Findings.of(site: Site, survey: Survey) -> Findings {
+  require survey.has_phases_of(site)
+
   // A phase is settled just when its chains agree about its start, its end, all of its samples, and
   // its length if it's bounded.
   claim result.phases.size == site.phases.size and every at, phase in result.phases {
@@ -102,7 +104,7 @@ pub fn Findings.of(site: Site, survey: Survey) -> Findings {
 
   claim result.gaps.size == survey.gaps.size and every at, gap in result.gaps {
     gap.is_settled
-      == (is_agreed(survey.gaps[at])
+      == (is_agreed(survey.gaps[at].years)
         and is_phase_agreed(site, survey, at)
         and is_phase_agreed(site, survey, at + 1))
   }
@@ -112,11 +114,12 @@ pub fn Findings.of(site: Site, survey: Survey) -> Findings {
   firsts = site.strata.first_samples()
   var phases = List<PhaseFinding>()
   for at, phase in site.phases {
+    tallies = survey.phases[at]
     phases.push(PhaseFinding {
       name: phase.name,
-      start: survey.starts[at].histogram.range(),
-      end: survey.ends[at].histogram.range(),
-      length: if phase.is_bounded() { survey.lengths[at].histogram.range() } else { none },
+      start: tallies.start.histogram.range(),
+      end: tallies.end.histogram.range(),
+      length: tallies.length.map(length => length.histogram.range()),
       dispute: worst_dispute(site, survey, firsts, at),
     })
   }
@@ -130,10 +133,8 @@ pub fn Findings.of(site: Site, survey: Survey) -> Findings {
     samples.append(judge_samples(layer, survey.samples[firsts[at]..firsts[at + 1]]))
   }
 
-  gaps = List.filled_by(survey.gaps.size, at => {
-    judge_gap(survey.gaps[at], survey.precedences[at], phases[at], phases[at + 1])
-  })
-
+  gaps =
+    List.filled_by(survey.gaps.size, at => judge_gap(survey.gaps[at], phases[at], phases[at + 1]))
   Findings { phases, gaps, samples }
 }
 
@@ -153,17 +154,15 @@ fn worse_of(take a: Dispute?, take b: Dispute?) -> Dispute? {
 
 // `firsts` has the number of each layer's first sample.
 fn worst_dispute(site: Site, survey: Survey, firsts: [Size], phase: Size) -> Dispute? {
+  proved require survey.has_phases_of(site)
   proved require firsts.size == site.strata.layers.size + 1
   proved require every at, first in firsts { first == site.strata.first_sample(at) }
   claim (result is none) == is_phase_agreed(site, survey, phase)
 
-  var worst = worse_of(
-    dispute_over("its start", survey.starts[phase]),
-    dispute_over("its end", survey.ends[phase]),
-  )
-  if site.phases[phase].is_bounded() {
-    worst = worse_of(worst, dispute_over("its length", survey.lengths[phase]))
-  }
+  tallies = survey.phases[phase]
+  var worst =
+    worse_of(dispute_over("its start", tallies.start), dispute_over("its end", tallies.end))
+  if tallies.length is some(length) { worst = worse_of(worst, dispute_over("its length", length)) }
 
   spec are_ends_agreed = worst is none
   layers = site.phases[phase].layers
@@ -186,12 +185,12 @@ fn worst_dispute(site: Site, survey: Survey, firsts: [Size], phase: Size) -> Dis
   worst
 }
 
-fn judge_gap(tally: Tally, precedence: Precedence, a: PhaseFinding, b: PhaseFinding) -> GapFinding {
+fn judge_gap(tallies: GapTallies, a: PhaseFinding, b: PhaseFinding) -> GapFinding {
   GapFinding {
     between: (a.name, b.name),
-    years: tally.histogram.range(),
-    is_either_way_round: precedence.is_either_way_round(),
-    is_settled: tally.disagreement() is none and a.is_settled() and b.is_settled(),
+    years: tallies.years.histogram.range(),
+    is_either_way_round: tallies.precedence.is_either_way_round(),
+    is_settled: tallies.years.disagreement() is none and a.is_settled() and b.is_settled(),
   }
 }
 

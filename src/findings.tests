@@ -1,6 +1,6 @@
 import sim
 import ./chain { Schedule }
-import ./survey { Plan }
+import ./survey { PhaseTallies, Plan }
 import ./tally { Group, Sums }
 import ./likelihood
 import ./report
@@ -163,31 +163,19 @@ fn tally_of(year_in: fn(Size, Size) -> Int) -> Tally {
 // What's found if the samples have these tallies, and each phase's dates are the first sample's.
 fn findings_from(text: Str, samples: List<Tally>) -> Findings {
   dug = site.parse(text)
-  spans = dug.phases.map(_ => samples[0])
-  firsts = dug.strata.first_samples()
-  Findings.of(dug, Survey {
-    samples,
-    firsts,
-    starts: spans,
-    ends: spans,
-    lengths: spans,
-    gaps: [],
-    precedences: [],
-  })
+  phases = dug.phases.map(_ => PhaseTallies { start: samples[0], end: samples[0] })
+  Findings.of(dug, Survey { samples, phases, gaps: [] })
 }
 
 test "a bounded phase is unsettled if its chains disagree about its length alone" {
   (agreed, disputed) = (tally_of((_, set) => set % 6), tally_of((lane, set) => lane + set % 6))
   samples = List.filled_by(5, i => "sample s{i} in a: 3 CE +- 2\n").join("")
   dug = site.parse("layer a\n{samples}phase Plain: a\nbounded phase Camp: a")
+  plain = PhaseTallies { start: agreed, end: agreed }
   found = Findings.of(dug, Survey {
     samples: List.filled(5, agreed),
-    firsts: [0, 5],
-    starts: [agreed, agreed],
-    ends: [agreed, agreed],
-    lengths: [Tally(), disputed],
-    gaps: [agreed],
-    precedences: [Precedence {}],
+    phases: [plain, PhaseTallies { ..plain, length: disputed }],
+    gaps: [GapTallies { years: agreed }],
   })
 
   expect found.phases.map(phase => phase.dispute?.about else "") == ["", "its length"]

@@ -20,10 +20,6 @@ pub data Plan { seed: u32, chains: ChainCount, schedule: Schedule }
 // Runs with different seeds share no chains.
 pub fn Plan.seed_of(self, chain_number: Size) -> u64 { u64(Int(@seed) * max_chains + chain_number) }
 
-fn merge_each(edit tallies: [Tally], others: [Tally]) {
-  for at, edit tally in tallies { tally.merge(others[at]) }
-}
-
 // Of all the kept sets, how many have one of two phases ending in an earlier year than the other
 // starts. A gap's length doesn't say which came first.
 pub data Precedence { sets: Int = 0, a_first: Int = 0, b_first: Int = 0 }
@@ -37,31 +33,56 @@ fn Precedence.merge(edit self, other: Precedence) {
 // Whether each phase came first in more than 2.5% of the sets.
 pub fn Precedence.is_either_way_round(self) -> Bool { 40 * min(@a_first, @b_first) > @sets }
 
-// `starts`, `ends` and `lengths` go by phase, and a length is left empty unless its phase is
-// bounded. `gaps[i]` and `precedences[i]` are between phases i and i + 1.
-pub data Survey {
-  samples: List<Tally>,
-  // The position in `samples` of each layer's first sample, and then their count.
-  firsts: List<Size>,
-  starts: List<Tally>,
-  ends: List<Tally>,
-  lengths: List<Tally>,
-  gaps: List<Tally>,
-  precedences: List<Precedence>,
+// Only a bounded phase has a length.
+pub data PhaseTallies { start: Tally, end: Tally, length: Tally? = none }
+
+fn PhaseTallies.new(phase: Phase) -> PhaseTallies {
+  length: Tally? = if phase.is_bounded() { Tally() } else { none }
+  PhaseTallies { start: Tally(), end: Tally(), length }
 }
+
+fn PhaseTallies.merge(edit self, other: PhaseTallies) {
+  @start.merge(other.start)
+  @end.merge(other.end)
+  if edit @length is some(length) { length.merge(other.length else panic("it's the same phase")) }
+}
+
+pub data GapTallies { years: Tally, precedence: Precedence = Precedence {} }
+
+fn GapTallies.merge(edit self, other: GapTallies) {
+  @years.merge(other.years)
+  @precedence.merge(other.precedence)
+}
+
+// The phases are as they're listed, and `gaps[i]` is between phases i and i + 1.
+pub data Survey { samples: List<Tally>, phases: List<PhaseTallies>, gaps: List<GapTallies> }
 
 fn Survey.new(site: Site) -> Survey {
   claim result.fits(site)
 
-  gap_count = max(site.phases.size - 1, 0)
   Survey {
     samples: List.filled(site.strata.sample_count(), Tally()),
-    firsts: site.strata.first_samples(),
-    starts: site.phases.map(_ => Tally()),
-    ends: site.phases.map(_ => Tally()),
-    lengths: site.phases.map(_ => Tally()),
-    gaps: List.filled(gap_count, Tally()),
-    precedences: List.filled(gap_count, Precedence {}),
+    phases: site.phases.map(phase => PhaseTallies(phase)),
+    gaps: List.filled(max(site.phases.size - 1, 0), GapTallies { years: Tally() }),
+  }
+}
+
+pub fn Survey.has_phases_of(self, site: Site) -> Bool {
+  @phases.size == site.phases.size
+    and every at, phase in site.phases { (@phases[at].length is not none) == phase.is_bounded() }
+}
+
+// The sums that one batch has under way for a Survey's tallies, in the same shape.
+data SurveySums { samples: List<Sums>, phases: List<PhaseSums>, gaps: List<Sums> }
+
+// An ordinary phase leaves `length` unused.
+data PhaseSums { start: Sums = Sums(), end: Sums = Sums(), length: Sums = Sums() }
+
+fn SurveySums.new(survey: Survey) -> SurveySums {
+  SurveySums {
+    samples: List.filled(survey.samples.size, Sums()),
+    phases: List.filled(survey.phases.size, PhaseSums {}),
+    gaps: List.filled(survey.gaps.size, Sums()),
   }
 }
 
@@ -128,26 +149,42 @@ inline fn count_earlier(years: batch.Row, others: batch.Row, chains: Size) -> In
   count
 }
 
-fn Survey.tally_count(self, site: Site) -> Size {
-  @samples.size + @starts.size + @ends.size + site.frame.strata.bounded.size + @gaps.size
+inline fn PhaseTallies.add(edit self, edit sums: PhaseSums, group: Group, span: Span) {
+  @start.add(edit sums.start, group, lane => span.start[lane])
+  @end.add(edit sums.end, group, lane => span.end[lane])
+  if edit @length is some(length) {
+    length.add(edit sums.length, group, lane => span.end[lane] - span.start[lane])
+  }
+}
+
+inline fn GapTallies.add(edit self, edit sums: Sums, group: Group, a: Span, b: Span) {
+  @years.add(edit sums, group, lane => gap_between(a, b, lane))
+  @precedence.add(a, b, group.chains)
 }
 
 // The sweeps since the last set have pushed the histograms out of the cache, so each is fetched
 // this many samples ahead.
 const lookahead = 4
 
-// `sums` has an item for each tally, in the order that they're added to.
-simd fn Survey.add(edit self, edit sums: [Sums], site: Site, group: Group, kept: Kept) {
+// Likewise for a later phase, and the gap before it.
+inline fn Survey.prefetch_phase(self, at: Size) {
+  ahead = @phases.get(at) else return
+  ahead.start.histogram.prefetch()
+  ahead.end.histogram.prefetch()
+  @gaps[at - 1].years.histogram.prefetch()
+}
+
+simd fn Survey.add(edit self, edit sums: SurveySums, site: Site, group: Group, kept: Kept) {
   spec was_fitting = (old self).fits(site) and kept.obeys(site.frame.strata)
   claim if was_fitting { @fits(site) }
 
   for sample in 0..@samples.size {
     if @samples.get(sample + lookahead) is some(ahead) { ahead.histogram.prefetch() }
     row = kept.row(site.frame.numbers[sample])
-    @samples[sample].add(edit sums[sample], group, lane => row[lane])
+    @samples[sample].add(edit sums.samples[sample], group, lane => row[lane])
   }
 
-  var previous: Span? = none, next = @samples.size
+  var previous: Span? = none
   for at, phase in site.phases {
     invariant if was_fitting {
       @fits(site)
@@ -158,29 +195,21 @@ simd fn Survey.add(edit self, edit sums: [Sums], site: Site, group: Group, kept:
         }
     }
 
+    @prefetch_phase(at + 1)
     span = match phase.kind {
       :ordinary => span_of(site.frame, phase, kept)
       :bounded(number) => own_span(site, number, kept)
     }
 
     prove if was_fitting { span.covers(site.frame, phase, kept) }
-    @starts[at].add(edit sums[next], group, lane => span.start[lane])
-    @ends[at].add(edit sums[next + 1], group, lane => span.end[lane])
-    next += 2
-    if phase.is_bounded() {
-      @lengths[at].add(edit sums[next], group, lane => span.end[lane] - span.start[lane])
-      next += 1
-    }
-
+    @phases[at].add(edit sums.phases[at], group, span)
     if previous is some(before) {
-      @gaps[at - 1].add(edit sums[next], group, lane => gap_between(before, span, lane))
       proof if was_fitting {
         starts_by_the_others_end(site, kept, site.phases[at - 1], phase, before, span)
         starts_by_the_others_end(site, kept, phase, site.phases[at - 1], span, before)
       }
 
-      @precedences[at - 1].add(before, span, group.chains)
-      next += 1
+      @gaps[at - 1].add(edit sums.gaps[at - 1], group, before, span)
     }
 
     previous = span
@@ -199,7 +228,7 @@ fn Survey.add_batch(edit self, site: Site, course: Course?, plan: Plan, first_ch
     half_length: plan.schedule.keep / 2,
   }
 
-  var sums = List.filled(@tally_count(site), Sums())
+  var sums = SurveySums(self)
   narrow.run(site.frame.strata, course, plan.schedule, group.first_seed, kept => {
     invariant if (old self).fits(site) { @fits(site) }
 
@@ -212,12 +241,9 @@ fn Survey.merge(edit self, other: Survey) {
     if (old self).fits(site) and other.fits(site) { @fits(site) }
   }
 
-  merge_each(edit @samples, other.samples)
-  merge_each(edit @starts, other.starts)
-  merge_each(edit @ends, other.ends)
-  merge_each(edit @lengths, other.lengths)
-  merge_each(edit @gaps, other.gaps)
-  for at, edit precedence in @precedences { precedence.merge(other.precedences[at]) }
+  for at, edit sample in @samples { sample.merge(other.samples[at]) }
+  for at, edit phase in @phases { phase.merge(other.phases[at]) }
+  for at, edit gap in @gaps { gap.merge(other.gaps[at]) }
 }
 
 // The batches are shared among this many jobs, each of which has a Survey in memory.

@@ -7,7 +7,10 @@ import ./sites
 
 // Calls `check` with each tally for the tiny site, and its position in `measures`.
 fn each_tally(survey: Survey, check: fn(Tally, Int)) {
-  tallies = survey.samples + survey.starts + survey.ends + survey.gaps
+  tallies = survey.samples
+    + survey.phases.map(phase => phase.start)
+    + survey.phases.map(phase => phase.end)
+    + survey.gaps.map(gap => gap.years)
   expect tallies.size == 8
   for at, tally in tallies { check(tally, at) }
 }
@@ -36,7 +39,7 @@ test "the tallies are exactly those of the chains replayed one by one" {
   }
 
   surveyed = run(tiny, plan)
-  expect surveyed.precedences
+  expect surveyed.gaps.map(gap => gap.precedence)
     == [Precedence { sets: kept.size, a_first: kept.count(set => set[7] > 0), b_first: 0 }]
 
   each_tally(surveyed, (tally, at) => {
@@ -68,6 +71,12 @@ test "dates, phases and gaps have the chances that weighing every set of dates g
   })
 }
 
+// Those of the site's only phase, which is bounded.
+fn start_end_and_length(survey: Survey) -> List<Tally> {
+  [phase] = survey.phases else panic("there's one phase")
+  [phase.start, phase.end, phase.length else panic("it's bounded")]
+}
+
 // With 12 samples a layer, the phase is often squeezed into a few years, which only a stretch
 // leaves. It takes about 70 sweeps for the sets to be independent.
 test "a bounded phase's start, end and length have the chances that its weights give" {
@@ -75,7 +84,7 @@ test "a bounded phase's start, end and length have the chances that its weights 
   count = each(2, 12)
   plan = Plan { seed: 1, chains: 64, schedule: Schedule { discard: 20, keep: 500, sweeps: 70 } }
   surveyed = run(site.parse(sites.camp(count)), plan)
-  for at, tally in surveyed.starts + surveyed.ends + surveyed.lengths {
+  for at, tally in start_end_and_length(surveyed) {
     expect tally.disagreement() is none
     for value, chance in sites.exact_camp_chances(
       count,
@@ -90,7 +99,7 @@ test "so do those of a tall stack, whose layers have one to four samples" {
   set_time_limit(120s)
   plan = Plan { seed: 1, chains: 64, schedule: Schedule { discard: 20, keep: 500, sweeps: 70 } }
   surveyed = run(site.parse(sites.tower()), plan)
-  for at, tally in surveyed.starts + surveyed.ends + surveyed.lengths {
+  for at, tally in start_end_and_length(surveyed) {
     expect tally.disagreement() is none
     for value, chance in sites.exact_tower_chances((start, end) => [start, end, end - start][at]) {
       expect (share_of(tally.histogram, value) - chance).abs() < 0.008
@@ -141,15 +150,14 @@ test "a site with bounded phases is tallied as its replays print it" (seed: u32)
   }
 
   for at, phase in dug.phases {
-    spans = sets.map(set => span_in(set, dug, phase))
-    expect_tally(surveyed.starts[at], spans.map(own => own.0))
-    expect_tally(surveyed.ends[at], spans.map(own => own.1))
-    if phase.is_bounded() {
-      expect_tally(surveyed.lengths[at], spans.map(own => own.1 - own.0))
-    }
+    (tallies, spans) = (surveyed.phases[at], sets.map(set => span_in(set, dug, phase)))
+    expect_tally(tallies.start, spans.map(own => own.0))
+    expect_tally(tallies.end, spans.map(own => own.1))
+    expect (tallies.length is not none) == phase.is_bounded()
+    if tallies.length is some(length) { expect_tally(length, spans.map(own => own.1 - own.0)) }
 
     if at == 0 { continue }
-    expect_tally(surveyed.gaps[at - 1], sets.map(set => {
+    expect_tally(surveyed.gaps[at - 1].years, sets.map(set => {
       (a, b) = (span_in(set, dug, dug.phases[at - 1]), span_in(set, dug, phase))
       max(a.0, b.0) - min(a.1, b.1)
     }))

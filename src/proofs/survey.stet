@@ -23,12 +23,9 @@ spec fn Precedence.fits(self, strata: Strata, a: Phase, b: Phase) -> Bool {
 }
 
 spec fn Survey.fits(self, site: Site) -> Bool {
-  @firsts.size == site.strata.layers.size + 1
-    and @precedences.size == max(site.phases.size - 1, 0)
-    and (every at, first in @firsts { first == site.strata.first_sample(at) })
-    and every at, precedence in @precedences {
-      precedence.fits(site.strata, site.phases[at], site.phases[at + 1])
-    }
+  @gaps.size == max(site.phases.size - 1, 0) and every at, gap in @gaps {
+    gap.precedence.fits(site.strata, site.phases[at], site.phases[at + 1])
+  }
 }
 
 // Whether the sample's date is within the span, in every lane.
