@@ -4,41 +4,41 @@
 // It has no curves, so all that a move changes is the phase's length, and with that its weights.
 import ./calendar { Year }
 import ./metropolis { Reach }
-import ./strata { Bounded, Height }
+import ./strata { Bounded, Divisor }
 
 pub inline fn length_between(a: i32, b: i32) -> i32 { max(a, b) - min(a, b) }
 
 // How much these samples' weights add to the cost, if the phase's length changes.
-pub inline fn rise_for(height: Height, length: i32, new_length: i32) -> F32 {
-  size = F32(height.size)
-  F32(height.samples) * ((F32(new_length) + size) / (F32(length) + size)).log2()
+pub inline fn rise_for(divisor: Divisor, length: i32, new_length: i32) -> F32 {
+  offset = F32(divisor.offset)
+  F32(divisor.samples) * ((F32(new_length) + offset) / (F32(length) + offset)).log2()
 }
 
-// The rise for the first `count` of the phase's heights.
+// The rise for the first `count` of the phase's divisors.
 pub spec fn rise_with(phase: Bounded, count: Int, length: i32, new_length: i32) -> F32 {
-  require 0 <= count <= phase.heights.size
+  require 0 <= count <= phase.divisors.size
 
   if count == 0 { return 0.0 }
   rise_with(phase, count - 1, length, new_length)
-    + rise_for(phase.heights[count - 1], length, new_length)
+    + rise_for(phase.divisors[count - 1], length, new_length)
 }
 
 pub fn rise(phase: Bounded, length: i32, new_length: i32) -> F32 {
-  claim identical(result, rise_with(phase, phase.heights.size, length, new_length))
+  claim identical(result, rise_with(phase, phase.divisors.size, length, new_length))
 
   var total = F32(0)
-  for height in phase.heights { total += rise_for(height, length, new_length) }
+  for divisor in phase.divisors { total += rise_for(divisor, length, new_length) }
   total
 }
 
 pub inline fn rises<n>(phase: Bounded, lengths: [i32; n], new_lengths: [i32; n]) -> [F32; n] {
   claim every k in 0..n {
-    identical(result[k], rise_with(phase, phase.heights.size, lengths[k], new_lengths[k]))
+    identical(result[k], rise_with(phase, phase.divisors.size, lengths[k], new_lengths[k]))
   }
 
   var totals = [F32(0); n]
-  for height in phase.heights {
-    for k in 0..n { totals[k] += rise_for(height, lengths[k], new_lengths[k]) }
+  for divisor in phase.divisors {
+    for k in 0..n { totals[k] += rise_for(divisor, lengths[k], new_lengths[k]) }
   }
 
   totals

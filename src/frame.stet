@@ -3,7 +3,7 @@
 import ./phases { Phase }
 import ./sorting
 import ./stacks { are_layers_of, beyond_all, is_inside, lies_beyond_all, outermost }
-import ./strata { Bounded, Height, Layer, Role, Sample, Strata, lies_over_carries_on }
+import ./strata { Bounded, Divisor, Layer, Role, Sample, Strata, lies_over_carries_on }
 import ./stretch { Reaches }
 
 part proofs/frame
@@ -113,16 +113,16 @@ fn samples_in(strata: Strata, phase: Phase) -> List<Sample> {
 }
 
 // A layer's first two samples go by about half of its tallest stack, and the rest by all of it.
-fn heights_in(strata: Strata, phase: Phase) -> List<Height> {
+fn divisors_of(strata: Strata, phase: Phase) -> List<Divisor> {
   dated = Set.of(phase.layers).keys().filter(at => not strata.layers[at].samples.is_empty())
   var counts = Map<Size, Int>()
-  for i, size in stacks.heights(strata, dated) {
+  for i, size in stacks.tallest_through(strata, dated) {
     samples = strata.layers[dated[i]].samples.size
     counts.get_or_insert(size / 2 + 1, 0) += min(samples, 2)
     if samples > 2 { counts.get_or_insert(size, 0) += samples - 2 }
   }
 
-  counts.map((size, samples) => Height { size, samples })
+  counts.map((offset, samples) => Divisor { offset, samples })
 }
 
 // Its date borrows a sample's curves, which only choose where the chains begin.
@@ -179,7 +179,7 @@ pub fn Frame.of(strata: Strata, bounded: [Phase]) -> Frame {
       start: order.positions[start_of(strata, number)],
       end: order.positions[end_of(strata, number)],
       samples: curves.size,
-      heights: heights_in(strata, bounded[number]),
+      divisors: divisors_of(strata, bounded[number]),
       reaches: Reaches.of(curves),
     }
   })

@@ -73,10 +73,10 @@ test "a stack runs through any layers, but counts only the phase's that have sam
     layer pit
     bounded phase House: a empty b c branch pit a
     """
-  expect frame_of(lines, ["a", "outside", "b", "c", "branch", "pit"]).bounded[0].heights == [
-    Height { size: 2, samples: 11 },
-    Height { size: 3, samples: 9 },
-    Height { size: 1, samples: 5 },
+  expect frame_of(lines, ["a", "outside", "b", "c", "branch", "pit"]).bounded[0].divisors == [
+    Divisor { offset: 2, samples: 11 },
+    Divisor { offset: 3, samples: 9 },
+    Divisor { offset: 1, samples: 5 },
   ]
 }
 

@@ -23,7 +23,7 @@ const least_term = 7.9e-31
 // metropolis.accepts draws its chance from 24 bits.
 const chance_unit: F32 = 1.0 / 16_777_216.0
 
-// The height of a year is 2^(level - cost).
+// A year's *height* is its likelihood, scaled to be 2^(level - cost).
 data Scale {
   level_bits: F32,
   // How close a move can be to its bar and still be in doubt, as a share and as an amount.

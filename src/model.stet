@@ -49,7 +49,7 @@ pub spec fn boundary_moved(
   )
   rise = boundary.rise_with(
     phase,
-    phase.heights.size,
+    phase.divisors.size,
     length_between(year, other),
     length_between(proposed, other),
   )

@@ -110,7 +110,7 @@ pub spec fn Model.rise(self, sweeps: Int, at: Int, count: Int) -> F32 {
 
   phase = @strata.bounded[number]
   length = @nudged(sweeps, phase.end, 0) - @nudged(sweeps, phase.start, 0)
-  boundary.rise_with(phase, phase.heights.size, length, move.new_end - move.new_start)
+  boundary.rise_with(phase, phase.divisors.size, length, move.new_end - move.new_start)
 }
 
 // What carrying one date adds to the cost.

@@ -1,7 +1,8 @@
 // A cheap estimate of a sample's likelihood, which is close enough to decide nearly every move.
 //
-// It covers a window of marks with 32 parabolas, and gives each mark a 16-bit *height*. Its error
-// is measured at every mark in the window, so it can tell when a move is too close to call.
+// It covers a window of marks with 32 parabolas, and gives each mark a *height*, which is its
+// likelihood in 16 bits. Its error is measured at every mark in the window, so it can tell when a
+// move is too close to call.
 import masks
 import ./batch { lanes }
 import ./marks { Marks, Origin, Twice, Window, is_twice, row_of, twice }

@@ -98,7 +98,7 @@ fn tallest(strata: Strata, layers: [Int], side: Side) -> List<Size> {
 }
 
 // For each of these layers, the size of the tallest stack of them that includes it.
-pub fn heights(strata: Strata, layers: [Int]) -> List<Size> {
+pub fn tallest_through(strata: Strata, layers: [Int]) -> List<Size> {
   (beneath, over) = (tallest(strata, layers, :beneath), tallest(strata, layers, :over))
   layers.map(at => beneath[at] + 1 + over[at])
 }

@@ -11,12 +11,12 @@ fn subsets_of(layers: [Int]) -> List<List<Int>> {
 
 fn all_layers(strata: Strata) -> List<Int> { List.filled_by(strata.layers.size, at => Int(at)) }
 
-test "a layer's height is that of the tallest stack that has it" (picks: [Bool; 9]) {
+test "each layer gets the size of the tallest stack that has it" (picks: [Bool; 9]) {
   strata = sites.any_town()
   layers = all_layers(strata).filter(at => picks[at])
   stacks = subsets_of(layers).filter(subset => is_stack(strata, subset))
-  for i, height in heights(strata, layers) {
-    expect stacks.filter(stack => stack.has(layers[i])).map(stack => stack.size).max() == height
+  for i, size in tallest_through(strata, layers) {
+    expect stacks.filter(stack => stack.has(layers[i])).map(stack => stack.size).max() == size
   }
 }
 

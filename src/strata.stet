@@ -19,13 +19,19 @@ pub inline fn Role.is_of(self, phase: Size) -> Bool {
 // `below` has the positions of the layers that this one was laid directly over.
 pub data Layer { name: Text, below: List<Int> = [], samples: List<Sample> = [], role: Role = :free }
 
-// How many of a bounded phase's samples divide a set's likelihood by its length plus `size`, which
-// is their layer's K or H in NOTES.md.
-pub data Height { size: Size, samples: Int }
+// How many of a bounded phase's samples divide a set's likelihood by its length plus `offset`,
+// which is their layer's K or H in NOTES.md.
+pub data Divisor { offset: Size, samples: Int }
 
 // A bounded phase. Its start and its end are the layers at these positions, and `reaches` has the
 // longest steps that they may take together.
-pub data Bounded { start: Size, end: Size, samples: Size, heights: List<Height>, reaches: Reaches }
+pub data Bounded {
+  start: Size,
+  end: Size,
+  samples: Size,
+  divisors: List<Divisor>,
+  reaches: Reaches,
+}
 
 // Only a frame's strata have bounded phases.
 pub type Strata { pub readonly layers: List<Layer>, pub readonly bounded: List<Bounded> }
