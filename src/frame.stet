@@ -28,12 +28,12 @@ pub inline fn end_of(strata: Strata, number: Size) -> Int { start_of(strata, num
 
 // The layers that a phase's start and end are joined to: its own lowest and highest, and the
 // nearest that are beneath and over all of it. Any more would only cost time in every sweep.
-data Neighbors { lowest: List<Int>, highest: List<Int>, beneath: List<Int>, over: List<Int> }
+data Anchors { lowest: List<Int>, highest: List<Int>, beneath: List<Int>, over: List<Int> }
 
-fn Neighbors.of(strata: Strata, layers: [Int]) -> Neighbors {
+fn Anchors.of(strata: Strata, layers: [Int]) -> Anchors {
   claim result.are_of(strata, layers)
 
-  Neighbors {
+  Anchors {
     lowest: outermost(strata, layers, :beneath),
     highest: outermost(strata, layers, :over),
     beneath: outermost(strata, beyond_all(strata, layers, :beneath), :over),
@@ -43,26 +43,21 @@ fn Neighbors.of(strata: Strata, layers: [Int]) -> Neighbors {
 
 // The parts that a phase's start lies directly over. Another phase's end is left out if a layer
 // between the two phases already joins them.
-fn below_start(
-  strata: Strata,
-  bounded: [Phase],
-  neighbors: [Neighbors],
-  number: Size,
-) -> List<Int> {
-  proved require are_neighbors(strata, bounded, neighbors) and number < bounded.size
-  claim is_below_start(strata, bounded, neighbors, number, result)
+fn below_start(strata: Strata, bounded: [Phase], anchors: [Anchors], number: Size) -> List<Int> {
+  proved require are_anchors(strata, bounded, anchors) and number < bounded.size
+  claim is_below_start(strata, bounded, anchors, number, result)
 
   beneath = Set.of(beyond_all(strata, bounded[number].layers, :beneath))
 
-  var below = copy neighbors[number].beneath
+  var below = copy anchors[number].beneath
   for other, phase in bounded {
     invariant every part in below { may_be_below_start(strata, bounded, number, part) }
     invariant every done in 0..other {
-      follows_if_over(strata, bounded, neighbors, number, done, below)
+      follows_if_over(strata, bounded, anchors, number, done, below)
     }
 
     if phase.layers.all(at => beneath.has(at))
-        and not neighbors[other].over.any(at => beneath.has(at)) {
+        and not anchors[other].over.any(at => beneath.has(at)) {
       below.push(end_of(strata, other))
     }
   }
@@ -81,12 +76,12 @@ fn lay_over(edit belows: [List<Int>], uppers: [Int], lower: Int) {
 }
 
 // For each of the site's layers, the parts that it lies directly over.
-fn below_layers(strata: Strata, neighbors: [Neighbors]) -> List<List<Int>> {
+fn below_layers(strata: Strata, anchors: [Anchors]) -> List<List<Int>> {
   claim result.size == strata.layers.size
-  claim every at, below in result { is_below_layer(strata, neighbors, neighbors.size, at, below) }
+  claim every at, below in result { is_below_layer(strata, anchors, anchors.size, at, below) }
 
   var belows = strata.layers.map(layer => layer.below)
-  for number, near in neighbors {
+  for number, near in anchors {
     lay_over(edit belows, near.lowest, start_of(strata, number))
     lay_over(edit belows, near.over, end_of(strata, number))
   }
@@ -95,13 +90,13 @@ fn below_layers(strata: Strata, neighbors: [Neighbors]) -> List<List<Int>> {
 }
 
 // For each part, those that it lies directly over.
-fn belows_of(strata: Strata, bounded: [Phase], neighbors: [Neighbors]) -> List<List<Int>> {
-  proved require are_neighbors(strata, bounded, neighbors)
-  claim are_belows(strata, bounded, neighbors, bounded.size, result)
+fn belows_of(strata: Strata, bounded: [Phase], anchors: [Anchors]) -> List<List<Int>> {
+  proved require are_anchors(strata, bounded, anchors)
+  claim are_belows(strata, bounded, anchors, bounded.size, result)
 
-  var belows = below_layers(strata, neighbors)
-  for number, near in neighbors {
-    belows.push(below_start(strata, bounded, neighbors, number))
+  var belows = below_layers(strata, anchors)
+  for number, near in anchors {
+    belows.push(below_start(strata, bounded, anchors, number))
     belows.push(near.highest)
   }
 
@@ -167,8 +162,8 @@ pub fn Frame.of(strata: Strata, bounded: [Phase]) -> Frame {
   // It has no other orderings.
   claim result.has_only_rules(strata, bounded)
 
-  neighbors = bounded.map(phase => Neighbors.of(strata, phase.layers))
-  belows = belows_of(strata, bounded, neighbors)
+  anchors = bounded.map(phase => Anchors.of(strata, phase.layers))
+  belows = belows_of(strata, bounded, anchors)
 
   // A way from one layer to another through a start or an end is one that the site already has.
   order = sorting.bottom_up(belows) catch _ { panic("starts and ends make no loops") }
@@ -188,8 +183,8 @@ pub fn Frame.of(strata: Strata, bounded: [Phase]) -> Frame {
   (places, firsts) = (order.positions, sorted.first_samples())
   frame = Frame { strata: sorted, places, numbers: numbers_at(places, firsts), firsts }
   prove frame.has_just(belows)
-  proof links_give_the_rules(frame, strata, bounded, neighbors, belows)
-  proof links_are_rules(frame, strata, bounded, neighbors, belows)
+  proof links_give_the_rules(frame, strata, bounded, anchors, belows)
+  proof links_are_rules(frame, strata, bounded, anchors, belows)
   frame
 }
 

@@ -12,7 +12,7 @@ import ./model as formula { Models, moved, sweeps_before, target_of }
 import ./outline { Slot, ceiling_goes_by_stops, floor_goes_by_stops, joins_are_orderings }
 import ./route { Route, Stop, no_sample_is_passed }
 import ./strata { Dates, Strata, flatten_goes_by_number, lies_over_carries_on }
-import ./walker { Strayed, Turn, Undecided, Walker, estimates_hold }
+import ./walker { Strayed, Attempt, Undecided, Walker, estimates_hold }
 import ./xoshiro { Rng }
 
 part narrow_kept, narrow_start, proofs/narrow, proofs/narrow_seeds
@@ -170,23 +170,23 @@ inline fn Course.nudge(
   heights = walker.heights_at(proposed)
   spec first_steps = steps
   steps = dice.roll()
-  turn = Turn { sweep, floor, ceiling, proposed, chances }
+  attempt = Attempt { sweep, floor, ceiling, proposed, chances }
   proof if estimates_hold_for(place.models.strata) {
-    answers_are_exact(self, place, sample, walker, turn, first_steps)
+    answers_are_exact(self, place, sample, walker, attempt, first_steps)
   }
 
   // The compiler takes a failure to be rare, and so keeps its registers for the common case.
   // The calls that follow one have their own Turns, which lets the first stay out of memory.
   walker.nudge_by_sketch(
-    turn,
+    attempt,
     heights,
     proof_only(@targets[sample]),
     proof_only(@origin),
   ) catch Undecided(_) {
     target = @targets[sample]
-    second = Turn { sweep, floor, ceiling, proposed, chances }
+    second = Attempt { sweep, floor, ceiling, proposed, chances }
     if not walker.try_mixture(target, @origin, second) {
-      walker.nudge_exactly(target, @origin, Turn { sweep, floor, ceiling, proposed, chances })
+      walker.nudge_exactly(target, @origin, Attempt { sweep, floor, ceiling, proposed, chances })
     }
 
     return walker.marks

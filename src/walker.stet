@@ -17,14 +17,14 @@ import ./sketch { Heights, Sketch }
 part proofs/walker
 
 // A move that each lane has proposed, and what its answer depends on, apart from the sample.
-pub data Turn { sweep: Size, floor: Marks, ceiling: Marks, proposed: Marks, chances: Roll }
+pub data Attempt { sweep: Size, floor: Marks, ceiling: Marks, proposed: Marks, chances: Roll }
 
-inline fn Turn.allows(self, k: masks.Lane32) -> Bool {
+inline fn Attempt.allows(self, k: masks.Lane32) -> Bool {
   (@floor[k] <= @proposed[k]) & (@proposed[k] <= @ceiling[k])
 }
 
 // Each lane's date either stayed put, or moved to somewhere between its floor and its ceiling.
-pub spec fn Turn.confines(self, before: Marks, after: Marks) -> Bool {
+pub spec fn Attempt.confines(self, before: Marks, after: Marks) -> Bool {
   every k in 0..lanes {
     after[k] == before[k] or @floor[k] <= after[k] <= @ceiling[k]
   }
@@ -136,26 +136,26 @@ pub inline fn Walker.heights_at(self, marks: Marks) -> Heights {
 // Fails with Undecided.
 pub inline fn Walker.nudge_by_sketch(
   edit self,
-  turn: Turn,
+  attempt: Attempt,
   proposed_heights: Heights,
   target: ProofOnly<Target>,
   origin: ProofOnly<Origin>,
 ) {
-  proved require @are_heights(turn.proposed, proposed_heights)
-  claim turn.confines(old @marks, @marks)
+  proved require @are_heights(attempt.proposed, proposed_heights)
+  claim attempt.confines(old @marks, @marks)
   claim if fails { identical(self, old self) }
   claim if succeeds and (old self).is_ready(target, origin) {
-    @has_answered(old @marks, turn, target, origin)
+    @has_answered(old @marks, attempt, target, origin)
   }
 
   :sketched(sketch, heights) = edit @guide else fail Undecided {}
-  verdict = sketch.judge(heights, turn.proposed, proposed_heights, turn.chances.high_halves())
-  if masks.bitmask_x32(k => turn.allows(k) & verdict.doubts(k)) != 0 { fail Undecided {} }
+  verdict = sketch.judge(heights, attempt.proposed, proposed_heights, attempt.chances.high_halves())
+  if masks.bitmask_x32(k => attempt.allows(k) & verdict.doubts(k)) != 0 { fail Undecided {} }
 
   var marks = @marks, new_heights = heights
   for k in 0..lanes {
-    moves = turn.allows(k) & verdict.accepts(k)
-    marks[k] = if moves { turn.proposed[k] } else { marks[k] }
+    moves = attempt.allows(k) & verdict.accepts(k)
+    marks[k] = if moves { attempt.proposed[k] } else { marks[k] }
     new_heights[k] = if moves { verdict.heights[k] } else { new_heights[k] }
   }
 
@@ -163,29 +163,34 @@ pub inline fn Walker.nudge_by_sketch(
 }
 
 // Returns false, and changes nothing, unless the mixture can decide every lane's move.
-pub inline fn Walker.try_mixture(edit self, target: Target, origin: Origin, turn: Turn) -> Bool {
-  claim turn.confines(old @marks, @marks)
+pub inline fn Walker.try_mixture(
+  edit self,
+  target: Target,
+  origin: Origin,
+  attempt: Attempt,
+) -> Bool {
+  claim attempt.confines(old @marks, @marks)
   claim result or identical(self, old self)
   claim if result and (old self).is_ready(target, origin) {
-    @has_answered(old @marks, turn, target, origin)
+    @has_answered(old @marks, attempt, target, origin)
   }
 
-  if turn.sweep >= @review_sweep { return false }
-  proposed = turn.proposed
+  if attempt.sweep >= @review_sweep { return false }
+  proposed = attempt.proposed
   :mixed(mixture) = edit @guide else return false
-  verdict = mixture.judge(target, years_of(proposed, origin), turn.chances.words())
-  allowed = masks.bitmask_x32(k => turn.allows(k))
+  verdict = mixture.judge(target, years_of(proposed, origin), attempt.chances.words())
+  allowed = masks.bitmask_x32(k => attempt.allows(k))
   doubts = masks.bitmask_x32(k => verdict.doubts(k))
   strays = masks.bitmask_x32(k => not marks.allowed.has(proposed[k]))
   if (allowed & (doubts | strays)) != 0 { return false }
 
   moved = allowed & masks.bitmask_x32(k => verdict.accepts(k))
   prove every k in 0..lanes {
-    has_lane(moved, k) == (turn.allows(k) and verdict.accepts(k))
+    has_lane(moved, k) == (attempt.allows(k) and verdict.accepts(k))
   }
 
   prove every k in 0..lanes {
-    if turn.allows(k) { not verdict.doubts(k) and marks.allowed.has(proposed[k]) }
+    if attempt.allows(k) { not verdict.doubts(k) and marks.allowed.has(proposed[k]) }
   }
 
   spec before = mixture
@@ -204,7 +209,7 @@ pub inline fn Walker.try_mixture(edit self, target: Target, origin: Origin, turn
       target,
       from,
       years_of(proposed, origin),
-      turn.chances.words(),
+      attempt.chances.words(),
       moved,
       years_of(@marks, origin),
     )
@@ -214,16 +219,16 @@ pub inline fn Walker.try_mixture(edit self, target: Target, origin: Origin, turn
 }
 
 // Fails with Strayed.
-pub simd fn Walker.nudge_exactly(edit self, target: Target, origin: Origin, turn: Turn) {
-  claim turn.confines(old @marks, @marks)
+pub simd fn Walker.nudge_exactly(edit self, target: Target, origin: Origin, attempt: Attempt) {
+  claim attempt.confines(old @marks, @marks)
   claim if succeeds
       and estimates_hold(target)
       and (old self).is_ready(target, origin)
-      and is_between(old @marks, turn.floor, turn.ceiling) {
-    @has_answered(old @marks, turn, target, origin)
+      and is_between(old @marks, attempt.floor, attempt.ceiling) {
+    @has_answered(old @marks, attempt, target, origin)
   }
 
-  proposed = turn.proposed
+  proposed = attempt.proposed
 
   // Working out both rows together keeps the processor busier.
   var years = [i32(0); 2 * lanes], costs = [F32(0); lanes]
@@ -238,24 +243,24 @@ pub simd fn Walker.nudge_exactly(edit self, target: Target, origin: Origin, turn
       and identical(both[lanes + k], target.cost(origin + i32(proposed[k])))
   }
 
-  chances = turn.chances.words()
+  chances = attempt.chances.words()
   for k in 0..lanes {
-    moves = turn.allows(k) & metropolis.accepts(both[k], both[lanes + k], chances[k])
+    moves = attempt.allows(k) & metropolis.accepts(both[k], both[lanes + k], chances[k])
     @marks[k] = if moves { proposed[k] } else { @marks[k] }
     costs[k] = if moves { both[lanes + k] } else { both[k] }
   }
 
-  prove every k in 0..lanes { @marks[k] == turn.answer(target, origin, before[k], k) }
+  prove every k in 0..lanes { @marks[k] == attempt.answer(target, origin, before[k], k) }
   prove mixture.are_costs_of(target, years_of(@marks, origin), costs)
   if not marks.allowed.has_all(@marks) { fail Strayed {} }
   if edit @guide is :sketched(sketch, heights) {
     heights = sketch.heights_at(@marks)
     @misses += 1
     if @misses < max_misses and sketch.window().has_all(@marks) { return }
-    @review(target, origin, turn)
-  } else if turn.sweep >= @review_sweep {
-    @review(target, origin, turn)
-  } else if @guide is :unguided and turn.sweep % mixture_interval != 0 {
+    @review(target, origin, attempt)
+  } else if attempt.sweep >= @review_sweep {
+    @review(target, origin, attempt)
+  } else if @guide is :unguided and attempt.sweep % mixture_interval != 0 {
     return
   }
 
@@ -265,22 +270,22 @@ pub simd fn Walker.nudge_exactly(edit self, target: Target, origin: Origin, turn
 }
 
 // Each failure puts off the next try for longer, so a sample that no sketch suits wastes little.
-simd fn Walker.review(edit self, target: Target, origin: Origin, turn: Turn) {
+simd fn Walker.review(edit self, target: Target, origin: Origin, attempt: Attempt) {
   claim @marks == old @marks and @reaches == old @reaches and @guide is not :mixed(_)
   claim if estimates_hold(target)
       and @has_reaches(target)
       and marks.allowed.has_all(@marks)
-      and is_between(@marks, turn.floor, turn.ceiling) {
+      and is_between(@marks, attempt.floor, attempt.ceiling) {
     @is_ready(target, origin)
   }
 
   has_failed =
-    @guide is :sketched(_, _) and turn.sweep - @review_sweep < 8 + sweeps_per_miss * @misses
+    @guide is :sketched(_, _) and attempt.sweep - @review_sweep < 8 + sweeps_per_miss * @misses
   @misses = 0
-  if not has_failed and Sketch.of(target, origin, @likely_window(target, turn)) is some(sketch) {
-    (@guide, @review_sweep) = (:sketched(sketch, sketch.heights_at(@marks)), turn.sweep)
+  if not has_failed and Sketch.of(target, origin, @likely_window(target, attempt)) is some(sketch) {
+    (@guide, @review_sweep) = (:sketched(sketch, sketch.heights_at(@marks)), attempt.sweep)
   } else {
-    (@guide, @review_sweep) = (:unguided, turn.sweep + turn.sweep / 4 + first_sketch)
+    (@guide, @review_sweep) = (:unguided, attempt.sweep + attempt.sweep / 4 + first_sketch)
   }
 }
 
@@ -289,18 +294,18 @@ const window_deviations = 3.7
 
 // Has every lane's date, and nearly all of the proposals that will be allowed while the chains stay
 // about where they are.
-inline fn Walker.likely_window(self, target: Target, turn: Turn) -> Window {
+inline fn Walker.likely_window(self, target: Target, attempt: Attempt) -> Window {
   claim if @has_reaches(target)
       and marks.allowed.has_all(@marks)
-      and is_between(@marks, turn.floor, turn.ceiling) {
+      and is_between(@marks, attempt.floor, attempt.ceiling) {
     result.is_allowed() and result.has_all(@marks)
   }
 
   reach = u16(target.reaches.max() else panic("there are four reaches"))
   var lows = [u16(0); lanes], highs = [u16(0); lanes]
   for k in 0..lanes {
-    lows[k] = max(turn.floor[k], @marks[k] -% reach)
-    highs[k] = min(turn.ceiling[k], @marks[k] +% reach)
+    lows[k] = max(attempt.floor[k], @marks[k] -% reach)
+    highs[k] = min(attempt.ceiling[k], @marks[k] +% reach)
   }
 
   (first, last) = (max(spread_of(lows).0, first_mark), min(spread_of(highs).1, last_mark))

@@ -16,23 +16,23 @@ fn quick_moves(bell: Bell) -> (Int, Int) {
   for sweep in 0..2000 {
     (floor, ceiling) = ([u16(29_940); lanes], [u16(30_060); lanes])
     proposed = walker.propose(sweep, floor, ceiling, dice.roll())
-    turn = Turn { sweep, floor, ceiling, proposed, chances: dice.roll() }
+    attempt = Attempt { sweep, floor, ceiling, proposed, chances: dice.roll() }
     sketched += Int(sweep >= 1000)
     walker.nudge_by_sketch(
-      turn,
+      attempt,
       walker.heights_at(proposed),
       proof_only(target),
       proof_only(origin),
     ) catch Undecided(_) {
       sketched -= Int(sweep >= 1000)
-      if walker.try_mixture(target, origin, turn) {
+      if walker.try_mixture(target, origin, attempt) {
         mixed += Int(sweep >= 1000)
       } else {
-        walker.nudge_exactly(target, origin, turn)
+        walker.nudge_exactly(target, origin, attempt)
       }
     }
 
-    plain.nudge_exactly(target, origin, turn)
+    plain.nudge_exactly(target, origin, attempt)
     expect walker.marks == plain.marks
   }
 

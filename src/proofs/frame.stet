@@ -102,7 +102,7 @@ pub spec fn Frame.has_only_rules(self, strata: Strata, bounded: [Phase]) -> Bool
 
 // The rest is for the proof.
 
-spec fn Neighbors.are_of(self, strata: Strata, layers: [Int]) -> Bool {
+spec fn Anchors.are_of(self, strata: Strata, layers: [Int]) -> Bool {
   are_layers_of(strata, layers)
     and (every at in @lowest { layers.has(at) })
     and (every at in @highest { layers.has(at) })
@@ -118,9 +118,9 @@ spec fn Neighbors.are_of(self, strata: Strata, layers: [Int]) -> Bool {
     }
 }
 
-spec fn are_neighbors(strata: Strata, bounded: [Phase], neighbors: [Neighbors]) -> Bool {
-  neighbors.size == bounded.size
-    and every number, near in neighbors { near.are_of(strata, bounded[number].layers) }
+spec fn are_anchors(strata: Strata, bounded: [Phase], anchors: [Anchors]) -> Bool {
+  anchors.size == bounded.size
+    and every number, near in anchors { near.are_of(strata, bounded[number].layers) }
 }
 
 // If a phase is all over the other, its start is laid over the other's end, or a layer is between
@@ -128,17 +128,15 @@ spec fn are_neighbors(strata: Strata, bounded: [Phase], neighbors: [Neighbors]) 
 spec fn follows_if_over(
   strata: Strata,
   bounded: [Phase],
-  neighbors: [Neighbors],
+  anchors: [Anchors],
   number: Int,
   other: Int,
   below: [Int],
 ) -> Bool {
-  require 0 <= number < bounded.size
-    and 0 <= other < bounded.size
-    and neighbors.size == bounded.size
+  require 0 <= number < bounded.size and 0 <= other < bounded.size and anchors.size == bounded.size
 
   if is_all_over(strata, bounded[number], bounded[other]) {
-    below.has(end_part(strata, other)) or any at in neighbors[other].over {
+    below.has(end_part(strata, other)) or any at in anchors[other].over {
       lies_beyond_all(strata, at, :beneath, bounded[number].layers)
     }
   }
@@ -147,31 +145,31 @@ spec fn follows_if_over(
 spec fn is_below_start(
   strata: Strata,
   bounded: [Phase],
-  neighbors: [Neighbors],
+  anchors: [Anchors],
   number: Int,
   below: [Int],
 ) -> Bool {
-  0 <= number < bounded.size == neighbors.size
-    and (every at in neighbors[number].beneath { below.has(at) })
+  0 <= number < bounded.size == anchors.size
+    and (every at in anchors[number].beneath { below.has(at) })
     and (every part in below { may_be_below_start(strata, bounded, number, part) })
     and every other in 0..bounded.size {
-      follows_if_over(strata, bounded, neighbors, number, other, below)
+      follows_if_over(strata, bounded, anchors, number, other, below)
     }
 }
 
 // With the starts and ends of the first `count` phases.
 spec fn is_below_layer(
   strata: Strata,
-  neighbors: [Neighbors],
+  anchors: [Anchors],
   count: Int,
   at: Int,
   below: [Int],
 ) -> Bool {
-  0 <= at < strata.layers.size and count <= neighbors.size and every part: Int {
+  0 <= at < strata.layers.size and count <= anchors.size and every part: Int {
     below.has(part)
       == (strata.layers[at].below.has(part) or any number in 0..count {
-        part == start_part(strata, number) and neighbors[number].lowest.has(at)
-          or part == end_part(strata, number) and neighbors[number].over.has(at)
+        part == start_part(strata, number) and anchors[number].lowest.has(at)
+          or part == end_part(strata, number) and anchors[number].over.has(at)
       })
   }
 }
@@ -180,21 +178,19 @@ spec fn is_below_layer(
 spec fn are_belows(
   strata: Strata,
   bounded: [Phase],
-  neighbors: [Neighbors],
+  anchors: [Anchors],
   count: Int,
   belows: [List<Int>],
 ) -> Bool {
-  0 <= count <= neighbors.size
+  0 <= count <= anchors.size
     and belows.size == strata.layers.size + 2 * count
     and (every at in 0..strata.layers.size {
-      is_below_layer(strata, neighbors, neighbors.size, at, belows[at])
+      is_below_layer(strata, anchors, anchors.size, at, belows[at])
     })
     and (every number in 0..count {
-      is_below_start(strata, bounded, neighbors, number, belows[start_part(strata, number)])
+      is_below_start(strata, bounded, anchors, number, belows[start_part(strata, number)])
     })
-    and every number in 0..count {
-      belows[end_part(strata, number)] == neighbors[number].highest
-    }
+    and every number in 0..count { belows[end_part(strata, number)] == anchors[number].highest }
 }
 
 // Whether its parts lie directly over these, and it has no other layers or orderings.
@@ -281,22 +277,22 @@ proof fn a_phase_is_bounded(
   frame: Frame,
   strata: Strata,
   bounded: [Phase],
-  neighbors: [Neighbors],
+  anchors: [Anchors],
   belows: [List<Int>],
   number: Int,
 ) {
-  require are_neighbors(strata, bounded, neighbors),
-    are_belows(strata, bounded, neighbors, bounded.size, belows)
+  require are_anchors(strata, bounded, anchors),
+    are_belows(strata, bounded, anchors, bounded.size, belows)
   require frame.has_just(belows), frame.keeps_orderings(strata), 0 <= number < bounded.size
   claim frame.encloses(strata, bounded[number].layers, number)
     and frame.shuts_out(strata, bounded[number].layers, number)
 
-  (start, end, near) = (start_part(strata, number), end_part(strata, number), neighbors[number])
+  (start, end, near) = (start_part(strata, number), end_part(strata, number), anchors[number])
   prove near.are_of(strata, bounded[number].layers)
   prove every at in near.lowest { belows[at].has(start) }
   prove every at in near.over { belows[at].has(end) }
 
-  // Each of the four kinds of neighbor stands for all the layers behind it.
+  // Each of the four kinds of anchor stands for all the layers behind it.
   is_beneath_the_rest(frame, strata, start, near.lowest)
   is_over_the_rest(frame, strata, end, near.highest)
   is_over_the_rest(frame, strata, start, near.beneath)
@@ -307,11 +303,11 @@ proof fn links_give_the_rules(
   frame: Frame,
   strata: Strata,
   bounded: [Phase],
-  neighbors: [Neighbors],
+  anchors: [Anchors],
   belows: [List<Int>],
 ) {
-  require are_neighbors(strata, bounded, neighbors),
-    are_belows(strata, bounded, neighbors, bounded.size, belows)
+  require are_anchors(strata, bounded, anchors),
+    are_belows(strata, bounded, anchors, bounded.size, belows)
   require frame.has_just(belows)
   claim frame.has_rules(strata, bounded)
 
@@ -326,7 +322,7 @@ proof fn links_give_the_rules(
   prove every number, phase in bounded {
     frame.encloses(strata, phase.layers, number) and frame.shuts_out(strata, phase.layers, number)
   } by {
-    a_phase_is_bounded(frame, strata, bounded, neighbors, belows, number)
+    a_phase_is_bounded(frame, strata, bounded, anchors, belows, number)
   }
 
   prove every later, upper in bounded {
@@ -337,7 +333,7 @@ proof fn links_give_the_rules(
     }
   } by {
     (start, end) = (start_part(strata, later), end_part(strata, earlier))
-    prove every at in neighbors[earlier].over {
+    prove every at in anchors[earlier].over {
       if lies_beyond_all(strata, at, :beneath, upper.layers) { frame.puts_over(start, end) }
     } by {
       puts_over_carries_on(frame, start, at, end)
@@ -348,12 +344,12 @@ proof fn links_give_the_rules(
 proof fn a_link_is_a_rule(
   strata: Strata,
   bounded: [Phase],
-  neighbors: [Neighbors],
+  anchors: [Anchors],
   belows: [List<Int>],
   upper: Int,
 ) {
-  require are_neighbors(strata, bounded, neighbors),
-    are_belows(strata, bounded, neighbors, bounded.size, belows)
+  require are_anchors(strata, bounded, anchors),
+    are_belows(strata, bounded, anchors, bounded.size, belows)
   require 0 <= upper < belows.size
   claim every lower in belows[upper] { is_rule(strata, bounded, upper, lower) }
 
@@ -367,17 +363,17 @@ proof fn links_are_rules(
   frame: Frame,
   strata: Strata,
   bounded: [Phase],
-  neighbors: [Neighbors],
+  anchors: [Anchors],
   belows: [List<Int>],
 ) {
-  require are_neighbors(strata, bounded, neighbors),
-    are_belows(strata, bounded, neighbors, bounded.size, belows)
+  require are_anchors(strata, bounded, anchors),
+    are_belows(strata, bounded, anchors, bounded.size, belows)
   require frame.has_just(belows)
   claim frame.has_only_rules(strata, bounded)
 
   prove every upper, below in belows {
     every lower in below { is_rule(strata, bounded, upper, lower) }
   } by {
-    a_link_is_a_rule(strata, bounded, neighbors, belows, upper)
+    a_link_is_a_rule(strata, bounded, anchors, belows, upper)
   }
 }

@@ -170,47 +170,47 @@ proof fn answers_are_exact(
   place: Place,
   sample: Int,
   walker: Walker,
-  turn: Turn,
+  attempt: Attempt,
   steps: Roll,
 ) {
   require estimates_hold_for(place.models.strata), course.has_target(place, sample)
-  require course.has_walker_at(place, turn.sweep, sample, walker),
-    course.has_limits(place, turn.sweep, turn.floor, turn.ceiling)
-  require is_between(walker.marks, turn.floor, turn.ceiling)
+  require course.has_walker_at(place, attempt.sweep, sample, walker),
+    course.has_limits(place, attempt.sweep, attempt.floor, attempt.ceiling)
+  require is_between(walker.marks, attempt.floor, attempt.ceiling)
 
   spec target = course.targets[sample]
 
   require every k in 0..lanes {
-    rng = place.models.lane(k).rng(turn.sweep, sample)
-    steps.word(k) == rng.output() and turn.chances.word(k) == rng.stepped().output()
+    rng = place.models.lane(k).rng(attempt.sweep, sample)
+    steps.word(k) == rng.output() and attempt.chances.word(k) == rng.stepped().output()
   }
 
-  require walker.has_proposed(target, turn, steps)
+  require walker.has_proposed(target, attempt, steps)
 
   claim estimates_hold(target) and walker.is_ready(target, course.origin)
   claim every k in 0..lanes {
-    course.origin + turn.answer(target, course.origin, walker.marks[k], k)
-      == place.models.lane(k).year(turn.sweep + 1, place.layer, sample - place.first())
+    course.origin + attempt.answer(target, course.origin, walker.marks[k], k)
+      == place.models.lane(k).year(attempt.sweep + 1, place.layer, sample - place.first())
   }
 
   prove every k in 0..lanes {
     model = place.models.lane(k)
-    course.origin + turn.answer(target, course.origin, walker.marks[k], k) == moved(
+    course.origin + attempt.answer(target, course.origin, walker.marks[k], k) == moved(
       target,
       course.origin + i32(walker.marks[k]),
-      model.floor(turn.sweep + 1, place.layer),
-      model.ceiling(turn.sweep, place.layer),
-      turn.sweep,
-      model.rng(turn.sweep, sample),
+      model.floor(attempt.sweep + 1, place.layer),
+      model.ceiling(attempt.sweep, place.layer),
+      attempt.sweep,
+      model.rng(attempt.sweep, sample),
     )
   } by {
     lane = place.models.lane(k)
     proposal_is_exact(
       course,
       walker.marks[k],
-      lane.floor(turn.sweep + 1, place.layer),
-      lane.ceiling(turn.sweep, place.layer),
-      target.reaches[turn.sweep % 4],
+      lane.floor(attempt.sweep + 1, place.layer),
+      lane.ceiling(attempt.sweep, place.layer),
+      target.reaches[attempt.sweep % 4],
       steps.word(k),
     )
   }

@@ -10,7 +10,7 @@ pub spec fn estimates_hold(target: Target) -> Bool {
 }
 
 // A lane's next mark, by the costs in full.
-pub spec fn Turn.answer(self, target: Target, origin: Origin, mark: u16, k: Int) -> u16 {
+pub spec fn Attempt.answer(self, target: Target, origin: Origin, mark: u16, k: Int) -> u16 {
   require 0 <= k < lanes
 
   (old_cost, new_cost) = (target.cost(origin + i32(mark)), target.cost(origin + i32(@proposed[k])))
@@ -26,14 +26,14 @@ pub spec fn Walker.has_reaches(self, target: Target) -> Bool {
   }
 }
 
-// Whether the turn's proposals are those that metropolis.propose makes from these marks.
-pub spec fn Walker.has_proposed(self, target: Target, turn: Turn, steps: Roll) -> Bool {
+// Whether the attempt's proposals are those that metropolis.propose makes from these marks.
+pub spec fn Walker.has_proposed(self, target: Target, attempt: Attempt, steps: Roll) -> Bool {
   every k in 0..lanes {
-    turn.proposed[k] == metropolis.propose(
+    attempt.proposed[k] == metropolis.propose(
       i32(@marks[k]),
-      i32(turn.floor[k]),
-      i32(turn.ceiling[k]),
-      target.reaches[turn.sweep % 4],
+      i32(attempt.floor[k]),
+      i32(attempt.ceiling[k]),
+      target.reaches[attempt.sweep % 4],
       steps.word(k),
     )
   }
@@ -70,10 +70,10 @@ pub spec fn Walker.are_heights(self, row: Marks, heights: Heights) -> Bool {
 pub spec fn Walker.has_answered(
   self,
   before: Marks,
-  turn: Turn,
+  attempt: Attempt,
   target: Target,
   origin: Origin,
 ) -> Bool {
   @is_ready(target, origin)
-    and every k in 0..lanes { @marks[k] == turn.answer(target, origin, before[k], k) }
+    and every k in 0..lanes { @marks[k] == attempt.answer(target, origin, before[k], k) }
 }
