@@ -1,6 +1,6 @@
 // One Metropolis chain, run alone and written plainly. This defines what a seed's chain is.
 import ./boundary { length_between }
-import ./bounds
+import ./leeway
 import ./calendar { Year }
 import ./metropolis { Target }
 import ./model as formula { Model, are_targets_of, moved, sweeps_before, target_of }
@@ -48,9 +48,9 @@ pub fn start(strata: Strata, seed: u64) -> Start {
   }
 
   if (rng.next() & 1) == 0 {
-    bounds.push_earlier(strata, edit dates)
+    leeway.push_earlier(strata, edit dates)
   } else {
-    bounds.push_later(strata, edit dates)
+    leeway.push_later(strata, edit dates)
   }
 
   Start { dates, rng }
@@ -134,13 +134,13 @@ fn nudge_all(
   claim strata.is_obeyed_by(dates)
   claim model.nudges(sweep + 1, dates, result) and rng == model.stretch_rng(sweep + 1)
 
-  ceilings = bounds.ceilings(strata, dates)
-  proof bounds.ceilings_are_exact(model, sweep, dates, ceilings, 0)
+  ceilings = leeway.ceilings(strata, dates)
+  proof leeway.ceilings_are_exact(model, sweep, dates, ceilings, 0)
   var tops = List<Year>()
   for at, ceiling in ceilings {
     // The dates are in order after every layer, and not just at the end of a sweep.
     invariant strata.is_obeyed_by(dates)
-    invariant tops.size == at and bounds.are_tops(strata, dates, tops)
+    invariant tops.size == at and leeway.are_tops(strata, dates, tops)
     invariant every layer, years in dates {
       if layer < at {
         model.nudges_layer(sweep + 1, layer, years)
@@ -152,7 +152,7 @@ fn nudge_all(
     invariant every layer, top in tops { top == model.top(sweep + 1, layer) }
     invariant rng == model.rng(sweep, strata.first_sample(at))
 
-    floor = bounds.next_floor(strata, tops)
+    floor = leeway.next_floor(strata, tops)
     if strata.boundary(at) is some(edge) {
       (phase, other) = (strata.bounded[edge.phase], dates[edge.other][0])
       nudge_boundary(phase, edit dates[at][0], other, floor, ceiling, sweep, edit rng)
@@ -169,7 +169,7 @@ fn nudge_all(
       )
     }
 
-    tops.push(bounds.top_of(dates[at], floor))
+    tops.push(leeway.top_of(dates[at], floor))
   }
 
   tops
@@ -243,13 +243,13 @@ fn try_stretch(
     invariant every done, top in new_tops { top == model.tried_top(sweep + 1, done) }
     invariant fits == model.fits(sweep + 1, at) and identical(rise, model.rise(sweep + 1, at, 0))
 
-    new_floor = bounds.next_floor(strata, new_tops)
+    new_floor = leeway.next_floor(strata, new_tops)
     prove new_floor == model.tried_floor(sweep + 1, at)
     years: List<Year> = match layer.role {
       :start(number) if number == turn.phase => [move.new_start]
       :end(number) if number == turn.phase => [move.new_end]
       :inside(number) if number == turn.phase => {
-        floor = bounds.next_floor(strata, tops[..at])
+        floor = leeway.next_floor(strata, tops[..at])
         carry_layer(
           move,
           targets[at],
@@ -269,7 +269,7 @@ fn try_stretch(
     prove model.tries_layer(sweep + 1, at, years)
     fits = fits and years.all(year => new_floor <= year)
     first += years.size
-    new_tops.push(bounds.top_of(years, new_floor))
+    new_tops.push(leeway.top_of(years, new_floor))
     tried.push(years)
   }
 

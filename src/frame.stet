@@ -9,11 +9,11 @@ import ./stretch { Reaches }
 part proofs/frame
 
 // Its *parts* are the site's layers, and then each bounded phase's start and its end. `places` says
-// where each part is in `strata`, and `numbers` says the same of their dates, in that order.
+// where each part is in `strata`, and `date_places` says the same of their dates, in that order.
 pub type Frame {
   pub readonly strata: Strata,
   pub readonly places: List<Size>,
-  pub readonly numbers: List<Size>,
+  pub readonly date_places: List<Size>,
   // The number of the first date in each of `strata`'s layers, and then their count.
   pub readonly firsts: List<Size>,
 }
@@ -181,18 +181,18 @@ pub fn Frame.of(strata: Strata, bounded: [Phase]) -> Frame {
 
   sorted = Strata.in_order(layers_of(strata, bounded, belows), order, phases)
   (places, firsts) = (order.positions, sorted.first_samples())
-  frame = Frame { strata: sorted, places, numbers: numbers_at(places, firsts), firsts }
+  frame = Frame { strata: sorted, places, date_places: date_places_of(places, firsts), firsts }
   prove frame.has_just(belows)
   proof links_give_the_rules(frame, strata, bounded, anchors, belows)
   proof links_are_rules(frame, strata, bounded, anchors, belows)
   frame
 }
 
-fn numbers_at(places: [Size], firsts: [Size]) -> List<Size> {
-  var numbers = List<Size>()
+fn date_places_of(places: [Size], firsts: [Size]) -> List<Size> {
+  var date_places = List<Size>()
   for at in places {
-    for number in firsts[at]..firsts[at + 1] { numbers.push(number) }
+    for number in firsts[at]..firsts[at + 1] { date_places.push(number) }
   }
 
-  numbers
+  date_places
 }

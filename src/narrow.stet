@@ -1,5 +1,6 @@
 // A batch of chains whose dates are 16-bit marks, so that all 32 fit one AVX-512 vector. It gives
-// exactly what batch.stet gives, and leaves to that module the sites whose dates don't fit.
+// exactly what batch.stet gives, and leaves to that module the sites whose dates don't fit, and
+// those that have a bounded phase.
 import ./batch { Row, lanes }
 import ./calendar { Year }
 import ./chain { Schedule }

@@ -180,7 +180,7 @@ simd fn Survey.add(edit self, edit sums: SurveySums, site: Site, group: Group, k
 
   for sample in 0..@samples.size {
     if @samples.get(sample + lookahead) is some(ahead) { ahead.histogram.prefetch() }
-    row = kept.row(site.frame.numbers[sample])
+    row = kept.row(site.frame.date_places[sample])
     @samples[sample].add(edit sums.samples[sample], group, lane => row[lane])
   }
 

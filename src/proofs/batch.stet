@@ -1,4 +1,4 @@
-// The terms of the proof that lanes stay in order. They're those of bounds.stet, for whole rows.
+// The terms of the proof that lanes stay in order. They're those of leeway.stet, for whole rows.
 part of batch
 
 // Each lane's date either stayed put, or moved to somewhere between its floor and its ceiling.
