@@ -1,5 +1,5 @@
 import ./site
-import ./sites
+import ./fixtures
 
 const town: [u8] = embed "../examples/town.txt"
 
@@ -22,7 +22,7 @@ fn expect_lanes_match_lone_chains(strata: Strata, schedule: Schedule, first_seed
 
 test "each lane is the chain that its seed gives alone" (first_seed: u32) {
   expect_lanes_match_lone_chains(
-    sites.any_strata(),
+    fixtures.any_strata(),
     Schedule { discard: 1, keep: 4, sweeps: 3 },
     first_seed,
   )
@@ -30,7 +30,7 @@ test "each lane is the chain that its seed gives alone" (first_seed: u32) {
 
 test "so it is with bounded phases" (first_seed: u32) {
   expect_lanes_match_lone_chains(
-    site.parse(sites.any_bounded_file()).frame.strata,
+    site.parse(fixtures.any_bounded_file()).frame.strata,
     Schedule { discard: 1, keep: 4, sweeps: 3 },
     first_seed,
   )

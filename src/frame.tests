@@ -1,6 +1,6 @@
 import ./boundary
 import ./site { Site }
-import ./sites { is_over }
+import ./fixtures { is_over }
 
 // Every pair of names that the rules put one over the other, through any number of others.
 fn expected_orderings(dug: Site) -> Set<(Text, Text)> {
@@ -44,22 +44,18 @@ fn orderings_in(strata: Strata) -> Set<(Text, Text)> {
 }
 
 test "a frame has just the orderings that the rules give" (_draw: u8) {
-  dug = site.parse(sites.any_bounded_file())
+  dug = site.parse(fixtures.any_bounded_file())
   expect orderings_in(dug.frame.strata) == expected_orderings(dug)
 }
 
 test "a site with no bounded phase is its own frame" (_draw: u8) {
-  strata = sites.any_town()
+  strata = fixtures.any_town()
   expect Frame.of(strata, []).strata == strata
 }
 
 // Each of these layers has five samples.
 fn frame_of(lines: Str, dated: [Str]) -> Strata {
-  samples = dated.flat_map(layer => {
-    List.filled_by(5, i => "\nsample {layer}{i} in {layer}: 2500 BCE +- 30")
-  })
-
-  site.parse(lines + samples.join("")).frame.strata
+  site.parse("{lines}\n{fixtures.five_samples_each(dated)}").frame.strata
 }
 
 test "a stack runs through any layers, but counts only the phase's that have samples" {
@@ -80,27 +76,12 @@ test "a stack runs through any layers, but counts only the phase's that have sam
   ]
 }
 
-// The size of the tallest stack of these layers that includes `own`, by trying every choice of
-// them.
-fn tallest_stack(strata: Strata, layers: [Int], own: Int) -> Int {
-  var tallest = 0
-  for choice in 0..1 << layers.size {
-    stack = layers.filter(at => (choice >> layers.count(other => other < at)) % 2 == 1)
-    if stack.has(own) and stack.all(a => stack.all(b => a <= b or is_over(strata, a, b))) {
-      tallest = max(tallest, stack.size)
-    }
-  }
-
-  tallest
-}
-
 // What the phase's samples divide a set's likelihood by, if it lasts so many years.
 fn expected_divisor(strata: Strata, phase: Phase, years: Int) -> F64 {
   dated = phase.layers.filter(at => not strata.layers[at].samples.is_empty())
   var divisor = 1.0
-  for at in dated {
-    k = tallest_stack(strata, dated, at)
-    for i in 0..strata.layers[at].samples.size {
+  for at, k in fixtures.tallest_stacks(strata, dated) {
+    for i in 0..strata.layers[dated[at]].samples.size {
       divisor *= F64(years + if i < 2 { k / 2 + 1 } else { k })
     }
   }
@@ -109,7 +90,7 @@ fn expected_divisor(strata: Strata, phase: Phase, years: Int) -> F64 {
 }
 
 test "a phase's length costs what the weights of its samples say" (length: u8, new_length: u8) {
-  dug = site.parse(sites.any_bounded_file())
+  dug = site.parse(fixtures.any_bounded_file())
   for bounded in dug.frame.strata.bounded {
     start = dug.frame.strata.layers[bounded.start].name
     phase = dug.phases.filter(each => start == "start of {each.name}")[0]

@@ -1,5 +1,6 @@
 // These tests run the real main on a simulated machine.
 import server/scenarios { CommandResult, run_command, start_command, write_file }
+import ./fixtures
 
 const house = """
   layer pit
@@ -30,13 +31,9 @@ test "a replay prints the same whole years every time, in order" with scenarios 
 
 // The phases are listed from the top down, and the roof is in neither.
 fn bounded_house() -> Text {
-  samples = ["floor", "pit"].flat_map(layer => {
-    List.filled_by(5, i => "sample {layer}{i} in {layer}: 2500 BCE +- 40\n")
-  })
-
   "layer pit\nlayer floor over pit\nlayer roof over floor\nsample R in roof: 2450 BCE +- 40\n"
     + "bounded phase Brick house: floor\nphase All: pit floor\nbounded phase Camp: pit\n"
-    + samples.join("")
+    + fixtures.five_samples_each(["floor", "pit"], "2500 BCE +- 40")
 }
 
 test "a replay has each bounded phase's start and end, after the samples" with scenarios {

@@ -1,6 +1,6 @@
 import random
 import ./likelihood { Bell, Likelihood }
-import ./sites
+import ./fixtures
 
 test "a height is as close as it's said to be" {
   level_bits = F32((500 + bias) * exponent_unit)
@@ -35,7 +35,7 @@ fn expect_sound(target: Target, from: i32, to: i32, below_level: F32) {
 }
 
 test "a mixture that's sure of a move is right" (seed: u32) {
-  target = Target.of(sites.any_nearby_curves())
+  target = Target.of(fixtures.any_nearby_curves())
   var rng = random.new(seed)
   (spread, reach) = each((200, 30), (200, 400), (5000, 3), (5000, 5000))
   for _ in 0..100 {
@@ -65,7 +65,7 @@ fn try_move(target: Target, lowest: Year, from: Year, old_height: F32, to: Year,
 
 // A mixture is kept for many moves, so its lanes may wander far above or below where it was made.
 test "a mixture stays right wherever its lanes have moved to" (seed: u32) {
-  target = Target.of(sites.any_nearby_curves())
+  target = Target.of(fixtures.any_nearby_curves())
   var rng = random.new(seed)
   (spread, wander, reach) = each((200, 30, 10), (200, 600, 30), (5000, 20, 2), (50_000, 300, 1))
   for _ in 0..10 {

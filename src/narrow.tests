@@ -1,5 +1,5 @@
 import ./site
-import ./sites
+import ./fixtures
 
 const town: [u8] = embed "../examples/town.txt"
 
@@ -22,7 +22,7 @@ fn expect_same_as_batch(strata: Strata, schedule: Schedule, first_seed: u64) -> 
 
 test "any site gives the sets that wide lanes give" (first_seed: u32) {
   _ = expect_same_as_batch(
-    sites.any_strata(),
+    fixtures.any_strata(),
     Schedule { discard: 1, keep: 4, sweeps: 3 },
     first_seed,
   )
@@ -30,7 +30,7 @@ test "any site gives the sets that wide lanes give" (first_seed: u32) {
 
 test "a tangled site stays in narrow lanes, and gives the same sets" (first_seed: u32) {
   schedule = Schedule { discard: 1, keep: 4, sweeps: 35 }
-  expect expect_same_as_batch(sites.any_town(), schedule, first_seed) == 4
+  expect expect_same_as_batch(fixtures.any_town(), schedule, first_seed) == 4
 }
 
 test "so does the example town" {

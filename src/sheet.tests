@@ -1,7 +1,7 @@
 import ./chain { Schedule }
 import ./report
 import ./site
-import ./sites
+import ./fixtures
 import ./survey { Plan }
 
 fn range(low: Int, high: Int) -> Interval { Interval { low, high } }
@@ -116,7 +116,7 @@ fn expect_as_reported(found: Findings, plan: Plan) {
 const hasty = Plan { seed: 1, chains: 2, schedule: Schedule { discard: 0, keep: 4, sweeps: 1 } }
 
 test "each figure is the report's, on any site" (seed: u32) {
-  dug = site.parse(sites.any_bounded_file())
+  dug = site.parse(fixtures.any_bounded_file())
   plan = Plan { ..hasty, seed }
   expect_as_reported(Findings.of(dug, survey.run(dug, plan)), plan)
 }

@@ -1,3 +1,5 @@
+import ./fixtures
+
 const house = """
   # From the top down, as it was dug.
   phase Brick house: floor
@@ -152,11 +154,8 @@ test "there has to be something to date" {
 
 // Its 13 lines give the pit and the floor five samples each, and the ash between them none.
 fn camp() -> Text {
-  samples = ["pit", "floor"].flat_map(layer => {
-    List.filled_by(5, i => "sample {layer}{i} in {layer}: 2500 BCE +- 30\n")
-  })
-
-  "layer pit\nlayer ash over pit\nlayer floor over ash\n{samples.join("")}"
+  "layer pit\nlayer ash over pit\nlayer floor over ash\n"
+    + fixtures.five_samples_each(["pit", "floor"])
 }
 
 test "a bounded phase needs five samples, and a layer that's listed twice counts once" {

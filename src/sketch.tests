@@ -1,6 +1,6 @@
 import random
 import ./likelihood { Bell, Likelihood }
-import ./sites
+import ./fixtures
 
 const origin = -30_000
 
@@ -31,7 +31,7 @@ fn expect_sound(sketch: Sketch, target: Target, from: u16, to: u16) {
 }
 
 test "a sketch that's sure of a move is right" (seed: u32) {
-  target = Target.of(sites.any_nearby_curves())
+  target = Target.of(fixtures.any_nearby_curves())
   var rng = random.new(seed)
   span = rng.below(each(4, 200, 2100))
   window = Window { first: u16(29_700 + rng.below(600) - span / 2), span: u16(span) }

@@ -3,7 +3,7 @@ import ./convergence { Convergence, Halves }
 import ./findings { Findings }
 import ./histogram { Histogram }
 import ./replay
-import ./sites
+import ./fixtures
 
 // Calls `check` with each tally for the tiny site, and its position in `measures`.
 fn each_tally(survey: Survey, check: fn(Tally, Int)) {
@@ -24,7 +24,7 @@ fn share_of(histogram: Histogram, value: Int) -> F64 {
 }
 
 test "the tallies are exactly those of the chains replayed one by one" {
-  tiny = site.parse(sites.tiny)
+  tiny = site.parse(fixtures.tiny)
   plan = Plan {
     seed: 3,
     chains: each(2, 32, 33, 600),
@@ -63,9 +63,9 @@ test "the tallies are exactly those of the chains replayed one by one" {
 // A share of 32,000 independent sets has a standard error of at most 0.0025.
 test "dates, phases and gaps have the chances that weighing every set of dates gives" {
   plan = Plan { seed: 1, chains: 64, schedule: Schedule { discard: 20, keep: 500, sweeps: 30 } }
-  each_tally(run(site.parse(sites.tiny), plan), (tally, at) => {
+  each_tally(run(site.parse(fixtures.tiny), plan), (tally, at) => {
     expect tally.disagreement() is none
-    for value, chance in sites.exact_chances((a, b, c) => measures(a, b, c)[at]) {
+    for value, chance in fixtures.exact_chances((a, b, c) => measures(a, b, c)[at]) {
       expect (share_of(tally.histogram, value) - chance).abs() < 0.008
     }
   })
@@ -83,10 +83,10 @@ test "a bounded phase's start, end and length have the chances that its weights 
   set_time_limit(120s)
   count = each(2, 12)
   plan = Plan { seed: 1, chains: 64, schedule: Schedule { discard: 20, keep: 500, sweeps: 70 } }
-  surveyed = run(site.parse(sites.camp(count)), plan)
+  surveyed = run(site.parse(fixtures.camp(count)), plan)
   for at, tally in start_end_and_length(surveyed) {
     expect tally.disagreement() is none
-    for value, chance in sites.exact_camp_chances(
+    for value, chance in fixtures.exact_camp_chances(
       count,
       (start, end) => [start, end, end - start][at],
     ) {
@@ -98,10 +98,12 @@ test "a bounded phase's start, end and length have the chances that its weights 
 test "so do those of a tall stack, whose layers have one to four samples" {
   set_time_limit(120s)
   plan = Plan { seed: 1, chains: 64, schedule: Schedule { discard: 20, keep: 500, sweeps: 70 } }
-  surveyed = run(site.parse(sites.tower()), plan)
+  surveyed = run(site.parse(fixtures.tower()), plan)
   for at, tally in start_end_and_length(surveyed) {
     expect tally.disagreement() is none
-    for value, chance in sites.exact_tower_chances((start, end) => [start, end, end - start][at]) {
+    for value, chance in fixtures.exact_tower_chances(
+      (start, end) => [start, end, end - start][at]
+    ) {
       expect (share_of(tally.histogram, value) - chance).abs() < 0.008
     }
   }
@@ -142,7 +144,7 @@ fn expect_tally(tally: Tally, values: [Int]) {
 }
 
 test "a site with bounded phases is tallied as its replays print it" (seed: u32) {
-  dug = site.parse(sites.any_bounded_file())
+  dug = site.parse(fixtures.any_bounded_file())
   plan = Plan { seed, chains: 3, schedule: Schedule { discard: 1, keep: 4, sweeps: 2 } }
   (surveyed, sets) = (run(dug, plan), replayed_sets(dug, plan))
   for at, sample in dug.strata.layers.flat_map(layer => layer.samples) {
@@ -174,7 +176,7 @@ fn with_phases_shuffled(file: Str) -> Text {
 }
 
 test "the order of the phases' lines changes no finding, and no replayed year" (seed: u32) {
-  file = sites.any_bounded_file()
+  file = fixtures.any_bounded_file()
   (listed, shuffled) = (site.parse(file), site.parse(with_phases_shuffled(file)))
   plan = Plan { seed, chains: 2, schedule: Schedule { discard: 1, keep: 4, sweeps: 2 } }
   expect replayed_sets(shuffled, plan) == replayed_sets(listed, plan)

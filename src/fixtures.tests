@@ -71,8 +71,35 @@ pub fn any_bounded_file() -> Text {
   text
 }
 
+// The lines that give each of these layers five samples, which is enough for a bounded phase.
+pub fn five_samples_each(layers: [Str], curve: Str = "2500 BCE +- 30") -> Text {
+  lines = layers.flat_map(layer => {
+    List.filled_by(5, i => "sample {layer}{i} in {layer}: {curve}\n")
+  })
+
+  lines.join("")
+}
+
 pub fn is_over(strata: Strata, upper: Int, lower: Int) -> Bool {
   strata.layers[upper].below.any(next => next == lower or is_over(strata, next, lower))
+}
+
+fn subsets_of(layers: [Int]) -> List<List<Int>> {
+  last = layers.last() else return [[]]
+  subsets_of(layers[..layers.size - 1]).flat_map(subset => [subset, subset + [last]])
+}
+
+// For each of these layers, the size of the tallest stack of them that includes it, by trying every
+// choice of them.
+pub fn tallest_stacks(strata: Strata, layers: [Int]) -> List<Int> {
+  stacks = subsets_of(layers).filter(subset => {
+    subset.all(a => subset.all(b => a <= b or is_over(strata, a, b)))
+  })
+
+  layers.map(own => {
+    sizes = stacks.filter(stack => stack.has(own)).map(stack => stack.size)
+    sizes.max() else panic("a layer alone is a stack")
+  })
 }
 
 fn years_beneath(strata: Strata, dates: Dates, at: Int) -> List<Int> {
