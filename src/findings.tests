@@ -2,6 +2,7 @@ import sim
 import ./chain { Schedule }
 import ./survey { PhaseTallies, Plan }
 import ./tally { Group, Sums }
+import ./fixtures { replayed_sets }
 import ./likelihood
 import ./report
 
@@ -381,20 +382,6 @@ test "a layer's samples are named as a slow look at each year names them" (count
       "s{at} {try expected_stray(ranges, at)} in a"
     })
   }
-}
-
-// For each set that the plan's chains keep when they're replayed alone, each sample's year by name.
-fn replayed_sets(dug: Site, plan: Plan) -> List<Map<Text, Int>> {
-  names = dug.strata.layers.flat_map(layer => layer.samples.map(sample => sample.name))
-  var sets = List<Map<Text, Int>>()
-  for number in 0..plan.chains {
-    chain.run(dug.strata, plan.schedule, plan.seed_of(number), dates => {
-      years = dates.flat_map(layer => layer.map(year => Int(year)))
-      sets.push(Map.of_pairs(List.filled_by(names.size, at => (names[at], years[at]))))
-    })
-  }
-
-  sets
 }
 
 // What the gap between the phases that have these samples should say, worked out slowly.

@@ -1,7 +1,13 @@
-// Made-up sites for the other tests, and what can be worked out about them without any chains.
+// What the other tests share: made-up sites and findings, and slow ways to get the right answers.
 import sim
+import ./calendar { Interval }
+import ./convergence { Disagreement }
+import ./findings { Dispute, Findings, GapFinding, PhaseFinding, SampleFinding }
 import ./likelihood { Bell, Likelihood }
+import ./replay
+import ./site { Site }
 import ./strata { Dates, Layer, Sample, Strata }
+import ./survey { Plan }
 
 fn any_bell() -> Bell {
   Bell {
@@ -113,6 +119,23 @@ pub fn expect_in_order(strata: Strata, dates: Dates) {
   for at, years in dates {
     expect years_beneath(strata, dates, at).all(earlier => years.all(year => earlier <= year))
   }
+}
+
+// For each set that the plan's chains print when they're replayed, the year under each heading.
+pub fn replayed_sets(dug: Site, plan: Plan) -> List<Map<Text, Int>> {
+  var sets = List<Map<Text, Int>>()
+  for number in 0..plan.chains {
+    var printed = List<u8>()
+    replay.write(dug, plan.schedule, plan.seed_of(number), line => printed.extend(line))
+    rows = printed.utf8_lossy().lines().map(line => line.split('\t').map(cell => "{cell}"))
+    for row in rows[1..] {
+      years =
+        row.filter_map(cell => cell.to_int()).map(year => if year < 0 { year + 1 } else { year })
+      sets.push(Map.of_pairs(List.filled_by(years.size, at => (rows[0][at], years[at]))))
+    }
+  }
+
+  sets
 }
 
 // Small enough to weigh every set of dates. Its curves are so narrow that ties matter.
@@ -248,4 +271,40 @@ pub fn exact_tower_chances(measure: fn(Int, Int) -> Int) -> Map<Int, F64> {
   }
 
   Map.of_pairs(chances.map((value, weight) => (value, weight / total)))
+}
+
+pub fn decade(low: Int) -> Interval { Interval { low, high: low + 10 } }
+
+// A *sound* finding has nothing to warn of.
+pub fn sound_phase(name: Str) -> PhaseFinding {
+  PhaseFinding { name, start: decade(10), end: decade(30), dispute: none }
+}
+
+pub fn sound_gap(a: Str, b: Str) -> GapFinding {
+  GapFinding { between: (a, b), years: decade(15), is_either_way_round: false, is_settled: true }
+}
+
+pub fn sound_sample(name: Str) -> SampleFinding {
+  SampleFinding {
+    name,
+    layer: "pit",
+    alone: decade(-9),
+    narrowed: decade(5),
+    log_agreement: 0.0,
+    misfit: none,
+    is_settled: true,
+  }
+}
+
+pub fn sound_findings() -> Findings {
+  Findings {
+    phases: [sound_phase("Camp"), sound_phase("Kiln")],
+    gaps: [sound_gap("Camp", "Kiln")],
+    samples: [sound_sample("post"), sound_sample("slag")],
+  }
+}
+
+pub fn dispute_about(about: Str, lowest_seed: u64 = 3, highest_seed: u64 = 1) -> Dispute {
+  disagreement = Disagreement { aspect: :mean, r_hat: 1.5, lowest_seed, highest_seed }
+  Dispute { about, disagreement }
 }

@@ -1,5 +1,6 @@
 import ./chain { Schedule }
 import ./convergence { Disagreement }
+import ./fixtures { decade, dispute_about, sound_findings, sound_gap, sound_phase, sound_sample }
 
 test "a gap that may be an overlap says so" {
   expect gap_text(Interval { low: 0, high: 40 }, false) == "0-40 years"
@@ -19,7 +20,7 @@ test "a gap that's either way round has no least length, and keeps its mark" {
     == "up to 1 year either way round, or an overlap of up to 1"
 
   gap = GapFinding {
-    between: ("A", "B"),
+    ..sound_gap("A", "B"),
     years: decade(5),
     is_either_way_round: true,
     is_settled: false,
@@ -34,57 +35,35 @@ test "a dispute says if it's about a spread" {
     == "about the spread of its end (R-hat 1.20), most of all 7 and 3"
 }
 
-fn decade(low: Int) -> Interval { Interval { low, high: low + 10 } }
+const five_chains = Plan {
+  seed: 2,
+  chains: 5,
+  schedule: Schedule { discard: 1, keep: 4, sweeps: 3 },
+}
 
 test "each finding has its place in the report" {
-  post = SampleFinding {
-    name: "post",
-    layer: "pit",
-    alone: decade(-9),
-    narrowed: decade(5),
-    log_agreement: F64(0.599).ln(),
-    misfit: :too_old,
-    is_settled: true,
+  kiln = PhaseFinding {
+    name: "Kiln",
+    start: decade(50),
+    end: decade(70),
+    dispute: dispute_about("its end", 2_000_003, 2_000_001),
   }
 
+  post = SampleFinding { ..sound_sample("post"), log_agreement: F64(0.599).ln(), misfit: :too_old }
   slag = SampleFinding {
-    ..post,
-    name: "slag",
+    ..sound_sample("slag"),
     log_agreement: F64(0.105).ln(),
     misfit: :too_young,
     is_settled: false,
   }
 
-  disagreement = Disagreement {
-    aspect: :mean,
-    r_hat: 1.5,
-    lowest_seed: 2_000_003,
-    highest_seed: 2_000_001,
-  }
-
   found = Findings {
-    phases: [
-      PhaseFinding { name: "Camp", start: decade(10), end: decade(30), dispute: none },
-      PhaseFinding {
-        name: "Kiln",
-        start: decade(50),
-        end: decade(70),
-        dispute: Dispute { about: "its end", disagreement },
-      },
-    ],
-    gaps: [
-      GapFinding {
-        between: ("Camp", "Kiln"),
-        years: decade(15),
-        is_either_way_round: false,
-        is_settled: false,
-      },
-    ],
+    phases: [sound_phase("Camp"), kiln],
+    gaps: [GapFinding { ..sound_gap("Camp", "Kiln"), is_settled: false }],
     samples: [post, slag],
   }
 
-  plan = Plan { seed: 2, chains: 5, schedule: Schedule { discard: 1, keep: 4, sweeps: 3 } }
-  expect text(found, plan) == """
+  expect text(found, five_chains) == """
     95% ranges from 5 chains (seeds 2000000 to 2000004, --discard 1 --keep 4 --sweeps 3)
 
     Phase  Start     End
@@ -109,21 +88,18 @@ test "each finding has its place in the report" {
 }
 
 test "bounded phases have a table of their own, and an unsettled one is marked in both" {
-  disagreement = Disagreement { aspect: :mean, r_hat: 1.5, lowest_seed: 3, highest_seed: 1 }
-  camp = PhaseFinding { name: "Camp", start: decade(10), end: decade(30), dispute: none }
   phases = [
     PhaseFinding {
-      ..camp,
-      name: "Kiln",
+      ..sound_phase("Kiln"),
       length: decade(1200),
-      dispute: Dispute { about: "its length", disagreement },
+      dispute: dispute_about("its length"),
     },
-    camp,
-    PhaseFinding { ..camp, name: "Yard", length: Interval { low: 0, high: 1 } },
+    sound_phase("Camp"),
+    PhaseFinding { ..sound_phase("Yard"), length: Interval { low: 0, high: 1 } },
   ]
 
-  plan = Plan { seed: 2, chains: 5, schedule: Schedule { discard: 1, keep: 4, sweeps: 3 } }
-  lines = text(Findings { phases, gaps: [], samples: [] }, plan).lines().map(line => "{line}")
+  lines =
+    text(Findings { phases, gaps: [], samples: [] }, five_chains).lines().map(line => "{line}")
   expect lines[2..10].join("\n") == """
     Phase  Start     End
     Kiln   10-20 CE  30-40 CE  UNSETTLED
@@ -143,49 +119,15 @@ test "bounded phases have a table of their own, and an unsettled one is marked i
 test "the mark ends the line of each unsettled phase, whatever its name" (
   named: List<(Text, Bool)>,
 ) {
-  dispute = Dispute {
-    about: "its end",
-    disagreement: Disagreement { aspect: :mean, r_hat: 1.5, lowest_seed: 0, highest_seed: 1 },
-  }
-
   phases = named.map(((name, is_settled)) => PhaseFinding {
-    name,
-    start: decade(10),
-    end: decade(30),
-    dispute: if is_settled { none } else { dispute },
+    ..sound_phase(name),
+    dispute: if is_settled { none } else { dispute_about("its end") },
   })
 
-  plan = Plan { seed: 2, chains: 5, schedule: Schedule { discard: 1, keep: 4, sweeps: 3 } }
-  report = text(Findings { phases, gaps: [], samples: [] }, plan)
+  report = text(Findings { phases, gaps: [], samples: [] }, five_chains)
   for at, (_, is_settled) in named {
     expect report.lines()[at + 3]
       .ends_with(if is_settled { "30-40 CE" } else { "30-40 CE  UNSETTLED" })
-  }
-}
-
-fn sound_findings() -> Findings {
-  camp = PhaseFinding { name: "Camp", start: decade(10), end: decade(30), dispute: none }
-  gap = GapFinding {
-    between: ("Camp", "Kiln"),
-    years: decade(15),
-    is_either_way_round: false,
-    is_settled: true,
-  }
-
-  post = SampleFinding {
-    name: "post",
-    layer: "pit",
-    alone: decade(-9),
-    narrowed: decade(5),
-    log_agreement: 0.0,
-    misfit: none,
-    is_settled: true,
-  }
-
-  Findings {
-    phases: [camp, PhaseFinding { ..camp, name: "Kiln" }],
-    gaps: [gap],
-    samples: [post, SampleFinding { ..post, name: "slag" }],
   }
 }
 
@@ -202,8 +144,7 @@ test "a table's warnings have all that the report would mark or name" {
 
     """
 
-  disagreement = Disagreement { aspect: :mean, r_hat: 1.5, lowest_seed: 3, highest_seed: 1 }
-  found.phases[1].dispute = Dispute { about: "its end", disagreement }
+  found.phases[1].dispute = dispute_about("its end")
   found.gaps[0].is_settled = false
   found.samples[1].is_settled = false
   expect warnings(found) == """

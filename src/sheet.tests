@@ -1,13 +1,13 @@
 import ./chain { Schedule }
 import ./report
 import ./site
-import ./fixtures
+import ./fixtures { sound_gap, sound_phase, sound_sample }
 import ./survey { Plan }
 
 fn range(low: Int, high: Int) -> Interval { Interval { low, high } }
 
 fn gap_line(years: Interval, is_either_way_round: Bool) -> Text {
-  gap_row(GapFinding { between: ("A", "B"), years, is_either_way_round, is_settled: true }).line()
+  gap_row(GapFinding { ..sound_gap("A", "B"), years, is_either_way_round }).line()
 }
 
 test "an overlap is negative" {
@@ -23,25 +23,10 @@ test "a gap that's either way round runs from 0, unless it may be an overlap" {
 }
 
 test "there's no year 0, but a phase may last 0 years" {
-  camp = PhaseFinding { name: "Camp", start: range(-9, 0), end: range(0, 1), dispute: none }
-  post = SampleFinding {
-    name: "post",
-    layer: "pit",
-    alone: range(-2499, 0),
-    narrowed: range(0, 5),
-    log_agreement: 0.0,
-    misfit: none,
-    is_settled: true,
-  }
-
+  camp = PhaseFinding { ..sound_phase("Camp"), start: range(-9, 0), end: range(0, 1) }
   phases = [PhaseFinding { ..camp, name: "Old kiln", length: range(0, 7) }, camp]
-  gap = GapFinding {
-    between: ("Old kiln", "Camp"),
-    years: range(-3, 0),
-    is_either_way_round: false,
-    is_settled: true,
-  }
-
+  gap = GapFinding { ..sound_gap("Old kiln", "Camp"), years: range(-3, 0) }
+  post = SampleFinding { ..sound_sample("post"), alone: range(-2499, 0), narrowed: range(0, 5) }
   expect text(Findings { phases, gaps: [gap], samples: [post] }) == """
     what\tname\twith\tfrom\tto
     start\tOld kiln\t\t-10\t-1
@@ -124,10 +109,10 @@ test "each figure is the report's, on any site" (seed: u32) {
 test "each figure is the report's, for every range around 0" {
   low = each(-2..3)
   years = range(low, each(low..3))
-  phase = PhaseFinding { name: "A", start: years, end: years, dispute: none }
+  phase = PhaseFinding { ..sound_phase("A"), start: years, end: years }
 
   // Some sets have a gap, if it's either way round.
   is_either_way_round = years.high > 0 and each(true, false)
-  gap = GapFinding { between: ("A", "B"), years, is_either_way_round, is_settled: true }
+  gap = GapFinding { ..sound_gap("A", "B"), years, is_either_way_round }
   expect_as_reported(Findings { phases: [phase], gaps: [gap], samples: [] }, hasty)
 }

@@ -2,8 +2,7 @@ import sim
 import ./convergence { Convergence, Halves }
 import ./findings { Findings }
 import ./histogram { Histogram }
-import ./replay
-import ./fixtures
+import ./fixtures { replayed_sets }
 
 // Calls `check` with each tally for the tiny site, and its position in `measures`.
 fn each_tally(survey: Survey, check: fn(Tally, Int)) {
@@ -21,6 +20,13 @@ fn measures(a: Int, b: Int, c: Int) -> [Int; 8] {
 
 fn share_of(histogram: Histogram, value: Int) -> F64 {
   histogram.mean_of(seen => if seen == value { 1.0 } else { 0.0 })
+}
+
+fn expect_tally(tally: Tally, values: [Int]) {
+  for value in Set.of(values) {
+    expect share_of(tally.histogram, value)
+      == F64(values.count(seen => seen == value)) / F64(values.size)
+  }
 }
 
 test "the tallies are exactly those of the chains replayed one by one" {
@@ -44,10 +50,7 @@ test "the tallies are exactly those of the chains replayed one by one" {
 
   each_tally(surveyed, (tally, at) => {
     values = kept.map(set => set[at])
-    for value in Set.of(values) {
-      expect share_of(tally.histogram, value)
-        == F64(values.count(seen => seen == value)) / F64(values.size)
-    }
+    expect_tally(tally, values)
 
     var expected = Convergence()
     for first in 0..values.size by 2 {
@@ -109,23 +112,6 @@ test "so do those of a tall stack, whose layers have one to four samples" {
   }
 }
 
-// For each set that the plan's chains print when they're replayed, the year under each heading.
-fn replayed_sets(dug: Site, plan: Plan) -> List<Map<Text, Int>> {
-  var sets = List<Map<Text, Int>>()
-  for number in 0..plan.chains {
-    var printed = List<u8>()
-    replay.write(dug, plan.schedule, plan.seed_of(number), line => printed.extend(line))
-    rows = printed.utf8_lossy().lines().map(line => line.split('\t').map(cell => "{cell}"))
-    for row in rows[1..] {
-      years =
-        row.filter_map(cell => cell.to_int()).map(year => if year < 0 { year + 1 } else { year })
-      sets.push(Map.of_pairs(List.filled_by(years.size, at => (rows[0][at], years[at]))))
-    }
-  }
-
-  sets
-}
-
 fn span_in(set: Map<Text, Int>, dug: Site, phase: Phase) -> (Int, Int) {
   if phase.is_bounded() {
     return (set["start of {phase.name}"], set["end of {phase.name}"])
@@ -134,13 +120,6 @@ fn span_in(set: Map<Text, Int>, dug: Site, phase: Phase) -> (Int, Int) {
   samples = phase.layers.flat_map(at => dug.strata.layers[at].samples)
   years = samples.map(sample => set[sample.name]).sorted()
   (years[0], years[years.size - 1])
-}
-
-fn expect_tally(tally: Tally, values: [Int]) {
-  for value in Set.of(values) {
-    expect share_of(tally.histogram, value)
-      == F64(values.count(seen => seen == value)) / F64(values.size)
-  }
 }
 
 test "a site with bounded phases is tallied as its replays print it" (seed: u32) {
