@@ -77,6 +77,22 @@ pub fn any_bounded_file() -> Text {
   text
 }
 
+pub const house = """
+  # From the top down, as it was dug.
+  phase Brick house: floor
+  layer floor over fill pit   # relaid once
+  sample F1 in floor: 2450 BCE +- 40 weight 0.7, 20 CE ± 5 weight 0.3
+
+  layer fill
+  layer pit
+  sample P1 in pit: 2600 BC +- 30
+  """
+
+pub fn refusal_of(text: Str) -> Text {
+  _ = site.parse(text) catch e { return e.message() }
+  "accepted"
+}
+
 // The lines that give each of these layers five samples, which is enough for a bounded phase.
 pub fn five_samples_each(layers: [Str], curve: Str = "2500 BCE +- 30") -> Text {
   lines = layers.flat_map(layer => {

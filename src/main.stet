@@ -4,6 +4,7 @@ import io
 import system
 import ./chain { Schedule }
 import ./findings { Findings }
+import ./refusal { Refusal }
 import ./replay
 import ./report
 import ./sheet
@@ -34,7 +35,7 @@ Options is cli.Cli { command as "COMMAND" }
 
 fn read_site(file: cli.FileOrDash) -> Site {
   bytes = io.reader_or_stdin(file.path()).read_all()
-  site.parse(bytes.utf8() else fail site.Refusal.not_utf8)
+  site.parse(bytes.utf8() else fail Refusal.not_utf8)
 }
 
 fn print_report(dug: Site, tallies: Survey, plan: Plan) {
@@ -106,7 +107,7 @@ fn main() -> u8 {
   options = cli.read<Options>("strata") catch e { return cli.report(e) }
   run(options) catch e {
     return match e {
-      site.Refusal(refusal) => io.report(1, "strata: {system.unquoted_line(refusal.message())}")
+      Refusal(refusal) => io.report(1, "strata: {system.unquoted_line(refusal.message())}")
       io.Error(error) => io.report(2, "strata: {error}")
     }
   }

@@ -1,5 +1,5 @@
 // A site's phases, and which of them are bounded.
-import ./site { Refusal }
+import ./refusal { Refusal }
 import ./strata { Layer }
 
 // A bounded phase has a start and an end of its own. The chains take those phases by their numbers,

@@ -1,8 +1,6 @@
 // What a file's lines say about a site, in terms of the names that they use.
 part of site
 
-spec fn Line.declares(self, layer: Str) -> Bool { @statement is :layer(name, _) and name == layer }
-
 // Whether no two lines declare the same layer.
 spec fn declare_once(lines: [Line]) -> Bool {
   every later, line in lines {
