@@ -1,5 +1,6 @@
 // A site's layers, samples and phases, and how they're built from the lines of its file.
 import ./frame { Frame }
+import ./names { check_names, declare_once }
 import ./phases { Draft, Phase, are_by_number, check_bounded, numbered }
 import ./refusal { Refusal }
 import ./strata { Layer, Sample, Strata, is_laid_over, names_differ, next_in }
@@ -20,9 +21,11 @@ pub type Site {
       and @frame.has_only_rules(@strata, bounded)
   }
 
-// Fails with a Refusal.
+// Fails with a Refusal. Every line is read before any name is checked.
 pub fn parse(text: Str) -> Site { site_of(parse_lines(text)) }
 
+// A file with several faults is refused for the first that's found, so keep these steps in the
+// order that NOTES.md gives: names, loops, no samples, phases with none, and then bounded phases.
 fn site_of(lines: [Line]) -> Site {
   // The site has just the layers, orderings, samples and phases that the lines give it.
   claim if succeeds {
@@ -50,34 +53,6 @@ fn site_of(lines: [Line]) -> Site {
   check_bounded(drafts, sorted.layers)
   (listed, bounded) = numbered(drafts)
   Site { strata: sorted, phases: listed, frame: Frame.of(sorted, bounded) }
-}
-
-// A mistyped name must be refused, since a new layer by that name would silently lose an ordering.
-fn check_names(lines: [Line]) {
-  claim if succeeds { declare_once(lines) }
-  claim if fails refusal { refusal is :bad_line(_, _) }
-
-  var declared_on = Map<Text, Int>()
-  for count, line in lines {
-    invariant every earlier in lines[..count] {
-      if earlier.statement is :layer(name, _) { declared_on.has("layer {name}") }
-    }
-
-    subject = line.statement.subject()
-    if declared_on.get(subject) is some(earlier) {
-      fail Refusal.bad_line(line.number, "{subject} is already on line {earlier}")
-    }
-
-    declared_on[subject] = line.number
-  }
-
-  for line in lines {
-    for name in line.statement.layers_named() {
-      if not declared_on.has("layer {name}") {
-        fail Refusal.bad_line(line.number, "there's no layer {name}")
-      }
-    }
-  }
 }
 
 fn positions_by_name(layers: [Layer]) -> Map<Text, Int> {

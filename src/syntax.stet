@@ -1,4 +1,4 @@
-// Reads a site's file a line at a time. What the lines' names refer to is left to others.
+// Reads a site's file a line at a time, without looking up the names that the lines use.
 import ./calendar
 import ./likelihood { Bell, Center, Deviation, Likelihood, Weight }
 import ./refusal { Refusal }

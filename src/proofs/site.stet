@@ -1,15 +1,6 @@
 // What a file's lines say about a site, in terms of the names that they use.
 part of site
 
-// Whether no two lines declare the same layer.
-spec fn declare_once(lines: [Line]) -> Bool {
-  every later, line in lines {
-    if line.statement is :layer(name, _) {
-      every earlier in 0..later { not lines[earlier].declares(name) }
-    }
-  }
-}
-
 spec fn say_over(lines: [Line], upper: Str, lower: Str) -> Bool {
   any line in lines {
     line.statement is :layer(name, below) and name == upper and any each in below { each == lower }
