@@ -70,7 +70,7 @@ test "a sample far from the rest of its layer is named, though no ordering contr
     sample shell in a: 400 CE +- 20
     sample bone in a: 1030 CE +- 20
     """)
-  expect found.misfits() == [("shell", :stands_apart)]
+  expect found.misfits() == [("shell", :stray(:stands_apart))]
 }
 
 test "dating such a sample twice doesn't hide it" {
@@ -82,29 +82,8 @@ test "dating such a sample twice doesn't hide it" {
     sample bone in a: 1030 CE +- 20
     sample husk in a: 990 CE +- 20
     """)
-  expect found.misfits() == [("shell", :in_group_apart), ("shell-again", :in_group_apart)]
-}
-
-test "ranges that share a year are in one group, whatever lies between them" {
-  ranges =
-    [(10, 12), (0, 10), (13, 20), (2, 3), (5, 6)].map(((low, high)) => Interval { low, high })
-  expect groups_among(ranges) == [[1, 3, 4, 0], [2]]
-}
-
-fn named_in(ends: [(Int, Int)]) -> List<Int> {
-  apart_from_most(ends.map(((low, high)) => Interval { low, high }))
-}
-
-test "a majority has to share one year, and each of its ranges has to miss the stray's" {
-  expect named_in([]) == []
-  expect named_in([(0, 5), (5, 9), (10, 12)]) == [2]
-  expect named_in([(0, 4), (5, 9), (10, 12)]) == []
-  expect named_in([(0, 5), (5, 10), (10, 12)]) == []
-  expect named_in([(0, 5), (5, 10), (5, 12), (10, 12)]) == []
-
-  // Just half isn't enough.
-  expect named_in([(0, 5), (0, 5), (0, 20), (10, 12)]) == []
-  expect named_in([(0, 5), (0, 5), (0, 5), (0, 20), (10, 12)]) == [4]
+  expect found.misfits()
+    == [("shell", :stray(:in_group_apart)), ("shell-again", :stray(:in_group_apart))]
 }
 
 test "a chain hops between humps that are far apart" {

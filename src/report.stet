@@ -176,11 +176,11 @@ fn sample_rows(samples: [SampleFinding]) -> List<List<Text>> {
 }
 
 table misfit_text(misfit: Misfit) -> Str {
-  :too_old         => "is too old for"
-  :too_young       => "is too young for"
-  :stands_apart    => "shares no years with the other samples in"
-  :in_group_apart  => "is in a group that shares no years with the other samples in"
-  :apart_from_most => "shares no years with most of the samples in"
+  :too_old                 => "is too old for"
+  :too_young               => "is too young for"
+  :stray(:stands_apart)    => "shares no years with the other samples in"
+  :stray(:in_group_apart)  => "is in a group that shares no years with the other samples in"
+  :stray(:apart_from_most) => "shares no years with most of the samples in"
 }
 
 pub spec fn names_if_misfit(report: [u8], sample: SampleFinding) -> Bool {
