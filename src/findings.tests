@@ -5,6 +5,7 @@ import ./tally { Group, Sums }
 import ./fixtures { replayed_sets }
 import ./likelihood
 import ./report
+import ./warnings
 
 fn findings_for(text: Str, sweeps: chain.Sweeps = 12) -> Findings {
   dug = site.parse(text)
@@ -206,7 +207,7 @@ test "the advice names the chain of each extreme half, and none twice" (is_sprea
 
   found = findings_from("layer a\nsample s in a: 1 CE +- 10000\nphase p: a", [kept])
   plan = Plan { seed: 0, chains: 32, schedule: Schedule { discard: 0, keep: 120, sweeps: 1 } }
-  for printed in [report.text(found, plan), report.warnings(found) else ""] {
+  for printed in [report.text(found, plan), warnings.for_table(found) else ""] {
     named = printed.cut_text("most of all ").1 else ""
     seeds = named.words().filter_map(word => word.to_int())
     expect seeds == Set.of([low / 2, high / 2]).keys()

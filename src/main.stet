@@ -10,6 +10,7 @@ import ./report
 import ./sheet
 import ./site { Site }
 import ./survey { Plan, Survey }
+import ./warnings
 
 // Narrows an excavation's radiocarbon dates by which layer lies over which.
 data Options {
@@ -44,7 +45,7 @@ fn print_report(dug: Site, tallies: Survey, plan: Plan) {
   // A phase whose chains disagree never gets past the diggers.
   claim if succeeds {
     io.printed() is some(out) and every at, phase in dug.phases {
-      findings.is_phase_agreed(dug, tallies, at) or report.warns_of(out, phase.name)
+      findings.is_phase_agreed(dug, tallies, at) or warnings.warns_of(out, phase.name)
     }
   }
 
@@ -57,27 +58,27 @@ fn print_table(dug: Site, tallies: Survey) {
   claim if succeeds { io.printed() == sheet.text(Findings.of(dug, tallies)) }
 
   // It neither succeeds nor prints any of the table, unless all of the warnings were written.
-  claim if report.warnings(Findings.of(dug, tallies)) is some(warnings) {
-    (any Stderr.write(notice) returned :done { notice == "{warnings}\n" })
+  claim if warnings.for_table(Findings.of(dug, tallies)) is some(warning) {
+    (any Stderr.write(notice) returned :done { notice == "{warning}\n" })
       or fails and io.printed() == ""
   }
 
   // With nothing to warn of, it doesn't need standard error.
-  claim if report.warnings(Findings.of(dug, tallies)) is none { Stderr.write never called }
+  claim if warnings.for_table(Findings.of(dug, tallies)) is none { Stderr.write never called }
 
   // Even if the table can't be written, no unsettled phase or disagreeing sample goes unnamed.
   claim every at, phase in dug.phases {
     findings.is_phase_agreed(dug, tallies, at)
-      or any Stderr.write(notice) returned _ { report.warns_of(notice, phase.name) }
+      or any Stderr.write(notice) returned _ { warnings.warns_of(notice, phase.name) }
   }
 
   claim every sample in Findings.of(dug, tallies).samples {
     sample.misfit is none
-      or any Stderr.write(notice) returned _ { report.names_if_misfit(notice, sample) }
+      or any Stderr.write(notice) returned _ { warnings.names_if_misfit(notice, sample) }
   }
 
   found = Findings.of(dug, tallies)
-  if report.warnings(found) is some(warnings) and Stderr.write("{warnings}\n") is :failed(reason) {
+  if warnings.for_table(found) is some(warning) and Stderr.write("{warning}\n") is :failed(reason) {
     fail io.Error { path: "standard error", reason }
   }
 

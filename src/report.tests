@@ -1,6 +1,5 @@
 import ./chain { Schedule }
-import ./convergence { Disagreement }
-import ./fixtures { decade, dispute_about, sound_findings, sound_gap, sound_phase, sound_sample }
+import ./fixtures { decade, dispute_about, sound_gap, sound_phase, sound_sample }
 
 test "a gap that may be an overlap says so" {
   expect gap_text(Interval { low: 0, high: 40 }, false) == "0-40 years"
@@ -27,12 +26,6 @@ test "a gap that's either way round has no least length, and keeps its mark" {
   }
 
   expect gap_rows([gap])[1] == ["A", "B", "up to 15 years either way round", "UNSETTLED"]
-}
-
-test "a dispute says if it's about a spread" {
-  disagreement = Disagreement { aspect: :spread, r_hat: 1.2, lowest_seed: 7, highest_seed: 3 }
-  expect dispute_text(Dispute { about: "its end", disagreement })
-    == "about the spread of its end (R-hat 1.20), most of all 7 and 3"
 }
 
 const five_chains = Plan {
@@ -129,50 +122,4 @@ test "the mark ends the line of each unsettled phase, whatever its name" (
     expect report.lines()[at + 3]
       .ends_with(if is_settled { "30-40 CE" } else { "30-40 CE  UNSETTLED" })
   }
-}
-
-test "a table's warnings have all that the report would mark or name" {
-  var found = sound_findings()
-  expect warnings(found) is none
-
-  found.samples[0].misfit = :too_old
-  expect warnings(found) == """
-    strata: the table doesn't show these warnings.
-
-    Samples that disagree with their layer:
-      post is too old for pit
-
-    """
-
-  found.phases[1].dispute = dispute_about("its end")
-  found.gaps[0].is_settled = false
-  found.samples[1].is_settled = false
-  expect warnings(found) == """
-    strata: the table doesn't show these warnings.
-
-    Samples that disagree with their layer:
-      post is too old for pit
-
-    Phase Kiln is UNSETTLED
-    The gap between Camp and Kiln is UNSETTLED
-    Sample slag is UNSETTLED
-
-    Don't rely on what's UNSETTLED. Try more --sweeps, or leave out a sample that disagrees.
-      Kiln: the chains disagree about its end (R-hat 1.50), most of all 3 and 1
-
-    """
-}
-
-test "a gap or a sample is warned of even if every phase is settled" {
-  var found = sound_findings()
-  is_gap = each(true, false)
-  if is_gap { found.gaps[0].is_settled = false } else { found.samples[1].is_settled = false }
-  expect warnings(found) == """
-    strata: the table doesn't show these warnings.
-
-    {if is_gap { "The gap between Camp and Kiln" } else { "Sample slag" }} is UNSETTLED
-
-    Don't rely on what's UNSETTLED. Try more --sweeps, or leave out a sample that disagrees.
-
-    """
 }
