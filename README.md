@@ -148,7 +148,7 @@ If they can't all be written, no table is printed, and the exit code is 2.
 ## Speed
 
 On four cores with AVX-512, the example takes 0.07 s. A large town of 965 layers and 1,757 samples
-(`awk -f test/town.awk`) takes 3.6 s and 15 MB, which is about 1 ns a move. With only AVX2 it takes
+(`awk -f test/random.awk -f test/town.awk`) takes 3.6 s and 15 MB, which is about 1 ns a move. With only AVX2 it takes
 about 11 s.
 
 The chains run in *narrow* lanes, where a date has 16 bits. Nearly every move is decided from an

@@ -1,15 +1,6 @@
 # Prints a mound of 400 sound samples, in four trenches and six bounded phases, with each phase's true
 # length in a comment. It takes a `seed`, the `shortest` and `longest` that a phase may last, how many
-# layers `deep` a phase is, and whether `silt` joins the trenches between phases.
-function below(n) {
-  state = state * 48271 % 2147483647
-  return state % n
-}
-
-function normal(    sum, count) {
-  for (count = 0; count < 12; count++) sum += below(1001) / 1000
-  return sum - 6
-}
+# layers `deep` a phase is, and whether `silt` joins the trenches between phases. It needs random.awk.
 
 # The true year is drawn from one of its curves. One sample in 50 is very vague.
 function print_sample(layer, year,    spread, center, line) {

@@ -3,12 +3,12 @@
 # with a phase squeezed into one year. This takes seconds under --thorough, which builds with vectors,
 # and minutes without.
 set -eu
-here=$(dirname "$0")
+. "$(dirname "$0")/helpers.sh"
 
 # Each line has a seed, the shortest and longest phase, how many layers deep, and whether there's silt.
 while read -r seed shortest longest deep silt; do
-  awk -v seed="$seed" -v shortest="$shortest" -v longest="$longest" -v deep="$deep" -v silt="$silt" \
-    -f "$here/mound.awk" > mound
+  made_up mound -v seed="$seed" -v shortest="$shortest" -v longest="$longest" -v deep="$deep" \
+    -v silt="$silt" > mound
   test "$(grep -c '^sample' mound)" -eq 400
   "$PROGRAM" date mound > report
   if grep UNSETTLED report; then exit 1; fi
@@ -28,7 +28,7 @@ test "$(wc -l < ranges)" -eq 30
 test "$held" -ge 24
 
 # The large town's periods each lasted 300 years.
-awk -f "$here/town.awk" | sed 's/^phase/bounded phase/' > town
+made_up town | sed 's/^phase/bounded phase/' > town
 "$PROGRAM" date town > report
 if grep UNSETTLED report; then exit 1; fi
 test "$(grep -Ec '^Period [1-6] +2[0-9]{2}-3[0-9]{2} years$' report)" -eq 6

@@ -1,15 +1,6 @@
 # Prints a bounded phase of 50 to 100 years, with its true length in a comment. It takes a `seed`, how
 # many layers `deep` its one stack is, and how many sound samples of +- 60 are in `each` layer.
-function below(n) {
-  state = state * 48271 % 2147483647
-  return state % n
-}
-
-function normal(    sum, count) {
-  for (count = 0; count < 12; count++) sum += below(1001) / 1000
-  return sum - 6
-}
-
+# It needs random.awk.
 BEGIN {
   state = 2027 * seed
   lasted = 50 + below(51)

@@ -1,10 +1,5 @@
 # Prints a large town's excavation, which is the load that `date` is tuned on: 8 trenches that are
-# each 120 layers deep, in six phases. It has its own random numbers, so every awk prints the same.
-function below(n) {
-  state = state * 48271 % 2147483647
-  return state % n
-}
-
+# each 120 layers deep, in six phases. It needs random.awk.
 function one_of(digits) { return substr(digits, 1 + below(length(digits)), 1) + 0 }
 
 function print_samples(layer, year,    count, center, curves, line, spread, weight) {
