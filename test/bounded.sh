@@ -2,9 +2,10 @@
 # Whole reports for sites with bounded phases. Their figures come from very long runs of another
 # sampler, and none is near a rounding edge.
 set -eu
+. "$(dirname "$0")/helpers.sh"
 
 # One layer, so K is 1.
-cat > site <<'END'
+given_site one-layer <<'END'
 layer pit
 sample P1 in pit: 2501 BCE +- 1
 sample P2 in pit: 2500 BCE +- 2
@@ -13,8 +14,7 @@ sample P4 in pit: 2500 BCE +- 2
 sample P5 in pit: 2499 BCE +- 1
 bounded phase Camp: pit
 END
-"$PROGRAM" date site --chains 512 --keep 2000 > report
-diff - report <<'END'
+expect_output date site --chains 512 --keep 2000 <<'END'
 95% ranges from 512 chains (seeds 1000000 to 1000511, --discard 500 --keep 2000 --sweeps 40)
 
 Phase  Start          End
@@ -34,7 +34,7 @@ No sample disagrees with its layer.
 END
 
 # A stack of three dated layers, beside a pit that's in no stack.
-cat > site <<'END'
+given_site stack-and-pit <<'END'
 layer floor-1
 layer ash over floor-1
 layer floor-2 over ash
@@ -52,8 +52,7 @@ sample P3 in pit: 2450 BCE +- 2
 sample P4 in pit: 2450 BCE +- 2
 bounded phase House: floor-1 ash floor-2 floor-3 pit
 END
-"$PROGRAM" date site --chains 512 --keep 10000 --sweeps 10 > report
-diff - report <<'END'
+expect_output date site --chains 512 --keep 10000 --sweeps 10 <<'END'
 95% ranges from 512 chains (seeds 1000000 to 1000511, --discard 500 --keep 10000 --sweeps 10)
 
 Phase  Start          End
@@ -78,7 +77,7 @@ No sample disagrees with its layer.
 END
 
 # A layer with no samples lies between the two phases.
-cat > site <<'END'
+given_site silt-between <<'END'
 layer hearths
 layer silt over hearths
 layer platform over silt
@@ -99,8 +98,7 @@ sample T7 in platform: 2596 BCE +- 1
 bounded phase Village: hearths
 bounded phase Town: platform
 END
-"$PROGRAM" date site --chains 512 --keep 2000 > report
-diff - report <<'END'
+expect_output date site --chains 512 --keep 2000 <<'END'
 95% ranges from 512 chains (seeds 1000000 to 1000511, --discard 500 --keep 2000 --sweeps 40)
 
 Phase    Start          End
@@ -135,8 +133,8 @@ END
 
 # The same, with the phases listed from the top down.
 { grep -v 'phase Village' site; grep 'phase Village' site; } > swapped
-"$PROGRAM" date swapped --chains 512 --keep 2000 > report
-diff - report <<'END'
+given_site silt-between-swapped < swapped
+expect_output date site --chains 512 --keep 2000 <<'END'
 95% ranges from 512 chains (seeds 1000000 to 1000511, --discard 500 --keep 2000 --sweeps 40)
 
 Phase    Start          End
@@ -170,7 +168,7 @@ No sample disagrees with its layer.
 END
 
 # Each of the town's layers is over only some of the village's, so the two may overlap.
-cat > site <<'END'
+given_site overlapping <<'END'
 layer hearths
 layer midden
 layer street over midden
@@ -192,8 +190,7 @@ sample T7 in platform: 2597 BCE +- 1
 bounded phase Village: hearths midden
 bounded phase Town: platform street
 END
-"$PROGRAM" date site --chains 512 --keep 2000 > report
-diff - report <<'END'
+expect_output date site --chains 512 --keep 2000 <<'END'
 95% ranges from 512 chains (seeds 1000000 to 1000511, --discard 500 --keep 2000 --sweeps 40)
 
 Phase    Start          End
@@ -227,7 +224,7 @@ No sample disagrees with its layer.
 END
 
 # The silt is beneath all of the phase, but the grave is over only some of it.
-cat > site <<'END'
+given_site partly-covered <<'END'
 layer silt
 layer yard over silt
 layer kiln over silt
@@ -243,8 +240,7 @@ sample G1 in grave: 4 CE +- 1
 bounded phase Workshop: yard kiln
 phase Kiln alone: kiln
 END
-"$PROGRAM" date site --chains 512 --keep 2000 > report
-diff - report <<'END'
+expect_output date site --chains 512 --keep 2000 <<'END'
 95% ranges from 512 chains (seeds 1000000 to 1000511, --discard 500 --keep 2000 --sweeps 40)
 
 Phase       Start       End

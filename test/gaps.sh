@@ -1,9 +1,10 @@
 #!/bin/sh
 # Whole reports for phases whose order may be unknown.
 set -eu
+. "$(dirname "$0")/helpers.sh"
 
 # No ordering joins these, and they may be of one date.
-cat > site <<'END'
+given_site twins <<'END'
 layer mound-floor
 layer town-floor
 sample A in mound-floor: 2500 BCE +- 100
@@ -11,8 +12,7 @@ sample B in town-floor: 2500 BCE +- 100
 phase Citadel: mound-floor
 phase Lower town: town-floor
 END
-"$PROGRAM" date site > report
-diff - report <<'END'
+expect_output date site <<'END'
 95% ranges from 128 chains (seeds 1000000 to 1000127, --discard 500 --keep 1000 --sweeps 40)
 
 Phase       Start          End
@@ -30,7 +30,7 @@ No sample disagrees with its layer.
 END
 
 # These may also overlap.
-cat > site <<'END'
+given_site overlapping-twins <<'END'
 layer mound-floor
 layer town-floor
 sample A1 in mound-floor: 2500 BCE +- 60
@@ -40,8 +40,7 @@ sample B2 in town-floor: 2490 BCE +- 60
 phase Lower town: town-floor
 phase Citadel: mound-floor
 END
-"$PROGRAM" date site > report
-diff - report <<'END'
+expect_output date site <<'END'
 95% ranges from 128 chains (seeds 1000000 to 1000127, --discard 500 --keep 1000 --sweeps 40)
 
 Phase       Start          End
@@ -61,7 +60,7 @@ No sample disagrees with its layer.
 END
 
 # An ordering settles the first gap, and the dates alone settle the second.
-cat > site <<'END'
+given_site settled-order <<'END'
 layer camp
 layer floor
 layer silt over floor
@@ -73,8 +72,7 @@ phase Workshop: kiln
 phase House: floor
 phase Camp: camp
 END
-"$PROGRAM" date site > report
-diff - report <<'END'
+expect_output date site <<'END'
 95% ranges from 128 chains (seeds 1000000 to 1000127, --discard 500 --keep 1000 --sweeps 40)
 
 Phase     Start          End
@@ -95,7 +93,7 @@ No sample disagrees with its layer.
 END
 
 # Just one set in 40 has Well before Gate, which isn't enough.
-cat > site <<'END'
+given_site one-in-forty <<'END'
 layer a
 layer b
 layer c
@@ -106,8 +104,7 @@ phase Gate: a
 phase Well: b
 phase Kiln: c
 END
-"$PROGRAM" date site --chains 2 --seed 44 --discard 10 --keep 20 --sweeps 40 > report
-diff - report <<'END'
+expect_output date site --chains 2 --seed 44 --discard 10 --keep 20 --sweeps 40 <<'END'
 95% ranges from 2 chains (seeds 44000000 to 44000001, --discard 10 --keep 20 --sweeps 40)
 
 Phase  Start          End
@@ -132,8 +129,16 @@ awk 'BEGIN {
   print "layer a\nlayer b"
   for (i = 1; i <= 5; i++) print "sample A" i " in a: 2500 BCE +- 50\nsample B" i " in b: 2484 BCE +- 50"
 }' > base
-printf 'bounded phase Citadel: a\nbounded phase Town: b\n' | cat base - | "$PROGRAM" date - > listed
-printf 'bounded phase Town: b\nbounded phase Citadel: a\n' | cat base - | "$PROGRAM" date - > swapped
-gap=$(sed -n 's/^Citadel  *Town  *//p' listed)
-test -n "$gap"
-test "$(sed -n 's/^Town  *Citadel  *//p' swapped)" = "$gap"
+given_site bounded-twins < base
+
+# Prints their gap, given each phase and its layer in the order that they're listed.
+gap_between() {
+  printf 'bounded phase %s: %s\n' "$@" | cat site - | "$PROGRAM" date - > printed ||
+    fail "it exited with $?"
+  sed -n "s/^$1  *$3  *//p" printed
+}
+
+listed=$(gap_between Citadel a Town b)
+swapped=$(gap_between Town b Citadel a)
+test -n "$listed" || fail "there's no gap"
+test "$swapped" = "$listed" || fail "the gap is '$listed', but '$swapped' with the phases swapped"

@@ -1,9 +1,10 @@
 #!/bin/sh
 # Whole reports for layers in which a vague date overlaps both a stray and the rest.
 set -eu
+. "$(dirname "$0")/helpers.sh"
 
 # V doesn't hide X.
-cat > site <<'END'
+given_site vague-date <<'END'
 layer pit
 sample A in pit: 2500 BCE +- 30
 sample B in pit: 2510 BCE +- 30
@@ -13,8 +14,7 @@ sample V in pit: 2750 BCE +- 150
 sample X in pit: 3050 BCE +- 30
 phase Camp: pit
 END
-"$PROGRAM" date site > report
-diff - report <<'END'
+expect_output date site <<'END'
 95% ranges from 128 chains (seeds 1000000 to 1000127, --discard 500 --keep 1000 --sweeps 40)
 
 Phase  Start          End
@@ -33,7 +33,7 @@ Samples that disagree with their layer:
 END
 
 # Half of the pit isn't most of it, and no year is in most of the midden's ranges.
-cat > site <<'END'
+given_site no-majority <<'END'
 layer pit
 sample A in pit: 2500 BCE +- 30
 sample B in pit: 2510 BCE +- 30
@@ -48,8 +48,7 @@ sample M5 in midden: 2400 BCE +- 30
 sample M6 in midden: 2350 BCE +- 30
 sample M7 in midden: 2300 BCE +- 30
 END
-"$PROGRAM" date site > report
-diff - report <<'END'
+expect_output date site <<'END'
 95% ranges from 128 chains (seeds 1000000 to 1000127, --discard 500 --keep 1000 --sweeps 40)
 
 Sample  Layer   Alone          In order       Agreement
@@ -69,7 +68,7 @@ No sample disagrees with its layer.
 END
 
 # Y shares no years with any other sample, and is listed once. The lowest agreement is first.
-cat > site <<'END'
+given_site several-strays <<'END'
 layer pit
 sample A in pit: 2500 BCE +- 30
 sample B in pit: 2510 BCE +- 30
@@ -87,8 +86,7 @@ sample Z in floor: 1800 BCE +- 30
 layer roof over floor
 sample R in roof: 1850 BCE +- 45
 END
-"$PROGRAM" date site > report
-diff - report <<'END'
+expect_output date site <<'END'
 95% ranges from 128 chains (seeds 1000000 to 1000127, --discard 500 --keep 1000 --sweeps 40)
 
 Sample  Layer  Alone          In order       Agreement

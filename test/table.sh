@@ -1,12 +1,13 @@
 #!/bin/sh
 # Whole tables for a spreadsheet.
 set -eu
+. "$(dirname "$0")/helpers.sh"
 
 # The expected table has a | for each tab.
-expect_table() { tr '|' '\t' | diff - table; }
+expect_table() { tr '|' '\t' | expect_output "$@"; }
 
 # Ordinary phases, and a layer with no samples.
-cat > site <<'END'
+given_site ordinary <<'END'
 layer pit
 layer silt over pit
 layer floor over silt
@@ -18,8 +19,7 @@ sample R1 in roof: 2495 BCE +- 8 weight 1
 phase First camp: pit
 phase Brick house: floor roof
 END
-"$PROGRAM" date site --table > table
-expect_table <<'END'
+expect_table date site --table <<'END'
 what|name|with|from|to
 start|First camp||-2580|-2555
 end|First camp||-2568|-2548
@@ -37,7 +37,7 @@ in order|R1|roof|-2505|-2478
 END
 
 # Only a bounded phase says how long it lasted, and an overlap is negative.
-cat > site <<'END'
+given_site bounded <<'END'
 layer platform
 layer street over platform
 layer dump over street
@@ -52,8 +52,7 @@ phase Platform: platform
 bounded phase Walled town: platform street
 phase Squatters: dump
 END
-"$PROGRAM" date site --table > table
-expect_table <<'END'
+expect_table date site --table <<'END'
 what|name|with|from|to
 start|Platform||-2525|-2514
 end|Platform||-2511|-2501
@@ -81,7 +80,7 @@ in order|D1|dump|-2408|-2392
 END
 
 # There are no phases, and there's no year 0.
-cat > site <<'END'
+given_site no-phases <<'END'
 layer a
 layer b over a
 layer c over b
@@ -89,8 +88,7 @@ sample A in a: 5 BCE +- 2
 sample B in b: 1 BCE +- 3
 sample C in c: 5 CE +- 2
 END
-"$PROGRAM" date - --table < site > table
-expect_table <<'END'
+expect_table date - --table <<'END'
 what|name|with|from|to
 alone|A|a|-9|-1
 in order|A|a|-9|-2
@@ -101,7 +99,7 @@ in order|C|c|2|9
 END
 
 # Gaps that are either way round.
-cat > site <<'END'
+given_site either-way-round <<'END'
 layer kiln
 layer well
 layer yard
@@ -115,8 +113,7 @@ phase Kiln: kiln
 phase Well: well
 phase Yard: yard
 END
-"$PROGRAM" date site --table > table
-expect_table <<'END'
+expect_table date site --table <<'END'
 what|name|with|from|to
 start|Kiln||-2535|-2465
 end|Kiln||-2535|-2465
@@ -139,7 +136,7 @@ in order|Y2|yard|-2521|-2473
 END
 
 # Names are never quoted, and the other options still work.
-cat > site <<'END'
+given_site odd-names <<'END'
 layer Ḥ-1
 layer Ḥ-2 over Ḥ-1
 layer M-1
@@ -151,8 +148,7 @@ sample b2 in M-2: 2460 BCE +- 4
 phase Period I, "early": Ḥ-1 Ḥ-2
 phase Period II: M-1 M-2
 END
-"$PROGRAM" date --table --chains 40 --seed 3 --keep 600 site > table
-expect_table <<'END'
+expect_table date --table --chains 40 --seed 3 --keep 600 site <<'END'
 what|name|with|from|to
 start|Period I, "early"||-2548|-2532
 end|Period I, "early"||-2512|-2496
@@ -170,7 +166,7 @@ in order|b2|M-2|-2468|-2452
 END
 
 # A bounded phase with stacks of five and two dated layers, which have one to four samples each.
-cat > site <<'END'
+given_site two-stacks <<'END'
 layer floor-1
 layer floor-2 over floor-1
 layer floor-3 over floor-2
@@ -196,8 +192,7 @@ sample P2b in fill-2: 2499 BCE +- 2
 sample P2c in fill-2: 2499 BCE +- 2
 bounded phase House: floor-1 floor-2 floor-3 floor-4 floor-5 floor-6 fill-1 fill-2
 END
-"$PROGRAM" date site --table --chains 512 --keep 2000 > table
-expect_table <<'END'
+expect_table date site --table --chains 512 --keep 2000 <<'END'
 what|name|with|from|to
 start|House||-2503|-2498
 end|House||-2497|-2491
