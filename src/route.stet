@@ -128,11 +128,6 @@ pub proof fn no_sample_is_passed(route: Route, strata: Strata, count: Int) {
     } else {
       strata.first_sample(strata.layers.size)
     }
-
-  visits = route.outline.visits
-  first = if count > 0 { visits[count - 1].layer + 1 } else { 0 }
-  end = if count < visits.size { visits[count].layer } else { strata.layers.size }
-  prove every at in first..end { strata.layers[at].samples.size == 0 }
 }
 
 pub inline fn Route.rest_of(self, neighbors: Neighbors) -> [Slot] {

@@ -201,7 +201,6 @@ simd fn Survey.add(edit self, edit sums: SurveySums, site: Site, group: Group, k
       :bounded(number) => own_span(site, number, kept)
     }
 
-    prove if was_fitting { span.covers(site.frame, phase, kept) }
     @phases[at].add(edit sums.phases[at], group, span)
     if previous is some(before) {
       proof if was_fitting {

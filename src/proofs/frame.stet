@@ -294,8 +294,12 @@ proof fn a_phase_is_bounded(
 
   // Each of the four kinds of anchor stands for all the layers behind it.
   is_beneath_the_rest(frame, strata, start, near.lowest)
-  is_over_the_rest(frame, strata, end, near.highest)
   is_over_the_rest(frame, strata, start, near.beneath)
+
+  // The end is the same the other way up, with the phase's own layers.
+  is_over_the_rest(frame, strata, end, near.highest)
+
+  // That leaves the layers over it.
   is_beneath_the_rest(frame, strata, end, near.over)
 }
 

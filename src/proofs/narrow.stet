@@ -194,8 +194,6 @@ proof fn floor_is_under(
         strata.lies_over(upper, route.outline.visits[slot - 1].layer)
       }
     }
-  } by {
-    lies_over_carries_on(strata, upper, layer, route.outline.visits[slot - 1].layer)
   }
 }
 
