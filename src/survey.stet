@@ -67,6 +67,7 @@ fn Survey.new(site: Site) -> Survey {
   }
 }
 
+// Whether it has tallies for each of the site's phases, with a length for just the bounded ones.
 pub fn Survey.has_phases_of(self, site: Site) -> Bool {
   @phases.size == site.phases.size
     and every at, phase in site.phases { (@phases[at].length is not none) == phase.is_bounded() }
